@@ -1,0 +1,146 @@
+// One jointly owned thing: who owns it, what it's worth, and who owes what when that changes.
+import time
+import ./money { Price }
+import ./postings { Bill, BillKind, Cause, Posting, Reason, Trade, total }
+
+// Money that went into an item. Its value falls in a straight line between the two dates.
+pub data Outlay { price: Price, made_on: time.Date, worthless_on: time.Date }
+
+fn Outlay.value_on(self, date: time.Date) -> Int {
+  claim 0 <= result <= @price
+
+  if date < @made_on or date >= @worthless_on { return 0 }
+  age = time.days_between(@made_on, date)
+  money.remaining_value(@price, age, time.days_between(@made_on, @worthless_on))
+}
+
+// The owners have equal shares. Their order decides who gets the odd cents.
+pub type Item { pub readonly name: Text, pub readonly owners: List<Text>, outlays: List<Outlay> }
+  claim @owners.size >= 1
+
+// One owner's share, which is 1/`out_of` of the item and is worth `cents`.
+pub data Share { person: Text, out_of: Int, cents: Int }
+
+pub fn Item.new(name: Str, owners: [Text], outlay: Outlay) -> Item {
+  require owners.size >= 1
+
+  Item { name, owners, outlays: [outlay] }
+}
+
+pub fn Item.value_on(self, date: time.Date) -> Int {
+  claim result >= 0
+
+  @outlays.sum(outlay => outlay.value_on(date))
+}
+
+pub fn Item.shares_on(self, date: time.Date) -> List<Share> {
+  // The shares add up to the whole, both as fractions and in cents.
+  claim result.size >= 1 and every share in result { share.out_of == result.size }
+  claim result.sum(share => share.cents) == @value_on(date)
+  claim result.map(share => share.person) == @owners
+
+  share_out(@value_on(date), @owners)
+}
+
+// The owners bear a bill in equal parts, and the payers, who put up equal parts, get theirs back.
+pub fn Item.share_bill(
+  self,
+  kind: BillKind,
+  price: Price,
+  payers: [Text],
+  date: time.Date,
+) -> List<Posting> {
+  require payers.size >= 1
+  claim total(result) == 0
+
+  paid = Reason.paid(Bill { kind, cents: price, people: payers.size })
+  shared = Reason.shared(Bill { kind, cents: price, people: @owners.size })
+  credits = share_out(price, seated_like(@owners, payers))
+    .map(share => @posting(share.person, date, paid, share.cents))
+  charges =
+    share_out(price, @owners).map(share => @posting(share.person, date, shared, -share.cents))
+  credits + charges
+}
+
+// Passes the item to the people who live in the flat, at that day's value. If there are none, its
+// owners keep it until someone comes who can buy it from them.
+pub fn Item.hand_over(edit self, residents: [Text], date: time.Date) -> List<Posting> {
+  claim total(result) == 0
+
+  if residents.is_empty() { return [] }
+  value = @value_on(date)
+  sellers = copy @owners
+  @owners = seated_like(sellers, residents)
+
+  gains = gains_from_sale(value, sellers, @owners).entry_list()
+  var postings = List<Posting>()
+  for at, gain in gains {
+    invariant total(postings) == gains[..at].sum(other => other.value)
+
+    if gain.value == 0 { continue }
+    trade = Trade { value, before: out_of(gain.key, sellers), after: out_of(gain.key, @owners) }
+    postings.push(@posting(gain.key, date, :traded(trade), gain.value))
+  }
+
+  postings
+}
+
+// What each person's old share is worth, less what their new one is.
+fn gains_from_sale(value: Int, sellers: [Text], buyers: [Text]) -> Map<Text, Int> {
+  require value >= 0, sellers.size >= 1, buyers.size >= 1
+  claim result.values().sum() == 0
+
+  var gains = Map<Text, Int>()
+  sold = share_out(value, sellers)
+  for at, share in sold {
+    invariant gains.values().sum() == sold[..at].sum(other => other.cents)
+
+    gains.get_or_insert(share.person, 0) += share.cents
+  }
+
+  bought = share_out(value, buyers)
+  for at, share in bought {
+    invariant gains.values().sum() == value - bought[..at].sum(other => other.cents)
+
+    gains.get_or_insert(share.person, 0) -= share.cents
+  }
+
+  gains
+}
+
+fn Item.posting(self, person: Str, date: time.Date, reason: Reason, cents: Int) -> Posting {
+  Posting { cause: Cause { person, item: @name, date, reason }, cents }
+}
+
+fn out_of(person: Str, owners: [Text]) -> Int? {
+  if owners.has(person) { owners.size } else { none }
+}
+
+fn share_out(cents: Int, people: [Text]) -> List<Share> {
+  require cents >= 0, people.size >= 1
+  claim result.sum(share => share.cents) == cents
+  claim result.size == people.size
+  claim every at, share in result {
+    share.person == people[at] and share.out_of == people.size and share.cents >= 0
+  }
+
+  parts = money.split(cents, people.size)
+  List.filled_by(people.size, at => Share {
+    person: people[at],
+    out_of: people.size,
+    cents: parts[at],
+  })
+}
+
+// Orders `people` so that each keeps the place that they have in `seats`, where that's possible. So
+// when one person replaces another, no odd cent moves between those who stay.
+fn seated_like(seats: [Text], people: [Text]) -> List<Text> {
+  claim is_permutation(result, people)
+
+  var seated = copy people
+  for seat, person in seats.first_items(people.size) {
+    if seated.find(person) is some(at) { seated.swap(seat, at) }
+  }
+
+  seated
+}

@@ -1,0 +1,22 @@
+// A posting is one line of a person's account: what they get or owe for one item, and why.
+import time
+
+pub data Posting {
+  cause: Cause,
+  cents: Int,  // Positive if the person gets it, and negative if they owe it.
+}
+
+pub data Cause { person: Text, item: Text, date: time.Date, reason: Reason }
+
+pub type Reason =
+  | paid(Bill)     // They put up the money, as one of `people`.
+  | shared(Bill)   // They bear part of the cost, as one of `people`.
+  | traded(Trade)  // Their share changed.
+
+pub type BillKind = purchase | repair
+pub data Bill { kind: BillKind, cents: Int, people: Int }
+
+// A share is 1/n, and these give the n before and after. It's none for no share.
+pub data Trade { value: Int, before: Int?, after: Int? }
+
+pub spec fn total(postings: [Posting]) -> Int { postings.sum(posting => posting.cents) }
