@@ -3,7 +3,8 @@ import time
 
 pub data Posting {
   cause: Cause,
-  cents: Int,  // Positive if the person gets it, and negative if they owe it.
+  cents: Int,                   // Positive if the person gets it, and negative if they owe it.
+  is_taken_back: Bool = false,  // It undoes a posting of an earlier settlement.
 }
 
 pub data Cause { person: Text, item: Text, date: time.Date, reason: Reason }
@@ -20,3 +21,7 @@ pub data Bill { kind: BillKind, cents: Int, people: Int }
 pub data Trade { value: Int, before: Int?, after: Int? }
 
 pub spec fn total(postings: [Posting]) -> Int { postings.sum(posting => posting.cents) }
+
+pub spec fn total_for(postings: [Posting], person: Text) -> Int {
+  postings.sum(posting => if posting.cause.person == person { posting.cents } else { 0 })
+}

@@ -1,0 +1,95 @@
+// A settlement closes the gap between what has been settled so far and what's fair. That one rule
+// covers a move, a receipt that turns up years late and a mistake that's taken back.
+import ./payments { Payment, received }
+import ./postings { Cause, Posting, total, total_for }
+
+pub type Settlement { pub readonly postings: List<Posting>, pub readonly payments: List<Payment> }
+  // Each settlement sums to zero cents.
+  claim @postings.sum(posting => posting.cents) == 0
+
+// `settled` is the postings of earlier settlements, and `fair` those that the history calls for.
+pub fn Settlement.between(settled: [Posting], fair: [Posting]) -> Settlement {
+  proved require total(settled) == 0 and total(fair) == 0
+
+  // The payments give each person what their postings say, which is just what they were missing.
+  claim every person: Text {
+    received(result.payments, person) == total_for(result.postings, person)
+      and total_for(result.postings, person) == total_for(fair, person) - total_for(settled, person)
+  }
+
+  // Nobody is asked to pay, or is paid, unless their own total has changed.
+  claim every payment in result.payments {
+    total_for(fair, payment.payer) < total_for(settled, payment.payer)
+      and total_for(fair, payment.payee) > total_for(settled, payment.payee)
+  }
+
+  postings = difference(settled, fair)
+  Settlement { postings, payments: payments.even_out(balances(postings)) }
+}
+
+spec fn sum_for(amounts: [MapEntry<Cause, Int>], person: Text) -> Int {
+  amounts.sum(amount => if amount.key.person == person { amount.value } else { 0 })
+}
+
+fn difference(settled: [Posting], fair: [Posting]) -> List<Posting> {
+  claim total(result) == total(fair) - total(settled)
+  claim every person: Text {
+    total_for(result, person) == total_for(fair, person) - total_for(settled, person)
+  }
+
+  var undone = Map<Cause, Int>()
+  add_up(edit undone, settled, -1)
+  var due = copy undone
+  add_up(edit due, fair, 1)
+
+  amounts = due.entry_list()
+  var postings = List<Posting>()
+  for at, amount in amounts {
+    invariant total(postings) == amounts[..at].sum(other => other.value)
+    invariant every person: Text {
+      total_for(postings, person) == sum_for(amounts[..at], person)
+    }
+
+    if amount.value == 0 { continue }
+    is_taken_back = undone.get(amount.key) is some(cents) and cents.sign() == amount.value.sign()
+    postings.push(Posting { cause: amount.key, cents: amount.value, is_taken_back })
+  }
+
+  postings
+}
+
+fn add_up(edit amounts: Map<Cause, Int>, postings: [Posting], sign: Int) {
+  require sign == 1 or sign == -1
+  claim amounts.values().sum() == (old amounts).values().sum() + sign * total(postings)
+  claim every person: Text {
+    sum_for(amounts.entry_list(), person)
+      == sum_for((old amounts).entry_list(), person) + sign * total_for(postings, person)
+  }
+
+  for at, posting in postings {
+    invariant amounts.values().sum() == (old amounts).values().sum() + sign * total(postings[..at])
+    invariant every person: Text {
+      sum_for(amounts.entry_list(), person)
+        == sum_for((old amounts).entry_list(), person) + sign * total_for(postings[..at], person)
+    }
+
+    amounts.get_or_insert(posting.cause, 0) += sign * posting.cents
+  }
+}
+
+fn balances(postings: [Posting]) -> Map<Text, Int> {
+  claim result.values().sum() == total(postings)
+  claim every person: Text { (result.get(person) else 0) == total_for(postings, person) }
+
+  var by_person = Map<Text, Int>()
+  for at, posting in postings {
+    invariant by_person.values().sum() == total(postings[..at])
+    invariant every person: Text {
+      (by_person.get(person) else 0) == total_for(postings[..at], person)
+    }
+
+    by_person.get_or_insert(posting.cause.person, 0) += posting.cents
+  }
+
+  by_person
+}
