@@ -1,0 +1,120 @@
+// Writes a settlement as a list of payments, each with the lines that add up to it.
+import time
+import unicode
+import ./money { euros }
+import ./payments { Payment }
+import ./postings { Bill, Posting, Trade }
+import ./settlement { Settlement }
+
+// One line under a payment.
+data Line { subject: Text, cents: Int, why: Text }
+
+// Dates are left out of the lines that are about `date` itself.
+pub fn settlement_text(settlement: Settlement, date: time.Date) -> Text {
+  if settlement.payments.is_empty() { return "Nothing to pay.\n" }
+
+  var text = "", explained = Set<Text>()
+  for at, payment in settlement.payments {
+    person = explained_by(settlement.payments, at)
+    explained.add(person)
+    text.add("{at + 1}. {payment_text(payment)}\n")
+    text.add(lines_text(payment_lines(settlement, at, person, date)))
+  }
+
+  // Between two people, one account is the other's mirror image.
+  people = Set.of(settlement.postings.map(posting => posting.cause.person))
+  if people.size > 2 {
+    for person in people.difference(explained) { text.add(account_text(settlement, person, date)) }
+  }
+
+  text
+}
+
+pub fn payment_text(payment: Payment) -> Text {
+  "{payment.payer} pays {payment.payee} {euros(payment.cents)} €"
+}
+
+pub fn fraction(out_of: Int) -> Text {
+  if out_of == 1 { "all" } else { "1/{out_of}" }
+}
+
+pub fn indented(text: Str, indent: Str) -> Text {
+  text.lines().map(line => "{indent}{line}\n").join("")
+}
+
+// Of a payment's two people, the one with fewer other payments has the simpler account.
+fn explained_by(payments: [Payment], at: Int) -> Text {
+  Payment { payer, payee, .. } = payments[at]
+  payer_count = payments.count(payment => payment.payer == payer)
+  payee_count = payments.count(payment => payment.payee == payee)
+  if payee_count < payer_count { payee } else { payer }
+}
+
+// The person's own items, less their other payments, which leaves this one.
+fn payment_lines(settlement: Settlement, at: Int, person: Str, date: time.Date) -> List<Line> {
+  sign = if settlement.payments[at].payer == person { -1 } else { 1 }
+  var lines = item_lines(settlement, person, sign, date)
+  for other_at, other in settlement.payments {
+    if other_at == at or (other.payer != person and other.payee != person) { continue }
+    why = "{other.payer} pays {other.payee}"
+    lines.push(Line { subject: "payment {other_at + 1}", cents: -other.cents, why })
+  }
+
+  lines
+}
+
+fn account_text(settlement: Settlement, person: Str, date: time.Date) -> Text {
+  cents = item_lines(settlement, person, 1, date).sum(line => line.cents)
+  outcome = match cents.sign() {
+    1 => "gets {euros(cents)} €"
+    -1 => "pays {euros(-cents)} €"
+    else => "is even"
+  }
+
+  lines = item_lines(settlement, person, if cents < 0 { -1 } else { 1 }, date)
+  "In all, {person} {outcome}\n{lines_text(lines)}"
+}
+
+// `sign` is -1 to show what the person owes as positive.
+fn item_lines(settlement: Settlement, person: Str, sign: Int, date: time.Date) -> List<Line> {
+  settlement.postings
+    .filter(posting => posting.cause.person == person)
+    .sorted_by(posting => (posting.cause.item[..], posting.cause.date))
+    .map(posting => Line {
+      subject: posting.cause.item,
+      cents: sign * posting.cents,
+      why: why(posting, date),
+    })
+}
+
+fn lines_text(lines: [Line]) -> Text {
+  rows = lines.map(line => cells(line))
+  indented(unicode.format_table(rows, [:left, :right]), "     ")
+}
+
+fn cells(line: Line) -> List<Text> { [line.subject, euros(line.cents), line.why] }
+
+fn why(posting: Posting, date: time.Date) -> Text {
+  deed = match posting.cause.reason {
+    :paid(bill) => "paid {bill_text(bill)}"
+    :shared(bill) => "bears {bill_text(bill)}"
+    :traded(trade) => "{trade_text(trade)} of its value of {euros(trade.value)}"
+  }
+
+  prefix = if posting.is_taken_back { "taken back: " } else { "" }
+  suffix = if posting.cause.date == date { "" } else { " on {posting.cause.date}" }
+  "{prefix}{posting.cause.person} {deed}{suffix}"
+}
+
+fn bill_text(bill: Bill) -> Text {
+  "{fraction(bill.people)} of the {euros(bill.cents)} {bill.kind.name}"
+}
+
+fn trade_text(trade: Trade) -> Text {
+  match (trade.before, trade.after) {
+    (none, some(after)) => "buys {fraction(after)}"
+    (some(before), none) => "sells {fraction(before)}"
+    (some(before), some(after)) => "goes from {fraction(before)} to {fraction(after)}"
+    (none, none) => "has none"
+  }
+}

@@ -1,0 +1,65 @@
+import ./book { Book }
+import ./events { Event }
+import ./helpers { founding, move, purchase }
+
+// The text of the last event's settlement, in a flat that has a washer and a sofa.
+fn explained(events: [Event]) -> Text {
+  var book = Book.new()
+  _ = book.record(founding())
+  _ = book.record(purchase("2021-01-01", "washer", 48_000, "Anna"))
+  _ = book.record(purchase("2021-01-01", "sofa", 16_000, "Ben"))
+  for event in events { _ = book.record(event) }
+  entry = book.entries[book.entries.size - 1]
+  settlement_text(entry.settlement, entry.event.date).trim_end()
+}
+
+test "one newcomer makes one payment" {
+  expect explained([move("2022-01-01", ["Dora"], [("Emil", "4")])]) == """
+    1. Emil pays Dora 120.00 €
+         sofa    30.00  Emil buys 1/4 of its value of 120.00
+         washer  90.00  Emil buys 1/4 of its value of 360.00
+    """
+}
+
+test "the person whose account explains no payment gets a total" {
+  expect explained([move("2022-01-01", ["Dora"], [])]) == """
+    1. Anna pays Dora 40.00 €
+         sofa    10.00  Anna goes from 1/4 to 1/3 of its value of 120.00
+         washer  30.00  Anna goes from 1/4 to 1/3 of its value of 360.00
+    2. Ben pays Dora 40.00 €
+         sofa    10.00  Ben goes from 1/4 to 1/3 of its value of 120.00
+         washer  30.00  Ben goes from 1/4 to 1/3 of its value of 360.00
+    3. Cem pays Dora 40.00 €
+         sofa    10.00  Cem goes from 1/4 to 1/3 of its value of 120.00
+         washer  30.00  Cem goes from 1/4 to 1/3 of its value of 360.00
+    In all, Dora gets 120.00 €
+         sofa    30.00  Dora sells 1/4 of its value of 120.00
+         washer  90.00  Dora sells 1/4 of its value of 360.00
+    """
+}
+
+test "a payment's lines allow for the same person's other payments" {
+  text = explained([move("2022-01-01", ["Cem", "Dora"], [("Emil", "4")])])
+  expect text.contains("""
+    4. Emil pays Dora 40.00 €
+         sofa         40.00  Emil buys 1/3 of its value of 120.00
+         washer      120.00  Emil buys 1/3 of its value of 360.00
+         payment 1  -120.00  Emil pays Cem
+    """)
+}
+
+test "a correction gives the date of each later move" {
+  text = explained([
+    move("2022-01-01", ["Dora"], [("Emil", "4")]),
+    purchase("2021-01-01", "lamp", 4000, "Anna"),
+  ])
+  expect text.contains("""
+    4. Dora pays Anna 2.50 €
+         lamp  10.00  Dora bears 1/4 of the 40.00 purchase
+         lamp  -7.50  Dora sells 1/4 of its value of 30.00 on 2022-01-01
+    """)
+}
+
+test "a move after everything has worn out costs nothing" {
+  expect explained([move("2030-01-01", ["Dora"], [("Emil", "4")])]) == "Nothing to pay."
+}
