@@ -1,5 +1,6 @@
 // The book: everything that has been recorded, each entry with the settlement that it led to.
 // Entries are numbered from 1, in the order they were made, which needn't be the order of dates.
+import json { Json }
 import time
 import ./events { Event, Refusal, refusal }
 import ./flat { Flat }
@@ -8,17 +9,19 @@ import ./settlement { Settlement }
 
 pub data Entry { event: Event, settlement: Settlement, is_correction: Bool = false }
 
-pub type Book { pub readonly entries: List<Entry> = [] }
+pub type Book { pub readonly entries: List<Entry> }
   // Entries are only ever added, so a settlement never changes.
   claim every method {
     @entries.size >= (old @entries).size
       and every at, entry in old @entries { identical(@entries[at], entry) }
   }
 
+pub Book is Json { is_saved = true }
+
 // An event that counts, and the number of the entry that has it.
 data Fact { number: Int, event: Event }
 
-pub fn Book.new() -> Book { Book {} }
+pub fn Book.new() -> Book { Book { entries: [] } }
 
 // Adds an entry, and returns its number. The whole history is worked out again with the event in
 // its place, and the entry's settlement is whatever that changes.
@@ -44,6 +47,9 @@ pub fn Book.flat_on(self, date: time.Date) -> Flat {
 
   flat
 }
+
+// The flat after every event, even those that are still to come.
+pub fn Book.latest_flat(self) -> Flat { @flat_on(time.Date { year: 9999, month: 12, day: 31 }) }
 
 fn Book.facts(self) -> List<Fact> {
   var facts = List<Fact>()

@@ -1,11 +1,14 @@
 // A settlement closes the gap between what has been settled so far and what's fair. That one rule
 // covers a move, a receipt that turns up years late and a mistake that's taken back.
+import json { Json }
 import ./payments { Payment, received }
 import ./postings { Cause, Posting, total, total_for }
 
 pub type Settlement { pub readonly postings: List<Posting>, pub readonly payments: List<Payment> }
   // Each settlement sums to zero cents.
   claim @postings.sum(posting => posting.cents) == 0
+
+pub Settlement is Json
 
 // `settled` is the postings of earlier settlements, and `fair` those that the history calls for.
 pub fn Settlement.between(settled: [Posting], fair: [Posting]) -> Settlement {

@@ -1,0 +1,32 @@
+// Keeps the book in one JSON file.
+import io
+import json
+import ./book { Book }
+import ./events { Refusal, refusal }
+
+pub data Damaged { reason: Text }
+
+pub fn load(path: Path) -> Book {
+  contents = io.read(path) catch io.Error { reason: :missing, .. } {
+    fail refusal("there's no book yet. Start one with `whose move --in NAME=ROOM`")
+  }
+
+  decode(contents)
+}
+
+// Changes the book, or starts one, and returns what `change` does. Other runs wait for their turn,
+// and if `change` refuses, the file stays as it was.
+pub fn update(path: Path, change: pure fn(edit Book) -> Text fails Refusal) -> Text {
+  var output = ""
+  io.update(path, contents => {
+    var book = if contents is some(saved) { decode(saved) } else { Book.new() }
+    output = change(edit book)
+    "{json.pretty(json.encode(book))}\n".into_bytes()
+  })
+
+  output
+}
+
+fn decode(contents: [u8]) -> Book {
+  json.decode_saved<Book>(contents) catch e { fail Damaged { reason: "{e}" } }
+}
