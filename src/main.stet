@@ -4,19 +4,34 @@ import io
 import system
 import time
 import zone
-import ./events { Refusal }
+import ./events { Change, Event, Refusal }
 import ./options { Command, Options }
-import ./recording
+import ./recording { Names }
+import ./reports
 import ./store
 
 // Returns the text to print.
 fn run(path: Path, command: Command) -> Text {
   match command {
-    :move(move) => {
-      date = move.on else today()
-      store.update(path, (edit book) => recording.move(edit book, move, date))
-    }
+    :move(move) => record(path, move.on, (edit names, _) => recording.move(edit names, move))
+    :buy(item, price, buy) => record(path, buy.on, (edit names, date) => {
+      recording.purchase(edit names, item, price, buy, date)
+    })
   }
+}
+
+// Adds an entry for the change that `draft` returns, and returns its settlement's text.
+fn record(
+  path: Path,
+  on: time.Date?,
+  draft: pure fn(edit Names, time.Date) -> Change fails Refusal,
+) -> Text {
+  date = on else today()
+  store.update(path, (edit book) => {
+    var names = Names.of(book)
+    number = book.record(Event { date, change: draft(edit names, date) })
+    reports.entry_text(book, number)
+  })
 }
 
 fn today() -> time.Date { zone.local(system.time_zone()).to_local(Clock.now()).date }

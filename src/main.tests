@@ -10,6 +10,14 @@ fn with_flat(scene: fn()) {
   })
 }
 
+// The washer costs 487.00 and lasts 1,461 days, so it loses a euro every three days.
+fn with_washer(scene: fn()) {
+  with_flat(() => {
+    _ = output_of("buy washer 487 --paid-by Anna --lasts 4y --on 2021-01-01")
+    scene()
+  })
+}
+
 // Runs a command that has to succeed.
 fn output_of(arguments: Str) -> Text {
   outcome = run_command(arguments)
@@ -56,5 +64,49 @@ test "a damaged book is left as it is" with scenarios {
   with_no_book(() => {
     write_file("flat.json", each("", `{"entries": [`, `{"name": "something else"}`))
     expect error_of("move --in Anna=1", 2).starts_with("the book can't be read: ")
+  })
+}
+
+test "a purchase is paid back to whoever paid" with scenarios {
+  with_flat(() => {
+    expect output_of("buy 'floor lamp' 60,01 --paid-by ben --paid-by Cem --on 2021-03-01") == """
+      Entry 2, 2021-03-01: floor lamp bought for 60.01 €, paid by Ben and Cem, to last until 2026-03-01
+
+      Settlement 2
+        1. Anna pays Cem 15.01 €
+             floor lamp  15.01  Anna bears 1/4 of the 60.01 purchase
+        2. Dora pays Ben 15.00 €
+             floor lamp  15.00  Dora bears 1/4 of the 60.01 purchase
+        In all, Cem gets 15.01 €
+             floor lamp   30.01  Cem paid 1/2 of the 60.01 purchase
+             floor lamp  -15.00  Cem bears 1/4 of the 60.01 purchase
+        In all, Ben gets 15.00 €
+             floor lamp   30.00  Ben paid 1/2 of the 60.01 purchase
+             floor lamp  -15.00  Ben bears 1/4 of the 60.01 purchase
+      """
+  })
+}
+
+test "a newcomer pays the leaver" with scenarios {
+  with_washer(() => {
+    expect output_of("move --on 2021-10-28 --out Dora --in Emil=4") == """
+      Entry 3, 2021-10-28: Dora moves out, Emil moves into room 4
+
+      Settlement 3
+        1. Emil pays Dora 96.75 €
+             washer  96.75  Emil buys 1/4 of its value of 387.00
+      """
+  })
+}
+
+test "a purchase needs a price, a payer and a lifespan that make sense" with scenarios {
+  with_washer(() => {
+    expect error_of("buy sofa 1.200 --paid-by Anna", 2).contains("such as 399.90")
+    expect error_of("buy sofa 10", 2).contains("--paid-by")
+    expect error_of("buy sofa 10 --paid-by Anna --lasts 0y", 2).contains("such as 8y")
+    expect error_of("buy sofa 10 --paid-by Anna --lasts {each(9000, 700_000_000_000_000_000)}y")
+      == "it can't last beyond the year 9999"
+    expect error_of("buy sofa 10 --paid-by Anna --paid-by ANNA") == "Anna is named twice as a payer"
+    expect error_of("buy Washer 10 --paid-by Anna").contains("already an item called washer")
   })
 }

@@ -1,6 +1,7 @@
 // The command line. The comments beside fields and cases are its help.
 import cli
 import time
+import ./money { Price }
 
 // Keeps flatmates' shares in what they bought together, and works out who pays whom.
 pub data Options {
@@ -9,7 +10,8 @@ pub data Options {
 }
 
 pub type Command =
-  | move(MoveOptions)  // record who moves out and in on one day
+  | move(MoveOptions)                           // record who moves out and in on one day
+  | buy(item: Text, price: Amount, BuyOptions)  // record a shared purchase, in euros
 
 pub data MoveOptions {
   leavers: List<Text>,           // someone who moves out
@@ -17,8 +19,56 @@ pub data MoveOptions {
   on: time.Date?,                // the day, as YYYY-MM-DD (default: today)
 } where leavers.size + arrivals.size > 0, "a move needs --out or --in"
 
+pub data BuyOptions {
+  payers: Payers,                             // who put up the money (repeat it for equal parts)
+  lasts: Lifespan = Lifespan { months: 60 },  // how long until it's worth nothing, as 8y or 18m
+  on: time.Date?,                             // the day, as YYYY-MM-DD (default: today)
+}
+
+pub type Payers = List<Text> where it.size >= 1, "is needed"
+
 pub Options is cli.Cli { command as "COMMAND" }
 
 pub MoveOptions is cli.Cli {
   leavers as "--out NAME", arrivals as "--in NAME=ROOM", on as "--on DATE"
 }
+
+pub BuyOptions is cli.Cli {
+  payers as "--paid-by NAME", lasts as "--lasts TIME", on as "--on DATE"
+}
+
+pub data Amount { cents: Price }
+
+pub Amount is Shown {
+  fn text(self) -> Text { money.euros(@cents) }
+}
+
+pub Amount is FromText {
+  misfit = "must be euros from 0.01 to a billion, such as 399.90 or 399,90"
+  fn read(text: Str) -> Amount? { Amount { cents: try money.read_price(text) } }
+}
+
+pub data Lifespan { months: Int } where months >= 1
+
+pub Lifespan is Shown {
+  fn text(self) -> Text {
+    if @months % 12 == 0 { "{@months / 12}y" } else { "{@months}m" }
+  }
+}
+
+pub Lifespan is FromText {
+  misfit = "must be whole years or months, such as 8y or 18m"
+  fn read(text: Str) -> Lifespan? {
+    months = if text.strip_suffix("y") is some(years) {
+      try (try years.to_int()).checked_mul(12)
+    } else {
+      try (try text.strip_suffix("m")).to_int()
+    }
+
+    if months >= 1 { Lifespan { months } } else { none }
+  }
+}
+
+expect Lifespan.read("8y") == Lifespan { months: 96 }
+expect Lifespan.read("18m") == Lifespan { months: 18 }
+expect Lifespan.read(each("8", "0y", "-1m", "1.5y", "y", "9223372036854775807y")) is none

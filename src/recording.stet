@@ -1,28 +1,49 @@
-// Turns what was typed into an event, and records it.
+// Turns what was typed into the change that it describes.
 import time
 import ./book { Book }
-import ./events { Arrival, Event, Move }
+import ./events { Arrival, Change, Move, Purchase, Receipt, refusal }
 import ./names { Spellings }
-import ./options { MoveOptions }
-import ./reports
+import ./options { Amount, BuyOptions, Lifespan, MoveOptions, Payers }
 
 // The spellings that the book already has. Each kind of name has its own.
-type Names { people: Spellings, rooms: Spellings }
+pub type Names { people: Spellings, rooms: Spellings, items: Spellings }
 
-fn Names.of(book: Book) -> Names {
+pub fn Names.of(book: Book) -> Names {
   flat = book.latest_flat()
-  Names { people: Spellings.of(flat.people.keys()), rooms: Spellings.of(flat.rooms.keys()) }
+  Names {
+    people: Spellings.of(flat.people.keys()),
+    rooms: Spellings.of(flat.rooms.keys()),
+    items: Spellings.of(flat.items.map(item => item.name)),
+  }
 }
 
-pub fn move(edit book: Book, options: MoveOptions, date: time.Date) -> Text {
-  var names = Names.of(book)
-  move = Move {
-    leavers: options.leavers.map(person => names.people.spell(person)),
-    arrivals: options.arrivals.map(((person, room)) => {
-      Arrival { person: names.people.spell(person), room: names.rooms.spell(room) }
-    }),
-  }
+pub fn move(edit names: Names, options: MoveOptions) -> Change {
+  leavers = options.leavers.map(person => names.people.spell(person))
+  arrivals = options.arrivals.map(((person, room)) => {
+    Arrival { person: names.people.spell(person), room: names.rooms.spell(room) }
+  })
 
-  number = book.record(Event { date, change: :move(move) })
-  reports.entry_text(book, number)
+  :move(Move { leavers, arrivals })
+}
+
+pub fn purchase(
+  edit names: Names,
+  item: Str,
+  price: Amount,
+  options: BuyOptions,
+  date: time.Date,
+) -> Change {
+  :purchase(Purchase {
+    item: names.items.spell(item),
+    receipt: receipt(edit names, price, options.payers),
+    worthless_on: end_of(options.lasts, date),
+  })
+}
+
+fn receipt(edit names: Names, price: Amount, payers: Payers) -> Receipt {
+  Receipt { price: price.cents, payers: payers.map(payer => names.people.spell(payer)) }
+}
+
+fn end_of(lifespan: Lifespan, start: time.Date) -> time.Date {
+  start.plus_months(lifespan.months) else fail refusal("it can't last beyond the year 9999")
 }
