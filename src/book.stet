@@ -38,6 +38,11 @@ pub fn Book.record(edit self, event: Event) -> Int {
   number
 }
 
+pub fn Book.entry(self, number: Int) -> read Entry {
+  if not (1 <= number <= @entries.size) { fail refusal("there's no entry {number}") }
+  @entries[number - 1]
+}
+
 // The flat as it was at the end of a day.
 pub fn Book.flat_on(self, date: time.Date) -> Flat {
   var flat = Flat.new()

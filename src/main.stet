@@ -17,6 +17,9 @@ fn run(path: Path, command: Command) -> Text {
     :buy(item, price, buy) => record(path, buy.on, (edit names, date) => {
       recording.purchase(edit names, item, price, buy, date)
     })
+    :shares(shares) => reports.shares_text(store.load(path), shares.on else today())
+    :log => reports.log_text(store.load(path))
+    :show(number) => reports.entry_text(store.load(path), number)
   }
 }
 

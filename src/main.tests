@@ -110,3 +110,50 @@ test "a purchase needs a price, a payer and a lifespan that make sense" with sce
     expect error_of("buy Washer 10 --paid-by Anna").contains("already an item called washer")
   })
 }
+
+test "shares shows an empty room, and who carries its share" with scenarios {
+  with_washer(() => {
+    _ = output_of("move --on 2021-10-28 --out Dora")
+    expect output_of("shares --on 2021-10-31") == """
+      Rooms on 2021-10-31
+        1  Anna
+        2  Ben
+        3  Cem
+        4  (empty)
+
+      washer, worth 386.00 €
+        Anna  1/3  128.67
+        Ben   1/3  128.67
+        Cem   1/3  128.66
+      """
+    expect output_of("shares --on 2020-01-01") == "Nobody has moved in by 2020-01-01."
+  })
+}
+
+test "shares shows the last owners of an empty flat" with scenarios {
+  with_washer(() => {
+    _ = output_of("move --on 2021-10-28 --out Anna --out Ben --out Cem --out Dora")
+    expect output_of("shares --on 2021-10-28")
+      .contains("Ben   1/4  96.75  moved out, waiting for a buyer")
+  })
+}
+
+test "log lists the entries, and show prints one again" with scenarios {
+  with_washer(() => {
+    printed = output_of("move --on 2021-10-28 --out Dora --in Emil=4")
+    expect output_of("show 3") == printed
+    expect output_of("log") == """
+      1  2021-01-01: Anna moves into room 1, Ben moves into room 2, Cem moves into room 3, Dora moves into room 4
+      2  2021-01-01: washer bought for 487.00 €, paid by Anna, to last until 2025-01-01
+      3  2021-10-28: Dora moves out, Emil moves into room 4
+      """
+    number = each(0, 4, -1, Int.min_value())
+    expect error_of("show {number}") == "there's no entry {number}"
+  })
+}
+
+test "there's nothing to show before the first move" with scenarios {
+  with_no_book(() => {
+    expect error_of(each("log", "shares", "show 1")).starts_with("there's no book yet")
+  })
+}

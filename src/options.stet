@@ -10,8 +10,11 @@ pub data Options {
 }
 
 pub type Command =
-  | move(MoveOptions)                           // record who moves out and in on one day
+  | move(MoveOptions)  // record who moves out and in on one day
   | buy(item: Text, price: Amount, BuyOptions)  // record a shared purchase, in euros
+  | shares(SharesOptions)  // print the rooms, and who owns how much of each item
+  | log  // list the entries
+  | show(entry: Int)  // print an entry's settlement again
 
 pub data MoveOptions {
   leavers: List<Text>,           // someone who moves out
@@ -25,6 +28,10 @@ pub data BuyOptions {
   on: time.Date?,                             // the day, as YYYY-MM-DD (default: today)
 }
 
+pub data SharesOptions {
+  on: time.Date?,  // the day, as YYYY-MM-DD (default: today)
+}
+
 pub type Payers = List<Text> where it.size >= 1, "is needed"
 
 pub Options is cli.Cli { command as "COMMAND" }
@@ -36,6 +43,8 @@ pub MoveOptions is cli.Cli {
 pub BuyOptions is cli.Cli {
   payers as "--paid-by NAME", lasts as "--lasts TIME", on as "--on DATE"
 }
+
+pub SharesOptions is cli.Cli { on as "--on DATE" }
 
 pub data Amount { cents: Price }
 

@@ -1,18 +1,58 @@
 // What the commands print.
+import time
+import unicode
 import ./book { Book }
 import ./events { Event, Move }
 import ./explain
+import ./flat { Flat }
+import ./item { Item }
 import ./money { euros }
 
 // An entry with its settlement, explained.
 pub fn entry_text(book: Book, number: Int) -> Text {
-  entry = book.entries[number - 1]
+  entry = book.entry(number)
   heading = "Entry {number}, {event_text(entry.event)}\n\n"
   settlement = explain.settlement_text(entry.settlement, entry.event.date)
   if entry.settlement.payments.is_empty() { return heading + settlement }
 
   title = if entry.is_correction { "Correction" } else { "Settlement" }
   "{heading}{title} {number}\n{explain.indented(settlement, "  ")}"
+}
+
+pub fn log_text(book: Book) -> Text {
+  var rows = List<List<Text>>()
+  for at, entry in book.entries { rows.push(["{at + 1}", event_text(entry.event)]) }
+  unicode.format_table(rows, [:right])
+}
+
+pub fn shares_text(book: Book, date: time.Date) -> Text {
+  flat = book.flat_on(date)
+  if flat.rooms.is_empty() { return "Nobody has moved in by {date}.\n" }
+
+  var rooms = List<List<Text>>()
+  for room in flat.rooms { rooms.push([room, flat.resident_of(room) else "(empty)"]) }
+  var text = "Rooms on {date}\n{table_text(rooms, [])}"
+  for item in flat.items { text.add("\n{item_text(flat, item, date)}") }
+  text
+}
+
+fn item_text(flat: Flat, item: Item, date: time.Date) -> Text {
+  var rows = List<List<Text>>()
+  for share in item.shares_on(date) {
+    note = if flat.room_by_resident.has(share.person) {
+      ""
+    } else {
+      "moved out, waiting for a buyer"
+    }
+
+    rows.push([share.person, explain.fraction(share.out_of), euros(share.cents), note])
+  }
+
+  "{item.name}, worth {euros(item.value_on(date))} €\n{table_text(rows, [:left, :left, :right])}"
+}
+
+fn table_text(rows: [List<Text>], alignments: [unicode.Align]) -> Text {
+  explain.indented(unicode.format_table(rows, alignments), "  ")
 }
 
 fn event_text(event: Event) -> Text {
