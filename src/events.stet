@@ -4,13 +4,26 @@ import ./money { Price }
 
 pub data Event { date: time.Date, change: Change }
 
-pub type Change = move(Move) | purchase(Purchase)
+pub type Change = move(Move) | purchase(Purchase) | opt_out(Choice) | opt_in(Choice)
 
 // Everyone who leaves or arrives on one day, so that a newcomer can pay the leaver directly.
-pub data Move { leavers: List<Text> = [], arrivals: List<Arrival> = [] }
+pub data Move {
+  leavers: List<Text> = [],
+  arrivals: List<Arrival> = [],
+  opt_outs: List<Choice> = [],
+}
+
 pub data Arrival { person: Text, room: Text }
 
-pub data Purchase { item: Text, receipt: Receipt, worthless_on: time.Date }
+pub data Choice { person: Text, item: Text }
+
+// `without` may name people who came later, since a receipt may be recorded after they did.
+pub data Purchase {
+  item: Text,
+  receipt: Receipt,
+  worthless_on: time.Date,
+  without: List<Text> = [],
+}
 
 // The payers put up equal parts of the price.
 pub data Receipt { price: Price, payers: List<Text> } where payers.size >= 1

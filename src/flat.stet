@@ -1,6 +1,6 @@
 // The flat at one point in its history: who lives in which room, and what they own.
 import time
-import ./events { Event, Move, Purchase, Receipt, refusal }
+import ./events { Change, Choice, Event, Move, Purchase, Receipt, refusal }
 import ./item { Item, Outlay }
 import ./postings { Posting, total }
 
@@ -9,6 +9,7 @@ pub type Flat {
   pub readonly rooms: Set<Text> = Set(),
   pub readonly items: List<Item> = [],
   pub readonly people: Set<Text> = Set(),  // Everyone who has ever lived here.
+  pub readonly opt_outs: Set<Choice> = Set(),
 }
 
 pub fn Flat.new() -> Flat { Flat {} }
@@ -17,32 +18,52 @@ pub fn Flat.resident_of(self, room: Str) -> Text? {
   @residents().first_where(person => @room_by_resident[person] == room)
 }
 
+// Nobody is charged for an item they opted out of.
+spec fn respects(postings: [Posting], opt_outs: Set<Choice>) -> Bool {
+  every posting in postings {
+    posting.cents >= 0
+      or not opt_outs.has(Choice { person: posting.cause.person, item: posting.cause.item })
+  }
+}
+
+spec fn states(change: Change, opt_out: Choice) -> Bool {
+  match change {
+    :move(move) => move.opt_outs.has(opt_out)
+    :purchase(purchase) => purchase.item == opt_out.item and purchase.without.has(opt_out.person)
+    :opt_out(choice) => choice == opt_out
+    :opt_in(_) => false
+  }
+}
+
 // Returns what each person gets or owes because of the event. Events have to come in order of date.
 // A refusal may leave the flat half changed.
 pub fn Flat.apply(edit self, event: Event) -> List<Posting> {
-  claim if succeeds { total(result) == 0 }
+  claim if succeeds { total(result) == 0 and respects(result, @opt_outs) }
+
+  // An opt-out counts from the event that states it until the person opts in again.
+  claim if succeeds {
+    every choice: Choice {
+      @opt_outs.has(choice)
+        == (states(event.change, choice)
+          or ((old @opt_outs).has(choice) and event.change != :opt_in(choice)))
+    }
+  }
 
   match event.change {
     :move(move) => @move(move, event.date)
     :purchase(purchase) => @buy(purchase, event.date)
+    :opt_out(choice) => @opt_out(choice, event.date)
+    :opt_in(choice) => @opt_in(choice, event.date)
   }
 }
 
 fn Flat.move(edit self, move: Move, date: time.Date) -> List<Posting> {
-  claim if succeeds { total(result) == 0 }
-
   for leaver in move.leavers { @move_out(leaver, date) }
   for arrival in move.arrivals { @move_in(arrival.person, arrival.room, date) }
 
-  residents = @residents()
-  var postings = List<Posting>()
-  for edit item in @items {
-    invariant total(postings) == 0
-
-    postings.append(item.hand_over(residents, date))
-  }
-
-  postings
+  for choice in move.opt_outs { @check_choice(choice, date) }
+  @opt_outs.extend(move.opt_outs)
+  @hand_over_items(date)
 }
 
 fn Flat.move_out(edit self, person: Str, date: time.Date) {
@@ -62,15 +83,14 @@ fn Flat.move_in(edit self, person: Str, room: Str, date: time.Date) {
 }
 
 fn Flat.buy(edit self, purchase: Purchase, date: time.Date) -> List<Posting> {
-  claim if succeeds { total(result) == 0 }
-
-  Purchase { item: name, receipt, worthless_on } = purchase
+  Purchase { item: name, receipt, worthless_on, without } = purchase
   if @items.any(item => item.name == name) {
     fail refusal("there's already an item called {name}, so this one needs another name")
   }
 
   @check_payers(receipt, date)
-  owners = @residents()
+  @opt_outs.extend(without.map(person => Choice { person, item: name }))
+  owners = @users_of(name)
   if owners.is_empty() { fail refusal("nobody is here to share {name} on {date}") }
 
   item = Item(name, owners, Outlay { price: receipt.price, made_on: date, worthless_on })
@@ -79,7 +99,57 @@ fn Flat.buy(edit self, purchase: Purchase, date: time.Date) -> List<Posting> {
   postings
 }
 
-fn Flat.residents(self) -> List<Text> { @room_by_resident.keys() }
+fn Flat.opt_out(edit self, choice: Choice, date: time.Date) -> List<Posting> {
+  @check_choice(choice, date)
+  if not @opt_outs.add(choice) {
+    fail refusal("{choice.person} has already opted out of {choice.item} on {date}")
+  }
+
+  @hand_over_items(date)
+}
+
+fn Flat.opt_in(edit self, choice: Choice, date: time.Date) -> List<Posting> {
+  @check_choice(choice, date)
+  if not @opt_outs.has(choice) {
+    fail refusal("{choice.person} already shares {choice.item} on {date}")
+  }
+
+  @opt_outs.retain(other => other != choice)
+  @hand_over_items(date)
+}
+
+// Makes each item's users its owners.
+fn Flat.hand_over_items(edit self, date: time.Date) -> List<Posting> {
+  claim total(result) == 0 and respects(result, @opt_outs)
+  claim identical(@opt_outs, old @opt_outs)
+
+  var postings = List<Posting>()
+  for at in 0..@items.size {
+    invariant total(postings) == 0 and respects(postings, @opt_outs)
+
+    users = @users_of(@items[at].name)
+    postings.append(@items[at].hand_over(users, date))
+  }
+
+  postings
+}
+
+// The residents who haven't opted out of the item.
+pub fn Flat.users_of(self, item: Str) -> List<Text> {
+  @residents().filter(person => not @opt_outs.has(Choice { person, item }))
+}
+
+fn Flat.find_item(self, name: Str, date: time.Date) -> Int {
+  @items.find_where(item => item.name == name)
+    else fail refusal("there's no item called {name} on {date}")
+}
+
+fn Flat.check_choice(self, choice: Choice, date: time.Date) {
+  @check_resident(choice.person, date)
+  _ = @find_item(choice.item, date)
+}
+
+pub fn Flat.residents(self) -> List<Text> { @room_by_resident.keys() }
 
 fn Flat.check_resident(self, person: Str, date: time.Date) {
   if not @room_by_resident.has(person) { fail refusal("{person} doesn't live here on {date}") }

@@ -1,7 +1,7 @@
 // One jointly owned thing: who owns it, what it's worth, and who owes what when that changes.
 import time
 import ./money { Price }
-import ./postings { Bill, BillKind, Cause, Posting, Reason, Trade, total }
+import ./postings { Bill, BillKind, Cause, Posting, Reason, Trade, charges_only, total }
 
 // Money that went into an item. Its value falls in a straight line between the two dates.
 pub data Outlay { price: Price, made_on: time.Date, worthless_on: time.Date }
@@ -52,6 +52,7 @@ pub fn Item.share_bill(
 ) -> List<Posting> {
   require payers.size >= 1
   claim total(result) == 0
+  claim charges_only(result, @name, @owners)
 
   paid = Reason.paid(Bill { kind, cents: price, people: payers.size })
   shared = Reason.shared(Bill { kind, cents: price, people: @owners.size })
@@ -62,15 +63,17 @@ pub fn Item.share_bill(
   credits + charges
 }
 
-// Passes the item to the people who live in the flat, at that day's value. If there are none, its
+// Passes the item to the people who now use it, at that day's value. If there are none, its
 // owners keep it until someone comes who can buy it from them.
-pub fn Item.hand_over(edit self, residents: [Text], date: time.Date) -> List<Posting> {
+pub fn Item.hand_over(edit self, users: [Text], date: time.Date) -> List<Posting> {
   claim total(result) == 0
+  claim @name == old @name and charges_only(result, @name, users)
+  claim if users.is_empty() { @owners == old @owners } else { is_permutation(@owners, users) }
 
-  if residents.is_empty() { return [] }
+  if users.is_empty() { return [] }
   value = @value_on(date)
   sellers = copy @owners
-  @owners = seated_like(sellers, residents)
+  @owners = seated_like(sellers, users)
 
   gains = gains_from_sale(value, sellers, @owners).entry_list()
   var postings = List<Posting>()
@@ -89,6 +92,7 @@ pub fn Item.hand_over(edit self, residents: [Text], date: time.Date) -> List<Pos
 fn gains_from_sale(value: Int, sellers: [Text], buyers: [Text]) -> Map<Text, Int> {
   require value >= 0, sellers.size >= 1, buyers.size >= 1
   claim result.values().sum() == 0
+  claim every person, cents in result { cents >= 0 or buyers.has(person) }
 
   var gains = Map<Text, Int>()
   sold = share_out(value, sellers)

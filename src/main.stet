@@ -17,6 +17,12 @@ fn run(path: Path, command: Command) -> Text {
     :buy(item, price, buy) => record(path, buy.on, (edit names, date) => {
       recording.purchase(edit names, item, price, buy, date)
     })
+    :opt_out(person, item, opt_out) => record(path, opt_out.on, (edit names, _) => {
+      :opt_out(recording.choice(edit names, person, item))
+    })
+    :opt_in(person, item, opt_in) => record(path, opt_in.on, (edit names, _) => {
+      :opt_in(recording.choice(edit names, person, item))
+    })
     :shares(shares) => reports.shares_text(store.load(path), shares.on else today())
     :log => reports.log_text(store.load(path))
     :show(number) => reports.entry_text(store.load(path), number)

@@ -133,8 +133,7 @@ test "shares shows an empty room, and who carries its share" with scenarios {
 test "shares shows the last owners of an empty flat" with scenarios {
   with_washer(() => {
     _ = output_of("move --on 2021-10-28 --out Anna --out Ben --out Cem --out Dora")
-    expect output_of("shares --on 2021-10-28")
-      .contains("Ben   1/4  96.75  moved out, waiting for a buyer")
+    expect output_of("shares --on 2021-10-28").contains("Ben   1/4  96.75  waiting for a buyer")
   })
 }
 
@@ -155,5 +154,50 @@ test "log lists the entries, and show prints one again" with scenarios {
 test "there's nothing to show before the first move" with scenarios {
   with_no_book(() => {
     expect error_of(each("log", "shares", "show 1")).starts_with("there's no book yet")
+  })
+}
+
+test "those who stay buy the share of an item that a newcomer opts out of" with scenarios {
+  with_washer(() => {
+    _ = output_of("buy TV 487 --paid-by Ben --lasts 4y --on 2021-01-01")
+    printed = output_of("move --on 2021-10-28 --out Dora --in Emil=4 --opt-out emil=tv")
+    expect printed.contains("""
+      1. Emil pays Dora 96.75 €
+             washer  96.75  Emil buys 1/4 of its value of 387.00
+        2. Anna pays Dora 32.25 €
+             TV  32.25  Anna goes from 1/4 to 1/3 of its value of 387.00
+      """)
+    expect output_of("shares --on 2021-10-28").ends_with("Cem   1/3  129.00\n  Opted out: Emil")
+  })
+}
+
+test "someone can opt out, and back in, at the value of the day" with scenarios {
+  with_washer(() => {
+    expect output_of("opt-out Ben washer --on 2021-10-28").contains("In all, Ben gets 96.75 €")
+    expect error_of("opt-out Ben washer --on 2021-10-29").contains("has already opted out")
+    expect output_of("opt-in Ben washer --on 2021-10-31").contains("In all, Ben pays 96.50 €")
+    expect error_of("opt-in Ben washer --on 2021-11-01").contains("already shares washer")
+    expect error_of("opt-out Ben sofa --on 2021-11-01")
+      == "there's no item called sofa on 2021-11-01"
+    expect error_of("opt-out Emil washer --on 2021-11-01") == "Emil doesn't live here on 2021-11-01"
+  })
+}
+
+test "a late receipt can leave out someone who came after it" with scenarios {
+  with_washer(() => {
+    _ = output_of("move --on 2021-10-28 --out Dora --in Emil=4")
+    expect error_of("buy TV 487 --paid-by Ben --on 2021-01-01 --without Emli")
+      == "nobody called Emli has ever lived here"
+    _ = output_of("buy TV 487 --paid-by Ben --on 2021-01-01 --without Emil")
+    (_, some(settlement)) =
+      output_of("show 4").cut_text("Correction 4") else panic("it's a correction")
+    expect settlement.contains("Dora") and not settlement.contains("Emil")
+  })
+}
+
+test "someone who opted out can lend the money" with scenarios {
+  with_flat(() => {
+    printed = output_of("buy TV 300 --paid-by Ben --without Ben --on 2021-01-01")
+    expect printed.contains("In all, Ben gets 300.00 €")
   })
 }

@@ -12,6 +12,8 @@ pub data Options {
 pub type Command =
   | move(MoveOptions)  // record who moves out and in on one day
   | buy(item: Text, price: Amount, BuyOptions)  // record a shared purchase, in euros
+  | opt_out(name: Text, item: Text, ChoiceOptions)  // sell someone's share of an item to the others
+  | opt_in(name: Text, item: Text, ChoiceOptions)  // buy into an item after opting out of it
   | shares(SharesOptions)  // print the rooms, and who owns how much of each item
   | log  // list the entries
   | show(entry: Int)  // print an entry's settlement again
@@ -19,13 +21,19 @@ pub type Command =
 pub data MoveOptions {
   leavers: List<Text>,           // someone who moves out
   arrivals: List<(Text, Text)>,  // someone who moves in, and their room
+  opt_outs: List<(Text, Text)>,  // an item that a newcomer wants no share of
   on: time.Date?,                // the day, as YYYY-MM-DD (default: today)
 } where leavers.size + arrivals.size > 0, "a move needs --out or --in"
 
 pub data BuyOptions {
   payers: Payers,                             // who put up the money (repeat it for equal parts)
+  without: List<Text>,                        // someone who wants no share of it
   lasts: Lifespan = Lifespan { months: 60 },  // how long until it's worth nothing, as 8y or 18m
   on: time.Date?,                             // the day, as YYYY-MM-DD (default: today)
+}
+
+pub data ChoiceOptions {
+  on: time.Date?,  // the day, as YYYY-MM-DD (default: today)
 }
 
 pub data SharesOptions {
@@ -37,13 +45,20 @@ pub type Payers = List<Text> where it.size >= 1, "is needed"
 pub Options is cli.Cli { command as "COMMAND" }
 
 pub MoveOptions is cli.Cli {
-  leavers as "--out NAME", arrivals as "--in NAME=ROOM", on as "--on DATE"
+  leavers as "--out NAME",
+  arrivals as "--in NAME=ROOM",
+  opt_outs as "--opt-out NAME=ITEM",
+  on as "--on DATE"
 }
 
 pub BuyOptions is cli.Cli {
-  payers as "--paid-by NAME", lasts as "--lasts TIME", on as "--on DATE"
+  payers as "--paid-by NAME",
+  without as "--without NAME",
+  lasts as "--lasts TIME",
+  on as "--on DATE"
 }
 
+pub ChoiceOptions is cli.Cli { on as "--on DATE" }
 pub SharesOptions is cli.Cli { on as "--on DATE" }
 
 pub data Amount { cents: Price }

@@ -25,3 +25,10 @@ pub spec fn total(postings: [Posting]) -> Int { postings.sum(posting => posting.
 pub spec fn total_for(postings: [Posting], person: Text) -> Int {
   postings.sum(posting => if posting.cause.person == person { posting.cents } else { 0 })
 }
+
+// The postings are all about this item, and nobody but these people is charged in them.
+pub spec fn charges_only(postings: [Posting], item: Text, people: [Text]) -> Bool {
+  every posting in postings {
+    posting.cause.item == item and (posting.cents >= 0 or people.has(posting.cause.person))
+  }
+}

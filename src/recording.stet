@@ -1,7 +1,7 @@
 // Turns what was typed into the change that it describes.
 import time
 import ./book { Book }
-import ./events { Arrival, Change, Move, Purchase, Receipt, refusal }
+import ./events { Arrival, Change, Choice, Move, Purchase, Receipt, refusal }
 import ./names { Spellings }
 import ./options { Amount, BuyOptions, Lifespan, MoveOptions, Payers }
 
@@ -23,7 +23,12 @@ pub fn move(edit names: Names, options: MoveOptions) -> Change {
     Arrival { person: names.people.spell(person), room: names.rooms.spell(room) }
   })
 
-  :move(Move { leavers, arrivals })
+  opt_outs = options.opt_outs.map(((person, item)) => choice(edit names, person, item))
+  :move(Move { leavers, arrivals, opt_outs })
+}
+
+pub fn choice(edit names: Names, person: Str, item: Str) -> Choice {
+  Choice { person: names.people.spell(person), item: names.items.spell(item) }
 }
 
 pub fn purchase(
@@ -33,10 +38,16 @@ pub fn purchase(
   options: BuyOptions,
   date: time.Date,
 ) -> Change {
+  // A mistyped name would leave the person who was meant with a share.
+  for person in options.without {
+    if not names.people.has(person) { fail refusal("nobody called {person} has ever lived here") }
+  }
+
   :purchase(Purchase {
     item: names.items.spell(item),
     receipt: receipt(edit names, price, options.payers),
     worthless_on: end_of(options.lasts, date),
+    without: options.without.map(person => names.people.spell(person)),
   })
 }
 

@@ -2,7 +2,7 @@
 import time
 import unicode
 import ./book { Book }
-import ./events { Event, Move }
+import ./events { Choice, Event, Move, Purchase, Receipt }
 import ./explain
 import ./flat { Flat }
 import ./item { Item }
@@ -37,18 +37,18 @@ pub fn shares_text(book: Book, date: time.Date) -> Text {
 }
 
 fn item_text(flat: Flat, item: Item, date: time.Date) -> Text {
+  users = flat.users_of(item.name)
   var rows = List<List<Text>>()
   for share in item.shares_on(date) {
-    note = if flat.room_by_resident.has(share.person) {
-      ""
-    } else {
-      "moved out, waiting for a buyer"
-    }
-
+    note = if users.has(share.person) { "" } else { "waiting for a buyer" }
     rows.push([share.person, explain.fraction(share.out_of), euros(share.cents), note])
   }
 
-  "{item.name}, worth {euros(item.value_on(date))} €\n{table_text(rows, [:left, :left, :right])}"
+  var text = "{item.name}, worth {euros(item.value_on(date))} €\n"
+  text.add(table_text(rows, [:left, :left, :right]))
+  opted_out = flat.residents().filter(person => not users.has(person))
+  if not opted_out.is_empty() { text.add("  Opted out: {opted_out.join(", ")}\n") }
+  text
 }
 
 fn table_text(rows: [List<Text>], alignments: [unicode.Align]) -> Text {
@@ -58,11 +58,9 @@ fn table_text(rows: [List<Text>], alignments: [unicode.Align]) -> Text {
 fn event_text(event: Event) -> Text {
   what = match event.change {
     :move(move) => move_text(move)
-    :purchase(purchase) => {
-      payers = purchase.receipt.payers.join(" and ")
-      "{purchase.item} bought for {euros(purchase.receipt.price)} €, paid by {payers}"
-        + ", to last until {purchase.worthless_on}"
-    }
+    :purchase(purchase) => purchase_text(purchase)
+    :opt_out(choice) => opt_out_text(choice)
+    :opt_in(choice) => "{choice.person} opts into {choice.item}"
   }
 
   "{event.date}: {what}"
@@ -71,5 +69,18 @@ fn event_text(event: Event) -> Text {
 fn move_text(move: Move) -> Text {
   leaving = move.leavers.map(person => "{person} moves out")
   arriving = move.arrivals.map(arrival => "{arrival.person} moves into room {arrival.room}")
-  (leaving + arriving).join(", ")
+  (leaving + arriving + move.opt_outs.map(choice => opt_out_text(choice))).join(", ")
 }
+
+fn purchase_text(purchase: Purchase) -> Text {
+  var text = "{purchase.item} bought {receipt_text(purchase.receipt)}"
+  text.add(", to last until {purchase.worthless_on}")
+  if not purchase.without.is_empty() { text.add(", without {purchase.without.join(" and ")}") }
+  text
+}
+
+fn receipt_text(receipt: Receipt) -> Text {
+  "for {euros(receipt.price)} €, paid by {receipt.payers.join(" and ")}"
+}
+
+fn opt_out_text(choice: Choice) -> Text { "{choice.person} opts out of {choice.item}" }
