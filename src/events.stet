@@ -4,7 +4,13 @@ import ./money { Price }
 
 pub data Event { date: time.Date, change: Change }
 
-pub type Change = move(Move) | purchase(Purchase) | opt_out(Choice) | opt_in(Choice)
+pub type Change =
+  | move(Move)
+  | purchase(Purchase)
+  | repair(Repair)
+  | breakage(Breakage)
+  | opt_out(Choice)
+  | opt_in(Choice)
 
 // Everyone who leaves or arrives on one day, so that a newcomer can pay the leaver directly.
 pub data Move {
@@ -24,6 +30,16 @@ pub data Purchase {
   worthless_on: time.Date,
   without: List<Text> = [],
 }
+
+pub data Repair { item: Text, receipt: Receipt, kind: RepairKind }
+
+pub type RepairKind =
+  | upkeep  // The owners bear the cost, and the item's value stays as it was.
+  | improvement(worthless_on: time.Date)  // They bear it, and it adds to the value.
+  | damage(culprit: Text)  // One person bears it.
+
+// The item is beyond repair. A culprit owes its owners what it was worth.
+pub data Breakage { item: Text, culprit: Text? }
 
 // The payers put up equal parts of the price.
 pub data Receipt { price: Price, payers: List<Text> } where payers.size >= 1

@@ -98,6 +98,7 @@ fn why(posting: Posting, date: time.Date) -> Text {
   deed = match posting.cause.reason {
     :paid(bill) => "paid {bill_text(bill)}"
     :shared(bill) => "bears {bill_text(bill)}"
+    :suffered(bill) => "is owed {bill_text(bill)}"
     :traded(trade) => "{trade_text(trade)} of its value of {euros(trade.value)}"
   }
 

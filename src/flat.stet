@@ -1,6 +1,6 @@
 // The flat at one point in its history: who lives in which room, and what they own.
 import time
-import ./events { Change, Choice, Event, Move, Purchase, Receipt, refusal }
+import ./events { Breakage, Change, Choice, Event, Move, Purchase, Receipt, Repair, refusal }
 import ./item { Item, Outlay }
 import ./postings { Posting, total }
 
@@ -31,7 +31,7 @@ spec fn states(change: Change, opt_out: Choice) -> Bool {
     :move(move) => move.opt_outs.has(opt_out)
     :purchase(purchase) => purchase.item == opt_out.item and purchase.without.has(opt_out.person)
     :opt_out(choice) => choice == opt_out
-    :opt_in(_) => false
+    :repair(_) | :breakage(_) | :opt_in(_) => false
   }
 }
 
@@ -52,6 +52,8 @@ pub fn Flat.apply(edit self, event: Event) -> List<Posting> {
   match event.change {
     :move(move) => @move(move, event.date)
     :purchase(purchase) => @buy(purchase, event.date)
+    :repair(repair) => @repair(repair, event.date)
+    :breakage(breakage) => @write_off(breakage, event.date)
     :opt_out(choice) => @opt_out(choice, event.date)
     :opt_in(choice) => @opt_in(choice, event.date)
   }
@@ -94,8 +96,43 @@ fn Flat.buy(edit self, purchase: Purchase, date: time.Date) -> List<Posting> {
   if owners.is_empty() { fail refusal("nobody is here to share {name} on {date}") }
 
   item = Item(name, owners, Outlay { price: receipt.price, made_on: date, worthless_on })
-  postings = item.share_bill(:purchase, receipt.price, receipt.payers, date)
+  postings = item.share_bill(:purchase, receipt, owners, date)
   @items.push(item)
+  postings
+}
+
+fn Flat.repair(edit self, repair: Repair, date: time.Date) -> List<Posting> {
+  Repair { item: name, receipt, kind } = repair
+  at = @find_unbroken_item(name, date)
+  @check_payers(receipt, date)
+  if kind is :damage(culprit) {
+    @check_culprit(culprit, name, date)
+    return @items[at].share_bill(:repair, receipt, [culprit], date)
+  }
+
+  // Owners who have left or opted out, and are only waiting for a buyer, pay for nothing more.
+  users = @users_of(name)
+  edit item = @items[at]
+  if not item.owners.all(owner => users.has(owner)) {
+    fail refusal("nobody is here to share {name} on {date}")
+  }
+
+  if kind is :improvement(worthless_on) {
+    item.improve(Outlay { price: receipt.price, made_on: date, worthless_on })
+  }
+
+  item.share_bill(:repair, receipt, item.owners, date)
+}
+
+fn Flat.write_off(edit self, breakage: Breakage, date: time.Date) -> List<Posting> {
+  at = @find_unbroken_item(breakage.item, date)
+  var postings = List<Posting>()
+  if breakage.culprit is some(culprit) {
+    @check_culprit(culprit, breakage.item, date)
+    postings = @items[at].compensation(culprit, date)
+  }
+
+  @items[at].write_off(date)
   postings
 }
 
@@ -142,6 +179,22 @@ pub fn Flat.users_of(self, item: Str) -> List<Text> {
 fn Flat.find_item(self, name: Str, date: time.Date) -> Int {
   @items.find_where(item => item.name == name)
     else fail refusal("there's no item called {name} on {date}")
+}
+
+fn Flat.find_unbroken_item(self, name: Str, date: time.Date) -> Int {
+  at = @find_item(name, date)
+  if @items[at].broken_on is some(broken_on) {
+    fail refusal("{name} broke beyond repair on {broken_on}")
+  }
+
+  at
+}
+
+fn Flat.check_culprit(self, person: Str, item: Str, date: time.Date) {
+  @check_resident(person, date)
+  if @opt_outs.has(Choice { person, item }) {
+    fail refusal("{person} opted out of {item}, and can't be charged for it")
+  }
 }
 
 fn Flat.check_choice(self, choice: Choice, date: time.Date) {

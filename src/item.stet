@@ -1,5 +1,6 @@
 // One jointly owned thing: who owns it, what it's worth, and who owes what when that changes.
 import time
+import ./events { Receipt }
 import ./money { Price }
 import ./postings { Bill, BillKind, Cause, Posting, Reason, Trade, charges_only, total }
 
@@ -15,7 +16,12 @@ fn Outlay.value_on(self, date: time.Date) -> Int {
 }
 
 // The owners have equal shares. Their order decides who gets the odd cents.
-pub type Item { pub readonly name: Text, pub readonly owners: List<Text>, outlays: List<Outlay> }
+pub type Item {
+  pub readonly name: Text,
+  pub readonly owners: List<Text>,
+  pub readonly broken_on: time.Date? = none,
+  outlays: List<Outlay>,
+}
   claim @owners.size >= 1
 
 // One owner's share, which is 1/`out_of` of the item and is worth `cents`.
@@ -42,25 +48,47 @@ pub fn Item.shares_on(self, date: time.Date) -> List<Share> {
   share_out(@value_on(date), @owners)
 }
 
-// The owners bear a bill in equal parts, and the payers, who put up equal parts, get theirs back.
+// The bearers share a bill equally, and the payers, who put up equal parts, get theirs back.
 pub fn Item.share_bill(
   self,
   kind: BillKind,
-  price: Price,
-  payers: [Text],
+  receipt: Receipt,
+  bearers: [Text],
   date: time.Date,
 ) -> List<Posting> {
-  require payers.size >= 1
+  require bearers.size >= 1
   claim total(result) == 0
-  claim charges_only(result, @name, @owners)
+  claim charges_only(result, @name, bearers)
 
+  Receipt { price, payers } = receipt
   paid = Reason.paid(Bill { kind, cents: price, people: payers.size })
-  shared = Reason.shared(Bill { kind, cents: price, people: @owners.size })
-  credits = share_out(price, seated_like(@owners, payers))
+  shared = Reason.shared(Bill { kind, cents: price, people: bearers.size })
+  credits = share_out(price, seated_like(bearers, payers))
     .map(share => @posting(share.person, date, paid, share.cents))
   charges =
-    share_out(price, @owners).map(share => @posting(share.person, date, shared, -share.cents))
+    share_out(price, bearers).map(share => @posting(share.person, date, shared, -share.cents))
   credits + charges
+}
+
+// The culprit pays each owner what their share is worth.
+pub fn Item.compensation(self, culprit: Str, date: time.Date) -> List<Posting> {
+  claim total(result) == 0
+  claim charges_only(result, @name, [culprit])
+
+  value = @value_on(date)
+  shared = Reason.shared(Bill { kind: :damage, cents: value, people: 1 })
+  suffered = Reason.suffered(Bill { kind: :damage, cents: value, people: @owners.size })
+  var postings =
+    share_out(value, @owners).map(share => @posting(share.person, date, suffered, share.cents))
+  postings.push(@posting(culprit, date, shared, -value))
+  postings
+}
+
+pub fn Item.improve(edit self, outlay: Outlay) { @outlays.push(outlay) }
+
+pub fn Item.write_off(edit self, date: time.Date) {
+  @outlays.clear()
+  @broken_on = date
 }
 
 // Passes the item to the people who now use it, at that day's value. If there are none, its

@@ -6,6 +6,13 @@ fn washer(price: Price) -> Item {
   Item("washer", ["Anna", "Ben", "Cem", "Dora"], outlay)
 }
 
+fn purchase_totals(payers: [Text]) -> Text {
+  item = washer(48_001)
+  totals(
+    item.share_bill(:purchase, Receipt { price: 48_001, payers }, item.owners, day("2021-01-01"))
+  )
+}
+
 test "value falls in a straight line, and stays at nothing" {
   item = washer(48_000)
   expect item.value_on(day("2021-01-01")) == 48_000
@@ -15,14 +22,11 @@ test "value falls in a straight line, and stays at nothing" {
 }
 
 test "the owners pay back whoever paid" {
-  postings = washer(48_001).share_bill(:purchase, 48_001, ["Ben"], day("2021-01-01"))
-  expect totals(postings) == "Anna -12001, Ben 36001, Cem -12000, Dora -12000"
+  expect purchase_totals(["Ben"]) == "Anna -12001, Ben 36001, Cem -12000, Dora -12000"
 }
 
 test "owners who all chipped in owe nothing, in whatever order they're named" {
-  payers: List<Text> = ["Dora", "Cem", "Anna", "Ben"]
-  postings = washer(48_001).share_bill(:purchase, 48_001, payers, day("2021-01-01"))
-  expect totals(postings) == "Anna 0, Ben 0, Cem 0, Dora 0"
+  expect purchase_totals(["Dora", "Cem", "Anna", "Ben"]) == "Anna 0, Ben 0, Cem 0, Dora 0"
 }
 
 test "a newcomer buys the leaver's share, and nobody else gains or loses a cent" {

@@ -17,6 +17,11 @@ fn run(path: Path, command: Command) -> Text {
     :buy(item, price, buy) => record(path, buy.on, (edit names, date) => {
       recording.purchase(edit names, item, price, buy, date)
     })
+    :repair(item, price, repair) => record(path, repair.on, (edit names, date) => {
+      recording.repair(edit names, item, price, repair, date)
+    })
+    :broke(item, broke) =>
+      record(path, broke.on, (edit names, _) => { recording.breakage(edit names, item, broke) })
     :opt_out(person, item, opt_out) => record(path, opt_out.on, (edit names, _) => {
       :opt_out(recording.choice(edit names, person, item))
     })

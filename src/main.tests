@@ -201,3 +201,75 @@ test "someone who opted out can lend the money" with scenarios {
     expect printed.contains("In all, Ben gets 300.00 €")
   })
 }
+
+test "a repair is shared, and adds value only if it has a lifespan" with scenarios {
+  with_washer(() => {
+    expect output_of("repair washer 80 --paid-by Cem --on 2021-10-28")
+      .contains("In all, Cem gets 60.00 €")
+    expect output_of("shares --on 2021-10-28").contains("washer, worth 387.00 €")
+
+    _ = output_of("repair washer 365 --paid-by Cem --lasts 1y --on 2021-10-28")
+    expect output_of("shares --on 2021-10-28").contains("washer, worth 752.00 €")
+    expect output_of("shares --on 2021-10-31").contains("washer, worth 748.00 €")
+  })
+}
+
+test "whoever did the damage bears its repair" with scenarios {
+  with_washer(() => {
+    expect output_of("repair washer 80 --paid-by Cem --fault Ben --on 2021-10-28") == """
+      Entry 3, 2021-10-28: washer repaired for 80.00 €, paid by Cem, after damage by Ben
+
+      Settlement 3
+        1. Ben pays Cem 80.00 €
+             washer  80.00  Ben bears all of the 80.00 repair
+      """
+    expect error_of("repair washer 80 --paid-by Cem --fault Ben --lasts 1y", 2).contains("--fault")
+  })
+}
+
+test "a broken item is worth nothing at the next move" with scenarios {
+  with_washer(() => {
+    expect output_of("broke washer --on 2021-10-28").ends_with("Nothing to pay.")
+    expect output_of("move --on 2021-11-01 --out Dora --in Emil=4").ends_with("Nothing to pay.")
+    expect output_of("shares --on 2021-11-01").ends_with("washer, broken on 2021-10-28")
+    expect error_of(
+      each("broke washer --on 2021-11-01", "repair washer 5 --paid-by Ben --on 2021-11-01")
+    ) == "washer broke beyond repair on 2021-10-28"
+  })
+}
+
+test "whoever broke an item owes the others their shares" with scenarios {
+  with_washer(() => {
+    expect output_of("broke washer --fault Ben --on 2021-10-28").ends_with("""
+      3. Ben pays Dora 96.75 €
+             washer  96.75  Dora is owed 1/4 of the 387.00 damage
+        In all, Ben pays 290.25 €
+             washer  -96.75  Ben is owed 1/4 of the 387.00 damage
+             washer  387.00  Ben bears all of the 387.00 damage
+      """)
+  })
+}
+
+test "someone who opted out isn't charged for a repair or a breakage" with scenarios {
+  with_washer(() => {
+    _ = output_of("opt-out Ben washer --on 2021-06-01")
+    expect not output_of("repair washer 90 --paid-by Cem --on 2021-10-28").contains("Ben")
+    expect error_of(
+      each("broke washer --fault Ben", "repair washer 5 --paid-by Cem --fault Ben")
+        + " --on 2022-01-01"
+    ) == "Ben opted out of washer, and can't be charged for it"
+
+    _ = output_of("move --on 2022-01-01 --out Anna --out Cem --out Dora")
+    expect error_of("repair washer 90 --paid-by Ben --on 2022-02-01")
+      == "nobody is here to share washer on 2022-02-01"
+  })
+}
+
+test "a repair bill that turns up later is for those who lived here then" with scenarios {
+  with_washer(() => {
+    _ = output_of("move --on 2021-10-28 --out Dora --in Emil=4")
+    printed = output_of("repair washer 80 --paid-by Cem --on 2021-06-01")
+    expect printed.contains("Correction 4") and printed.contains("Dora pays Cem 20.00 €")
+    expect not printed.contains("Emil")
+  })
+}

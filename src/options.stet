@@ -12,6 +12,8 @@ pub data Options {
 pub type Command =
   | move(MoveOptions)  // record who moves out and in on one day
   | buy(item: Text, price: Amount, BuyOptions)  // record a shared purchase, in euros
+  | repair(item: Text, price: Amount, RepairOptions)  // record a repair, in euros
+  | broke(item: Text, BrokeOptions)  // record that an item is beyond repair, or gone
   | opt_out(name: Text, item: Text, ChoiceOptions)  // sell someone's share of an item to the others
   | opt_in(name: Text, item: Text, ChoiceOptions)  // buy into an item after opting out of it
   | shares(SharesOptions)  // print the rooms, and who owns how much of each item
@@ -30,6 +32,20 @@ pub data BuyOptions {
   without: List<Text>,                        // someone who wants no share of it
   lasts: Lifespan = Lifespan { months: 60 },  // how long until it's worth nothing, as 8y or 18m
   on: time.Date?,                             // the day, as YYYY-MM-DD (default: today)
+}
+
+pub data RepairOptions {
+  payers: Payers,    // who put up the money (repeat it for equal parts)
+  lasts: Lifespan?,  // add the price to the item's value, for this long
+  fault: Text?,      // who did the damage, and bears the whole price
+  on: time.Date?,    // the day, as YYYY-MM-DD (default: today)
+}
+  where lasts is none or fault is none,
+    "mending someone's damage adds no value, so --fault can't have --lasts"
+
+pub data BrokeOptions {
+  fault: Text?,    // who did the damage, and owes the others for their shares
+  on: time.Date?,  // the day, as YYYY-MM-DD (default: today)
 }
 
 pub data ChoiceOptions {
@@ -58,6 +74,11 @@ pub BuyOptions is cli.Cli {
   on as "--on DATE"
 }
 
+pub RepairOptions is cli.Cli {
+  payers as "--paid-by NAME", lasts as "--lasts TIME", fault as "--fault NAME", on as "--on DATE"
+}
+
+pub BrokeOptions is cli.Cli { fault as "--fault NAME", on as "--on DATE" }
 pub ChoiceOptions is cli.Cli { on as "--on DATE" }
 pub SharesOptions is cli.Cli { on as "--on DATE" }
 

@@ -1,9 +1,11 @@
 // Turns what was typed into the change that it describes.
 import time
 import ./book { Book }
-import ./events { Arrival, Change, Choice, Move, Purchase, Receipt, refusal }
+import ./events {
+  Arrival, Breakage, Change, Choice, Move, Purchase, Receipt, Repair, RepairKind, refusal,
+}
 import ./names { Spellings }
-import ./options { Amount, BuyOptions, Lifespan, MoveOptions, Payers }
+import ./options { Amount, BrokeOptions, BuyOptions, Lifespan, MoveOptions, Payers, RepairOptions }
 
 // The spellings that the book already has. Each kind of name has its own.
 pub type Names { people: Spellings, rooms: Spellings, items: Spellings }
@@ -49,6 +51,31 @@ pub fn purchase(
     worthless_on: end_of(options.lasts, date),
     without: options.without.map(person => names.people.spell(person)),
   })
+}
+
+pub fn repair(
+  edit names: Names,
+  item: Str,
+  price: Amount,
+  options: RepairOptions,
+  date: time.Date,
+) -> Change {
+  kind: RepairKind = match (options.fault, options.lasts) {
+    (some(culprit), _) => :damage(names.people.spell(culprit))
+    (none, some(lifespan)) => :improvement(end_of(lifespan, date))
+    (none, none) => :upkeep
+  }
+
+  :repair(Repair {
+    item: names.items.spell(item),
+    receipt: receipt(edit names, price, options.payers),
+    kind,
+  })
+}
+
+pub fn breakage(edit names: Names, item: Str, options: BrokeOptions) -> Change {
+  culprit = options.fault.map(person => names.people.spell(person))
+  :breakage(Breakage { item: names.items.spell(item), culprit })
 }
 
 fn receipt(edit names: Names, price: Amount, payers: Payers) -> Receipt {

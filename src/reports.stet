@@ -2,7 +2,7 @@
 import time
 import unicode
 import ./book { Book }
-import ./events { Choice, Event, Move, Purchase, Receipt }
+import ./events { Breakage, Choice, Event, Move, Purchase, Receipt, Repair }
 import ./explain
 import ./flat { Flat }
 import ./item { Item }
@@ -37,6 +37,8 @@ pub fn shares_text(book: Book, date: time.Date) -> Text {
 }
 
 fn item_text(flat: Flat, item: Item, date: time.Date) -> Text {
+  if item.broken_on is some(broken_on) { return "{item.name}, broken on {broken_on}\n" }
+
   users = flat.users_of(item.name)
   var rows = List<List<Text>>()
   for share in item.shares_on(date) {
@@ -59,6 +61,8 @@ fn event_text(event: Event) -> Text {
   what = match event.change {
     :move(move) => move_text(move)
     :purchase(purchase) => purchase_text(purchase)
+    :repair(repair) => repair_text(repair)
+    :breakage(breakage) => breakage_text(breakage)
     :opt_out(choice) => opt_out_text(choice)
     :opt_in(choice) => "{choice.person} opts into {choice.item}"
   }
@@ -77,6 +81,20 @@ fn purchase_text(purchase: Purchase) -> Text {
   text.add(", to last until {purchase.worthless_on}")
   if not purchase.without.is_empty() { text.add(", without {purchase.without.join(" and ")}") }
   text
+}
+
+fn repair_text(repair: Repair) -> Text {
+  text = "{repair.item} repaired {receipt_text(repair.receipt)}"
+  match repair.kind {
+    :upkeep => text
+    :improvement(worthless_on) => "{text}, to last until {worthless_on}"
+    :damage(culprit) => "{text}, after damage by {culprit}"
+  }
+}
+
+fn breakage_text(breakage: Breakage) -> Text {
+  culprit = breakage.culprit else return "{breakage.item} broken"
+  "{breakage.item} broken by {culprit}"
 }
 
 fn receipt_text(receipt: Receipt) -> Text {
