@@ -9,7 +9,15 @@ import ./settlement { Settlement }
 
 pub data Entry { event: Event, settlement: Settlement, is_correction: Bool = false }
 
-pub type Book { pub readonly entries: List<Entry> }
+// An entry's number, and the number of a payment in its settlement.
+pub data PaymentId { entry: Int, payment: Int }
+
+pub type Book { pub readonly entries: List<Entry>, pub readonly paid: Set<PaymentId> = Set() }
+  // A payment that has been marked as paid stays so.
+  claim every method {
+    every id in old @paid { @paid.has(id) }
+  }
+
   // Entries are only ever added, so a settlement never changes.
   claim every method {
     @entries.size >= (old @entries).size
@@ -36,6 +44,24 @@ pub fn Book.record(edit self, event: Event) -> Int {
     earlier.any(fact => fact.event.date > event.date and fact.event.change is :move(_))
   @entries.push(Entry { event, settlement, is_correction })
   number
+}
+
+// Marks one of a settlement's payments as paid, or with none, all of them.
+pub fn Book.mark_paid(edit self, number: Int, payment: Int?) {
+  claim if fails { identical(self, old self) }
+
+  count = @entry(number).settlement.payments.size
+  if count == 0 { fail refusal("entry {number} has nothing to pay") }
+  if payment is some(one) {
+    if not (1 <= one <= count) { fail refusal("settlement {number} has no payment {one}") }
+    @paid.add(PaymentId { entry: number, payment: one })
+  } else {
+    for at in 0..count { @paid.add(PaymentId { entry: number, payment: at + 1 }) }
+  }
+}
+
+pub fn Book.is_paid(self, entry: Int, payment: Int) -> Bool {
+  @paid.has(PaymentId { entry, payment })
 }
 
 pub fn Book.entry(self, number: Int) -> read Entry {

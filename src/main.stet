@@ -28,6 +28,11 @@ fn run(path: Path, command: Command) -> Text {
     :opt_in(person, item, opt_in) => record(path, opt_in.on, (edit names, _) => {
       :opt_in(recording.choice(edit names, person, item))
     })
+    :paid(number, payment) => store.update(path, (edit book) => {
+      book.mark_paid(number, payment)
+      reports.progress_text(book, number)
+    })
+    :owed => reports.owed_text(store.load(path))
     :shares(shares) => reports.shares_text(store.load(path), shares.on else today())
     :log => reports.log_text(store.load(path))
     :show(number) => reports.entry_text(store.load(path), number)

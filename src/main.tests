@@ -273,3 +273,40 @@ test "a repair bill that turns up later is for those who lived here then" with s
     expect not printed.contains("Emil")
   })
 }
+
+test "payments are owed until they're marked as paid" with scenarios {
+  with_washer(() => {
+    _ = output_of("move --on 2021-10-28 --out Dora --in Emil=4")
+    _ = output_of("paid 2 2")
+    expect output_of("owed") == """
+      Settlement 2 (partly paid)
+        1. Ben pays Anna 121.75 €
+        3. Dora pays Anna 121.75 €
+      Settlement 3
+        1. Emil pays Dora 96.75 €
+      """
+    expect output_of("paid 2") == "Settlement 2 (paid)"
+    for _ in 0..2 { expect output_of("paid 3 1") == "Settlement 3 (paid)" }
+    expect output_of("owed") == "Everything is paid."
+  })
+}
+
+test "only a payment that exists can be paid" with scenarios {
+  with_washer(() => {
+    expect error_of("paid 3") == "there's no entry 3"
+    expect error_of("paid 1") == "entry 1 has nothing to pay"
+    payment = each(0, 4)
+    expect error_of("paid 2 {payment}") == "settlement 2 has no payment {payment}"
+  })
+}
+
+test "a paid settlement reads the same after a late receipt" with scenarios {
+  with_washer(() => {
+    _ = output_of("move --on 2021-10-28 --out Dora --in Emil=4")
+    _ = output_of("paid 3")
+    before = output_of("show 3")
+    _ = output_of("repair washer 200 --paid-by Dora --lasts 2y --on 2021-06-01")
+    expect output_of("show 3") == before
+    expect output_of("owed").contains("Correction 4\n")
+  })
+}

@@ -15,8 +15,45 @@ pub fn entry_text(book: Book, number: Int) -> Text {
   settlement = explain.settlement_text(entry.settlement, entry.event.date)
   if entry.settlement.payments.is_empty() { return heading + settlement }
 
-  title = if entry.is_correction { "Correction" } else { "Settlement" }
-  "{heading}{title} {number}\n{explain.indented(settlement, "  ")}"
+  "{heading}{title_text(book, number)}\n{explain.indented(settlement, "  ")}"
+}
+
+// A settlement's title, and what's left to pay of it.
+pub fn progress_text(book: Book, number: Int) -> Text {
+  "{title_text(book, number)}\n{open_payments(book, number).map(line => "  {line}\n").join("")}"
+}
+
+pub fn owed_text(book: Book) -> Text {
+  var text = ""
+  for number in 1..=book.entries.size {
+    if not open_payments(book, number).is_empty() { text.add(progress_text(book, number)) }
+  }
+
+  if text.is_empty() { "Everything is paid.\n" } else { text }
+}
+
+fn title_text(book: Book, number: Int) -> Text {
+  entry = book.entry(number)
+  kind = if entry.is_correction { "Correction" } else { "Settlement" }
+  open_count = open_payments(book, number).size
+  state = if open_count == 0 {
+    " (paid)"
+  } else if open_count < entry.settlement.payments.size {
+    " (partly paid)"
+  } else {
+    ""
+  }
+
+  "{kind} {number}{state}"
+}
+
+fn open_payments(book: Book, number: Int) -> List<Text> {
+  var lines = List<Text>()
+  for at, payment in book.entry(number).settlement.payments {
+    if not book.is_paid(number, at + 1) { lines.push("{at + 1}. {explain.payment_text(payment)}") }
+  }
+
+  lines
 }
 
 pub fn log_text(book: Book) -> Text {
