@@ -4,24 +4,50 @@ import json { Json }
 import time
 import ./events { Event, Refusal, refusal }
 import ./flat { Flat }
-import ./postings { Posting, total }
+import ./postings { Posting, total, total_for }
 import ./settlement { Settlement }
 
-pub data Entry { event: Event, settlement: Settlement, is_correction: Bool = false }
+// A mistake isn't erased. A later entry names it by its number.
+pub type Action = record(Event) | retract(Int)
 
-// An entry's number, and the number of a payment in its settlement.
-pub data PaymentId { entry: Int, payment: Int }
+pub fn Action.event(self) -> Event? {
+  match self {
+    :record(event) => event
+    :retract(_) => none
+  }
+}
 
-pub type Book { pub readonly entries: List<Entry>, pub readonly paid: Set<PaymentId> = Set() }
-  // A payment that has been marked as paid stays so.
+pub fn Action.cancelled_entry(self) -> Int? {
+  match self {
+    :record(_) => none
+    :retract(number) => number
+  }
+}
+
+pub data Entry {
+  action: Action,
+  settlement: Settlement,
+  is_correction: Bool = false,
+  paid: Set<Int> = Set(),  // The numbers of the payments that have been made, from 1.
+  // It was cancelled before anyone had paid, so its settlement is void.
+  is_withdrawn: Bool = false,
+}
+
+pub type Book { pub readonly entries: List<Entry> }
+  // Entries are only ever added, and no settlement's lines or payments ever change.
   claim every method {
-    every id in old @paid { @paid.has(id) }
+    @entries.size >= (old @entries).size and every at, entry in old @entries {
+      identical(@entries[at].settlement, entry.settlement) and @entries[at].action == entry.action
+    }
   }
 
-  // Entries are only ever added, so a settlement never changes.
+  // What has been paid stays paid, and a settlement that has a paid payment is never withdrawn.
   claim every method {
-    @entries.size >= (old @entries).size
-      and every at, entry in old @entries { identical(@entries[at], entry) }
+    @entries.size >= (old @entries).size and every at, entry in old @entries {
+      every payment in entry.paid {
+        @entries[at].paid.has(payment) and @entries[at].is_withdrawn == entry.is_withdrawn
+      }
+    }
   }
 
 pub Book is Json { is_saved = true }
@@ -31,18 +57,38 @@ data Fact { number: Int, event: Event }
 
 pub fn Book.new() -> Book { Book { entries: [] } }
 
-// Adds an entry, and returns its number. The whole history is worked out again with the event in
-// its place, and the entry's settlement is whatever that changes.
-pub fn Book.record(edit self, event: Event) -> Int {
+// What a person gets in all from the settlements that stand.
+spec fn settled_for(entries: [Entry], person: Text) -> Int {
+  entries.sum(entry => if entry.is_withdrawn {
+    0
+  } else {
+    total_for(entry.settlement.postings, person)
+  })
+}
+
+// Adds an entry, and returns its number. The whole history is worked out again, and the entry's
+// settlement is whatever has changed.
+pub fn Book.add(edit self, action: Action) -> Int {
   claim if fails { identical(self, old self) }
 
+  // However late an entry comes, the settlements add up to what the history calls for.
+  claim if succeeds {
+    every person: Text {
+      settled_for(@entries, person)
+        == total_for(fair_postings((old self).facts_after(action), result), person)
+    }
+  }
+
   number = @entries.size + 1
-  earlier = @facts()
-  fair = fair_postings(earlier + [Fact { number, event }], number)
-  settlement = Settlement.between(@settled_postings(), fair)
-  is_correction =
-    earlier.any(fact => fact.event.date > event.date and fact.event.change is :move(_))
-  @entries.push(Entry { event, settlement, is_correction })
+  facts = @facts_after(action)
+  fair = fair_postings(facts, number)
+  if action.cancelled_entry() is some(cancelled) and @entries[cancelled - 1].paid.is_empty() {
+    @entries[cancelled - 1].is_withdrawn = true
+  }
+
+  settlement = Settlement.between(settled_postings(@entries), fair)
+  is_correction = is_late(action, facts, settlement)
+  @entries.push(Entry { action, settlement, is_correction })
   number
 }
 
@@ -52,21 +98,24 @@ pub fn Book.mark_paid(edit self, number: Int, payment: Int?) {
 
   count = @entry(number).settlement.payments.size
   if count == 0 { fail refusal("entry {number} has nothing to pay") }
+  edit entry = @entries[number - 1]
+  if entry.is_withdrawn { fail refusal("settlement {number} was withdrawn") }
   if payment is some(one) {
     if not (1 <= one <= count) { fail refusal("settlement {number} has no payment {one}") }
-    @paid.add(PaymentId { entry: number, payment: one })
+    entry.paid.add(one)
   } else {
-    for at in 0..count { @paid.add(PaymentId { entry: number, payment: at + 1 }) }
+    for at in 0..count { entry.paid.add(at + 1) }
   }
-}
-
-pub fn Book.is_paid(self, entry: Int, payment: Int) -> Bool {
-  @paid.has(PaymentId { entry, payment })
 }
 
 pub fn Book.entry(self, number: Int) -> read Entry {
   if not (1 <= number <= @entries.size) { fail refusal("there's no entry {number}") }
   @entries[number - 1]
+}
+
+// The number of the entry that cancelled this one.
+pub fn Book.cancelled_by(self, number: Int) -> Int? {
+  @entries.find_where(entry => entry.action.cancelled_entry() == number).map(at => at + 1)
 }
 
 // The flat as it was at the end of a day.
@@ -79,23 +128,55 @@ pub fn Book.flat_on(self, date: time.Date) -> Flat {
   flat
 }
 
-// The flat after every event, even those that are still to come.
-pub fn Book.latest_flat(self) -> Flat { @flat_on(time.Date { year: 9999, month: 12, day: 31 }) }
-
+// The events that count, in the order they were recorded in.
 fn Book.facts(self) -> List<Fact> {
   var facts = List<Fact>()
-  for at, entry in @entries { facts.push(Fact { number: at + 1, event: entry.event }) }
+  for at, entry in @entries { follow(edit facts, entry.action, at + 1) }
   facts
 }
 
-fn Book.settled_postings(self) -> List<Posting> {
+fn Book.facts_after(self, action: Action) -> List<Fact> {
+  if action.cancelled_entry() is some(number) {
+    if @entry(number).action.event() is none {
+      fail refusal("entry {number} is a retraction. To undo it, record the event again")
+    }
+
+    if @cancelled_by(number) is some(later) {
+      fail refusal("entry {number} was already cancelled by entry {later}")
+    }
+  }
+
+  var facts = @facts()
+  follow(edit facts, action, @entries.size + 1)
+  facts
+}
+
+fn follow(edit facts: List<Fact>, action: Action, number: Int) {
+  match action {
+    :record(event) => facts.push(Fact { number, event })
+    :retract(cancelled) => facts.retain(fact => fact.number != cancelled)
+  }
+}
+
+// Whether an entry goes back over something that had been settled.
+fn is_late(action: Action, facts: [Fact], settlement: Settlement) -> Bool {
+  :record(event) = action else return true
+  facts.any(fact => fact.event.date > event.date and fact.event.change is :move(_))
+    or settlement.postings.any(posting => posting.cause.date != event.date)
+}
+
+fn settled_postings(entries: [Entry]) -> List<Posting> {
   claim total(result) == 0
+  claim every person: Text { total_for(result, person) == settled_for(entries, person) }
 
   var postings = List<Posting>()
-  for entry in @entries {
+  for at, entry in entries {
     invariant total(postings) == 0
+    invariant every person: Text {
+      total_for(postings, person) == settled_for(entries[..at], person)
+    }
 
-    postings.extend(entry.settlement.postings)
+    if not entry.is_withdrawn { postings.extend(entry.settlement.postings) }
   }
 
   postings

@@ -1,5 +1,7 @@
 import ./helpers { day, founding, move, purchase, totals }
 
+fn Book.record(edit self, event: Event) -> Int { @add(:record(event)) }
+
 // Anna buys a washer, Emil replaces Dora a year later, and Finn replaces Emil a year after that.
 fn lived_in() -> Book {
   var book = Book.new()

@@ -10,7 +10,7 @@ import ./settlement { Settlement }
 data Line { subject: Text, cents: Int, why: Text }
 
 // Dates are left out of the lines that are about `date` itself.
-pub fn settlement_text(settlement: Settlement, date: time.Date) -> Text {
+pub fn settlement_text(settlement: Settlement, date: time.Date?) -> Text {
   if settlement.payments.is_empty() { return "Nothing to pay.\n" }
 
   var text = "", explained = Set<Text>()
@@ -51,7 +51,7 @@ fn explained_by(payments: [Payment], at: Int) -> Text {
 }
 
 // The person's own items, less their other payments, which leaves this one.
-fn payment_lines(settlement: Settlement, at: Int, person: Str, date: time.Date) -> List<Line> {
+fn payment_lines(settlement: Settlement, at: Int, person: Str, date: time.Date?) -> List<Line> {
   sign = if settlement.payments[at].payer == person { -1 } else { 1 }
   var lines = item_lines(settlement, person, sign, date)
   for other_at, other in settlement.payments {
@@ -63,7 +63,7 @@ fn payment_lines(settlement: Settlement, at: Int, person: Str, date: time.Date) 
   lines
 }
 
-fn account_text(settlement: Settlement, person: Str, date: time.Date) -> Text {
+fn account_text(settlement: Settlement, person: Str, date: time.Date?) -> Text {
   cents = item_lines(settlement, person, 1, date).sum(line => line.cents)
   outcome = match cents.sign() {
     1 => "gets {euros(cents)} €"
@@ -76,7 +76,7 @@ fn account_text(settlement: Settlement, person: Str, date: time.Date) -> Text {
 }
 
 // `sign` is -1 to show what the person owes as positive.
-fn item_lines(settlement: Settlement, person: Str, sign: Int, date: time.Date) -> List<Line> {
+fn item_lines(settlement: Settlement, person: Str, sign: Int, date: time.Date?) -> List<Line> {
   settlement.postings
     .filter(posting => posting.cause.person == person)
     .sorted_by(posting => (posting.cause.item[..], posting.cause.date))
@@ -94,7 +94,7 @@ fn lines_text(lines: [Line]) -> Text {
 
 fn cells(line: Line) -> List<Text> { [line.subject, euros(line.cents), line.why] }
 
-fn why(posting: Posting, date: time.Date) -> Text {
+fn why(posting: Posting, date: time.Date?) -> Text {
   deed = match posting.cause.reason {
     :paid(bill) => "paid {bill_text(bill)}"
     :shared(bill) => "bears {bill_text(bill)}"

@@ -5,12 +5,12 @@ import ./helpers { founding, move, purchase }
 // The text of the last event's settlement, in a flat that has a washer and a sofa.
 fn explained(events: [Event]) -> Text {
   var book = Book.new()
-  _ = book.record(founding())
-  _ = book.record(purchase("2021-01-01", "washer", 48_000, "Anna"))
-  _ = book.record(purchase("2021-01-01", "sofa", 16_000, "Ben"))
-  for event in events { _ = book.record(event) }
+  _ = book.add(:record(founding()))
+  _ = book.add(:record(purchase("2021-01-01", "washer", 48_000, "Anna")))
+  _ = book.add(:record(purchase("2021-01-01", "sofa", 16_000, "Ben")))
+  for event in events { _ = book.add(:record(event)) }
   entry = book.entries[book.entries.size - 1]
-  settlement_text(entry.settlement, entry.event.date).trim_end()
+  settlement_text(entry.settlement, entry.action.event()?.date).trim_end()
 }
 
 test "one newcomer makes one payment" {

@@ -8,7 +8,7 @@ pub type Flat {
   pub readonly room_by_resident: Map<Text, Text> = Map(),
   pub readonly rooms: Set<Text> = Set(),
   pub readonly items: List<Item> = [],
-  pub readonly people: Set<Text> = Set(),  // Everyone who has ever lived here.
+  people: Set<Text> = Set(),  // Everyone who has ever lived here.
   pub readonly opt_outs: Set<Choice> = Set(),
 }
 

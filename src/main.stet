@@ -4,6 +4,7 @@ import io
 import system
 import time
 import zone
+import ./book { Action, Book }
 import ./events { Change, Event, Refusal }
 import ./options { Command, Options }
 import ./recording { Names }
@@ -28,6 +29,8 @@ fn run(path: Path, command: Command) -> Text {
     :opt_in(person, item, opt_in) => record(path, opt_in.on, (edit names, _) => {
       :opt_in(recording.choice(edit names, person, item))
     })
+    :retract(cancelled) =>
+      store.update(path, (edit book) => add_entry(edit book, :retract(cancelled)))
     :paid(number, payment) => store.update(path, (edit book) => {
       book.mark_paid(number, payment)
       reports.progress_text(book, number)
@@ -48,9 +51,13 @@ fn record(
   date = on else today()
   store.update(path, (edit book) => {
     var names = Names.of(book)
-    number = book.record(Event { date, change: draft(edit names, date) })
-    reports.entry_text(book, number)
+    add_entry(edit book, :record(Event { date, change: draft(edit names, date) }))
   })
+}
+
+fn add_entry(edit book: Book, action: Action) -> Text {
+  number = book.add(action)
+  reports.entry_text(book, number)
 }
 
 fn today() -> time.Date { zone.local(system.time_zone()).to_local(Clock.now()).date }

@@ -310,3 +310,42 @@ test "a paid settlement reads the same after a late receipt" with scenarios {
     expect output_of("owed").contains("Correction 4\n")
   })
 }
+
+test "retracting an entry withdraws its settlement if nobody has paid" with scenarios {
+  with_washer(() => {
+    expect output_of("retract 2") == """
+      Entry 3, retracts entry 2
+
+      Settlement 2 is withdrawn, since none of it was marked as paid.
+      Anyone who did pay should be given that money back.
+
+      Nothing to pay.
+      """
+    expect output_of("owed") == "Everything is paid."
+    expect output_of("log").contains("(cancelled by entry 3)\n3  retracts entry 2")
+    expect error_of("paid 2") == "settlement 2 was withdrawn"
+  })
+}
+
+test "retracting an entry leaves a partly paid settlement, and corrects it" with scenarios {
+  with_washer(() => {
+    _ = output_of("paid 2 1")
+    expect output_of("retract 2").contains("""
+      Correction 3
+        1. Anna pays Ben 121.75 €
+             washer  121.75  taken back: Ben bears 1/4 of the 487.00 purchase on 2021-01-01
+      """)
+    expect output_of("owed").starts_with("Settlement 2 (partly paid)\n  2. Cem pays Anna 121.75 €")
+  })
+}
+
+test "an entry can be retracted once, if no other depends on it" with scenarios {
+  with_washer(() => {
+    expect error_of("retract 1")
+      == "that doesn't fit with entry 2: Anna hasn't moved in by 2021-01-01"
+    expect error_of("retract 3") == "there's no entry 3"
+    _ = output_of("retract 2")
+    expect error_of("retract 2") == "entry 2 was already cancelled by entry 3"
+    expect error_of("retract 3").starts_with("entry 3 is a retraction")
+  })
+}

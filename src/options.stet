@@ -16,6 +16,7 @@ pub type Command =
   | broke(item: Text, BrokeOptions)  // record that an item is beyond repair, or gone
   | opt_out(name: Text, item: Text, ChoiceOptions)  // sell someone's share of an item to the others
   | opt_in(name: Text, item: Text, ChoiceOptions)  // buy into an item after opting out of it
+  | retract(entry: Int)  // cancel an entry that was a mistake
   | paid(settlement: Int, payment: Int?)  // mark a settlement, or one payment in it, as paid
   | owed  // list the payments that are still open
   | shares(SharesOptions)  // print the rooms, and who owns how much of each item

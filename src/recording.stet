@@ -10,13 +10,19 @@ import ./options { Amount, BrokeOptions, BuyOptions, Lifespan, MoveOptions, Paye
 // The spellings that the book already has. Each kind of name has its own.
 pub type Names { people: Spellings, rooms: Spellings, items: Spellings }
 
+// Cancelled entries count too, since their settlements may stand.
 pub fn Names.of(book: Book) -> Names {
-  flat = book.latest_flat()
-  Names {
-    people: Spellings.of(flat.people.keys()),
-    rooms: Spellings.of(flat.rooms.keys()),
-    items: Spellings.of(flat.items.map(item => item.name)),
+  var people = List<Text>(), rooms = List<Text>(), items = List<Text>()
+  for event in book.entries.filter_map(entry => entry.action.event()) {
+    if event.change is :move(move) {
+      people.append(move.arrivals.map(arrival => arrival.person))
+      rooms.append(move.arrivals.map(arrival => arrival.room))
+    } else if event.change is :purchase(purchase) {
+      items.push(purchase.item)
+    }
   }
+
+  Names { people: Spellings.of(people), rooms: Spellings.of(rooms), items: Spellings.of(items) }
 }
 
 pub fn move(edit names: Names, options: MoveOptions) -> Change {

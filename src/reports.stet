@@ -1,7 +1,7 @@
 // What the commands print.
 import time
 import unicode
-import ./book { Book }
+import ./book { Book, Entry }
 import ./events { Breakage, Choice, Event, Move, Purchase, Receipt, Repair }
 import ./explain
 import ./flat { Flat }
@@ -11,22 +11,43 @@ import ./money { euros }
 // An entry with its settlement, explained.
 pub fn entry_text(book: Book, number: Int) -> Text {
   entry = book.entry(number)
-  heading = "Entry {number}, {event_text(entry.event)}\n\n"
-  settlement = explain.settlement_text(entry.settlement, entry.event.date)
-  if entry.settlement.payments.is_empty() { return heading + settlement }
+  var text = "Entry {number}, {summary(book, number)}\n\n"
+  if entry.action.cancelled_entry() is some(cancelled) {
+    text.add(withdrawal_text(book, cancelled))
+  }
 
-  "{heading}{title_text(book, number)}\n{explain.indented(settlement, "  ")}"
+  date = entry.action.event().map(event => event.date)
+  settlement = explain.settlement_text(entry.settlement, date)
+  if entry.settlement.payments.is_empty() { return text + settlement }
+  "{text}{title_text(book, number)}\n{explain.indented(settlement, "  ")}"
+}
+
+fn summary(book: Book, number: Int) -> Text {
+  text = match book.entry(number).action {
+    :record(event) => event_text(event)
+    :retract(cancelled) => "retracts entry {cancelled}"
+  }
+
+  later = book.cancelled_by(number) else return text
+  "{text} (cancelled by entry {later})"
+}
+
+fn withdrawal_text(book: Book, number: Int) -> Text {
+  entry = book.entry(number)
+  if not entry.is_withdrawn or entry.settlement.payments.is_empty() { return "" }
+  "Settlement {number} is withdrawn, since none of it was marked as paid.\n"
+    + "Anyone who did pay should be given that money back.\n\n"
 }
 
 // A settlement's title, and what's left to pay of it.
 pub fn progress_text(book: Book, number: Int) -> Text {
-  "{title_text(book, number)}\n{open_payments(book, number).map(line => "  {line}\n").join("")}"
+  "{title_text(book, number)}\n{open_payments(book.entry(number)).map(line => "  {line}\n").join("")}"
 }
 
 pub fn owed_text(book: Book) -> Text {
   var text = ""
   for number in 1..=book.entries.size {
-    if not open_payments(book, number).is_empty() { text.add(progress_text(book, number)) }
+    if not open_payments(book.entry(number)).is_empty() { text.add(progress_text(book, number)) }
   }
 
   if text.is_empty() { "Everything is paid.\n" } else { text }
@@ -35,22 +56,20 @@ pub fn owed_text(book: Book) -> Text {
 fn title_text(book: Book, number: Int) -> Text {
   entry = book.entry(number)
   kind = if entry.is_correction { "Correction" } else { "Settlement" }
-  open_count = open_payments(book, number).size
-  state = if open_count == 0 {
-    " (paid)"
-  } else if open_count < entry.settlement.payments.size {
-    " (partly paid)"
-  } else {
-    ""
-  }
-
-  "{kind} {number}{state}"
+  "{kind} {number}{state_text(entry)}"
 }
 
-fn open_payments(book: Book, number: Int) -> List<Text> {
+fn state_text(entry: Entry) -> Str {
+  if entry.is_withdrawn { return " (withdrawn)" }
+  if entry.paid.is_empty() { return "" }
+  if open_payments(entry).is_empty() { " (paid)" } else { " (partly paid)" }
+}
+
+fn open_payments(entry: Entry) -> List<Text> {
+  if entry.is_withdrawn { return [] }
   var lines = List<Text>()
-  for at, payment in book.entry(number).settlement.payments {
-    if not book.is_paid(number, at + 1) { lines.push("{at + 1}. {explain.payment_text(payment)}") }
+  for at, payment in entry.settlement.payments {
+    if not entry.paid.has(at + 1) { lines.push("{at + 1}. {explain.payment_text(payment)}") }
   }
 
   lines
@@ -58,7 +77,7 @@ fn open_payments(book: Book, number: Int) -> List<Text> {
 
 pub fn log_text(book: Book) -> Text {
   var rows = List<List<Text>>()
-  for at, entry in book.entries { rows.push(["{at + 1}", event_text(entry.event)]) }
+  for number in 1..=book.entries.size { rows.push(["{number}", summary(book, number)]) }
   unicode.format_table(rows, [:right])
 }
 
