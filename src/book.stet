@@ -8,11 +8,11 @@ import ./postings { Posting, total, total_for }
 import ./settlement { Settlement }
 
 // A mistake isn't erased. A later entry names it by its number.
-pub type Action = record(Event) | retract(Int)
+pub type Action = record(Event) | replace(Int, Event) | retract(Int)
 
 pub fn Action.event(self) -> Event? {
   match self {
-    :record(event) => event
+    :record(event) | :replace(_, event) => event
     :retract(_) => none
   }
 }
@@ -20,7 +20,7 @@ pub fn Action.event(self) -> Event? {
 pub fn Action.cancelled_entry(self) -> Int? {
   match self {
     :record(_) => none
-    :retract(number) => number
+    :replace(number, _) | :retract(number) => number
   }
 }
 
@@ -113,6 +113,11 @@ pub fn Book.entry(self, number: Int) -> read Entry {
   @entries[number - 1]
 }
 
+pub fn Book.event(self, number: Int) -> Event {
+  @entry(number).action.event()
+    else fail refusal("entry {number} is a retraction. To undo it, record the event again")
+}
+
 // The number of the entry that cancelled this one.
 pub fn Book.cancelled_by(self, number: Int) -> Int? {
   @entries.find_where(entry => entry.action.cancelled_entry() == number).map(at => at + 1)
@@ -137,10 +142,7 @@ fn Book.facts(self) -> List<Fact> {
 
 fn Book.facts_after(self, action: Action) -> List<Fact> {
   if action.cancelled_entry() is some(number) {
-    if @entry(number).action.event() is none {
-      fail refusal("entry {number} is a retraction. To undo it, record the event again")
-    }
-
+    _ = @event(number)
     if @cancelled_by(number) is some(later) {
       fail refusal("entry {number} was already cancelled by entry {later}")
     }
@@ -154,6 +156,10 @@ fn Book.facts_after(self, action: Action) -> List<Fact> {
 fn follow(edit facts: List<Fact>, action: Action, number: Int) {
   match action {
     :record(event) => facts.push(Fact { number, event })
+    // It takes the old one's place, since later events of the same day may depend on it.
+    :replace(cancelled, event) => for edit fact in facts {
+      if fact.number == cancelled { fact = Fact { number, event } }
+    }
     :retract(cancelled) => facts.retain(fact => fact.number != cancelled)
   }
 }

@@ -14,19 +14,24 @@ import ./store
 // Returns the text to print.
 fn run(path: Path, command: Command) -> Text {
   match command {
-    :move(move) => record(path, move.on, (edit names, _) => recording.move(edit names, move))
-    :buy(item, price, buy) => record(path, buy.on, (edit names, date) => {
+    :move(move) =>
+      record(path, move.on, move.replaces, (edit names, _) => recording.move(edit names, move))
+    :buy(item, price, buy) => record(path, buy.on, buy.replaces, (edit names, date) => {
       recording.purchase(edit names, item, price, buy, date)
     })
-    :repair(item, price, repair) => record(path, repair.on, (edit names, date) => {
+    :repair(item, price, repair) => record(path, repair.on, repair.replaces, (edit names, date) => {
       recording.repair(edit names, item, price, repair, date)
     })
-    :broke(item, broke) =>
-      record(path, broke.on, (edit names, _) => { recording.breakage(edit names, item, broke) })
-    :opt_out(person, item, opt_out) => record(path, opt_out.on, (edit names, _) => {
-      :opt_out(recording.choice(edit names, person, item))
+    :broke(item, broke) => record(path, broke.on, broke.replaces, (edit names, _) => {
+      recording.breakage(edit names, item, broke)
     })
-    :opt_in(person, item, opt_in) => record(path, opt_in.on, (edit names, _) => {
+    :opt_out(person, item, opt_out) => record(
+      path,
+      opt_out.on,
+      opt_out.replaces,
+      (edit names, _) => { :opt_out(recording.choice(edit names, person, item)) },
+    )
+    :opt_in(person, item, opt_in) => record(path, opt_in.on, opt_in.replaces, (edit names, _) => {
       :opt_in(recording.choice(edit names, person, item))
     })
     :retract(cancelled) =>
@@ -46,8 +51,17 @@ fn run(path: Path, command: Command) -> Text {
 fn record(
   path: Path,
   on: time.Date?,
+  replaces: Int?,
   draft: pure fn(edit Names, time.Date) -> Change fails Refusal,
 ) -> Text {
+  if replaces is some(cancelled) {
+    return store.update(path, (edit book) => {
+      date = on else book.event(cancelled).date
+      var names = Names.of(book)
+      add_entry(edit book, :replace(cancelled, Event { date, change: draft(edit names, date) }))
+    })
+  }
+
   date = on else today()
   store.update(path, (edit book) => {
     var names = Names.of(book)

@@ -349,3 +349,29 @@ test "an entry can be retracted once, if no other depends on it" with scenarios 
     expect error_of("retract 3").starts_with("entry 3 is a retraction")
   })
 }
+
+test "a wrong price is replaced, though later entries depend on it" with scenarios {
+  with_washer(() => {
+    _ = output_of("repair washer 40 --paid-by Ben --on 2021-01-01")
+    _ = output_of("move --on 2021-10-28 --out Dora --in Emil=4")
+    _ = output_of("paid 4")
+    printed = output_of("buy washer 974 --paid-by Anna --lasts 4y --replaces 2")
+    expect printed.starts_with("Entry 5, 2021-01-01: washer bought for 974.00 €")
+    expect printed.contains("""
+      4. Emil pays Anna 96.75 €
+             washer  -96.75  taken back: Emil buys 1/4 of its value of 387.00 on 2021-10-28
+             washer  193.50  Emil buys 1/4 of its value of 774.00 on 2021-10-28
+      """)
+    expect output_of("show 2").contains("Settlement 2 (withdrawn)")
+    expect error_of("broke washer --replaces 2") == "entry 2 was already cancelled by entry 5"
+  })
+}
+
+test "a paid move whose date was wrong is corrected by the difference" with scenarios {
+  with_washer(() => {
+    _ = output_of("move --on 2021-10-28 --out Dora --in Emil=4")
+    _ = output_of("paid 3")
+    printed = output_of("move --on 2021-10-31 --out Dora --in Emil=4 --replaces 3")
+    expect printed.contains("Correction 4\n  1. Dora pays Emil 0.25 €\n")
+  })
+}

@@ -28,13 +28,15 @@ pub data MoveOptions {
   arrivals: List<(Text, Text)>,  // someone who moves in, and their room
   opt_outs: List<(Text, Text)>,  // an item that a newcomer wants no share of
   on: time.Date?,                // the day, as YYYY-MM-DD (default: today)
+  replaces: Int?,                // the entry that this puts right, and whose day it keeps
 } where leavers.size + arrivals.size > 0, "a move needs --out or --in"
 
 pub data BuyOptions {
-  payers: Payers,                             // who put up the money (repeat it for equal parts)
-  without: List<Text>,                        // someone who wants no share of it
+  payers: Payers,  // who put up the money (repeat it for equal parts)
+  without: List<Text>,  // someone who wants no share of it
   lasts: Lifespan = Lifespan { months: 60 },  // how long until it's worth nothing, as 8y or 18m
-  on: time.Date?,                             // the day, as YYYY-MM-DD (default: today)
+  on: time.Date?,  // the day, as YYYY-MM-DD (default: today)
+  replaces: Int?,  // the entry that this puts right, and whose day it keeps
 }
 
 pub data RepairOptions {
@@ -42,6 +44,7 @@ pub data RepairOptions {
   lasts: Lifespan?,  // add the price to the item's value, for this long
   fault: Text?,      // who did the damage, and bears the whole price
   on: time.Date?,    // the day, as YYYY-MM-DD (default: today)
+  replaces: Int?,    // the entry that this puts right, and whose day it keeps
 }
   where lasts is none or fault is none,
     "mending someone's damage adds no value, so --fault can't have --lasts"
@@ -49,10 +52,12 @@ pub data RepairOptions {
 pub data BrokeOptions {
   fault: Text?,    // who did the damage, and owes the others for their shares
   on: time.Date?,  // the day, as YYYY-MM-DD (default: today)
+  replaces: Int?,  // the entry that this puts right, and whose day it keeps
 }
 
 pub data ChoiceOptions {
   on: time.Date?,  // the day, as YYYY-MM-DD (default: today)
+  replaces: Int?,  // the entry that this puts right, and whose day it keeps
 }
 
 pub data SharesOptions {
@@ -67,22 +72,31 @@ pub MoveOptions is cli.Cli {
   leavers as "--out NAME",
   arrivals as "--in NAME=ROOM",
   opt_outs as "--opt-out NAME=ITEM",
-  on as "--on DATE"
+  on as "--on DATE",
+  replaces as "--replaces ENTRY"
 }
 
 pub BuyOptions is cli.Cli {
   payers as "--paid-by NAME",
   without as "--without NAME",
   lasts as "--lasts TIME",
-  on as "--on DATE"
+  on as "--on DATE",
+  replaces as "--replaces ENTRY"
 }
 
 pub RepairOptions is cli.Cli {
-  payers as "--paid-by NAME", lasts as "--lasts TIME", fault as "--fault NAME", on as "--on DATE"
+  payers as "--paid-by NAME",
+  lasts as "--lasts TIME",
+  fault as "--fault NAME",
+  on as "--on DATE",
+  replaces as "--replaces ENTRY"
 }
 
-pub BrokeOptions is cli.Cli { fault as "--fault NAME", on as "--on DATE" }
-pub ChoiceOptions is cli.Cli { on as "--on DATE" }
+pub BrokeOptions is cli.Cli {
+  fault as "--fault NAME", on as "--on DATE", replaces as "--replaces ENTRY"
+}
+
+pub ChoiceOptions is cli.Cli { on as "--on DATE", replaces as "--replaces ENTRY" }
 pub SharesOptions is cli.Cli { on as "--on DATE" }
 
 pub data Amount { cents: Price }

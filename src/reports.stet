@@ -25,6 +25,7 @@ pub fn entry_text(book: Book, number: Int) -> Text {
 fn summary(book: Book, number: Int) -> Text {
   text = match book.entry(number).action {
     :record(event) => event_text(event)
+    :replace(cancelled, event) => "{event_text(event)}, in place of entry {cancelled}"
     :retract(cancelled) => "retracts entry {cancelled}"
   }
 
