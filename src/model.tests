@@ -3,11 +3,15 @@
 // The model has no buy-ins or payouts. It lives through the days, and charges each one's loss of
 // value to that day's owners. Everything is worthless by the last day, so a person's payments have
 // to come to what they put up, less what they used.
+import json
 import time
 import ./book { Action, Book }
 import ./events {
   Arrival, Breakage, Change, Choice, Event, Move, Purchase, Receipt, Repair, RepairKind,
 }
+import ./explain
+import ./money { Price }
+import ./settlement { Settlement }
 
 type Person = anna | ben | cem | dora
 type Thing = washer | sofa
@@ -145,7 +149,7 @@ fn fair_totals(lines: [Line]) -> List<Int>? {
 
 fn date_of(day: Int) -> time.Date { time.Date.from_day_number(time.DayNumber(18_000 + day)) }
 
-fn event_of(day: Day, deed: Deed, cents: Int) -> Event {
+fn event_of(day: Day, deed: Deed, cents: Price) -> Event {
   end = date_of(day + life)
   change: Change = match deed {
     :swap(leaver, newcomer, skips) => {
@@ -184,7 +188,9 @@ fn choice(person: Person, thing: Thing) -> Choice {
   Choice { person: person.name, item: thing.name }
 }
 
-fn receipt(cents: Int, payer: Person) -> Receipt { Receipt { price: cents, payers: [payer.name] } }
+fn receipt(cents: Price, payer: Person) -> Receipt {
+  Receipt { price: cents, payers: [payer.name] }
+}
 
 fn repair(thing: Thing, receipt: Receipt, kind: RepairKind) -> Change {
   :repair(Repair { item: thing.name, receipt, kind })
@@ -198,7 +204,7 @@ const opening: List<Step> = [
 ]
 
 // Takes a step in the book, and returns whether it was accepted.
-fn take_step(edit book: Book, step: Step, cents: Int) -> Bool {
+fn take_step(edit book: Book, step: Step, cents: Price) -> Bool {
   action: Action = match step {
     :record(day, deed) => :record(event_of(day, deed, cents))
     :replace(back, day, deed) => :replace(book.entries.size - back, event_of(day, deed, cents))
@@ -251,5 +257,98 @@ test "everyone ends up paying for just what they used" (steps: List<Step>) {
     expect is_accepted == (proposed is some(after) and fair_totals(after) is not none)
     if is_accepted and proposed is some(after) { lines = after }
     expect fair_totals(lines) == paid_out(book)
+  }
+}
+
+// The rest of the tests take any price, so cents are rounded.
+
+fn book_after(steps: [Step], cents: Price) -> Book {
+  var book = Book.new()
+  for step in opening + steps { _ = take_step(edit book, step, cents) }
+  book
+}
+
+fn cents_in(word: Str) -> Int {
+  word.replace(".", "").to_int() else panic("that's an amount")
+}
+
+// Reads the printed text, in which the lines under each amount have to add up to it.
+fn check_explanation(settlement: Settlement) {
+  if settlement.payments.is_empty() { return }
+  var left = 0
+  for line in explain.settlement_text(settlement, none).lines() {
+    words = line.words().list()
+    if line.starts_with(" ") {
+      left -= cents_in(words[if words[0] == "payment" { 2 } else { 1 }])
+    } else {
+      expect left == 0
+      left = if line.ends_with("is even") { 0 } else { cents_in(words[words.size - 2]) }
+    }
+  }
+
+  expect left == 0
+}
+
+test "each item sums to zero, and each payment to its lines" (steps: List<Step>, cents: Price) {
+  for entry in book_after(steps, cents).entries {
+    for thing in Thing.all {
+      postings = entry.settlement.postings.filter(posting => posting.cause.item == thing.name)
+      expect postings.sum(posting => posting.cents) == 0
+    }
+
+    check_explanation(entry.settlement)
+  }
+}
+
+test "a saved book reads back the same" (steps: List<Step>, cents: Price) {
+  book = book_after(steps, cents)
+  expect json.decode_saved<Book>(json.encode(book)) == book
+}
+
+test "a late receipt concerns only its payer and those who have owned the item" (
+  steps: List<Step>,
+  cents: Price,
+  day: Day,
+  adds_value: Bool,
+) {
+  var book = book_after(steps, cents)
+  before = copy book.entries
+  if not take_step(edit book, :record(day, :mend(:washer, :anna, adds_value)), cents) { return }
+  expect book.entries[..before.size] == before
+
+  var concerned = Set.of<Text>(["anna"])
+  for item in book.flat_on(date_of(day)).items {
+    if item.name == "washer" { concerned.extend(item.owners) }
+  }
+
+  // Added value also raises the price for whoever buys in afterward, even for part of a day.
+  for event in before.filter_map(entry => entry.action.event()) {
+    if not adds_value or event.date <= date_of(day) { continue }
+    if event.change is :move(move) {
+      concerned.extend(move.arrivals.map(arrival => arrival.person))
+    }
+
+    if event.change is :opt_in(choice) { concerned.add(choice.person) }
+  }
+
+  for payment in book.entries[before.size].settlement.payments {
+    expect concerned.has(payment.payer) and concerned.has(payment.payee)
+  }
+}
+
+test "someone left out of a purchase never hears of it" (steps: List<Step>, cents: Price) {
+  var book = book_after([:record(0, :buy(:sofa, :anna, :cem))], cents)
+  for step in steps {
+    // Leave out the ways in which Cem would take part after all.
+    if step is :record(_, deed)
+        and not (deed is :opt_in(:cem, :sofa)
+          | :mend(:sofa, :cem, _)
+          | :mend_damage(:sofa, :cem, _)) {
+      _ = take_step(edit book, step, cents)
+    }
+  }
+
+  for posting in book.entries.flat_map(entry => entry.settlement.postings) {
+    expect posting.cause.person != "cem" or posting.cause.item != "sofa"
   }
 }
