@@ -1,5 +1,8 @@
 // These tests run the real main on a simulated machine.
-import server/scenarios { CommandResult, read_file, run_command, write_file }
+import server/scenarios {
+  CommandResult, check_all_or_nothing, check_concurrent, read_file, run_command, start_command,
+  write_file,
+}
 
 fn with_no_book(scene: fn()) { scenarios.run(main, autostart: false, scene) }
 
@@ -373,5 +376,49 @@ test "a paid move whose date was wrong is corrected by the difference" with scen
     _ = output_of("paid 3")
     printed = output_of("move --on 2021-10-31 --out Dora --in Emil=4 --replaces 3")
     expect printed.contains("Correction 4\n  1. Dora pays Emil 0.25 €\n")
+  })
+}
+
+// Each has a date, so that it doesn't matter when it runs.
+table Concurrent | arguments: Str {
+  move           | "move --on 2022-01-01 --out Dora --in Emil=4"
+  repair         | "repair washer 80 --paid-by Ben --on 2021-06-01"
+  paid           | "paid 2"
+  retract        | "retract 2"
+  owed           | "owed"
+}
+
+test "two commands at once act as if one ran after the other" (
+  first: Concurrent,
+  second: Concurrent,
+) with scenarios {
+  set_time_limit(120s)
+  with_washer(() => check_concurrent(first.arguments, second.arguments))
+}
+
+// Running either of these a second time changes nothing, which is what the check expects.
+test "whatever fails, the book is the old one or the new one" with scenarios {
+  set_time_limit(120s)
+  command = each("move --on 2022-01-01 --out Dora --in Emil=4", "paid 2")
+  with_washer(() => check_all_or_nothing(command, reads: ["log", "owed"]))
+}
+
+test "a book whose settlement doesn't sum to zero is refused" with scenarios {
+  with_washer(() => {
+    saved = read_file("flat.json") else panic("the book was saved")
+    write_file(
+      "flat.json",
+      saved.replace(`"cents": -12175`, each(`"cents": -12174`, `"cents": -9223372036854775807`)),
+    )
+    expect error_of("owed", 2).starts_with("the book can't be read: ")
+  })
+}
+
+test "an entry is kept even if nobody reads its output" with scenarios {
+  with_washer(() => {
+    process = start_command("move --on 2022-01-01 --out Dora")
+    process.close_output()
+    expect process.wait_for_exit(1m) == 3
+    expect output_of("show 3").contains("Dora moves out")
   })
 }

@@ -1,0 +1,23 @@
+#!/bin/sh
+# A flat of eight, for thirty years: 120 moves and 120 purchases at the highest price, and then a
+# receipt from its first day.
+set -eu
+
+"$PROGRAM" move --on 2000-01-01 $(for n in 0 1 2 3 4 5 6 7; do echo "--in P$n=$n"; done) > out
+n=0
+for year in $(seq 2000 2029); do
+  for month in 02 05 08 11; do
+    "$PROGRAM" move --on "$year-$month-01" --out "P$n" --in "P$((n + 8))=$((n % 8))" > out
+    [ "$(grep -c ' pays ' out)" -le 1 ]
+    "$PROGRAM" buy "item $n" 1000000000 --paid-by "P$((n + 8))" --lasts 10y --on "$year-$month-02" > out
+    n=$((n + 1))
+  done
+done
+
+"$PROGRAM" buy piano 1000000000 --paid-by P0 --lasts 7999y --on 2000-01-01 > out
+grep -q '^Correction 242$' out
+[ "$(grep -cE '^  [0-9]+\. .* pays P0 ' out)" = 127 ]
+
+"$PROGRAM" shares --on 9999-12-31 > out
+grep -q '^piano, worth 0.00 €$' out
+"$PROGRAM" owed > out
