@@ -15,10 +15,10 @@ pub fn settlement_text(settlement: Settlement, date: time.Date?) -> Text {
 
   var text = "", explained = Set<Text>()
   for at, payment in settlement.payments {
-    person = explained_by(settlement.payments, at)
+    person = explained_by(settlement, payment)
     explained.add(person)
     text.add("{at + 1}. {payment_text(payment)}\n")
-    text.add(lines_text(payment_lines(settlement, at, person, date)))
+    text.add(lines_text(payment_lines(settlement, payment, person, date)))
   }
 
   // Between two people, one account is the other's mirror image.
@@ -42,25 +42,50 @@ pub fn indented(text: Str, indent: Str) -> Text {
   text.lines().map(line => "{indent}{line}\n").join("")
 }
 
-// Of a payment's two people, the one with fewer other payments has the simpler account.
-fn explained_by(payments: [Payment], at: Int) -> Text {
-  Payment { payer, payee, .. } = payments[at]
-  payer_count = payments.count(payment => payment.payer == payer)
-  payee_count = payments.count(payment => payment.payee == payee)
-  if payee_count < payer_count { payee } else { payer }
+// A payment is explained by the payer's account, or by the payee's if that's spread over fewer
+// payments. But the payee's mustn't seem to charge the payer for an item that they have no part in.
+fn explained_by(settlement: Settlement, payment: Payment) -> Text {
+  Payment { payer, payee, cents: _ } = payment
+  is_simpler = settlement.payments.count(other => other.payee == payee)
+    < settlement.payments.count(other => other.payer == payer)
+  if not is_simpler { return payer }
+
+  payer_postings = postings_of(settlement, payer)
+  payer_owes_for_all = postings_of(settlement, payee).all(posting => {
+    payer_postings.filter(own => own.cause.item == posting.cause.item).sum(own => own.cents) < 0
+  })
+
+  if payer_owes_for_all { payee } else { payer }
 }
 
 // The person's own items, less their other payments, which leaves this one.
-fn payment_lines(settlement: Settlement, at: Int, person: Str, date: time.Date?) -> List<Line> {
-  sign = if settlement.payments[at].payer == person { -1 } else { 1 }
-  var lines = item_lines(settlement, person, sign, date)
-  for other_at, other in settlement.payments {
-    if other_at == at or (other.payer != person and other.payee != person) { continue }
-    why = "{other.payer} pays {other.payee}"
-    lines.push(Line { subject: "payment {other_at + 1}", cents: -other.cents, why })
+fn payment_lines(
+  settlement: Settlement,
+  payment: Payment,
+  person: Str,
+  date: time.Date?,
+) -> List<Line> {
+  is_payer = payment.payer == person
+  var lines = item_lines(settlement, person, if is_payer { -1 } else { 1 }, date)
+  others = settlement.payments.filter(other => {
+    other != payment and (other.payer == person or other.payee == person)
+  })
+
+  if not others.is_empty() {
+    why = if is_payer {
+      "{person} pays this to {others.map(other => other.payee).join(", ")}"
+    } else {
+      "{person} gets this from {others.map(other => other.payer).join(", ")}"
+    }
+
+    lines.push(Line { subject: "less", cents: -others.sum(other => other.cents), why })
   }
 
   lines
+}
+
+fn postings_of(settlement: Settlement, person: Str) -> List<Posting> {
+  settlement.postings.filter(posting => posting.cause.person == person)
 }
 
 fn account_text(settlement: Settlement, person: Str, date: time.Date?) -> Text {
@@ -77,8 +102,7 @@ fn account_text(settlement: Settlement, person: Str, date: time.Date?) -> Text {
 
 // `sign` is -1 to show what the person owes as positive.
 fn item_lines(settlement: Settlement, person: Str, sign: Int, date: time.Date?) -> List<Line> {
-  settlement.postings
-    .filter(posting => posting.cause.person == person)
+  postings_of(settlement, person)
     .sorted_by(posting => (posting.cause.item[..], posting.cause.date))
     .map(posting => Line {
       subject: posting.cause.item,

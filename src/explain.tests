@@ -42,9 +42,9 @@ test "a payment's lines allow for the same person's other payments" {
   text = explained([move("2022-01-01", ["Cem", "Dora"], [("Emil", "4")])])
   expect text.contains("""
     4. Emil pays Dora 40.00 €
-         sofa         40.00  Emil buys 1/3 of its value of 120.00
-         washer      120.00  Emil buys 1/3 of its value of 360.00
-         payment 1  -120.00  Emil pays Cem
+         sofa      40.00  Emil buys 1/3 of its value of 120.00
+         washer   120.00  Emil buys 1/3 of its value of 360.00
+         less    -120.00  Emil pays this to Cem
     """)
 }
 

@@ -174,6 +174,22 @@ test "those who stay buy the share of an item that a newcomer opts out of" with 
   })
 }
 
+test "a newcomer's payment never lists an item that they opted out of" with scenarios {
+  with_washer(() => {
+    _ = output_of("buy TV 487 --paid-by Ben --lasts 4y --on 2021-01-01 --without Dora")
+    _ = output_of("buy sofa 243.50 --paid-by Ben --lasts 4y --on 2021-01-01")
+    printed = output_of("move --on 2021-10-28 --out Dora --in Emil=4 --opt-out Emil=sofa")
+    expect printed.contains("""
+      1. Emil pays Dora 145.12 €
+             TV       96.75  Emil buys 1/4 of its value of 387.00
+             washer   96.75  Emil buys 1/4 of its value of 387.00
+             less    -48.38  Emil pays this to Anna, Ben, Cem
+      """)
+    (payments, _) = printed.cut_text("In all")
+    expect payments.count("sofa") == 1  // That's the heading's "Emil opts out of sofa".
+  })
+}
+
 test "someone can opt out, and back in, at the value of the day" with scenarios {
   with_washer(() => {
     expect output_of("opt-out Ben washer --on 2021-10-28").contains("In all, Ben gets 96.75 €")

@@ -279,7 +279,7 @@ fn check_explanation(settlement: Settlement) {
   for line in explain.settlement_text(settlement, none).lines() {
     words = line.words().list()
     if line.starts_with(" ") {
-      left -= cents_in(words[if words[0] == "payment" { 2 } else { 1 }])
+      left -= cents_in(words[1])
     } else {
       expect left == 0
       left = if line.ends_with("is even") { 0 } else { cents_in(words[words.size - 2]) }
@@ -350,5 +350,14 @@ test "someone left out of a purchase never hears of it" (steps: List<Step>, cent
 
   for posting in book.entries.flat_map(entry => entry.settlement.postings) {
     expect posting.cause.person != "cem" or posting.cause.item != "sofa"
+  }
+
+  // Nor is the item listed under a payment of theirs.
+  for entry in book.entries {
+    var is_cem_paying = false
+    for line in explain.settlement_text(entry.settlement, none).lines() {
+      if not line.starts_with(" ") { is_cem_paying = line.contains("cem pays") }
+      expect not (is_cem_paying and line.contains("sofa"))
+    }
   }
 }
