@@ -32,7 +32,7 @@ pub data MoveOptions {
 } where leavers.size + arrivals.size > 0, "a move needs --out or --in"
 
 pub data BuyOptions {
-  payers: Payers,  // who put up the money (repeat it for equal parts)
+  payers: Payers,  // who put up the money, in equal parts
   without: List<Text>,  // someone who wants no share of it
   lasts: Lifespan = Lifespan { months: 60 },  // how long until it's worth nothing, as 8y or 18m
   on: time.Date?,  // the day, as YYYY-MM-DD (default: today)
@@ -40,7 +40,7 @@ pub data BuyOptions {
 }
 
 pub data RepairOptions {
-  payers: Payers,    // who put up the money (repeat it for equal parts)
+  payers: Payers,    // who put up the money, in equal parts
   lasts: Lifespan?,  // add the price to the item's value, for this long
   fault: Text?,      // who did the damage, and bears the whole price
   on: time.Date?,    // the day, as YYYY-MM-DD (default: today)
@@ -64,7 +64,7 @@ pub data SharesOptions {
   on: time.Date?,  // the day, as YYYY-MM-DD (default: today)
 }
 
-pub type Payers = List<Text> where it.size >= 1, "is needed"
+pub type Payers = List<Text> where it.size >= 1, "say who put up the money"
 
 pub Options is cli.Cli { command as "COMMAND" }
 
