@@ -11,6 +11,8 @@ SPEC.md is a short brief. These are the choices that the owner may want to make 
   then still owes their part of a receipt from that time, even if it turns up later.
 - **Does a repair add value?** Only if it's given a lifespan of its own. Otherwise it's upkeep, and
   those who come later pay nothing for it.
+- **What if someone breaks an item that they opted out of?** The spec says that they're never charged
+  for it, so `--fault` is refused, and the flatmates have to settle that among themselves.
 
 ## Rules that must always hold
 1. The shares in every item add up to the whole.
@@ -20,3 +22,29 @@ SPEC.md is a short brief. These are the choices that the owner may want to make 
 5. A receipt found later produces a separate correction among the people it concerned, after which
    everyone has paid what they would have if it had been recorded on time.
 6. An entry is saved whole or not at all, and none is lost when two people record at once.
+
+## Other rules
+- A purchase lasts five years unless `--lasts` says otherwise. Values are rounded down to the cent.
+- Odd cents go to the same places each time, so a one-for-one move costs those who stay nothing.
+- A price is from 0.01 to a billion euros, which keeps sums from overflowing. It has a point or a
+  comma and at most two places, so "1.200" is refused and not read as 1.20.
+- Several `--paid-by` names put up equal parts. A payer has to have moved in by that day, but may
+  have left or opted out.
+- A room holds one person, so a couple gives theirs two names. To change rooms, move out and in in
+  one `move`.
+- If no resident wants an item, or the flat is empty, its last owners keep it until someone does.
+  Meanwhile no repair of it can be recorded.
+- An opt-out lasts until `opt-in`, even if the person moves out and comes back.
+- A correction can take back a payout from someone who has since opted out or left.
+- `broke` is final: the item can't be repaired afterward. For one that was mended, record only the
+  repair.
+- Names ignore case and keep their first spelling. No two items have the same name, even if one is
+  broken.
+- Events of one day count in the order they were recorded in. A date may be in the future.
+- A settlement has its entry's number. It's called a correction if the entry cancels another, is
+  dated before a move, or changes what's due for another day.
+- A late entry leaves unpaid settlements alone too, since someone may have sent the money already.
+- Retracting or replacing an entry withdraws its own settlement if none of that is marked as paid.
+  Otherwise the settlement stands, and the correction undoes it.
+- An entry that would make another impossible is refused, and the message names the other.
+- A payment that's marked as paid can't be unmarked.
