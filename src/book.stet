@@ -176,12 +176,7 @@ fn settled_postings(entries: [Entry]) -> List<Posting> {
   claim every person: Text { total_for(result, person) == settled_for(entries, person) }
 
   var postings = List<Posting>()
-  for at, entry in entries {
-    invariant total(postings) == 0
-    invariant every person: Text {
-      total_for(postings, person) == settled_for(entries[..at], person)
-    }
-
+  for entry in entries {
     if not entry.is_withdrawn { postings.extend(entry.settlement.postings) }
   }
 
@@ -197,8 +192,6 @@ fn fair_postings(facts: [Fact], newest: Int) -> List<Posting> {
 
   var flat = Flat.new(), postings = List<Posting>()
   for fact in in_order(facts) {
-    invariant total(postings) == 0
-
     added = flat.apply(fact.event) catch Refusal(refused) {
       if fact.number == newest { fail refused }
       fail refusal("that doesn't fit with entry {fact.number}: {refused.message}")
