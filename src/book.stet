@@ -4,6 +4,7 @@ import json { Json }
 import time
 import ./events { Event, Refusal, refusal }
 import ./flat { Flat }
+import ./payments { received }
 import ./postings { Posting, total, total_for }
 import ./settlement { Settlement }
 
@@ -76,6 +77,22 @@ pub fn Book.add(edit self, action: Action) -> Int {
     every person: Text {
       settled_for(@entries, person)
         == total_for(fair_postings((old self).facts_after(action), result), person)
+    }
+  }
+
+  // The new entry's payments make up just the difference, among those whose total has changed.
+  claim if succeeds {
+    result == @entries.size and every person: Text {
+      received(@entries[result - 1].settlement.payments, person)
+        == settled_for(@entries, person) - settled_for(@entries[..result - 1], person)
+    }
+  }
+
+  claim if succeeds {
+    every payment in @entries[result - 1].settlement.payments {
+      settled_for(@entries, payment.payer) < settled_for(@entries[..result - 1], payment.payer)
+        and settled_for(@entries, payment.payee)
+          > settled_for(@entries[..result - 1], payment.payee)
     }
   }
 

@@ -26,6 +26,10 @@ pub fn Settlement.between(settled: [Posting], fair: [Posting]) -> Settlement {
       and total_for(fair, payment.payee) > total_for(settled, payment.payee)
   }
 
+  // There are fewer payments than people who get or owe anything.
+  claim result.payments.is_empty()
+    or result.payments.size < balances(result.postings).values().count(cents => cents != 0)
+
   postings = difference(settled, fair)
   Settlement { postings, payments: payments.even_out(balances(postings)) }
 }
