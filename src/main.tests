@@ -430,6 +430,66 @@ test "a book whose settlement doesn't sum to zero is refused" with scenarios {
   })
 }
 
+// Changes the first place where the saved book has `from`, as someone might in an editor. Spaces
+// and line breaks are left out of the text that's searched.
+fn edit_by_hand(from: Str, to: Str) {
+  saved = read_file("flat.json") else panic("the book was saved")
+  packed = saved.words().list().join("")
+  (before, some(after)) = packed.cut_text(from) else panic("the book has the text to change")
+  write_file("flat.json", "{before}{to}{after}")
+}
+
+// Neither reading the book nor changing it may get past the damage.
+fn check_unreadable(reason: Str) {
+  for command in ["owed", "paid 2", "move --on 2022-01-01 --out Dora"] {
+    expect error_of(command, 2) == "the book can't be read: {reason}"
+  }
+}
+
+const bad_payments = `"entries[1].settlement": breaks a rule on "postings" and "payments"`
+const bens_payment = `{"payer":"Ben","payee":"Anna","cents":12175}`
+
+test "a book that was only reformatted is read" with scenarios {
+  with_washer(() => {
+    owed = output_of("owed")
+    edit_by_hand(bens_payment, bens_payment)
+    expect output_of("owed") == owed
+  })
+}
+
+test "a book whose payments don't match its lines is refused" with scenarios {
+  with_washer(() => {
+    edit_by_hand(
+      "{bens_payment},",
+      each(
+        `{"payer":"Ben","payee":"Anna","cents":5},`,
+        `{"payer":"Ben","payee":"Anna","cents":9223372036854775807},`,
+        `{"payer":"Cem","payee":"Anna","cents":12175},`,
+        "{bens_payment},{bens_payment},",
+        "",
+      ),
+    )
+    check_unreadable(bad_payments)
+  })
+}
+
+// Each of these leaves everyone's total as it was.
+test "a book with a payment that goes the wrong way, or nowhere, is refused" with scenarios {
+  with_washer(() => {
+    edit_by_hand(
+      bens_payment,
+      each(
+        `{"payer":"Anna","payee":"Ben","cents":-12175}`,
+        `{"payer":"Ben","payee":"Anna","cents":12176},{"payer":"Ben","payee":"Anna","cents":-1}`,
+        `{"payer":"Ben","payee":"Anna","cents":12175},{"payer":"Ben","payee":"Anna","cents":0}`,
+        `{"payer":"Ben","payee":"Anna","cents":12175},{"payer":"Ben","payee":"Ben","cents":5}`,
+        `{"payer":"Ben","payee":"Eve","cents":12175},{"payer":"Eve","payee":"Anna","cents":12175}`,
+      ),
+    )
+    check_unreadable(bad_payments)
+  })
+}
+
 test "an entry is kept even if nobody reads its output" with scenarios {
   with_washer(() => {
     process = start_command("move --on 2022-01-01 --out Dora")

@@ -4,9 +4,24 @@ import json { Json }
 import ./payments { Payment, received }
 import ./postings { Cause, Posting, total, total_for }
 
+// These claims are also checked whenever a saved settlement is read.
 pub type Settlement { pub readonly postings: List<Posting>, pub readonly payments: List<Payment> }
   // Each settlement sums to zero cents.
-  claim @postings.sum(posting => posting.cents) == 0
+  claim total(@postings) == 0
+
+  // Money only goes from someone who owes it to someone who is owed it.
+  // allow(slow-guard): a settlement has a few hundred lines, even after thirty years.
+  claim every payment in @payments {
+    payment.cents > 0
+      and total_for(@postings, payment.payer) < 0
+      and total_for(@postings, payment.payee) > 0
+  }
+
+  // The payments give each person just what their lines come to.
+  // allow(slow-guard): as above.
+  claim every posting in @postings {
+    received(@payments, posting.cause.person) == total_for(@postings, posting.cause.person)
+  }
 
 pub Settlement is Json
 
