@@ -34,7 +34,30 @@ pub data Entry {
   is_withdrawn: Bool = false,
 }
 
+// The claims that aren't about methods are also checked whenever a saved book is read.
 pub type Book { pub readonly entries: List<Entry> }
+  // Only a payment that exists is marked as paid.
+  // allow(slow-guard): it looks at each mark once.
+  claim every entry in @entries {
+    every payment in entry.paid { 1 <= payment <= entry.settlement.payments.size }
+  }
+
+  // An entry only cancels an earlier event that still counted, and withdraws its settlement unless
+  // some of that has been paid.
+  // allow(slow-guard): a flat makes a few entries a month, and only a cancellation is searched for.
+  claim every at, entry in @entries {
+    if entry.action is :replace(number, _) | :retract(number) {
+      counts(@entries[..at], number)
+        and (@entries[number - 1].is_withdrawn or not @entries[number - 1].paid.is_empty())
+    }
+  }
+
+  // No other settlement is withdrawn.
+  // allow(slow-guard): as above.
+  claim every at, entry in @entries {
+    if entry.is_withdrawn { entry.paid.is_empty() and is_cancelled(@entries, at + 1) }
+  }
+
   // Entries are only ever added, and no settlement's lines or payments ever change.
   claim every method {
     @entries.size >= (old @entries).size and every at, entry in old @entries {
@@ -52,6 +75,21 @@ pub type Book { pub readonly entries: List<Entry> }
   }
 
 pub Book is Json { is_saved = true }
+
+spec fn cancels(action: Action, number: Int) -> Bool {
+  action is :replace(cancelled, _) | :retract(cancelled) and cancelled == number
+}
+
+spec fn is_cancelled(entries: [Entry], number: Int) -> Bool {
+  any entry in entries { cancels(entry.action, number) }
+}
+
+// The entry exists and has an event, and no other has cancelled it.
+spec fn counts(entries: [Entry], number: Int) -> Bool {
+  1 <= number <= entries.size
+    and entries[number - 1].action is not :retract(_)
+    and not is_cancelled(entries, number)
+}
 
 // An event that counts, and the number of the entry that has it.
 data Fact { number: Int, event: Event }

@@ -490,6 +490,60 @@ test "a book with a payment that goes the wrong way, or nowhere, is refused" wit
   })
 }
 
+// The first version of the program saved this. Entry 2 is paid, and replaced by entry 4. Entry 5 is
+// withdrawn, since entry 6 retracts it.
+const first_layout: [u8] = embed "samples/first_layout.json"
+
+fn with_saved_book(scene: fn()) {
+  with_no_book(() => {
+    write_file("flat.json", first_layout)
+    scene()
+  })
+}
+
+test "a book from before the stricter checks is still read" with scenarios {
+  with_saved_book(() => {
+    expect output_of("paid 3") == "Settlement 3 (paid)"
+    expect output_of("owed") == """
+      Correction 4
+        1. Emil pays Anna 193.50 €
+        2. Ben pays Anna 50.00 €
+      """
+  })
+}
+
+const bad_entries = `breaks a rule on "entries"`
+
+test "a book with a paid mark for no payment is refused" with scenarios {
+  with_saved_book(() => {
+    edit_by_hand(`"paid":[1]`, each(`"paid":[1,2]`, `"paid":[0]`, `"paid":[-1]`))
+    check_unreadable(bad_entries)
+  })
+}
+
+test "a book that has withdrawn the wrong settlements is refused" with scenarios {
+  with_saved_book(() => {
+    (from, to) = each(
+      (`"paid":[1],"is_withdrawn":false`, `"paid":[1],"is_withdrawn":true`),
+      (`"paid":[],"is_withdrawn":true`, `"paid":[1],"is_withdrawn":true`),
+      (`"paid":[],"is_withdrawn":true`, `"paid":[],"is_withdrawn":false`),
+      (`"paid":[],"is_withdrawn":false`, `"paid":[],"is_withdrawn":true`),
+    )
+    edit_by_hand(from, to)
+    check_unreadable(bad_entries)
+  })
+}
+
+// Entry 7 itself, one that isn't there, a retraction, and two that are already cancelled.
+test "a book that cancels what can't be cancelled is refused" with scenarios {
+  with_saved_book(() => {
+    action = `{"retract":` + "{each(7, 0, 8, Int.min_value(), 6, 2, 5)}" + `}`
+    entry = `{"action":` + action + `,"settlement":{"postings":[],"payments":[]}}`
+    edit_by_hand(`false}]}`, `false},` + entry + `]}`)
+    check_unreadable(bad_entries)
+  })
+}
+
 test "an entry is kept even if nobody reads its output" with scenarios {
   with_washer(() => {
     process = start_command("move --on 2022-01-01 --out Dora")
