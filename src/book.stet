@@ -61,7 +61,16 @@ pub type Book { pub readonly entries: List<Entry> }
   // Entries are only ever added, and no settlement's lines or payments ever change.
   claim every method {
     @entries.size >= (old @entries).size and every at, entry in old @entries {
-      identical(@entries[at].settlement, entry.settlement) and @entries[at].action == entry.action
+      identical(@entries[at].settlement, entry.settlement)
+        and @entries[at].action == entry.action
+        and @entries[at].is_correction == entry.is_correction
+    }
+  }
+
+  // A withdrawn settlement stays withdrawn.
+  claim every method {
+    @entries.size >= (old @entries).size and every at, entry in old @entries {
+      if entry.is_withdrawn { @entries[at].is_withdrawn }
     }
   }
 
@@ -110,6 +119,20 @@ spec fn settled_for(entries: [Entry], person: Text) -> Int {
 pub fn Book.add(edit self, action: Action) -> Int {
   claim if fails { identical(self, old self) }
 
+  // The entry goes at the end, with nothing paid.
+  claim if succeeds {
+    result == @entries.size == (old @entries).size + 1
+      and @entries[result - 1].action == action
+      and @entries[result - 1].paid.is_empty()
+      and not @entries[result - 1].is_withdrawn
+  }
+
+  // Only the entry that it cancels is touched, and only if none of that has been paid.
+  claim every at, entry in old @entries {
+    is_void = succeeds and cancels(action, at + 1) and entry.paid.is_empty()
+    identical(@entries[at], Entry { ..entry, is_withdrawn: entry.is_withdrawn or is_void })
+  }
+
   // However late an entry comes, the settlements add up to what the history calls for.
   claim if succeeds {
     every person: Text {
@@ -147,9 +170,36 @@ pub fn Book.add(edit self, action: Action) -> Int {
   number
 }
 
+// Whether the entry has the payment `other`, and `payment` is either that one or none, for all.
+spec fn names(entry: Entry, payment: Int?, other: Int) -> Bool {
+  1 <= other <= entry.settlement.payments.size and (payment is none or payment == other)
+}
+
+spec fn is_payable(entry: Entry, payment: Int?) -> Bool {
+  not entry.is_withdrawn and 1 <= (payment else 1) <= entry.settlement.payments.size
+}
+
 // Marks one of a settlement's payments as paid, or with none, all of them.
 pub fn Book.mark_paid(edit self, number: Int, payment: Int?) {
   claim if fails { identical(self, old self) }
+  claim succeeds
+    == (1 <= number <= (old @entries).size and is_payable((old @entries)[number - 1], payment))
+
+  // It marks what was named, and changes nothing else.
+  claim if succeeds {
+    before = (old @entries)[number - 1]
+    every other: Int {
+      @entries[number - 1].paid.has(other)
+        == (before.paid.has(other) or names(before, payment, other))
+    }
+  }
+
+  claim @entries.size == (old @entries).size and every at, entry in old @entries {
+    identical(
+      @entries[at],
+      if at + 1 == number { Entry { ..entry, paid: @entries[at].paid } } else { entry },
+    )
+  }
 
   count = @entry(number).settlement.payments.size
   if count == 0 { fail refusal("entry {number} has nothing to pay") }
