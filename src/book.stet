@@ -2,8 +2,9 @@
 // Entries are numbered from 1, in the order they were made, which needn't be the order of dates.
 import json { Json }
 import time
-import ./events { Event, Refusal, refusal }
+import ./events { Event, refusal }
 import ./flat { Flat }
+import ./history { Fact, fair_postings, follow, in_order }
 import ./payments { received }
 import ./postings { Posting, total, total_for }
 import ./settlement { Settlement }
@@ -99,9 +100,6 @@ spec fn counts(entries: [Entry], number: Int) -> Bool {
     and entries[number - 1].action is not :retract(_)
     and not is_cancelled(entries, number)
 }
-
-// An event that counts, and the number of the entry that has it.
-data Fact { number: Int, event: Event }
 
 pub fn Book.new() -> Book { Book { entries: [] } }
 
@@ -258,17 +256,6 @@ fn Book.facts_after(self, action: Action) -> List<Fact> {
   facts
 }
 
-fn follow(edit facts: List<Fact>, action: Action, number: Int) {
-  match action {
-    :record(event) => facts.push(Fact { number, event })
-    // It takes the old one's place, since later events of the same day may depend on it.
-    :replace(cancelled, event) => for edit fact in facts {
-      if fact.number == cancelled { fact = Fact { number, event } }
-    }
-    :retract(cancelled) => facts.retain(fact => fact.number != cancelled)
-  }
-}
-
 // Whether an entry goes back over something that had been settled.
 fn is_late(action: Action, facts: [Fact], settlement: Settlement) -> Bool {
   :record(event) = action else return true
@@ -283,26 +270,6 @@ fn settled_postings(entries: [Entry]) -> List<Posting> {
   var postings = List<Posting>()
   for entry in entries {
     if not entry.is_withdrawn { postings.extend(entry.settlement.postings) }
-  }
-
-  postings
-}
-
-// The events of one day stay in the order they were recorded in.
-fn in_order(facts: [Fact]) -> List<Fact> { facts.sorted_by(fact => fact.event.date) }
-
-// What everyone would have got or owed, had each event been recorded on its day.
-fn fair_postings(facts: [Fact], newest: Int) -> List<Posting> {
-  claim if succeeds { total(result) == 0 }
-
-  var flat = Flat.new(), postings = List<Posting>()
-  for fact in in_order(facts) {
-    added = flat.apply(fact.event) catch Refusal(refused) {
-      if fact.number == newest { fail refused }
-      fail refusal("that doesn't fit with entry {fact.number}: {refused.message}")
-    }
-
-    postings.append(added)
   }
 
   postings

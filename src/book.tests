@@ -39,7 +39,7 @@ test "a correction leaves out those who had already gone" {
 
 test "a late entry that contradicts a later one is refused" {
   var book = lived_in()
-  expect book.record(move("2021-06-01", ["Dora"], [])) fails Refusal {
+  expect book.record(move("2021-06-01", ["Dora"], [])) fails events.Refusal {
     message: "that doesn't fit with entry 3: Dora doesn't live here on 2022-01-01",
   }
 
