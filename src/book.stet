@@ -4,7 +4,7 @@ import json { Json }
 import time
 import ./events { Event, refusal }
 import ./flat { Flat }
-import ./history { Fact, fair_postings, follow, in_order }
+import ./history { Fact, are_recorded, fair_postings, follow, followed, in_order, is_history }
 import ./payments { received }
 import ./postings { Posting, total, total_for }
 import ./settlement { Settlement }
@@ -86,19 +86,26 @@ pub type Book { pub readonly entries: List<Entry> }
 
 pub Book is Json { is_saved = true }
 
-spec fn cancels(action: Action, number: Int) -> Bool {
+pub spec fn cancels(action: Action, number: Int) -> Bool {
   action is :replace(cancelled, _) | :retract(cancelled) and cancelled == number
 }
 
-spec fn is_cancelled(entries: [Entry], number: Int) -> Bool {
+pub spec fn is_cancelled(entries: [Entry], number: Int) -> Bool {
   any entry in entries { cancels(entry.action, number) }
 }
 
 // The entry exists and has an event, and no other has cancelled it.
-spec fn counts(entries: [Entry], number: Int) -> Bool {
+pub spec fn counts(entries: [Entry], number: Int) -> Bool {
   1 <= number <= entries.size
     and entries[number - 1].action is not :retract(_)
     and not is_cancelled(entries, number)
+}
+
+pub spec fn can_follow(entries: [Entry], action: Action) -> Bool {
+  match action {
+    :record(_) => true
+    :replace(number, _) | :retract(number) => counts(entries, number)
+  }
 }
 
 pub fn Book.new() -> Book { Book { entries: [] } }
@@ -131,11 +138,14 @@ pub fn Book.add(edit self, action: Action) -> Int {
     identical(@entries[at], Entry { ..entry, is_withdrawn: entry.is_withdrawn or is_void })
   }
 
+  // What's replayed is the history of the book as it now stands.
+  claim if succeeds { is_history((old self).history_after(action), @entries) }
+
   // However late an entry comes, the settlements add up to what the history calls for.
   claim if succeeds {
     every person: Text {
       settled_for(@entries, person)
-        == total_for(fair_postings((old self).facts_after(action), result), person)
+        == total_for(fair_postings((old self).history_after(action), result), person)
     }
   }
 
@@ -156,7 +166,7 @@ pub fn Book.add(edit self, action: Action) -> Int {
   }
 
   number = @entries.size + 1
-  facts = @facts_after(action)
+  facts = @history_after(action)
   fair = fair_postings(facts, number)
   if action.cancelled_entry() is some(cancelled) and @entries[cancelled - 1].paid.is_empty() {
     @entries[cancelled - 1].is_withdrawn = true
@@ -165,6 +175,8 @@ pub fn Book.add(edit self, action: Action) -> Int {
   settlement = Settlement.between(settled_postings(@entries), fair)
   is_correction = is_late(action, facts, settlement)
   @entries.push(Entry { action, settlement, is_correction })
+  proof history.follows((old self).facts(), old @entries, @entries)
+  proof history.sorts((old self).facts_after(action), facts, @entries)
   number
 }
 
@@ -229,7 +241,7 @@ pub fn Book.cancelled_by(self, number: Int) -> Int? {
 // The flat as it was at the end of a day.
 pub fn Book.flat_on(self, date: time.Date) -> Flat {
   var flat = Flat.new()
-  for fact in in_order(@facts()) {
+  for fact in @history() {
     if fact.event.date <= date { _ = flat.apply(fact.event) }
   }
 
@@ -238,12 +250,35 @@ pub fn Book.flat_on(self, date: time.Date) -> Flat {
 
 // The events that count, in the order they were recorded in.
 fn Book.facts(self) -> List<Fact> {
+  claim are_recorded(result, @entries)
+
   var facts = List<Fact>()
-  for at, entry in @entries { follow(edit facts, entry.action, at + 1) }
+  for at, entry in @entries {
+    invariant are_recorded(facts, @entries[..at])
+
+    proof history.follows(facts, @entries[..at], @entries[..at + 1])
+    follow(edit facts, entry.action, at + 1)
+  }
+
   facts
 }
 
+fn Book.history(self) -> List<Fact> {
+  claim is_history(result, @entries)
+
+  facts = @facts()
+  sorted = in_order(facts)
+  proof history.sorts(facts, sorted, @entries)
+  sorted
+}
+
+fn Book.history_after(self, action: Action) -> List<Fact> { in_order(@facts_after(action)) }
+
 fn Book.facts_after(self, action: Action) -> List<Fact> {
+  // Any event that still counts can be cancelled, and nothing else.
+  claim succeeds == can_follow(@entries, action)
+  claim if succeeds { result == followed(@facts(), action, @entries.size + 1) }
+
   if action.cancelled_entry() is some(number) {
     _ = @event(number)
     if @cancelled_by(number) is some(later) {

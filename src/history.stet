@@ -1,5 +1,5 @@
 // The history: the events that count, in the order they happened, and what they come to.
-import ./book { Action }
+import ./book { Action, Entry, can_follow, counts, is_cancelled }
 import ./events { Event, Refusal, refusal }
 import ./flat { Flat }
 import ./postings { Posting, total }
@@ -7,7 +7,68 @@ import ./postings { Posting, total }
 // An event that counts, and the number of the entry that has it.
 pub data Fact { number: Int, event: Event }
 
+// The history has the event of each entry that counts, once, and no others. They're in order of
+// date, and those of one day in order of place. Only one list fits that description.
+pub spec fn is_history(facts: [Fact], entries: [Entry]) -> Bool {
+  are_those_that_count(facts, entries) and every later in 0..facts.size {
+    every earlier in 0..later { comes_before(facts[earlier], facts[later], entries) }
+  }
+}
+
+spec fn are_those_that_count(facts: [Fact], entries: [Entry]) -> Bool {
+  (every fact in facts {
+    counts(entries, fact.number)
+      and entries[fact.number - 1].action is :record(event) | :replace(_, event)
+      and event == fact.event
+  })
+    and every number in 1..=entries.size {
+      if counts(entries, number) {
+        any fact in facts { fact.number == number }
+      }
+    }
+}
+
+spec fn comes_before(first: Fact, second: Fact, entries: [Entry]) -> Bool {
+  first.event.date < second.event.date
+    or (first.event.date == second.event.date
+      and place(entries, first.number) < place(entries, second.number))
+}
+
+// An entry's place is its number, unless it replaces another, whose place it takes.
+spec fn place(entries: [Entry], number: Int) -> Int {
+  decreases number
+  claim result <= number
+
+  if 1 <= number <= entries.size
+      and entries[number - 1].action is :replace(cancelled, _)
+      and 1 <= cancelled < number {
+    place(entries, cancelled)
+  } else {
+    number
+  }
+}
+
+// The same events as in the history, but only in order of place.
+pub spec fn are_recorded(facts: [Fact], entries: [Entry]) -> Bool {
+  are_those_that_count(facts, entries) and every later in 0..facts.size {
+    every earlier in 0..later {
+      place(entries, facts[earlier].number) < place(entries, facts[later].number)
+    }
+  }
+}
+
+pub spec fn followed(facts: [Fact], action: Action, number: Int) -> [Fact] {
+  match action {
+    :record(event) => facts + [Fact { number, event }]
+    :replace(cancelled, event) =>
+      facts.map(fact => if fact.number == cancelled { Fact { number, event } } else { fact })
+    :retract(cancelled) => facts.filter(fact => fact.number != cancelled)
+  }
+}
+
 pub fn follow(edit facts: List<Fact>, action: Action, number: Int) {
+  claim facts == followed(old facts, action, number)
+
   match action {
     :record(event) => facts.push(Fact { number, event })
     // It takes the old one's place, since later events of the same day may depend on it.
@@ -21,12 +82,13 @@ pub fn follow(edit facts: List<Fact>, action: Action, number: Int) {
 // The events of one day stay in the order they were recorded in.
 pub fn in_order(facts: [Fact]) -> List<Fact> { facts.sorted_by(fact => fact.event.date) }
 
-// What everyone would have got or owed, had each event been recorded on its day.
+// What everyone would have got or owed, had each event been recorded on its day. The facts have to
+// be in order.
 pub fn fair_postings(facts: [Fact], newest: Int) -> List<Posting> {
   claim if succeeds { total(result) == 0 }
 
   var flat = Flat.new(), postings = List<Posting>()
-  for fact in in_order(facts) {
+  for fact in facts {
     added = flat.apply(fact.event) catch Refusal(refused) {
       if fact.number == newest { fail refused }
       fail refusal("that doesn't fit with entry {fact.number}: {refused.message}")
@@ -36,4 +98,29 @@ pub fn fair_postings(facts: [Fact], newest: Int) -> List<Posting> {
   }
 
   postings
+}
+
+// Following one more entry keeps the facts in step with the book.
+pub proof fn follows(facts: [Fact], before: [Entry], after: [Entry]) {
+  require after.size == before.size + 1
+  require every at, entry in before { after[at].action == entry.action }
+  require not is_cancelled(before, after.size)
+  require are_recorded(facts, before), can_follow(before, after[before.size].action)
+  claim are_recorded(followed(facts, after[before.size].action, after.size), after)
+
+  prove every number in 1..=before.size { place(after, number) == place(before, number) } by {
+    same_place(before, after, number)
+  }
+}
+
+proof fn same_place(before: [Entry], after: [Entry], number: Int) {
+  require number <= before.size <= after.size
+  require every at, entry in before { after[at].action == entry.action }
+  claim place(after, number) == place(before, number)
+}
+
+// The sort is stable, so the events of one day stay in order of place.
+pub proof fn sorts(facts: [Fact], sorted: [Fact], entries: [Entry]) {
+  require are_recorded(facts, entries), sorted == in_order(facts)
+  claim is_history(sorted, entries)
 }
