@@ -240,8 +240,12 @@ pub fn Book.cancelled_by(self, number: Int) -> Int? {
 
 // The flat as it was at the end of a day.
 pub fn Book.flat_on(self, date: time.Date) -> Flat {
+  claim if succeeds { result.is_shared_out() }
+
   var flat = Flat.new()
   for fact in @history() {
+    invariant flat.is_shared_out()
+
     if fact.event.date <= date { _ = flat.apply(fact.event) }
   }
 

@@ -1,7 +1,7 @@
 // The flat at one point in its history: who lives in which room, and what they own.
 import time
 import ./events { Breakage, Change, Choice, Event, Move, Purchase, Receipt, Repair, refusal }
-import ./item { Item, Outlay }
+import ./item { Item, Outlay, are_distinct }
 import ./postings { Posting, total }
 
 pub type Flat {
@@ -16,6 +16,31 @@ pub fn Flat.new() -> Flat { Flat {} }
 
 pub fn Flat.resident_of(self, room: Str) -> Text? {
   @residents().first_where(person => @room_by_resident[person] == room)
+}
+
+spec fn Flat.is_user(self, person: Text, item: Text) -> Bool {
+  @room_by_resident.has(person) and not @opt_outs.has(Choice { person, item })
+}
+
+spec fn Flat.has_user(self, item: Text) -> Bool {
+  any person, _ in @room_by_resident { @is_user(person, item) }
+}
+
+spec fn Flat.belongs_to_users(self, item: Item) -> Bool {
+  if @has_user(item.name) {
+    every person: Text { item.owners.has(person) == @is_user(person, item.name) }
+  }
+}
+
+// Each item's owners are just the residents who haven't opted out of it, if there are any.
+pub spec fn Flat.is_shared_out(self) -> Bool {
+  every item in @items { @belongs_to_users(item) }
+}
+
+spec fn Flat.keeps_items_of(self, before: Flat) -> Bool {
+  @items.size >= before.items.size and every at, item in before.items {
+    @items[at].name == item.name and (@has_user(item.name) or @items[at].owners == item.owners)
+  }
 }
 
 // Nobody is charged for an item they opted out of.
@@ -38,7 +63,12 @@ spec fn states(change: Change, opt_out: Choice) -> Bool {
 // Returns what each person gets or owes because of the event. Events have to come in order of date.
 // A refusal may leave the flat half changed.
 pub fn Flat.apply(edit self, event: Event) -> List<Posting> {
+  proved require @is_shared_out()
   claim if succeeds { total(result) == 0 and respects(result, @opt_outs) }
+  claim if succeeds { @is_shared_out() }
+
+  // No item is lost, and one that nobody here wants stays with its last owners.
+  claim if succeeds { @keeps_items_of(old self) }
 
   // An opt-out counts from the event that states it until the person opts in again.
   claim if succeeds {
@@ -158,11 +188,14 @@ fn Flat.opt_in(edit self, choice: Choice, date: time.Date) -> List<Posting> {
 // Makes each item's users its owners.
 fn Flat.hand_over_items(edit self, date: time.Date) -> List<Posting> {
   claim total(result) == 0 and respects(result, @opt_outs)
-  claim identical(@opt_outs, old @opt_outs)
+  claim identical(self, Flat { ..old self, items: @items }) and @items.size == (old @items).size
+  claim @is_shared_out() and @keeps_items_of(old self)
 
   var postings = List<Posting>()
   for at in 0..@items.size {
     invariant total(postings) == 0 and respects(postings, @opt_outs)
+    invariant @items.size == (old @items).size and @keeps_items_of(old self)
+    invariant every done in 0..at { @belongs_to_users(@items[done]) }
 
     users = @users_of(@items[at].name)
     postings.append(@items[at].hand_over(users, date))
@@ -173,6 +206,10 @@ fn Flat.hand_over_items(edit self, date: time.Date) -> List<Posting> {
 
 // The residents who haven't opted out of the item.
 pub fn Flat.users_of(self, item: Str) -> List<Text> {
+  claim are_distinct(result)
+  claim every person: Text { result.has(person) == @is_user(person, item) }
+  claim result.is_empty() == not @has_user(item)
+
   @residents().filter(person => not @opt_outs.has(Choice { person, item }))
 }
 

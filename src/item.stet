@@ -22,13 +22,18 @@ pub type Item {
   pub readonly broken_on: time.Date? = none,
   outlays: List<Outlay>,
 }
-  claim @owners.size >= 1
+  claim @owners.size >= 1 and are_distinct(@owners)
+
+pub spec fn are_distinct(people: [Text]) -> Bool {
+  every person in people { people.count_of(person) == 1 }
+}
 
 // One owner's share, which is 1/`out_of` of the item and is worth `cents`.
 pub data Share { person: Text, out_of: Int, cents: Int }
 
 pub fn Item.new(name: Str, owners: [Text], outlay: Outlay) -> Item {
   require owners.size >= 1
+  proved require are_distinct(owners)
 
   Item { name, owners, outlays: [outlay] }
 }
@@ -94,6 +99,7 @@ pub fn Item.write_off(edit self, date: time.Date) {
 // Passes the item to the people who now use it, at that day's value. If there are none, its
 // owners keep it until someone comes who can buy it from them.
 pub fn Item.hand_over(edit self, users: [Text], date: time.Date) -> List<Posting> {
+  proved require are_distinct(users)
   claim total(result) == 0
   claim @name == old @name and charges_only(result, @name, users)
   claim if users.is_empty() { @owners == old @owners } else { is_permutation(@owners, users) }
