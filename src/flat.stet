@@ -43,15 +43,32 @@ spec fn Flat.keeps_items_of(self, before: Flat) -> Bool {
   }
 }
 
-// Nobody is charged for an item they opted out of.
-spec fn respects(postings: [Posting], opt_outs: Set<Choice>) -> Bool {
+pub spec fn Flat.has_item(self, name: Text) -> Bool {
+  any item in @items { item.name == name }
+}
+
+// Nobody is charged for an item they opted out of, nor for a time when they don't live here.
+spec fn Flat.respects(self, postings: [Posting], date: time.Date) -> Bool {
   every posting in postings {
-    posting.cents >= 0
-      or not opt_outs.has(Choice { person: posting.cause.person, item: posting.cause.item })
+    posting.cause.date == date
+      and @has_item(posting.cause.item)
+      and (posting.cents >= 0 or @is_user(posting.cause.person, posting.cause.item))
   }
 }
 
-spec fn states(change: Change, opt_out: Choice) -> Bool {
+pub spec fn moves_in(change: Change, person: Text) -> Bool {
+  change is :move(move) and any arrival in move.arrivals { arrival.person == person }
+}
+
+pub spec fn moves_out(change: Change, person: Text) -> Bool {
+  change is :move(move) and move.leavers.has(person)
+}
+
+pub spec fn buys(change: Change, item: Text) -> Bool {
+  change is :purchase(purchase) and purchase.item == item
+}
+
+pub spec fn states(change: Change, opt_out: Choice) -> Bool {
   match change {
     :move(move) => move.opt_outs.has(opt_out)
     :purchase(purchase) => purchase.item == opt_out.item and purchase.without.has(opt_out.person)
@@ -64,7 +81,7 @@ spec fn states(change: Change, opt_out: Choice) -> Bool {
 // A refusal may leave the flat half changed.
 pub fn Flat.apply(edit self, event: Event) -> List<Posting> {
   proved require @is_shared_out()
-  claim if succeeds { total(result) == 0 and respects(result, @opt_outs) }
+  claim if succeeds { total(result) == 0 and @respects(result, event.date) }
   claim if succeeds { @is_shared_out() }
 
   // No item is lost, and one that nobody here wants stays with its last owners.
@@ -79,6 +96,21 @@ pub fn Flat.apply(edit self, event: Event) -> List<Posting> {
     }
   }
 
+  // Only a move changes who lives here, and only a purchase brings an item.
+  claim if succeeds {
+    every person: Text {
+      @room_by_resident.has(person)
+        == (moves_in(event.change, person)
+          or ((old @room_by_resident).has(person) and not moves_out(event.change, person)))
+    }
+  }
+
+  claim if succeeds {
+    every name: Text {
+      @has_item(name) == (buys(event.change, name) or (old self).has_item(name))
+    }
+  }
+
   match event.change {
     :move(move) => @move(move, event.date)
     :purchase(purchase) => @buy(purchase, event.date)
@@ -90,8 +122,24 @@ pub fn Flat.apply(edit self, event: Event) -> List<Posting> {
 }
 
 fn Flat.move(edit self, move: Move, date: time.Date) -> List<Posting> {
-  for leaver in move.leavers { @move_out(leaver, date) }
-  for arrival in move.arrivals { @move_in(arrival.person, arrival.room, date) }
+  for at, leaver in move.leavers {
+    invariant every person: Text {
+      @room_by_resident.has(person)
+        == ((old @room_by_resident).has(person) and not move.leavers[..at].has(person))
+    }
+
+    @move_out(leaver, date)
+  }
+
+  spec stayers = @room_by_resident
+  for at, arrival in move.arrivals {
+    invariant every person: Text {
+      @room_by_resident.has(person)
+        == (stayers.has(person) or any done in move.arrivals[..at] { done.person == person })
+    }
+
+    @move_in(arrival.person, arrival.room, date)
+  }
 
   for choice in move.opt_outs { @check_choice(choice, date) }
   @opt_outs.extend(move.opt_outs)
@@ -187,13 +235,13 @@ fn Flat.opt_in(edit self, choice: Choice, date: time.Date) -> List<Posting> {
 
 // Makes each item's users its owners.
 fn Flat.hand_over_items(edit self, date: time.Date) -> List<Posting> {
-  claim total(result) == 0 and respects(result, @opt_outs)
+  claim total(result) == 0 and @respects(result, date)
   claim identical(self, Flat { ..old self, items: @items }) and @items.size == (old @items).size
   claim @is_shared_out() and @keeps_items_of(old self)
 
   var postings = List<Posting>()
   for at in 0..@items.size {
-    invariant total(postings) == 0 and respects(postings, @opt_outs)
+    invariant total(postings) == 0 and @respects(postings, date)
     invariant @items.size == (old @items).size and @keeps_items_of(old self)
     invariant every done in 0..at { @belongs_to_users(@items[done]) }
 

@@ -1,8 +1,8 @@
 // The history: the events that count, in the order they happened, and what they come to.
 import ./book { Action, Entry, can_follow, counts, is_cancelled }
-import ./events { Event, Refusal, refusal }
-import ./flat { Flat }
-import ./postings { Posting, total }
+import ./events { Choice, Event, Refusal, refusal }
+import ./flat { Flat, buys, moves_in, moves_out, states }
+import ./postings { Cause, Posting, total, total_of }
 
 // An event that counts, and the number of the entry that has it.
 pub data Fact { number: Int, event: Event }
@@ -82,16 +82,65 @@ pub fn follow(edit facts: List<Fact>, action: Action, number: Int) {
 // The events of one day stay in the order they were recorded in.
 pub fn in_order(facts: [Fact]) -> List<Fact> { facts.sorted_by(fact => fact.event.date) }
 
+spec fn lives_here(facts: [Fact], person: Text) -> Bool {
+  last = facts.last() else return false
+  moves_in(last.event.change, person)
+    or (lives_here(facts[..facts.size - 1], person) and not moves_out(last.event.change, person))
+}
+
+spec fn is_opted_out(facts: [Fact], choice: Choice) -> Bool {
+  last = facts.last() else return false
+  states(last.event.change, choice)
+    or (is_opted_out(facts[..facts.size - 1], choice) and last.event.change != :opt_in(choice))
+}
+
+// After these events, the item has been bought, and the person lives here and hasn't opted out.
+spec fn takes_part(facts: [Fact], person: Text, item: Text) -> Bool {
+  (any fact in facts { buys(fact.event.change, item) })
+    and lives_here(facts, person)
+    and not is_opted_out(facts, Choice { person, item })
+}
+
+// The person took part in the item just after one of that day's events.
+pub spec fn can_be_charged(facts: [Fact], cause: Cause) -> Bool {
+  any at, fact in facts {
+    fact.event.date == cause.date and takes_part(facts[..at + 1], cause.person, cause.item)
+  }
+}
+
 // What everyone would have got or owed, had each event been recorded on its day. The facts have to
 // be in order.
 pub fn fair_postings(facts: [Fact], newest: Int) -> List<Posting> {
   claim if succeeds { total(result) == 0 }
+  claim if succeeds {
+    every cause: Cause { total_of(result, cause) >= 0 or can_be_charged(facts, cause) }
+  }
 
   var flat = Flat.new(), postings = List<Posting>()
-  for fact in facts {
+  for at, fact in facts {
+    invariant every person: Text {
+      flat.room_by_resident.has(person) == lives_here(facts[..at], person)
+    }
+
+    invariant every choice: Choice {
+      flat.opt_outs.has(choice) == is_opted_out(facts[..at], choice)
+    }
+
+    invariant every item: Text {
+      flat.has_item(item) == any done in facts[..at] { buys(done.event.change, item) }
+    }
+
+    invariant every posting in postings {
+      posting.cents >= 0 or can_be_charged(facts, posting.cause)
+    }
+
     added = flat.apply(fact.event) catch Refusal(refused) {
       if fact.number == newest { fail refused }
       fail refusal("that doesn't fit with entry {fact.number}: {refused.message}")
+    }
+
+    prove every posting in added {
+      posting.cents >= 0 or takes_part(facts[..at + 1], posting.cause.person, posting.cause.item)
     }
 
     postings.append(added)

@@ -63,7 +63,7 @@ pub fn Item.share_bill(
 ) -> List<Posting> {
   require bearers.size >= 1
   claim total(result) == 0
-  claim charges_only(result, @name, bearers)
+  claim charges_only(result, @name, date, bearers)
 
   Receipt { price, payers } = receipt
   paid = Reason.paid(Bill { kind, cents: price, people: payers.size })
@@ -78,7 +78,7 @@ pub fn Item.share_bill(
 // The culprit pays each owner what their share is worth.
 pub fn Item.compensation(self, culprit: Str, date: time.Date) -> List<Posting> {
   claim total(result) == 0
-  claim charges_only(result, @name, [culprit])
+  claim charges_only(result, @name, date, [culprit])
 
   value = @value_on(date)
   shared = Reason.shared(Bill { kind: :damage, cents: value, people: 1 })
@@ -101,7 +101,7 @@ pub fn Item.write_off(edit self, date: time.Date) {
 pub fn Item.hand_over(edit self, users: [Text], date: time.Date) -> List<Posting> {
   proved require are_distinct(users)
   claim total(result) == 0
-  claim @name == old @name and charges_only(result, @name, users)
+  claim @name == old @name and charges_only(result, @name, date, users)
   claim if users.is_empty() { @owners == old @owners } else { is_permutation(@owners, users) }
 
   if users.is_empty() { return [] }

@@ -27,9 +27,15 @@ pub spec fn total_for(postings: [Posting], person: Text) -> Int {
   postings.sum(posting => if posting.cause.person == person { posting.cents } else { 0 })
 }
 
-// The postings are all about this item, and nobody but these people is charged in them.
-pub spec fn charges_only(postings: [Posting], item: Text, people: [Text]) -> Bool {
+pub spec fn total_of(postings: [Posting], cause: Cause) -> Int {
+  postings.sum(posting => if posting.cause == cause { posting.cents } else { 0 })
+}
+
+// The postings are all about this item and day, and nobody but these people is charged in them.
+pub spec fn charges_only(postings: [Posting], item: Text, date: time.Date, people: [Text]) -> Bool {
   every posting in postings {
-    posting.cause.item == item and (posting.cents >= 0 or people.has(posting.cause.person))
+    posting.cause.item == item
+      and posting.cause.date == date
+      and (posting.cents >= 0 or people.has(posting.cause.person))
   }
 }
