@@ -4,9 +4,11 @@ import json { Json }
 import time
 import ./events { Event, refusal }
 import ./flat { Flat }
-import ./history { Fact, are_recorded, fair_postings, follow, followed, in_order, is_history }
+import ./history {
+  Fact, are_recorded, can_be_charged, fair_postings, follow, followed, in_order, is_history,
+}
 import ./payments { received }
-import ./postings { Posting, total, total_for }
+import ./postings { Cause, Posting, total, total_for, total_of }
 import ./settlement { Settlement }
 
 // A mistake isn't erased. A later entry names it by its number.
@@ -119,6 +121,15 @@ spec fn settled_for(entries: [Entry], person: Text) -> Int {
   })
 }
 
+// The same for just one cause, which is about one person, item and day.
+spec fn settled_of(entries: [Entry], cause: Cause) -> Int {
+  entries.sum(entry => if entry.is_withdrawn {
+    0
+  } else {
+    total_of(entry.settlement.postings, cause)
+  })
+}
+
 // Adds an entry, and returns its number. The whole history is worked out again, and the entry's
 // settlement is whatever has changed.
 pub fn Book.add(edit self, action: Action) -> Int {
@@ -146,6 +157,23 @@ pub fn Book.add(edit self, action: Action) -> Int {
     every person: Text {
       settled_for(@entries, person)
         == total_for(fair_postings((old self).history_after(action), result), person)
+    }
+  }
+
+  // Nobody is charged for an item they opted out of, by the settlements that stand taken together.
+  claim if succeeds {
+    every cause: Cause {
+      settled_of(@entries, cause) >= 0 or can_be_charged((old self).history_after(action), cause)
+    }
+  }
+
+  // Nor by the new one alone, except that it can take back what the others have given them.
+  claim if succeeds {
+    every posting in @entries[result - 1].settlement.postings {
+      posting.cents >= 0
+        or can_be_charged((old self).history_after(action), posting.cause)
+        or (posting.is_taken_back
+          and -posting.cents <= settled_of(@entries[..result - 1], posting.cause))
     }
   }
 
@@ -305,6 +333,7 @@ fn is_late(action: Action, facts: [Fact], settlement: Settlement) -> Bool {
 fn settled_postings(entries: [Entry]) -> List<Posting> {
   claim total(result) == 0
   claim every person: Text { total_for(result, person) == settled_for(entries, person) }
+  claim every cause: Cause { total_of(result, cause) == settled_of(entries, cause) }
 
   var postings = List<Posting>()
   for entry in entries {

@@ -2,7 +2,7 @@
 // covers a move, a receipt that turns up years late and a mistake that's taken back.
 import json { Json }
 import ./payments { Payment, received }
-import ./postings { Cause, Posting, total, total_for }
+import ./postings { Cause, Posting, total, total_for, total_of }
 
 // These claims are also checked whenever a saved settlement is read.
 pub type Settlement { pub readonly postings: List<Posting>, pub readonly payments: List<Payment> }
@@ -35,6 +35,9 @@ pub fn Settlement.between(settled: [Posting], fair: [Posting]) -> Settlement {
       and total_for(result.postings, person) == total_for(fair, person) - total_for(settled, person)
   }
 
+  // The same goes for each cause, so nothing is charged under one that belongs under another.
+  claim is_difference(result.postings, settled, fair)
+
   // Nobody is asked to pay, or is paid, unless their own total has changed.
   claim every payment in result.payments {
     total_for(fair, payment.payer) < total_for(settled, payment.payer)
@@ -49,6 +52,22 @@ pub fn Settlement.between(settled: [Posting], fair: [Posting]) -> Settlement {
   Settlement { postings, payments: payments.even_out(balances(postings)) }
 }
 
+// Each posting is all that's missing for its cause, and says if it takes back what someone was
+// given.
+pub spec fn is_difference(postings: [Posting], settled: [Posting], fair: [Posting]) -> Bool {
+  (every cause: Cause {
+    total_of(postings, cause) == total_of(fair, cause) - total_of(settled, cause)
+  }) and every posting in postings { is_missing(posting, settled, fair) }
+}
+
+spec fn is_missing(posting: Posting, settled: [Posting], fair: [Posting]) -> Bool {
+  had = total_of(settled, posting.cause)
+  posting.cents == total_of(fair, posting.cause) - had
+    and posting.is_taken_back == (if posting.cents < 0 { had > 0 } else { had < 0 })
+}
+
+spec fn amount_of(amounts: Map<Cause, Int>, cause: Cause) -> Int { amounts.get(cause) else 0 }
+
 spec fn sum_for(amounts: [MapEntry<Cause, Int>], person: Text) -> Int {
   amounts.sum(amount => if amount.key.person == person { amount.value } else { 0 })
 }
@@ -58,6 +77,8 @@ fn difference(settled: [Posting], fair: [Posting]) -> List<Posting> {
   claim every person: Text {
     total_for(result, person) == total_for(fair, person) - total_for(settled, person)
   }
+
+  claim is_difference(result, settled, fair)
 
   var undone = Map<Cause, Int>()
   add_up(edit undone, settled, -1)
@@ -70,6 +91,12 @@ fn difference(settled: [Posting], fair: [Posting]) -> List<Posting> {
     invariant total(postings) == amounts[..at].sum(other => other.value)
     invariant every person: Text {
       total_for(postings, person) == sum_for(amounts[..at], person)
+    }
+
+    invariant every posting in postings { is_missing(posting, settled, fair) }
+    invariant every cause: Cause {
+      total_of(postings, cause)
+        == if any done in amounts[..at] { done.key == cause } { amount_of(due, cause) } else { 0 }
     }
 
     if amount.value == 0 { continue }
@@ -88,7 +115,16 @@ fn add_up(edit amounts: Map<Cause, Int>, postings: [Posting], sign: Int) {
       == sum_for((old amounts).entry_list(), person) + sign * total_for(postings, person)
   }
 
+  claim every cause: Cause {
+    amount_of(amounts, cause) == amount_of(old amounts, cause) + sign * total_of(postings, cause)
+  }
+
   for at, posting in postings {
+    invariant every cause: Cause {
+      amount_of(amounts, cause)
+        == amount_of(old amounts, cause) + sign * total_of(postings[..at], cause)
+    }
+
     invariant amounts.values().sum() == (old amounts).values().sum() + sign * total(postings[..at])
     invariant every person: Text {
       sum_for(amounts.entry_list(), person)
