@@ -1,7 +1,7 @@
 // One jointly owned thing: who owns it, what it's worth, and who owes what when that changes.
 import time
 import ./events { Receipt }
-import ./money { Price }
+import ./money { Price, nth_part }
 import ./postings { Bill, BillKind, Cause, Posting, Reason, Trade, charges_only, total }
 
 // Money that went into an item. Its value falls in a straight line between the two dates.
@@ -49,6 +49,11 @@ pub fn Item.shares_on(self, date: time.Date) -> List<Share> {
   claim result.size >= 1 and every share in result { share.out_of == result.size }
   claim result.sum(share => share.cents) == @value_on(date)
   claim result.map(share => share.person) == @owners
+
+  // They're equal to within a cent.
+  claim every share in result {
+    every other in result { share.cents <= other.cents + 1 }
+  }
 
   share_out(@value_on(date), @owners)
 }
@@ -104,12 +109,28 @@ pub fn Item.hand_over(edit self, users: [Text], date: time.Date) -> List<Posting
   claim @name == old @name and charges_only(result, @name, date, users)
   claim if users.is_empty() { @owners == old @owners } else { is_permutation(@owners, users) }
 
+  // If as many come as go, those who stay neither pay nor get a cent.
+  claim if users.size == (old @owners).size {
+    every posting in result {
+      not (users.has(posting.cause.person) and (old @owners).has(posting.cause.person))
+    }
+  }
+
   if users.is_empty() { return [] }
   value = @value_on(date)
   sellers = copy @owners
   @owners = seated_like(sellers, users)
 
   gains = gains_from_sale(value, sellers, @owners).entry_list()
+  prove every seat, person in sellers {
+    if users.size == sellers.size and users.has(person) {
+      held_by(share_out(value, sellers), person) == held_by(share_out(value, @owners), person)
+    }
+  } by {
+    holds_one_share(share_out(value, sellers), sellers, seat)
+    if users.size == sellers.size { holds_one_share(share_out(value, @owners), @owners, seat) }
+  }
+
   var postings = List<Posting>()
   for at, gain in gains {
     invariant total(postings) == gains[..at].sum(other => other.value)
@@ -122,16 +143,31 @@ pub fn Item.hand_over(edit self, users: [Text], date: time.Date) -> List<Posting
   postings
 }
 
+spec fn held_by(shares: [Share], person: Text) -> Int {
+  shares.sum(share => if share.person == person { share.cents } else { 0 })
+}
+
+proof fn holds_one_share(shares: [Share], people: [Text], seat: Int) {
+  require are_distinct(people), 0 <= seat < people.size, shares.size == people.size
+  require every at, share in shares { share.person == people[at] }
+  claim held_by(shares, people[seat]) == shares[seat].cents
+}
+
 // What each person's old share is worth, less what their new one is.
 fn gains_from_sale(value: Int, sellers: [Text], buyers: [Text]) -> Map<Text, Int> {
   require value >= 0, sellers.size >= 1, buyers.size >= 1
   claim result.values().sum() == 0
   claim every person, cents in result { cents >= 0 or buyers.has(person) }
+  claim every person: Text {
+    (result.get(person) else 0)
+      == held_by(share_out(value, sellers), person) - held_by(share_out(value, buyers), person)
+  }
 
   var gains = Map<Text, Int>()
   sold = share_out(value, sellers)
   for at, share in sold {
     invariant gains.values().sum() == sold[..at].sum(other => other.cents)
+    invariant every person: Text { (gains.get(person) else 0) == held_by(sold[..at], person) }
 
     gains.get_or_insert(share.person, 0) += share.cents
   }
@@ -139,6 +175,9 @@ fn gains_from_sale(value: Int, sellers: [Text], buyers: [Text]) -> Map<Text, Int
   bought = share_out(value, buyers)
   for at, share in bought {
     invariant gains.values().sum() == value - bought[..at].sum(other => other.cents)
+    invariant every person: Text {
+      (gains.get(person) else 0) == held_by(sold, person) - held_by(bought[..at], person)
+    }
 
     gains.get_or_insert(share.person, 0) -= share.cents
   }
@@ -159,7 +198,10 @@ fn share_out(cents: Int, people: [Text]) -> List<Share> {
   claim result.sum(share => share.cents) == cents
   claim result.size == people.size
   claim every at, share in result {
-    share.person == people[at] and share.out_of == people.size and share.cents >= 0
+    share.person == people[at]
+      and share.out_of == people.size
+      and share.cents >= 0
+      and share.cents == nth_part(cents, people.size, at)
   }
 
   parts = money.split(cents, people.size)
@@ -174,9 +216,21 @@ fn share_out(cents: Int, people: [Text]) -> List<Share> {
 // when one person replaces another, no odd cent moves between those who stay.
 fn seated_like(seats: [Text], people: [Text]) -> List<Text> {
   claim is_permutation(result, people)
+  claim if are_distinct(seats) {
+    every seat, person in seats {
+      if seat < people.size and people.has(person) { result[seat] == person }
+    }
+  }
 
   var seated = copy people
   for seat, person in seats.first_items(people.size) {
+    invariant is_permutation(seated, people)
+    invariant if are_distinct(seats) {
+      every done in 0..seat {
+        if people.has(seats[done]) { seated[done] == seats[done] }
+      }
+    }
+
     if seated.find(person) is some(at) { seated.swap(seat, at) }
   }
 

@@ -21,11 +21,18 @@ pub fn read_price(text: Str) -> Price? {
 
 pub fn euros(cents: Int) -> Text { Euros.units(cents).text() }
 
+pub spec fn nth_part(cents: Int, count: Int, at: Int) -> Int {
+  require count >= 1
+
+  cents / count + if at < cents % count { 1 } else { 0 }
+}
+
 // Divides an amount into equal parts. The odd cents go to the first ones.
 pub fn split(cents: Int, count: Int) -> List<Int> {
   require cents >= 0, count >= 1
   claim result.size == count and result.sum() == cents
   claim every part in result { 0 <= cents / count <= part <= cents / count + 1 }
+  claim every at, part in result { part == nth_part(cents, count, at) }
 
   even_part = cents / count
   odd_cents = cents % count
@@ -44,6 +51,9 @@ pub fn remaining_value(price: Price, age: Days, life: Days) -> Int {
   claim 0 <= result <= price
   claim if age == 0 and life > 0 { result == price }
   claim if age >= life { result == 0 }
+
+  // It's less than a cent below the straight line, and never above it.
+  claim if age < life { 0 <= price * (life - age) - result * life < life }
 
   if age >= life { 0 } else { price * (life - age) / life }
 }
