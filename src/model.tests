@@ -13,25 +13,49 @@ import ./explain
 import ./money { Price }
 import ./settlement { Settlement }
 
-type Person = anna | ben | cem | dora
+type Person = anna | ben | cem | dora | emil
+type People = List<Person> where it.size <= 3
+type Skips = List<(Person, Thing)> where it.size <= 2
 type Thing = washer | sofa
 type Day = Int where 0 <= it <= 9
 type Pick = Int where 0 <= it <= 7
 
-// Every price loses the same each day, and that divides by any number of people, so nothing rounds.
-const life = 12
-const price = 1440
+// What lasts a short time can wear out before the last move.
+table Life | days: Int {
+  long     | 12
+  short    | 4
+}
+
+// This price and its half lose the same each day, and that divides by any number of people, so
+// nothing rounds.
+const round_price = 1440
+
+// A receipt is for the test's price, or for half of it.
+data Paper { payer: Person, co_payers: People = [], is_half: Bool = false }
+
+fn Paper.payers(self) -> List<Person> { [@payer] + @co_payers }
+
+fn Paper.cents(self, price: Price) -> Price {
+  if @is_half { (price + 1) / 2 } else { price }
+}
 
 type Deed =
-  | swap(leaver: Person?, newcomer: Person?, skips: Thing?)
-  | buy(Thing, payer: Person, without: Person?)
-  | mend(Thing, payer: Person, adds_value: Bool)
-  | mend_damage(Thing, payer: Person, culprit: Person)
+  | swap(leavers: People, newcomers: People, Skips)
+  | buy(Thing, Paper, Life, without: People)
+  | mend(Thing, Paper, adds_value: Life?)
+  | mend_damage(Thing, Paper, culprit: Person)
   | wreck(Thing, culprit: Person?)
   | opt_out(Person, Thing)
   | opt_in(Person, Thing)
 
-type Step = record(Day, Deed) | replace(Pick, Day, Deed) | retract(Pick) | pay(Pick)
+// Most drawn deeds are impossible, so `fit` records one without the names that make it so.
+type Step =
+  | fit(Day, Deed)
+  | record(Day, Deed)
+  | replace(Pick, Day, Deed)
+  | retract(Pick)
+  | pay(Pick)
+
 data Line { number: Int, day: Day, deed: Deed }
 
 data Impossible {}
@@ -40,18 +64,36 @@ fn need(condition: Bool) {
   if not condition { fail Impossible {} }
 }
 
-data Owned { owners: List<Person>, days_left: List<Int>, is_broken: Bool = false }
+data Wear { cents_a_day: Int, days_left: Int }
+data Owned { owners: List<Person>, wears: List<Wear>, is_broken: Bool = false }
+
+fn Owned.value(self) -> Int { @wears.sum(wear => wear.cents_a_day * wear.days_left) }
 
 type Model {
+  price: Price,
   here: List<Person> = [],
   seen: List<Person> = [],
   outs: List<(Person, Thing)> = [],
   things: Map<Thing, Owned> = Map(),
-  cents: List<Int> = [0, 0, 0, 0],
+  cents: List<Int> = [0, 0, 0, 0, 0],
 }
 
 fn Model.charge(edit self, people: [Person], cents: Int) {
   for person in people { @cents[Int(person)] -= cents / people.size }
+}
+
+// Credits a receipt to its payers, and returns its amount.
+fn Model.put_up(edit self, paper: Paper) -> Int {
+  payers = paper.payers()
+  need(payers.all(payer => @seen.has(payer)) and once_each(payers) == payers)
+  @charge(payers, -paper.cents(@price))
+  paper.cents(@price)
+}
+
+fn once_each(people: [Person]) -> List<Person> { Set.of(people).keys() }
+
+fn wear(cents: Int, life: Life) -> Wear {
+  Wear { cents_a_day: cents / life.days, days_left: life.days }
 }
 
 fn Model.users(self, thing: Thing) -> List<Person> {
@@ -64,38 +106,42 @@ fn Model.is_whole(self, thing: Thing) -> Bool {
 
 fn Model.act(edit self, deed: Deed) {
   match deed {
-    :swap(leaver, newcomer, skips) => {
-      if leaver is some(person) {
+    :swap(leavers, newcomers, skips) => {
+      for person in leavers {
         need(@here.has(person))
         @here.retain(other => other != person)
       }
 
-      if newcomer is some(person) {
+      for person in newcomers {
         need(not @here.has(person))
         @here.push(person)
         @seen.push(person)
-        if skips is some(thing) {
-          need(@things.has(thing))
-          @outs.push((person, thing))
-        }
+      }
+
+      for (person, thing) in skips {
+        need(@here.has(person) and @things.has(thing))
+        @outs.push((person, thing))
       }
     }
-    :buy(thing, payer, without) => {
-      need(not @things.has(thing))
-      if without is some(person) { @outs.push((person, thing)) }
-      need(@seen.has(payer) and not @users(thing).is_empty())
-      @charge([payer], -price)
-      @things[thing] = Owned { owners: [], days_left: [life] }
+    :buy(thing, paper, life, without) => {
+      for person in without { @outs.push((person, thing)) }
+      need(not @things.has(thing) and not @users(thing).is_empty())
+      cents = @put_up(paper)
+      @things[thing] = Owned { owners: [], wears: [wear(cents, life)] }
     }
-    :mend(thing, payer, adds_value) => {
-      need(@is_whole(thing) and @seen.has(payer) and not @users(thing).is_empty())
-      @charge([payer], -price)
-      if adds_value { @things[thing].days_left.push(life) } else { @charge(@users(thing), price) }
+    :mend(thing, paper, adds_value) => {
+      need(@is_whole(thing) and not @users(thing).is_empty())
+      cents = @put_up(paper)
+      if adds_value is some(life) {
+        @things[thing].wears.push(wear(cents, life))
+      } else {
+        @charge(@users(thing), cents)
+      }
     }
-    :mend_damage(thing, payer, culprit) => {
-      need(@is_whole(thing) and @seen.has(payer) and @users(thing).has(culprit))
-      @charge([payer], -price)
-      @charge([culprit], price)
+    :mend_damage(thing, paper, culprit) => {
+      need(@is_whole(thing) and @users(thing).has(culprit))
+      cents = @put_up(paper)
+      @charge([culprit], cents)
     }
     :wreck(thing, culprit) => {
       need(@is_whole(thing))
@@ -105,8 +151,8 @@ fn Model.act(edit self, deed: Deed) {
         losers = [person]
       }
 
-      @charge(losers, @things[thing].days_left.sum() * price / life)
-      @things[thing] = Owned { owners: losers, days_left: [], is_broken: true }
+      @charge(losers, @things[thing].value())
+      @things[thing] = Owned { owners: losers, wears: [], is_broken: true }
     }
     :opt_out(person, thing) => {
       need(@things.has(thing) and @users(thing).has(person))
@@ -126,53 +172,78 @@ fn Model.act(edit self, deed: Deed) {
 fn Model.pass_night(edit self) {
   for thing in @things.keys() {
     owned = copy @things[thing]
-    @charge(owned.owners, owned.days_left.size * price / life)
-    @things[thing].days_left = owned.days_left.map(days => days - 1).filter(days => days > 0)
+    @charge(owned.owners, owned.wears.sum(one => one.cents_a_day))
+    @things[thing].wears = owned.wears
+      .map(one => Wear { ..one, days_left: one.days_left - 1 })
+      .filter(one => one.days_left > 0)
   }
 }
 
-// What each person should get in all, or none if that history can't have happened.
-fn fair_totals(lines: [Line]) -> List<Int>? {
-  var model = Model {}
-  for day in 0..10 + life {
+fn Model.fitted(self, deed: Deed) -> Deed {
+  match deed {
+    :swap(leavers, newcomers, skips) => {
+      going = once_each(leavers).filter(person => @here.has(person))
+      staying = @here.filter(person => not going.has(person))
+      coming = once_each(newcomers).filter(person => not staying.has(person))
+      :swap(
+        going,
+        coming,
+        skips.filter(((person, thing)) => coming.has(person) and @things.has(thing)),
+      )
+    }
+    :buy(thing, paper, life, without) => :buy(thing, @fitted_paper(paper), life, without)
+    :mend(thing, paper, adds_value) => :mend(thing, @fitted_paper(paper), adds_value)
+    :mend_damage(thing, paper, culprit) => :mend_damage(thing, @fitted_paper(paper), culprit)
+    :wreck(_, _) | :opt_out(_, _) | :opt_in(_, _) => deed
+  }
+}
+
+fn Model.fitted_paper(self, paper: Paper) -> Paper {
+  payers = once_each(paper.payers()).filter(payer => @seen.has(payer))
+  payer = payers.first() else return Paper { payer: :anna, is_half: paper.is_half }
+  Paper { payer, co_payers: payers[1..], is_half: paper.is_half }
+}
+
+// Everything has worn out by then.
+const last_day = 21
+
+// The model on a day's evening, or none if that history can't have happened.
+fn lived(lines: [Line], price: Price, until: Int = last_day) -> Model? {
+  var model = Model { price }
+  for day in 0..=until {
+    model.pass_night()
     for line in lines {
       if line.day == day {
         model.act(line.deed) catch _ { return none }
       }
     }
-
-    model.pass_night()
   }
 
-  model.cents
+  model
 }
 
 fn date_of(day: Int) -> time.Date { time.Date.from_day_number(time.DayNumber(18_000 + day)) }
 
-fn event_of(day: Day, deed: Deed, cents: Price) -> Event {
-  end = date_of(day + life)
+fn event_of(day: Day, deed: Deed, price: Price) -> Event {
   change: Change = match deed {
-    :swap(leaver, newcomer, skips) => {
-      var move = Move { leavers: names_of(leaver) }
-      if newcomer is some(person) {
-        move.arrivals.push(Arrival { person: person.name, room: person.name })
-        if skips is some(thing) { move.opt_outs.push(choice(person, thing)) }
-      }
-
-      :move(move)
-    }
-    :buy(thing, payer, without) => :purchase(Purchase {
+    :swap(leavers, newcomers, skips) => :move(Move {
+      leavers: names_of(leavers),
+      arrivals: newcomers.map(person => Arrival { person: person.name, room: person.name }),
+      opt_outs: skips.map(((person, thing)) => choice(person, thing)),
+    })
+    :buy(thing, paper, life, without) => :purchase(Purchase {
       item: thing.name,
-      receipt: receipt(cents, payer),
-      worthless_on: end,
+      receipt: receipt(price, paper),
+      worthless_on: date_of(day + life.days),
       without: names_of(without),
     })
-    :mend(thing, payer, adds_value) =>
-      repair(thing, receipt(cents, payer), if adds_value { :improvement(end) } else { :upkeep })
-    :mend_damage(thing, payer, culprit) =>
-      repair(thing, receipt(cents, payer), :damage(culprit.name))
+    :mend(thing, paper, none) => repair(thing, receipt(price, paper), :upkeep)
+    :mend(thing, paper, some(life)) =>
+      repair(thing, receipt(price, paper), :improvement(date_of(day + life.days)))
+    :mend_damage(thing, paper, culprit) =>
+      repair(thing, receipt(price, paper), :damage(culprit.name))
     :wreck(thing, culprit) =>
-      :breakage(Breakage { item: thing.name, culprit: names_of(culprit).first() })
+      :breakage(Breakage { item: thing.name, culprit: culprit.map(person => person.name) })
     :opt_out(person, thing) => :opt_out(choice(person, thing))
     :opt_in(person, thing) => :opt_in(choice(person, thing))
   }
@@ -180,16 +251,14 @@ fn event_of(day: Day, deed: Deed, cents: Price) -> Event {
   Event { date: date_of(day), change }
 }
 
-fn names_of(person: Person?) -> List<Text> {
-  if person is some(one) { [one.name] } else { [] }
-}
+fn names_of(people: [Person]) -> List<Text> { people.map(person => person.name) }
 
 fn choice(person: Person, thing: Thing) -> Choice {
   Choice { person: person.name, item: thing.name }
 }
 
-fn receipt(cents: Price, payer: Person) -> Receipt {
-  Receipt { price: cents, payers: [payer.name] }
+fn receipt(price: Price, paper: Paper) -> Receipt {
+  Receipt { price: paper.cents(price), payers: names_of(paper.payers()) }
 }
 
 fn repair(thing: Thing, receipt: Receipt, kind: RepairKind) -> Change {
@@ -197,44 +266,57 @@ fn repair(thing: Thing, receipt: Receipt, kind: RepairKind) -> Change {
 }
 
 const opening: List<Step> = [
-  :record(0, :swap(none, :anna, none)),
-  :record(0, :swap(none, :ben, none)),
-  :record(0, :swap(none, :cem, none)),
-  :record(0, :buy(:washer, :anna, none)),
+  :record(0, :swap([], [:anna], [])),
+  :record(0, :swap([], [:ben], [])),
+  :record(0, :swap([], [:cem], [])),
+  :record(0, :buy(:washer, Paper { payer: :anna }, :long, [])),
 ]
 
-// Takes a step in the book, and returns whether it was accepted.
-fn take_step(edit book: Book, step: Step, cents: Price) -> Bool {
-  action: Action = match step {
-    :record(day, deed) => :record(event_of(day, deed, cents))
-    :replace(back, day, deed) => :replace(book.entries.size - back, event_of(day, deed, cents))
-    :retract(back) => :retract(book.entries.size - back)
-    :pay(back) => {
-      book.mark_paid(book.entries.size - back, 1) catch _ { return false }
-      return true
-    }
-  }
+// A book, and the lines that the model has for it.
+type Trial { price: Price, book: Book = Book.new(), lines: List<Line> = [] }
 
-  _ = book.add(action) catch _ { return false }
-  true
+fn trial_of(steps: [Step], price: Price) -> Trial {
+  var trial = Trial { price }
+  for step in opening + steps { _ = trial.take_step(step) }
+  trial
 }
 
-// The lines after a step, or none if it cancels one that isn't there.
-fn lines_after(lines: [Line], step: Step, entry_count: Int) -> List<Line>? {
-  var after = copy lines
-  number = entry_count + 1
-  match step {
-    :record(day, deed) => after.push(Line { number, day, deed })
-    :replace(back, day, deed) => {
-      at = try lines.find_where(line => line.number == entry_count - back)
-      after[at] = Line { number, day, deed }
-    }
-    :retract(back) =>
-      _ = after.remove(try lines.find_where(line => line.number == entry_count - back))
-    :pay(_) => {}
-  }
+fn Trial.model(self, until: Int = last_day) -> Model {
+  lived(@lines, @price, until) else panic("only possible histories are kept")
+}
 
-  after
+// Takes a step in both, and returns whether it was accepted, on which they have to agree.
+fn Trial.take_step(edit self, step: Step) -> Bool {
+  count = @book.entries.size
+  match step {
+    :fit(day, deed) => @take_step(:record(day, @model(day).fitted(deed)))
+    :record(day, deed) =>
+      @add(:record(event_of(day, deed, @price)), @lines + [Line { number: count + 1, day, deed }])
+    :replace(back, day, deed) => @add(
+      :replace(count - back, event_of(day, deed, @price)),
+      @place_of(count - back)
+        .map(at => @lines[..at] + [Line { number: count + 1, day, deed }] + @lines[at + 1..]),
+    )
+    :retract(back) => @add(
+      :retract(count - back),
+      @place_of(count - back).map(at => @lines[..at] + @lines[at + 1..]),
+    )
+    :pay(back) => {
+      @book.mark_paid(count - back, 1) catch _ { return false }
+      true
+    }
+  }
+}
+
+fn Trial.place_of(self, number: Int) -> Int? { @lines.find_where(line => line.number == number) }
+
+// `proposed` is the lines afterward, or none if the action cancels one that isn't there.
+fn Trial.add(edit self, action: Action, proposed: List<Line>?) -> Bool {
+  var is_accepted = true
+  _ = @book.add(action) catch _ { is_accepted = false }
+  expect is_accepted == (proposed is some(lines) and lived(lines, @price) is not none)
+  if is_accepted and proposed is some(lines) { @lines = lines }
+  is_accepted
 }
 
 fn paid_out(book: Book) -> List<Int> {
@@ -248,25 +330,14 @@ fn paid_out(book: Book) -> List<Int> {
 }
 
 test "everyone ends up paying for just what they used" (steps: List<Step>) {
-  var book = Book.new(), lines = List<Line>()
+  var trial = Trial { price: round_price }
   for step in opening + steps {
-    proposed = lines_after(lines, step, book.entries.size)
-    is_accepted = take_step(edit book, step, price)
-    if step is :pay(_) { continue }
-
-    expect is_accepted == (proposed is some(after) and fair_totals(after) is not none)
-    if is_accepted and proposed is some(after) { lines = after }
-    expect fair_totals(lines) == paid_out(book)
+    _ = trial.take_step(step)
+    expect trial.model().cents == paid_out(trial.book)
   }
 }
 
 // The rest of the tests take any price, so cents are rounded.
-
-fn book_after(steps: [Step], cents: Price) -> Book {
-  var book = Book.new()
-  for step in opening + steps { _ = take_step(edit book, step, cents) }
-  book
-}
 
 fn cents_in(word: Str) -> Int {
   word.replace(".", "").to_int() else panic("that's an amount")
@@ -290,7 +361,7 @@ fn check_explanation(settlement: Settlement) {
 }
 
 test "each item sums to zero, and each payment to its lines" (steps: List<Step>, cents: Price) {
-  for entry in book_after(steps, cents).entries {
+  for entry in trial_of(steps, cents).book.entries {
     for thing in Thing.all {
       postings = entry.settlement.postings.filter(posting => posting.cause.item == thing.name)
       expect postings.sum(posting => posting.cents) == 0
@@ -301,7 +372,7 @@ test "each item sums to zero, and each payment to its lines" (steps: List<Step>,
 }
 
 test "a saved book reads back the same" (steps: List<Step>, cents: Price) {
-  book = book_after(steps, cents)
+  book = trial_of(steps, cents).book
   expect json.decode_saved<Book>(json.encode(book)) == book
 }
 
@@ -311,9 +382,11 @@ test "a late receipt concerns only its payer and those who have owned the item" 
   day: Day,
   adds_value: Bool,
 ) {
-  var book = book_after(steps, cents)
-  before = copy book.entries
-  if not take_step(edit book, :record(day, :mend(:washer, :anna, adds_value)), cents) { return }
+  var trial = trial_of(steps, cents)
+  before = copy trial.book.entries
+  life: Life? = if adds_value { :long } else { none }
+  if not trial.take_step(:record(day, :mend(:washer, Paper { payer: :anna }, life))) { return }
+  book = trial.book
   expect book.entries[..before.size] == before
 
   var concerned = Set.of<Text>(["anna"])
@@ -336,18 +409,21 @@ test "a late receipt concerns only its payer and those who have owned the item" 
   }
 }
 
+// The ways in which Cem would take part in the sofa after all.
+fn lets_cem_in(deed: Deed) -> Bool {
+  deed is :opt_in(:cem, :sofa)
+    or (deed is :mend(:sofa, paper, _) | :mend_damage(:sofa, paper, _) and paper.payers().has(:cem))
+}
+
 test "someone left out of a purchase never hears of it" (steps: List<Step>, cents: Price) {
-  var book = book_after([:record(0, :buy(:sofa, :anna, :cem))], cents)
+  var trial = trial_of([:record(0, :buy(:sofa, Paper { payer: :anna }, :long, [:cem]))], cents)
   for step in steps {
-    // Leave out the ways in which Cem would take part after all.
-    if step is :record(_, deed)
-        and not (deed is :opt_in(:cem, :sofa)
-          | :mend(:sofa, :cem, _)
-          | :mend_damage(:sofa, :cem, _)) {
-      _ = take_step(edit book, step, cents)
+    if step is :fit(_, deed) | :record(_, deed) and not lets_cem_in(deed) {
+      _ = trial.take_step(step)
     }
   }
 
+  book = trial.book
   for posting in book.entries.flat_map(entry => entry.settlement.postings) {
     expect posting.cause.person != "cem" or posting.cause.item != "sofa"
   }
