@@ -13,6 +13,10 @@ SPEC.md is a short brief. These are the choices that the owner may want to make 
   those who come later pay nothing for it.
 - **What if someone breaks an item that they opted out of?** The spec says that they're never charged
   for it, so `--fault` is refused, and the flatmates have to settle that among themselves.
+- **May a backdated one-for-one move cost someone who stays an odd cent?** It can today. The move
+  itself costs them nothing, but the odd cents of a later purchase go to those who have lived here
+  longest, and the correction puts them where they'd have gone on time. A newcomer could take the
+  leaver's turn for those too, but existing books would then get a correction of a few cents.
 
 ## Rules that must always hold
 1. The shares in every item add up to the whole.
@@ -25,7 +29,8 @@ SPEC.md is a short brief. These are the choices that the owner may want to make 
 
 ## Other rules
 - A purchase lasts five years unless `--lasts` says otherwise. Values are rounded down to the cent.
-- Odd cents go to the same places each time, so a one-for-one move costs those who stay nothing.
+- An item's odd cents go to the same places each time, so a one-for-one move costs those who stay
+  nothing, unless just one of the two has opted out of the item.
 - A price is from 0.01 to a billion euros, which keeps sums from overflowing. It has a point or a
   comma and at most two places, so "1.200" is refused and not read as 1.20.
 - Several `--paid-by` names put up equal parts. A payer has to have moved in by that day, but may

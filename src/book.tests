@@ -37,6 +37,19 @@ test "a correction leaves out those who had already gone" {
   expect book.totals_of(5) == "Anna -4000, Ben 12000, Cem -4000, Emil -1000, Finn -3000"
 }
 
+// Whoever has lived here longest bears a purchase's odd cent, and from the move on that's Ben.
+test "a backdated move passes on a later purchase's odd cent, as if it had been on time" {
+  swap = move("2022-01-01", ["Anna"], [("Emil", "1")])
+  sofa = purchase("2022-06-01", "sofa", 10_001, "Cem")
+  var on_time = Book.new(), late = Book.new()
+  for event in [founding(), swap, sofa] { _ = on_time.record(event) }
+  for event in [founding(), sofa, swap] { _ = late.record(event) }
+
+  expect on_time.totals_of(3) == "Ben -2501, Cem 7501, Dora -2500, Emil -2500"
+  expect late.totals_of(2) == "Anna -2501, Ben -2500, Cem 7501, Dora -2500"
+  expect late.totals_of(3) == "Anna 2501, Ben -1, Emil -2500"
+}
+
 test "a late entry that contradicts a later one is refused" {
   var book = lived_in()
   expect book.record(move("2021-06-01", ["Dora"], [])) fails events.Refusal {

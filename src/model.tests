@@ -2,15 +2,17 @@
 //
 // The model has no buy-ins or payouts. It lives through the days, and charges each one's loss of
 // value to that day's owners. Everything is worthless by the last day, so a person's payments have
-// to come to what they put up, less what they used.
+// to come to what they put up, less what they used. It counts in fractions of a cent, and never
+// rounds.
 import json
 import time
-import ./book { Action, Book }
+import ./book { Action, Book, Entry }
 import ./events {
   Arrival, Breakage, Change, Choice, Event, Move, Purchase, Receipt, Repair, RepairKind,
 }
 import ./explain
 import ./money { Price }
+import ./postings { Cause }
 import ./settlement { Settlement }
 
 type Person = anna | ben | cem | dora | emil
@@ -29,6 +31,9 @@ table Life | days: Int {
 // This price and its half lose the same each day, and that divides by any number of people, so
 // nothing rounds.
 const round_price = 1440
+
+// The model's units in a cent. That divides by any life, and then by any number of people.
+const cent = 12 * 60
 
 // A receipt is for the test's price, or for half of it.
 data Paper { payer: Person, co_payers: People = [], is_half: Bool = false }
@@ -64,10 +69,10 @@ fn need(condition: Bool) {
   if not condition { fail Impossible {} }
 }
 
-data Wear { cents_a_day: Int, days_left: Int }
+data Wear { units_a_day: Int, days_left: Int }
 data Owned { owners: List<Person>, wears: List<Wear>, is_broken: Bool = false }
 
-fn Owned.value(self) -> Int { @wears.sum(wear => wear.cents_a_day * wear.days_left) }
+fn Owned.value(self) -> Int { @wears.sum(wear => wear.units_a_day * wear.days_left) }
 
 type Model {
   price: Price,
@@ -75,25 +80,41 @@ type Model {
   seen: List<Person> = [],
   outs: List<(Person, Thing)> = [],
   things: Map<Thing, Owned> = Map(),
-  cents: List<Int> = [0, 0, 0, 0, 0],
+  units: List<Int> = [0, 0, 0, 0, 0],
+  leeway: List<Int> = [0, 0, 0, 0, 0],  // How far rounding can have taken each person from that.
 }
 
-fn Model.charge(edit self, people: [Person], cents: Int) {
-  for person in people { @cents[Int(person)] -= cents / people.size }
+fn Model.charge(edit self, people: [Person], units: Int) {
+  for person in people { @units[Int(person)] -= units / people.size }
+}
+
+// The book rounds down each of the `wears` in an amount, and then each of `out_of` parts of it
+// either way.
+fn Model.allow(edit self, person: Person, out_of: Int, wears: Int) {
+  @leeway[Int(person)] += (wears + out_of - 1) * cent / out_of
+}
+
+fn Model.split_bill(edit self, people: [Person], units: Int) {
+  @charge(people, units)
+  for person in people { @allow(person, people.size, 0) }
 }
 
 // Credits a receipt to its payers, and returns its amount.
 fn Model.put_up(edit self, paper: Paper) -> Int {
   payers = paper.payers()
   need(payers.all(payer => @seen.has(payer)) and once_each(payers) == payers)
-  @charge(payers, -paper.cents(@price))
-  paper.cents(@price)
+  units = paper.cents(@price) * cent
+  @split_bill(payers, -units)
+  units
 }
 
 fn once_each(people: [Person]) -> List<Person> { Set.of(people).keys() }
 
-fn wear(cents: Int, life: Life) -> Wear {
-  Wear { cents_a_day: cents / life.days, days_left: life.days }
+// The users bear the cost as the value falls, but the book splits it among them at once.
+fn Model.invest(edit self, thing: Thing, units: Int, life: Life) {
+  @things[thing].wears.push(Wear { units_a_day: units / life.days, days_left: life.days })
+  users = @users(thing)
+  for person in users { @allow(person, users.size, 0) }
 }
 
 fn Model.users(self, thing: Thing) -> List<Person> {
@@ -126,33 +147,34 @@ fn Model.act(edit self, deed: Deed) {
     :buy(thing, paper, life, without) => {
       for person in without { @outs.push((person, thing)) }
       need(not @things.has(thing) and not @users(thing).is_empty())
-      cents = @put_up(paper)
-      @things[thing] = Owned { owners: [], wears: [wear(cents, life)] }
+      units = @put_up(paper)
+      @things[thing] = Owned { owners: @users(thing), wears: [] }
+      @invest(thing, units, life)
     }
     :mend(thing, paper, adds_value) => {
       need(@is_whole(thing) and not @users(thing).is_empty())
-      cents = @put_up(paper)
+      units = @put_up(paper)
       if adds_value is some(life) {
-        @things[thing].wears.push(wear(cents, life))
+        @invest(thing, units, life)
       } else {
-        @charge(@users(thing), cents)
+        @split_bill(@users(thing), units)
       }
     }
     :mend_damage(thing, paper, culprit) => {
       need(@is_whole(thing) and @users(thing).has(culprit))
-      cents = @put_up(paper)
-      @charge([culprit], cents)
+      units = @put_up(paper)
+      @charge([culprit], units)
     }
     :wreck(thing, culprit) => {
       need(@is_whole(thing))
-      var losers = copy @things[thing].owners
       if culprit is some(person) {
         need(@users(thing).has(person))
-        losers = [person]
+        @pass_on(thing, [person])
       }
 
-      @charge(losers, @things[thing].value())
-      @things[thing] = Owned { owners: losers, wears: [], is_broken: true }
+      owned = copy @things[thing]
+      @charge(owned.owners, owned.value())
+      @things[thing] = Owned { ..owned, wears: [], is_broken: true }
     }
     :opt_out(person, thing) => {
       need(@things.has(thing) and @users(thing).has(person))
@@ -165,14 +187,26 @@ fn Model.act(edit self, deed: Deed) {
   }
 
   for thing in @things.keys() {
-    if not @users(thing).is_empty() { @things[thing].owners = @users(thing) }
+    if not @users(thing).is_empty() { @pass_on(thing, @users(thing)) }
+  }
+}
+
+// Someone whose fraction stays the same gets no leeway.
+fn Model.pass_on(edit self, thing: Thing, buyers: [Person]) {
+  Owned { owners: sellers, wears, is_broken: _ } = copy @things[thing]
+  @things[thing].owners = buyers
+  if wears.is_empty() { return }
+  for person in Person.all {
+    if sellers.size == buyers.size and sellers.has(person) and buyers.has(person) { continue }
+    if sellers.has(person) { @allow(person, sellers.size, wears.size) }
+    if buyers.has(person) { @allow(person, buyers.size, wears.size) }
   }
 }
 
 fn Model.pass_night(edit self) {
   for thing in @things.keys() {
     owned = copy @things[thing]
-    @charge(owned.owners, owned.wears.sum(one => one.cents_a_day))
+    @charge(owned.owners, owned.wears.sum(one => one.units_a_day))
     @things[thing].wears = owned.wears
       .map(one => Wear { ..one, days_left: one.days_left - 1 })
       .filter(one => one.days_left > 0)
@@ -308,6 +342,8 @@ fn Trial.take_step(edit self, step: Step) -> Bool {
   }
 }
 
+fn Trial.newest(self) -> Entry { @book.entries[@book.entries.size - 1] }
+
 fn Trial.place_of(self, number: Int) -> Int? { @lines.find_where(line => line.number == number) }
 
 // `proposed` is the lines afterward, or none if the action cancels one that isn't there.
@@ -333,11 +369,43 @@ test "everyone ends up paying for just what they used" (steps: List<Step>) {
   var trial = Trial { price: round_price }
   for step in opening + steps {
     _ = trial.take_step(step)
-    expect trial.model().cents == paid_out(trial.book)
+    expect trial.model().units == paid_out(trial.book).map(cents => cents * cent)
   }
 }
 
 // The rest of the tests take any price, so cents are rounded.
+
+test "everyone ends up within the odd cents of what's fair" (steps: List<Step>, cents: Price) {
+  var trial = Trial { price: cents }
+  for step in opening + steps {
+    if not trial.take_step(step) { continue }
+    model = trial.model()
+    for at, paid in paid_out(trial.book) {
+      expect (paid * cent - model.units[at]).abs() <= model.leeway[at]
+    }
+  }
+}
+
+test "a one-for-one move costs those who stay nothing" (steps: List<Step>, cents: Price, day: Day) {
+  before = trial_of(steps, cents)
+  model = before.model(day)
+  for leaver in model.here {
+    for newcomer in Person.all {
+      var trial = copy before
+      if not trial.take_step(:record(day, :swap([leaver], [newcomer], []))) { continue }
+
+      // If the move is backdated, its correction also has lines for the events of later days.
+      for posting in trial.newest().settlement.postings {
+        Cause { person, item, date, reason: _ } = posting.cause
+        if date > date_of(day) { continue }
+        thing = Thing.from_name(item) else panic("every item is a thing")
+        if model.outs.has((leaver, thing)) == model.outs.has((newcomer, thing)) {
+          expect person == leaver.name or person == newcomer.name
+        }
+      }
+    }
+  }
+}
 
 fn cents_in(word: Str) -> Int {
   word.replace(".", "").to_int() else panic("that's an amount")
