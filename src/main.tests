@@ -214,6 +214,15 @@ test "a late receipt can leave out someone who came after it" with scenarios {
   })
 }
 
+test "a late repair that adds value leaves out a newcomer who opted out" with scenarios {
+  with_washer(() => {
+    _ = output_of("move --on 2021-10-28 --out Dora --in Emil=4 --opt-out Emil=washer")
+    printed = output_of("repair washer 200 --paid-by Cem --lasts 2y --on 2021-06-01")
+    expect printed.contains("Correction 4") and printed.contains("Dora")
+    expect not printed.contains("Emil")
+  })
+}
+
 test "someone who opted out can lend the money" with scenarios {
   with_flat(() => {
     printed = output_of("buy TV 300 --paid-by Ben --without Ben --on 2021-01-01")

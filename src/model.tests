@@ -69,7 +69,7 @@ fn need(condition: Bool) {
   if not condition { fail Impossible {} }
 }
 
-data Wear { units_a_day: Int, days_left: Int }
+data Wear { line: Int, units_a_day: Int, days_left: Int }
 data Owned { owners: List<Person>, wears: List<Wear>, is_broken: Bool = false }
 
 fn Owned.value(self) -> Int { @wears.sum(wear => wear.units_a_day * wear.days_left) }
@@ -82,6 +82,13 @@ type Model {
   things: Map<Thing, Owned> = Map(),
   units: List<Int> = [0, 0, 0, 0, 0],
   leeway: List<Int> = [0, 0, 0, 0, 0],  // How far rounding can have taken each person from that.
+  line: Int = 0,                        // The number of the line that's being acted out.
+  // For each receipt's line, those who put up the money, bore it or owned what it bought.
+  concerned: Set<(Int, Person)> = Set(),
+}
+
+fn Model.concern(edit self, line: Int, people: [Person]) {
+  for person in people { @concerned.add((line, person)) }
 }
 
 fn Model.charge(edit self, people: [Person], units: Int) {
@@ -96,6 +103,7 @@ fn Model.allow(edit self, person: Person, out_of: Int, wears: Int) {
 
 fn Model.split_bill(edit self, people: [Person], units: Int) {
   @charge(people, units)
+  @concern(@line, people)
   for person in people { @allow(person, people.size, 0) }
 }
 
@@ -112,7 +120,12 @@ fn once_each(people: [Person]) -> List<Person> { Set.of(people).keys() }
 
 // The users bear the cost as the value falls, but the book splits it among them at once.
 fn Model.invest(edit self, thing: Thing, units: Int, life: Life) {
-  @things[thing].wears.push(Wear { units_a_day: units / life.days, days_left: life.days })
+  @things[thing].wears.push(Wear {
+    line: @line,
+    units_a_day: units / life.days,
+    days_left: life.days,
+  })
+
   users = @users(thing)
   for person in users { @allow(person, users.size, 0) }
 }
@@ -163,7 +176,7 @@ fn Model.act(edit self, deed: Deed) {
     :mend_damage(thing, paper, culprit) => {
       need(@is_whole(thing) and @users(thing).has(culprit))
       units = @put_up(paper)
-      @charge([culprit], units)
+      @split_bill([culprit], units)
     }
     :wreck(thing, culprit) => {
       need(@is_whole(thing))
@@ -196,6 +209,7 @@ fn Model.pass_on(edit self, thing: Thing, buyers: [Person]) {
   Owned { owners: sellers, wears, is_broken: _ } = copy @things[thing]
   @things[thing].owners = buyers
   if wears.is_empty() { return }
+  for wear in wears { @concern(wear.line, buyers) }
   for person in Person.all {
     if sellers.size == buyers.size and sellers.has(person) and buyers.has(person) { continue }
     if sellers.has(person) { @allow(person, sellers.size, wears.size) }
@@ -248,6 +262,7 @@ fn lived(lines: [Line], price: Price, until: Int = last_day) -> Model? {
     model.pass_night()
     for line in lines {
       if line.day == day {
+        model.line = line.number
         model.act(line.deed) catch _ { return none }
       }
     }
@@ -444,37 +459,63 @@ test "a saved book reads back the same" (steps: List<Step>, cents: Price) {
   expect json.decode_saved<Book>(json.encode(book)) == book
 }
 
-test "a late receipt concerns only its payer and those who have owned the item" (
+// Takes a step, and if that records a receipt, checks whom its settlement is about.
+fn Trial.check_receipt(edit self, step: Step) {
+  before = copy self
+  if not @take_step(step) { return }
+  :fit(day, deed) | :record(day, deed) = step else return
+  :buy(thing, _, _, _) | :mend(thing, _, _) | :mend_damage(thing, _, _) = deed else return
+  expect @book.entries[..@book.entries.size - 1] == before.book.entries
+
+  entry = @newest()
+  later = before.lines.filter(line => line.day > day)
+  if later.any(line => line.deed is :swap(_, _, _)) { expect entry.is_correction }
+  if later.is_empty() { expect not entry.is_correction }
+
+  model = @model()
+  concerned =
+    names_of(Person.all.filter(person => model.concerned.has((@book.entries.size, person))))
+  for posting in entry.settlement.postings {
+    expect concerned.has(posting.cause.person)
+    expect posting.cause.item == thing.name and posting.cause.date >= date_of(day)
+  }
+
+  for payment in entry.settlement.payments {
+    expect concerned.has(payment.payer) and concerned.has(payment.payee)
+  }
+}
+
+test "any receipt concerns only its payers and those who have owned what it paid for" (
+  steps: List<Step>,
+  cents: Price,
+) {
+  var trial = trial_of([], cents)
+  for step in steps { trial.check_receipt(step) }
+}
+
+// These two come after the whole history, so they're nearly always late.
+
+test "a late purchase concerns only its payers and the item's owners" (
   steps: List<Step>,
   cents: Price,
   day: Day,
-  adds_value: Bool,
+  paper: Paper,
+  life: Life,
+  without: People,
 ) {
   var trial = trial_of(steps, cents)
-  before = copy trial.book.entries
-  life: Life? = if adds_value { :long } else { none }
-  if not trial.take_step(:record(day, :mend(:washer, Paper { payer: :anna }, life))) { return }
-  book = trial.book
-  expect book.entries[..before.size] == before
+  trial.check_receipt(:fit(day, :buy(:sofa, paper, life, without)))
+}
 
-  var concerned = Set.of<Text>(["anna"])
-  for item in book.flat_on(date_of(day)).items {
-    if item.name == "washer" { concerned.extend(item.owners) }
-  }
-
-  // Added value also raises the price for whoever buys in afterward, even for part of a day.
-  for event in before.filter_map(entry => entry.action.event()) {
-    if not adds_value or event.date <= date_of(day) { continue }
-    if event.change is :move(move) {
-      concerned.extend(move.arrivals.map(arrival => arrival.person))
-    }
-
-    if event.change is :opt_in(choice) { concerned.add(choice.person) }
-  }
-
-  for payment in book.entries[before.size].settlement.payments {
-    expect concerned.has(payment.payer) and concerned.has(payment.payee)
-  }
+test "a late repair concerns only its payers and those who have owned the item" (
+  steps: List<Step>,
+  cents: Price,
+  day: Day,
+  paper: Paper,
+  adds_value: Life?,
+) {
+  var trial = trial_of(steps, cents)
+  trial.check_receipt(:fit(day, :mend(:washer, paper, adds_value)))
 }
 
 // The ways in which Cem would take part in the sofa after all.
