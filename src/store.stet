@@ -17,14 +17,29 @@ pub fn load(path: Path) -> Book {
 // Changes the book, or starts one, and returns what `change` does. Other runs wait for their turn,
 // and if `change` refuses, the file stays as it was.
 pub fn update(path: Path, change: pure fn(edit Book) -> Text fails Refusal) -> Text {
+  claim never uses files except [io.update]
+  claim io.update.calls.size <= 1
+  claim if succeeds { io.update returned _ }
+
   var output = ""
   io.update(path, contents => {
-    var book = if contents is some(saved) { decode(saved) } else { Book.new() }
+    var book = open(contents)
     output = change(edit book)
-    "{json.pretty(json.encode(book))}\n".into_bytes()
+    encode(book)
   })
 
   output
+}
+
+fn open(contents: [u8]?) -> Book {
+  if contents is some(saved) { decode(saved) } else { Book.new() }
+}
+
+fn encode(book: Book) -> List<u8> {
+  // What's saved passes the reader's checks, and reads back as the same book.
+  claim decode(result) == book
+
+  "{json.pretty(json.encode(book))}\n".into_bytes()
 }
 
 fn decode(contents: [u8]) -> Book {
