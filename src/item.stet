@@ -7,8 +7,16 @@ import ./postings { Bill, BillKind, Cause, Posting, Reason, Trade, charges_only,
 // Money that went into an item. Its value falls in a straight line between the two dates.
 pub data Outlay { price: Price, made_on: time.Date, worthless_on: time.Date }
 
+// The price times the part of its life that's left, rounded down.
+spec fn worth(outlay: Outlay, date: time.Date) -> Int {
+  life = outlay.worthless_on.day_number() - outlay.made_on.day_number()
+  left = outlay.worthless_on.day_number() - date.day_number()
+  if 0 < left <= life { outlay.price * left / life } else { 0 }
+}
+
 fn Outlay.value_on(self, date: time.Date) -> Int {
   claim 0 <= result <= @price
+  claim result == worth(self, date)
 
   if date < @made_on or date >= @worthless_on { return 0 }
   age = time.days_between(@made_on, date)
@@ -40,6 +48,7 @@ pub fn Item.new(name: Str, owners: [Text], outlay: Outlay) -> Item {
 
 pub fn Item.value_on(self, date: time.Date) -> Int {
   claim result >= 0
+  claim result == @outlays.sum(outlay => worth(outlay, date))
 
   @outlays.sum(outlay => outlay.value_on(date))
 }
