@@ -404,6 +404,69 @@ test "a paid move whose date was wrong is corrected by the difference" with scen
   })
 }
 
+test "every kind of entry can replace another, and keeps its day" with scenarios {
+  with_washer(() => {
+    _ = output_of("opt-out Ben washer --on 2021-06-01")
+    _ = output_of("repair washer 40 --paid-by Cem --on 2021-10-28")
+    command = each(
+      "move --out Dora",
+      "buy sofa 10 --paid-by Cem",
+      "repair washer 50 --paid-by Cem",
+      "broke washer",
+      "opt-out Dora washer",
+      "opt-in Ben washer",
+    )
+    printed = output_of("{command} --replaces 4")
+    expect printed.starts_with("Entry 5, 2021-10-28: ")
+      and printed.contains("in place of entry 4\n")
+    expect not output_of("owed").contains("Settlement 4")
+  })
+}
+
+// The simulated clock starts on 2027-03-01.
+test "without --on, the day is today" with scenarios {
+  with_flat(() => {
+    expect output_of("buy sofa 10 --paid-by Anna").starts_with("Entry 2, 2027-03-01: ")
+    expect output_of("shares").starts_with("Rooms on 2027-03-01\n")
+  })
+}
+
+test "someone is left out of a purchase however their name is typed" with scenarios {
+  with_flat(() => {
+    printed = output_of("buy TV 300 --paid-by Ben --without dORA --on 2021-01-01")
+    expect printed.count("Dora") == 1 and printed.contains("without Dora")
+    expect printed.contains("In all, Ben gets 200.00 €")
+  })
+}
+
+test "a culprit or a room is the same however it's typed" with scenarios {
+  with_washer(() => {
+    command = each("repair WASHER 80 --paid-by Cem", "broke WASHER")
+    expect output_of("{command} --fault bEN --on 2021-10-28").contains("Ben pays Cem")
+
+    _ = output_of("move --on 2022-01-01 --in Emil=Attic")
+    expect error_of("move --on 2022-01-01 --in Finn=attic")
+      == "Emil still lives in room Attic on 2022-01-01"
+  })
+}
+
+test "a name keeps its spelling after its entry is cancelled" with scenarios {
+  with_washer(() => {
+    _ = output_of("move --on 2021-10-28 --out Dora --in Emil=4")
+    _ = output_of("retract 3")
+    expect output_of("move --on 2021-10-28 --out Dora --in EMIL=4").contains("Emil pays Dora")
+  })
+}
+
+test "a receipt that changes what an opt-out paid is a correction" with scenarios {
+  with_washer(() => {
+    _ = output_of("opt-out Ben washer --on 2021-10-28")
+    expect output_of("repair washer 80 --paid-by Cem --on 2021-06-01").contains("Settlement 4\n")
+    expect output_of("repair washer 80 --paid-by Cem --lasts 2y --on 2021-06-01")
+      .contains("Correction 5\n")
+  })
+}
+
 // Each has a date, so that it doesn't matter when it runs.
 table Concurrent | arguments: Str {
   move           | "move --on 2022-01-01 --out Dora --in Emil=4"
