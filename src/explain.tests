@@ -1,6 +1,6 @@
 import ./book { Book }
-import ./events { Event }
-import ./helpers { founding, move, purchase }
+import ./events { Event, Purchase, Receipt }
+import ./helpers { day, founding, move, purchase }
 
 // The text of the last event's settlement, in a flat that has a washer and a sofa.
 fn explained(events: [Event]) -> Text {
@@ -45,6 +45,22 @@ test "a payment's lines allow for the same person's other payments" {
          sofa      40.00  Emil buys 1/3 of its value of 120.00
          washer   120.00  Emil buys 1/3 of its value of 360.00
          less    -120.00  Emil pays this to Cem
+    """)
+}
+
+// Anna and Ben each pay three of the five who lent the money, and only Gül is paid by both.
+test "a payee's lines allow for what they get from others" {
+  lenders: List<Text> = ["Cem", "Dora", "Emil", "Finn", "Gül"]
+  receipt = Receipt { price: 1000, payers: lenders }
+  lamp = Purchase { item: "lamp", receipt, worthless_on: day("2030-01-01"), without: lenders }
+  text = explained([
+    move("2022-01-01", [], [("Emil", "5"), ("Finn", "6"), ("Gül", "7")]),
+    Event { date: day("2022-01-01"), change: :purchase(lamp) },
+  ])
+  expect text.contains("""
+    5. Anna pays Gül 1.00 €
+         lamp   2.00  Gül paid 1/5 of the 10.00 purchase
+         less  -1.00  Gül gets this from Ben
     """)
 }
 

@@ -1,4 +1,4 @@
-import ./helpers { founding, move, purchase, totals }
+import ./helpers { day, founding, move, purchase, totals }
 
 fn with_washer() -> Flat {
   var flat = Flat.new()
@@ -19,6 +19,15 @@ test "a move passes on a share of every item" {
     == "Anna -5000, Ben 15000, Cem -5000, Dora -5000"
   expect totals(flat.apply(move("2022-01-01", ["Dora"], [("Emil", "4")])))
     == "Dora 14000, Emil -14000"
+}
+
+test "a newcomer takes over the leaver's odd cent of a repair" {
+  var flat = with_washer()
+  _ = flat.apply(move("2022-01-01", ["Anna"], [("Emil", "1")]))
+  receipt = Receipt { price: 4001, payers: ["Ben"] }
+  change: Change = :repair(Repair { item: "washer", receipt, kind: :upkeep })
+  expect totals(flat.apply(Event { date: day("2022-02-01"), change }))
+    == "Ben 3001, Cem -1000, Dora -1000, Emil -1001"
 }
 
 test "a room stands empty after a move out" {

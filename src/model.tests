@@ -13,6 +13,7 @@ import ./events {
 import ./explain
 import ./money { Price }
 import ./postings { Cause }
+import ./reports
 import ./settlement { Settlement }
 
 type Person = anna | ben | cem | dora | emil
@@ -452,6 +453,34 @@ test "each item sums to zero, and each payment to its lines" (steps: List<Step>,
 
     check_explanation(entry.settlement)
   }
+}
+
+// The lines of a text that ask for a payment, without their indentation.
+fn payments_in(text: Str) -> List<Text> {
+  text.lines()
+    .filter(line => line.words().get(2) == "pays" and line.ends_with(" €"))
+    .map(line => "{line.trim()}")
+}
+
+test "each payment is printed, and is owed until it's paid or withdrawn" (
+  steps: List<Step>,
+  cents: Price,
+) {
+  book = trial_of(steps, cents).book
+  var owed = List<Text>()
+  for at, entry in book.entries {
+    var all = List<Text>()
+    for place, payment in entry.settlement.payments {
+      amount = "{payment.cents / 100}.{(payment.cents % 100).zero_pad(2)}"
+      line = "{place + 1}. {payment.payer} pays {payment.payee} {amount} €"
+      all.push(line)
+      if not entry.is_withdrawn and not entry.paid.has(place + 1) { owed.push(line) }
+    }
+
+    expect payments_in(reports.entry_text(book, at + 1)) == all
+  }
+
+  expect payments_in(reports.owed_text(book)) == owed
 }
 
 test "a saved book reads back the same" (steps: List<Step>, cents: Price) {
