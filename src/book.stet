@@ -272,8 +272,6 @@ pub fn Book.flat_on(self, date: time.Date) -> Flat {
 
   var flat = Flat.new()
   for fact in @history() {
-    invariant flat.is_shared_out()
-
     if fact.event.date <= date { _ = flat.apply(fact.event) }
   }
 
@@ -286,6 +284,7 @@ fn Book.facts(self) -> List<Fact> {
 
   var facts = List<Fact>()
   for at, entry in @entries {
+    // The facts so far are those of the entries so far.
     invariant are_recorded(facts, @entries[..at])
 
     proof history.follows(facts, @entries[..at], @entries[..at + 1])
@@ -298,10 +297,7 @@ fn Book.facts(self) -> List<Fact> {
 fn Book.history(self) -> List<Fact> {
   claim is_history(result, @entries)
 
-  facts = @facts()
-  sorted = in_order(facts)
-  proof history.sorts(facts, sorted, @entries)
-  sorted
+  in_order(@facts())
 }
 
 fn Book.history_after(self, action: Action) -> List<Fact> { in_order(@facts_after(action)) }

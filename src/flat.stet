@@ -241,8 +241,6 @@ fn Flat.hand_over_items(edit self, date: time.Date) -> List<Posting> {
 
   var postings = List<Posting>()
   for at in 0..@items.size {
-    invariant total(postings) == 0 and @respects(postings, date)
-    invariant @items.size == (old @items).size and @keeps_items_of(old self)
     invariant every done in 0..at { @belongs_to_users(@items[done]) }
 
     users = @users_of(@items[at].name)

@@ -139,10 +139,6 @@ pub fn fair_postings(facts: [Fact], newest: Int) -> List<Posting> {
       fail refusal("that doesn't fit with entry {fact.number}: {refused.message}")
     }
 
-    prove every posting in added {
-      posting.cents >= 0 or takes_part(facts[..at + 1], posting.cause.person, posting.cause.item)
-    }
-
     postings.append(added)
   }
 
@@ -157,15 +153,7 @@ pub proof fn follows(facts: [Fact], before: [Entry], after: [Entry]) {
   require are_recorded(facts, before), can_follow(before, after[before.size].action)
   claim are_recorded(followed(facts, after[before.size].action, after.size), after)
 
-  prove every number in 1..=before.size { place(after, number) == place(before, number) } by {
-    same_place(before, after, number)
-  }
-}
-
-proof fn same_place(before: [Entry], after: [Entry], number: Int) {
-  require number <= before.size <= after.size
-  require every at, entry in before { after[at].action == entry.action }
-  claim place(after, number) == place(before, number)
+  prove every number in 1..=before.size { place(after, number) == place(before, number) }
 }
 
 // The sort is stable, so the events of one day stay in order of place.

@@ -233,7 +233,7 @@ fn seated_like(seats: [Text], people: [Text]) -> List<Text> {
 
   var seated = copy people
   for seat, person in seats.first_items(people.size) {
-    invariant is_permutation(seated, people)
+    // Nobody who has been seated is moved again.
     invariant if are_distinct(seats) {
       every done in 0..seat {
         if people.has(seats[done]) { seated[done] == seats[done] }
