@@ -43,24 +43,65 @@ entry is refused, 2 for a wrong command line or a book that can't be read or sav
 command was carried out but its output was lost.
 
 ## What's proved
-- An item always has an owner. Its shares add up to the whole, and their cents to its value.
+**Shares**
+- An item always has an owner. Its shares add up to the whole, and their cents to its value, and no
+  share is more than a cent above another.
+- After every event, an item's owners are just the residents who haven't opted out of it. If there
+  are none, its last owners keep it.
+- What was paid for an item loses its value in a straight line, rounded down to the cent. What a
+  purchase, a repair or a breakage does to the value is only tested.
+- If an item changes hands and has as many owners as before, those who keep their share neither pay
+  nor get a cent for that.
+
+**Settlements**
 - Each settlement's lines sum to zero cents. Its payments give each person exactly what their lines
   come to, there are fewer of them than people, and nobody both pays and is paid.
-- No event charges someone for an item that they're opted out of at that point in the history, and an
-  opt-out lasts until they opt in. Putting events in order of date is only tested.
-- No change to a book alters an earlier settlement's lines or payments, unmarks a payment, or
-  withdraws a settlement that has a paid payment. Saving and loading the book are only tested.
 - After each entry, however late, every person's settlements add up to what replaying the whole
   history gives them, and the new one has payments only for people whose total changed. That the
   replay's amounts are fair is only tested.
+- The history that's replayed has each event that isn't cancelled, once, in order of date. Those of
+  one day are in the order they were recorded in, with a replacement in the old entry's place.
+- After each entry, the settlements that stand, taken together, charge someone for an item and a day
+  only if they lived here and weren't opted out of it after one of that day's events. The new
+  settlement makes no other charge either, except to take back what the others gave that person, on
+  a line that's marked as taken back.
+
+**The book**
+- Adding an entry or marking a payment never alters an earlier settlement's lines or payments,
+  unmarks a payment, withdraws a settlement that has a paid payment, or restores a withdrawn one.
+- An entry can only cancel an event that still counts. It withdraws that one's settlement if none of
+  it is paid, and touches no other.
+- `paid` marks the payment that it's given, or all of that settlement's, and no other. It's refused
+  only if there's no such payment or the settlement was withdrawn.
+- The bytes that are saved read back as the same book. One function does all the saving, and no
+  command can start an existing book afresh. That the bytes reach the disk is only tested.
+
+These proofs begin at an event and end at a settlement. They don't cover turning a command line into
+an event, or a settlement into text, and they don't say that a possible event is accepted.
 
 ## What's only tested
-- The amounts and the refusals, against a separate model that charges each day's loss of value to
-  that day's owners, on generated histories that are entered in any order.
-- That a late receipt concerns only its payer and the item's owners.
-- The command line and the printed text, including that the lines under a payment add up to it.
+On generated histories, entered in any order, against a separate model that charges each day's loss
+of value to that day's owners. They have up to five people, two items and ten days of events.
+- Just the possible entries are accepted.
+- Everyone pays exactly what's fair if nothing rounds, and otherwise is off by no more than the odd
+  cents of their own bills and trades.
+- A late purchase or repair has lines only for that item, and only for its payers, those who bear it
+  and those who have owned what it paid for.
+- The payments that are printed are the book's, and the lines under each add up to it.
+
+By examples, and by simulation:
+- The command line, the spelling of names, the rooms and the rest of the printed text.
 - That a crash or a power cut leaves the old book or the new one, and that commands run at once
   lose nothing.
 
-That each saved settlement sums to zero is also checked whenever the book is read. Arithmetic is
-checked as it runs, and an overflow would stop the command before it saved anything.
+## What's checked as it runs
+Whenever the book is read, it's refused with exit code 2, and left as it is, unless:
+- each settlement sums to zero, and its payments are positive, go from someone who owes to someone
+  who is owed, and give each person what their lines come to
+- each paid mark is for a payment that exists
+- each cancellation is of an earlier event that still counted, and the withdrawn settlements are
+  just those that were cancelled with nothing paid
+
+The lines aren't checked against the events. If a price is changed by hand, the next entry's
+settlement makes up the difference, so use `--replaces` instead. Arithmetic is checked too, and an
+overflow would stop the command before it saved anything.
