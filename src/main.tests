@@ -214,6 +214,30 @@ test "a late receipt can leave out someone who came after it" with scenarios {
   })
 }
 
+test "putting a name right doesn't lose an opt-out under the old one" with scenarios {
+  with_flat(() => {
+    _ = output_of("move --on 2021-06-01 --out Dora --in Emli=4")
+    _ = output_of("buy TV 300 --paid-by Ben --on 2021-07-01 --without Emli")
+    expect error_of(each("move --out Dora --in Emil=4 --replaces 2", "retract 2"))
+      == "that doesn't fit with entry 3: nobody called Emli has ever lived here"
+
+    // The purchase has to let go of the old name first.
+    _ = output_of("buy TV 300 --paid-by Ben --replaces 3")
+    _ = output_of("move --out Dora --in Emil=4 --replaces 2")
+    _ = output_of("buy TV 300 --paid-by Ben --without Emil --replaces 4")
+    expect output_of("shares --on 2021-07-01").ends_with("Opted out: Emil")
+  })
+}
+
+test "a purchase can't leave out a name that was put right" with scenarios {
+  with_flat(() => {
+    _ = output_of("move --on 2021-06-01 --out Dora --in Alex=4")
+    _ = output_of("move --out Dora --in Alexandra=4 --replaces 2")
+    expect error_of("buy TV 300 --paid-by Ben --on 2021-07-01 --without Alex")
+      == "nobody called Alex has ever lived here"
+  })
+}
+
 test "a late repair that adds value leaves out a newcomer who opted out" with scenarios {
   with_washer(() => {
     _ = output_of("move --on 2021-10-28 --out Dora --in Emil=4 --opt-out Emil=washer")
