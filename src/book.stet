@@ -5,7 +5,8 @@ import time
 import ./events { Event, refusal }
 import ./flat { Flat }
 import ./history {
-  Fact, are_recorded, can_be_charged, fair_postings, follow, followed, in_order, is_history,
+  Fact, are_recorded, can_be_charged, fair_postings, follow, followed, in_order, is_flatmate,
+  is_history, leaves_out,
 }
 import ./payments { received }
 import ./postings { Cause, Posting, total, total_for, total_of }
@@ -174,6 +175,20 @@ pub fn Book.add(edit self, action: Action) -> Int {
         or can_be_charged((old self).history_after(action), posting.cause)
         or (posting.is_taken_back
           and -posting.cents <= settled_of(@entries[..result - 1], posting.cause))
+    }
+  }
+
+  // An opt-out under a name that's nobody's would protect nobody. So a new purchase only leaves out
+  // flatmates, and whoever an earlier one left out stays a flatmate.
+  claim if succeeds {
+    after = (old self).history_after(action)
+    every fact in after {
+      every person: Text {
+        if leaves_out(fact, person)
+            and (fact.number == result or is_flatmate((old self).history(), person)) {
+          is_flatmate(after, person)
+        }
+      }
     }
   }
 

@@ -108,6 +108,15 @@ pub spec fn can_be_charged(facts: [Fact], cause: Cause) -> Bool {
   }
 }
 
+// The person moves in at some time, which may be after a purchase that leaves them out.
+pub spec fn is_flatmate(facts: [Fact], person: Text) -> Bool {
+  any fact in facts { moves_in(fact.event.change, person) }
+}
+
+pub spec fn leaves_out(fact: Fact, person: Text) -> Bool {
+  fact.event.change is :purchase(purchase) and purchase.without.has(person)
+}
+
 // What everyone would have got or owed, had each event been recorded on its day. The facts have to
 // be in order.
 pub fn fair_postings(facts: [Fact], newest: Int) -> List<Posting> {

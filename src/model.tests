@@ -77,6 +77,7 @@ fn Owned.value(self) -> Int { @wears.sum(wear => wear.units_a_day * wear.days_le
 
 type Model {
   price: Price,
+  flatmates: List<Person>,  // Everyone who moves in, on any day.
   here: List<Person> = [],
   seen: List<Person> = [],
   outs: List<(Person, Thing)> = [],
@@ -159,6 +160,7 @@ fn Model.act(edit self, deed: Deed) {
       }
     }
     :buy(thing, paper, life, without) => {
+      need(without.all(person => @flatmates.has(person)))
       for person in without { @outs.push((person, thing)) }
       need(not @things.has(thing) and not @users(thing).is_empty())
       units = @put_up(paper)
@@ -240,7 +242,8 @@ fn Model.fitted(self, deed: Deed) -> Deed {
         skips.filter(((person, thing)) => coming.has(person) and @things.has(thing)),
       )
     }
-    :buy(thing, paper, life, without) => :buy(thing, @fitted_paper(paper), life, without)
+    :buy(thing, paper, life, without) =>
+      :buy(thing, @fitted_paper(paper), life, without.filter(person => @flatmates.has(person)))
     :mend(thing, paper, adds_value) => :mend(thing, @fitted_paper(paper), adds_value)
     :mend_damage(thing, paper, culprit) => :mend_damage(thing, @fitted_paper(paper), culprit)
     :wreck(_, _) | :opt_out(_, _) | :opt_in(_, _) => deed
@@ -253,12 +256,17 @@ fn Model.fitted_paper(self, paper: Paper) -> Paper {
   Paper { payer, co_payers: payers[1..], is_half: paper.is_half }
 }
 
+fn newcomers_in(deed: Deed) -> List<Person> {
+  :swap(_, newcomers, _) = deed else return []
+  newcomers
+}
+
 // Everything has worn out by then.
 const last_day = 21
 
 // The model on a day's evening, or none if that history can't have happened.
 fn lived(lines: [Line], price: Price, until: Int = last_day) -> Model? {
-  var model = Model { price }
+  var model = Model { price, flatmates: lines.flat_map(line => newcomers_in(line.deed)) }
   for day in 0..=until {
     model.pass_night()
     for line in lines {
