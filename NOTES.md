@@ -39,6 +39,8 @@ SPEC.md is a short brief. These are the choices that the owner may want to make 
   one `move`.
 - If no resident wants an item, or the flat is empty, its last owners keep it until someone does.
   Meanwhile no repair of it can be recorded.
+- `--without` has to name someone who moves in, before or after the purchase. Their only move in
+  can't be cancelled or given another name until that purchase is replaced.
 - An opt-out lasts until `opt-in`, even if the person moves out and comes back.
 - A correction can take back a payout from someone who has since opted out or left.
 - `broke` is final: the item can't be repaired afterward. For one that was mended, record only the

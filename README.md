@@ -65,6 +65,8 @@ command was carried out but its output was lost.
   only if they lived here and weren't opted out of it after one of that day's events. The new
   settlement makes no other charge either, except to take back what the others gave that person, on
   a line that's marked as taken back.
+- A new purchase can only leave out people who move in at some time, and no later entry can make
+  one of them disappear from the history, as by respelling their name.
 
 **The book**
 - Adding an entry or marking a payment never alters an earlier settlement's lines or payments,

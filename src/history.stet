@@ -117,6 +117,51 @@ pub spec fn leaves_out(fact: Fact, person: Text) -> Bool {
   fact.event.change is :purchase(purchase) and purchase.without.has(person)
 }
 
+// Refuses a history in which a purchase leaves out a name that's nobody's, since the person who was
+// meant would be charged. A saved book may have such names already. They're let through, or no
+// entry could be added to put them right.
+pub fn check_left_out(before: [Fact], after: [Fact], newest: Int) {
+  claim if succeeds {
+    every fact in after {
+      every person: Text {
+        if leaves_out(fact, person) and (fact.number == newest or is_flatmate(before, person)) {
+          is_flatmate(after, person)
+        }
+      }
+    }
+  }
+
+  known_before = flatmates(before)
+  known = flatmates(after)
+  for fact in after {
+    :purchase(purchase) = fact.event.change else continue
+    for person in purchase.without {
+      if not known.has(person) and (fact.number == newest or known_before.has(person)) {
+        fail refusal_at(fact, newest, "nobody called {person} has ever lived here")
+      }
+    }
+  }
+}
+
+fn flatmates(facts: [Fact]) -> Set<Text> {
+  claim every person: Text { result.has(person) == is_flatmate(facts, person) }
+
+  var people = Set<Text>()
+  for fact in facts {
+    if fact.event.change is :move(move) {
+      people.extend(move.arrivals.map(arrival => arrival.person))
+    }
+  }
+
+  people
+}
+
+// Names the entry that has become impossible, unless it's the one that's being added.
+fn refusal_at(fact: Fact, newest: Int, reason: Str) -> Refusal {
+  if fact.number == newest { return refusal(reason) }
+  refusal("that doesn't fit with entry {fact.number}: {reason}")
+}
+
 // What everyone would have got or owed, had each event been recorded on its day. The facts have to
 // be in order.
 pub fn fair_postings(facts: [Fact], newest: Int) -> List<Posting> {
@@ -144,8 +189,7 @@ pub fn fair_postings(facts: [Fact], newest: Int) -> List<Posting> {
     }
 
     added = flat.apply(fact.event) catch Refusal(refused) {
-      if fact.number == newest { fail refused }
-      fail refusal("that doesn't fit with entry {fact.number}: {refused.message}")
+      fail refusal_at(fact, newest, refused.message)
     }
 
     postings.append(added)

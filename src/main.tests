@@ -608,6 +608,22 @@ test "a book from before the stricter checks is still read" with scenarios {
   })
 }
 
+// Earlier versions could save a book like this.
+test "a book that already leaves out names that are nobody's can be put right" with scenarios {
+  with_flat(() => {
+    for item in ["TV", "sofa"] {
+      _ = output_of("buy {item} 300 --paid-by Ben --without Dora --on 2021-01-01")
+    }
+
+    for _ in 0..2 { edit_by_hand(`"without":["Dora"]`, `"without":["Dori"]`) }
+    expect output_of("move --on 2021-02-01 --in Emil=5").contains("Dora bears 1/4")
+    expect error_of("buy TV 300 --paid-by Ben --without Dori --replaces 2")
+      == "nobody called Dori has ever lived here"
+    _ = output_of("buy TV 300 --paid-by Ben --without Dora --replaces 2")
+    expect output_of("shares --on 2021-02-01").count("Opted out: Dora") == 1
+  })
+}
+
 const bad_entries = `breaks a rule on "entries"`
 
 test "a book with a paid mark for no payment is refused" with scenarios {

@@ -14,8 +14,6 @@ pub fn Spellings.of(names: [Text]) -> Spellings {
   spellings
 }
 
-pub fn Spellings.has(self, name: Str) -> Bool { @by_key.has(unicode.name_key(name)) }
-
 pub fn Spellings.spell(edit self, typed: Str) -> Text {
   name = unicode.trim(typed)
   if name.is_empty() { fail refusal("a name can't be blank") }

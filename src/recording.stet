@@ -46,11 +46,6 @@ pub fn purchase(
   options: BuyOptions,
   date: time.Date,
 ) -> Change {
-  // A mistyped name would leave the person who was meant with a share.
-  for person in options.without {
-    if not names.people.has(person) { fail refusal("nobody called {person} has ever lived here") }
-  }
-
   :purchase(Purchase {
     item: names.items.spell(item),
     receipt: receipt(edit names, price, options.payers),
