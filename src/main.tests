@@ -428,6 +428,50 @@ test "a paid move whose date was wrong is corrected by the difference" with scen
   })
 }
 
+test "a line says how many like repairs of one day it's for" with scenarios {
+  with_washer(() => {
+    for _ in 0..2 {
+      _ = output_of("repair washer 40 --paid-by Ben --on 2021-06-01")
+    }
+
+    expect output_of("move --on 2021-05-01 --out Dora --in Emil=4")
+      .ends_with(" 20.00  Emil bears 1/4 of the 40.00 repair on 2021-06-01 (2 times)")
+  })
+}
+
+test "a line says how many like trades of one day it's for" with scenarios {
+  with_flat(() => {
+    for change in ["--out Anna", "--in Emil=1", "--out Ben", "--in Finn=2"] {
+      _ = output_of("move --on 2021-10-28 {change}")
+    }
+
+    expect output_of("buy washer 487 --paid-by Anna --lasts 4y --on 2021-01-01")
+      .contains(" 64.50  Cem goes from 1/4 to 1/3 of its value of 387.00 on 2021-10-28 (2 times)")
+  })
+}
+
+test "a line says if it's only for an odd cent" with scenarios {
+  with_flat(() => {
+    _ = output_of("buy sofa 100.01 --paid-by Cem --on 2022-06-01")
+    expect output_of("move --on 2022-01-01 --out Anna --in Emil=1")
+      .contains(" 0.01  Ben bears 1/4 of the 100.01 purchase on 2022-06-01 (odd cents only)")
+  })
+}
+
+// Correction 3 gives Dora back her part of settlement 2, which is then withdrawn.
+test "a line says if it undoes a correction" with scenarios {
+  with_flat(() => {
+    _ = output_of("buy TV 400 --paid-by Ben --on 2021-07-01")
+    _ = output_of("move --on 2021-06-01 --out Dora --in Emil=4")
+    expect output_of("buy TV 440 --paid-by Ben --replaces 2").contains("""
+      3. Dora pays Ben 100.00 €
+             TV  100.00  correction undone: Dora bears 1/4 of the 400.00 purchase
+        4. Emil pays Ben 10.00 €
+             TV  -100.00  taken back: Emil bears 1/4 of the 400.00 purchase
+      """)
+  })
+}
+
 test "every kind of entry can replace another, and keeps its day" with scenarios {
   with_washer(() => {
     _ = output_of("opt-out Ben washer --on 2021-06-01")
