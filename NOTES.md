@@ -50,6 +50,9 @@ SPEC.md is a short brief. These are the choices that the owner may want to make 
 - Events of one day count in the order they were recorded in. A date may be in the future.
 - A settlement has its entry's number. It's called a correction if the entry cancels another, is
   dated before a move, or changes what's due for another day.
+- A correction has one line for like events of one day, which says "2 times", and a line that only
+  moves a rounded cent says "odd cents only". Both are told from the amount, so on a share of a few
+  cents they may be off. A line that reverses a taken-back one says "correction undone".
 - A late entry leaves unpaid settlements alone too, since someone may have sent the money already.
 - Retracting or replacing an entry withdraws its own settlement if none of that is marked as paid.
   Otherwise the settlement stands, and the correction undoes it.

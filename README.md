@@ -64,7 +64,7 @@ command was carried out but its output was lost.
 - After each entry, the settlements that stand, taken together, charge someone for an item and a day
   only if they lived here and weren't opted out of it after one of that day's events. The new
   settlement makes no other charge either, except to take back what the others gave that person, on
-  a line that's marked as taken back.
+  a line that's marked as taken back or undone.
 - A new purchase can only leave out people who move in at some time, and no later entry can make
   one of them disappear from the history, as by respelling their name.
 
@@ -89,7 +89,8 @@ of value to that day's owners. They have up to five people, two items and ten da
   cents of their own bills and trades.
 - A late purchase or repair has lines only for that item, and only for its payers, those who bear it
   and those who have owned what it paid for.
-- The payments that are printed are the book's, and the lines under each add up to it.
+- The payments that are printed are the book's, and the lines under each add up to it. Each line's
+  amount is what its words say, to within odd cents.
 
 By examples, and by simulation:
 - The command line, the spelling of names, the rooms and the rest of the printed text.

@@ -126,9 +126,40 @@ fn why(posting: Posting, date: time.Date?) -> Text {
     :traded(trade) => "{trade_text(trade)} of its value of {euros(trade.value)}"
   }
 
-  prefix = if posting.is_taken_back { "taken back: " } else { "" }
-  suffix = if posting.cause.date == date { "" } else { " on {posting.cause.date}" }
-  "{prefix}{posting.cause.person} {deed}{suffix}"
+  times = times_over(posting)
+  prefix = match (posting.is_taken_back, times > 0) {
+    (false, _) => ""
+    (true, false) => "taken back: "
+    (true, true) => "correction undone: "
+  }
+
+  day = if posting.cause.date == date { "" } else { " on {posting.cause.date}" }
+  count = match times {
+    0 => " (odd cents only)"
+    1 | -1 => ""
+    else => " ({times.abs()} times)"
+  }
+
+  "{prefix}{posting.cause.person} {deed}{day}{count}"
+}
+
+// A posting is all that has changed for its cause, which like events of one day share. Returns how
+// many of them it stands for. That's negative if it reverses them, and 0 if only odd cents moved.
+fn times_over(posting: Posting) -> Int {
+  once = match posting.cause.reason {
+    :paid(bill) | :suffered(bill) => part_of(bill.cents, bill.people)
+    :shared(bill) => -part_of(bill.cents, bill.people)
+    :traded(trade) => part_of(trade.value, trade.before) - part_of(trade.value, trade.after)
+  }
+
+  // One event's odd cent mustn't make it count as several, however small its amount is.
+  at_most = once.abs() + 1
+  posting.cents.mul_div(once.sign(), at_most, :half_up) else panic("at_most is positive")
+}
+
+// A book that was changed by hand can have a share among no people, and is still printed.
+fn part_of(cents: Int, out_of: Int?) -> Int {
+  if out_of is some(people) and people >= 1 { cents / people } else { 0 }
 }
 
 fn bill_text(bill: Bill) -> Text {

@@ -652,6 +652,13 @@ test "a book from before the stricter checks is still read" with scenarios {
   })
 }
 
+test "a line that was changed by hand to a share among nobody is still printed" with scenarios {
+  with_washer(() => {
+    edit_by_hand(`"people":4`, `"people":0`)
+    expect output_of("show 2").contains("Anna bears 1/0 of the 487.00 purchase")
+  })
+}
+
 // Earlier versions could save a book like this.
 test "a book that already leaves out names that are nobody's can be put right" with scenarios {
   with_flat(() => {
