@@ -64,7 +64,8 @@ command was carried out but its output was lost.
 - After each entry, the settlements that stand, taken together, charge someone for an item and a day
   only if they lived here and weren't opted out of it after one of that day's events. The new
   settlement makes no other charge either, except to take back what the others gave that person, on
-  a line that's marked as taken back or undone.
+  a line that's marked as taken back or undone. So someone can still be charged on the day they
+  leave or opt out, for an event that was recorded before that.
 - A new purchase can only leave out people who move in at some time, and no later entry can make
   one of them disappear from the history, as by respelling their name.
 
@@ -75,8 +76,8 @@ command was carried out but its output was lost.
   it is paid, and touches no other.
 - `paid` marks the payment that it's given, or all of that settlement's, and no other. It's refused
   only if there's no such payment or the settlement was withdrawn.
-- The bytes that are saved read back as the same book. One function does all the saving, and no
-  command can start an existing book afresh. That the bytes reach the disk is only tested.
+- The bytes that are saved read back as the same book, and one function does all the saving. It's
+  only tested that it starts from the book that's there, and that the bytes reach the disk.
 
 These proofs begin at an event and end at a settlement. They don't cover turning a command line into
 an event, or a settlement into text, and they don't say that a possible event is accepted.

@@ -14,7 +14,7 @@ import ./store
 // Every change to a file goes through the one function that saves a book whole, in its turn.
 claim never uses files except [files.read, store.update]
 
-// No command starts the book afresh, which would get round the claims on its methods.
+// Only the store makes an empty book. A command that did would get round the claims on its methods.
 claim never uses Book.new except [store.open]
 
 // Returns the text to print.

@@ -10,7 +10,7 @@ pub type Settlement { pub readonly postings: List<Posting>, pub readonly payment
   claim total(@postings) == 0
 
   // Money only goes from someone who owes it to someone who is owed it.
-  // allow(slow-guard): a settlement has a few hundred lines, even after thirty years.
+  // allow(slow-guard): most have a few lines. Reworking thirty years adds half a second to a read.
   claim every payment in @payments {
     payment.cents > 0
       and total_for(@postings, payment.payer) < 0
