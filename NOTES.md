@@ -3,6 +3,20 @@
 ## Open questions
 SPEC.md is a short brief. These are the choices that the owner may want to make differently.
 
+- **Should the order within one day matter?** It does today. If four people opt out of an item, or
+  move out in separate entries, on the same day, the last one recorded buys out the other three and
+  is left with all of it. Likewise a repair bill that's dated on a move's day, but recorded after
+  it, goes to the newcomer. The other way would be to settle each day as a whole.
+- **Should a replacement keep what isn't typed again?** It keeps only the day. So if a price is put
+  right without repeating `--without Dora`, Dora is charged, and `--lasts` goes back to five years.
+  Keeping them would need another way to remove a wrong opt-out.
+- **Should retracting a replacement bring back the entry that it replaced?** It doesn't. Both are
+  then cancelled, and the first has to be recorded again.
+- **What if a newcomer has the name of someone who left?** They're taken for the same person, with
+  that one's opt-outs and corrections, and nothing warns of it. They need a name such as "Anna K".
+- **Should a book whose events were changed by hand be refused?** It isn't. The next settlement
+  makes up the difference, even between a name's old and new spelling. Refusing it would mean
+  replaying the history on every read.
 - **Who carries an empty room's share?** Those who stay. They buy the leaver out at once, and the
   next person buys in at the value on their own day. The other way would be for the leaver to wait.
 - **How does value fall?** In a straight line, day by day, to nothing at the end of a lifespan that
@@ -14,9 +28,10 @@ SPEC.md is a short brief. These are the choices that the owner may want to make 
 - **What if someone breaks an item that they opted out of?** The spec says that they're never charged
   for it, so `--fault` is refused, and the flatmates have to settle that among themselves.
 - **May a backdated one-for-one move cost someone who stays an odd cent?** It can today. The move
-  itself costs them nothing, but the odd cents of a later purchase go to those who have lived here
-  longest, and the correction puts them where they'd have gone on time. A newcomer could take the
-  leaver's turn for those too, but existing books would then get a correction of a few cents.
+  itself costs them nothing, but the odd cents of a later purchase go to those who have had their
+  rooms longest, and the correction puts them where they'd have gone on time. So a backdated change
+  of rooms can move a cent too. A newcomer could take the leaver's turn for those cents, but existing
+  books would then get a correction of a few cents.
 
 ## Rules that must always hold
 1. The shares in every item add up to the whole.

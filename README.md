@@ -38,6 +38,9 @@ other directly. Without `--on`, the day is today. Some more, in the same flat:
 | put entry 2 right, or cancel entry 5 | `whose buy "washing machine" 499,90 --paid-by Anna --lasts 8y --replaces 2` or `whose retract 5` |
 | see the open payments, the shares, the entries or one settlement | `whose owed`, `whose shares`, `whose log` or `whose show 4` |
 
+An entry with `--replaces` keeps only the old one's day, so repeat its other options, above all
+`--without` and `--opt-out`.
+
 `whose COMMAND --help` lists the options, and NOTES.md has the finer rules. The exit code is 1 if an
 entry is refused, 2 for a wrong command line or a book that can't be read or saved, and 3 if the
 command was carried out but its output was lost.
