@@ -145,7 +145,7 @@ fn why(posting: Posting, date: time.Date?) -> Text {
 
 // A posting is all that has changed for its cause, which like events of one day share. Returns how
 // many of them it stands for. That's negative if it reverses them, and 0 if only odd cents moved.
-fn times_over(posting: Posting) -> Int {
+fn times_over(posting: Posting) -> i128 {
   once = match posting.cause.reason {
     :paid(bill) | :suffered(bill) => part_of(bill.cents, bill.people)
     :shared(bill) => -part_of(bill.cents, bill.people)
@@ -154,12 +154,14 @@ fn times_over(posting: Posting) -> Int {
 
   // One event's odd cent mustn't make it count as several, however small its amount is.
   at_most = once.abs() + 1
-  posting.cents.mul_div(once.sign(), at_most, :half_up) else panic("at_most is positive")
+  cents = i128(posting.cents)
+  nearest = (cents.abs() + at_most / 2) / at_most
+  nearest * cents.sign() * once.sign()
 }
 
-// A book that was changed by hand can have a share among no people, and is still printed.
-fn part_of(cents: Int, out_of: Int?) -> Int {
-  if out_of is some(people) and people >= 1 { cents / people } else { 0 }
+// A damaged book can have any numbers in a line's reason, and is still printed.
+fn part_of(cents: Int, out_of: Int?) -> i128 {
+  if out_of is some(people) and people >= 1 { i128(cents / people) } else { 0 }
 }
 
 fn bill_text(bill: Bill) -> Text {

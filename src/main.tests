@@ -659,6 +659,14 @@ test "a line that was changed by hand to a share among nobody is still printed" 
   })
 }
 
+test "a line whose bill was changed by hand to a huge amount is still printed" with scenarios {
+  with_washer(() => {
+    cents = each(Int.min_value(), Int.max_value())
+    edit_by_hand(`"cents":48700,"people":1`, `"cents":` + "{cents}" + `,"people":1`)
+    expect output_of("show 2").contains("Anna paid all of the ")
+  })
+}
+
 // Earlier versions could save a book like this.
 test "a book that already leaves out names that are nobody's can be put right" with scenarios {
   with_flat(() => {
