@@ -11,6 +11,7 @@ import ./events {
   Arrival, Breakage, Change, Choice, Event, Move, Purchase, Receipt, Repair, RepairKind,
 }
 import ./explain
+import ./item { Share }
 import ./money { Price }
 import ./postings { Cause }
 import ./reports
@@ -71,7 +72,13 @@ fn need(condition: Bool) {
 }
 
 data Wear { line: Int, units_a_day: Int, days_left: Int }
-data Owned { owners: List<Person>, wears: List<Wear>, is_broken: Bool = false }
+
+data Owned {
+  owners: List<Person>,
+  keepers: List<Person>,  // The owners this morning, or at today's latest bill or breakage.
+  wears: List<Wear>,
+  is_broken: Bool = false,
+}
 
 fn Owned.value(self) -> Int { @wears.sum(wear => wear.units_a_day * wear.days_left) }
 
@@ -164,7 +171,7 @@ fn Model.act(edit self, deed: Deed) {
       for person in without { @outs.push((person, thing)) }
       need(not @things.has(thing) and not @users(thing).is_empty())
       units = @put_up(paper)
-      @things[thing] = Owned { owners: @users(thing), wears: [] }
+      @things[thing] = Owned { owners: @users(thing), keepers: @users(thing), wears: [] }
       @invest(thing, units, life)
     }
     :mend(thing, paper, adds_value) => {
@@ -202,14 +209,22 @@ fn Model.act(edit self, deed: Deed) {
     }
   }
 
+  if deed is :mend(thing, _, _) | :mend_damage(thing, _, _) | :wreck(thing, _) {
+    @things[thing].keepers = @things[thing].owners
+  }
+
   for thing in @things.keys() {
-    if not @users(thing).is_empty() { @pass_on(thing, @users(thing)) }
+    if @users(thing).is_empty() {
+      @things[thing].owners = @things[thing].keepers
+    } else {
+      @pass_on(thing, @users(thing))
+    }
   }
 }
 
 // Someone whose fraction stays the same gets no leeway.
 fn Model.pass_on(edit self, thing: Thing, buyers: [Person]) {
-  Owned { owners: sellers, wears, is_broken: _ } = copy @things[thing]
+  Owned { owners: sellers, keepers: _, wears, is_broken: _ } = copy @things[thing]
   @things[thing].owners = buyers
   if wears.is_empty() { return }
   for wear in wears { @concern(wear.line, buyers) }
@@ -224,6 +239,7 @@ fn Model.pass_night(edit self) {
   for thing in @things.keys() {
     owned = copy @things[thing]
     @charge(owned.owners, owned.wears.sum(one => one.units_a_day))
+    @things[thing].keepers = owned.owners
     @things[thing].wears = owned.wears
       .map(one => Wear { ..one, days_left: one.days_left - 1 })
       .filter(one => one.days_left > 0)
@@ -397,6 +413,20 @@ test "everyone ends up paying for just what they used" (steps: List<Step>) {
   }
 }
 
+// Drawn days seldom meet, so here there are just two, and the flat empties at the end of each.
+test "everyone pays for what they used, however much happens in a day" (
+  first: List<Deed>,
+  second: List<Deed>,
+) {
+  var trial = trial_of([], round_price)
+  for (day, deeds) in [(Day(1), first), (Day(2), second)] {
+    for deed in deeds + Person.all.map(person => Deed.swap([person], [], [])) {
+      if not trial.take_step(:fit(day, deed)) { continue }
+      expect trial.model().units == paid_out(trial.book).map(cents => cents * cent)
+    }
+  }
+}
+
 // The rest of the tests take any price, so cents are rounded.
 
 test "everyone ends up within the odd cents of what's fair" (steps: List<Step>, cents: Price) {
@@ -429,6 +459,42 @@ test "a one-for-one move costs those who stay nothing" (steps: List<Step>, cents
       }
     }
   }
+}
+
+type Exit = leave(People) | opt_out(Person, Thing)
+
+fn shares_on(book: Book, day: Day) -> List<List<Share>> {
+  book.flat_on(date_of(day)).items.map(item => item.shares_on(date_of(day)))
+}
+
+test "a day on which everyone leaves costs nobody a cent, however it's typed" (
+  steps: List<Step>,
+  cents: Price,
+  exits: List<Exit>,
+  last_entries: List<Person>,
+) {
+  day: Day = 9
+  before = trial_of(
+    steps.filter(step => step is not :fit(9, _) | :record(9, _) | :replace(_, 9, _)),
+    cents,
+  )
+
+  var trial = copy before
+  for exit in exits + (last_entries + Person.all).map(person => Exit.leave([person])) {
+    _ = trial.take_step(match exit {
+      :leave(leavers) => :fit(day, :swap(leavers, [], []))
+      :opt_out(person, thing) => :record(day, :opt_out(person, thing))
+    })
+
+    entry = trial.newest()
+    if entry.settlement.postings.any(posting => posting.is_taken_back) {
+      expect entry.is_correction
+    }
+  }
+
+  expect paid_out(trial.book) == paid_out(before.book)
+  expect shares_on(trial.book, day) == shares_on(before.book, day)
+  expect trial.book.entries[..before.book.entries.size] == before.book.entries
 }
 
 fn cents_in(word: Str) -> Int {
