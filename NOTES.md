@@ -3,10 +3,6 @@
 ## Open questions
 SPEC.md is a short brief. These are the choices that the owner may want to make differently.
 
-- **Should the order within one day matter?** It does today. If four people opt out of an item, or
-  move out in separate entries, on the same day, the last one recorded buys out the other three and
-  is left with all of it. Likewise a repair bill that's dated on a move's day, but recorded after
-  it, goes to the newcomer. The other way would be to settle each day as a whole.
 - **Should a replacement keep what isn't typed again?** It keeps only the day. So if a price is put
   right without repeating `--without Dora`, Dora is charged, and `--lasts` goes back to five years.
   Keeping them would need another way to remove a wrong opt-out.
@@ -41,6 +37,8 @@ SPEC.md is a short brief. These are the choices that the owner may want to make 
 5. A receipt found later produces a separate correction among the people it concerned, after which
    everyone has paid what they would have if it had been recorded on time.
 6. An entry is saved whole or not at all, and none is lost when two people record at once.
+7. If everyone leaves on one day and nothing else happens that day, each person's total is the same
+   to the cent, in however many entries and whatever order it's typed.
 
 ## Other rules
 - A purchase lasts five years unless `--lasts` says otherwise. Values are rounded down to the cent.
@@ -52,8 +50,11 @@ SPEC.md is a short brief. These are the choices that the owner may want to make 
   have left or opted out.
 - A room holds one person, so a couple gives theirs two names. To change rooms, move out and in in
   one `move`.
-- If no resident wants an item, or the flat is empty, its last owners keep it until someone does.
-  Meanwhile no repair of it can be recorded.
+- When a move or an opt-out leaves an item with no resident who wants it, that day's sales of it are
+  undone, back to the start of the day or to the day's latest purchase, repair or breakage of it.
+  Those who owned it then keep it, with the same odd cents, until someone wants it. Meanwhile no
+  repair of it can be recorded.
+- A book that was saved without undoing such sales is put right by its next entry's settlement.
 - `--without` has to name someone who moves in, before or after the purchase. Their only move in
   can't be cancelled or given another name until that purchase is replaced.
 - An opt-out lasts until `opt-in`, even if the person moves out and comes back.
@@ -62,9 +63,10 @@ SPEC.md is a short brief. These are the choices that the owner may want to make 
   repair.
 - Names ignore case and keep their first spelling. No two items have the same name, even if one is
   broken.
-- Events of one day count in the order they were recorded in. A date may be in the future.
+- Events of one day count in the order they were recorded in. So a repair that's dated on a move's
+  day, but recorded after it, goes to the newcomer. A date may be in the future.
 - A settlement has its entry's number. It's called a correction if the entry cancels another, is
-  dated before a move, or changes what's due for another day.
+  dated before a move, changes what's due for another day, or undoes a sale.
 - A correction has one line for like events of one day, which says "2 times", and a line that only
   moves a rounded cent says "odd cents only". Both are told from the amount, so on a share of a few
   cents they may be off. A line that reverses a taken-back one says "correction undone".

@@ -24,7 +24,9 @@ The last of those prints:
            washing machine  97.65  Emil buys 1/4 of its value of 390.63
 
 Name the leaver and the newcomer in one `move` if they change on the same day, so that one pays the
-other directly. Without `--on`, the day is today. Some more, in the same flat:
+other directly. If an entry leaves an item with no resident who wants it, a correction undoes that
+day's sales of it, and its owners wait for a buyer. Without `--on`, the day is today. Some more, in
+the same flat:
 
 | To | Run |
 |-|-|
@@ -49,8 +51,11 @@ command was carried out but its output was lost.
 **Shares**
 - An item always has an owner. Its shares add up to the whole, and their cents to its value, and no
   share is more than a cent above another.
-- After every event, an item's owners are just the residents who haven't opted out of it. If there
-  are none, its last owners keep it.
+- After every event, an item's owners are just the residents who haven't opted out of it, if there
+  are any.
+- A move or an opt-out that leaves none undoes the item's remembered sales to the cent, and gives it
+  back to those who owned it before them. Every sale is remembered. That they're forgotten at just
+  the right times, which are a new day, a repair and a breakage, is only tested.
 - What was paid for an item loses its value in a straight line, rounded down to the cent. What a
   purchase, a repair or a breakage does to the value is only tested.
 - If an item changes hands and has as many owners as before, those who keep their share neither pay
@@ -91,6 +96,7 @@ of value to that day's owners. They have up to five people, two items and ten da
 - Just the possible entries are accepted.
 - Everyone pays exactly what's fair if nothing rounds, and otherwise is off by no more than the odd
   cents of their own bills and trades.
+- A day on which everyone leaves changes nobody's total or share, however it's typed.
 - A late purchase or repair has lines only for that item, and only for its payers, those who bear it
   and those who have owned what it paid for.
 - The payments that are printed are the book's, and the lines under each add up to it. Each line's

@@ -340,6 +340,9 @@ fn is_late(action: Action, facts: [Fact], settlement: Settlement) -> Bool {
   :record(event) = action else return true
   facts.any(fact => fact.event.date > event.date and fact.event.change is :move(_))
     or settlement.postings.any(posting => posting.cause.date != event.date)
+    or settlement.postings.any(
+      posting => posting.is_taken_back and posting.cause.reason is :traded(_)
+    )
 }
 
 fn settled_postings(entries: [Entry]) -> List<Posting> {

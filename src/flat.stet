@@ -2,7 +2,7 @@
 import time
 import ./events { Breakage, Change, Choice, Event, Move, Purchase, Receipt, Repair, refusal }
 import ./item { Item, Outlay, are_distinct }
-import ./postings { Posting, total }
+import ./postings { Cause, Posting, total, total_of }
 
 pub type Flat {
   pub readonly room_by_resident: Map<Text, Text> = Map(),
@@ -11,6 +11,10 @@ pub type Flat {
   people: Set<Text> = Set(),  // Everyone who has ever lived here.
   pub readonly opt_outs: Set<Choice> = Set(),
 }
+  // No two items have the same name.
+  claim every later in 0..@items.size {
+    every earlier in 0..later { @items[earlier].name != @items[later].name }
+  }
 
 pub fn Flat.new() -> Flat { Flat {} }
 
@@ -37,9 +41,19 @@ pub spec fn Flat.is_shared_out(self) -> Bool {
   every item in @items { @belongs_to_users(item) }
 }
 
-spec fn Flat.keeps_items_of(self, before: Flat) -> Bool {
+spec fn Flat.keeps_items_of(self, before: Flat, event: Event) -> Bool {
   @items.size >= before.items.size and every at, item in before.items {
-    @items[at].name == item.name and (@has_user(item.name) or @items[at].owners == item.owners)
+    now = @items[at]
+    keepers = if mends_or_breaks(event.change, item.name) {
+      item.owners
+    } else {
+      item.keepers(event.date)
+    }
+
+    now.name == item.name
+      and now.keepers(event.date) == keepers
+      and (@has_user(item.name)
+        or now.owners == if changes_users(event.change) { keepers } else { item.owners })
   }
 }
 
@@ -47,13 +61,51 @@ pub spec fn Flat.has_item(self, name: Text) -> Bool {
   any item in @items { item.name == name }
 }
 
-// Nobody is charged for an item they opted out of, nor for a time when they don't live here.
+// Nobody is charged for an item they opted out of, nor for a time when they don't live here, unless
+// nobody wants it and its sales are undone.
 spec fn Flat.respects(self, postings: [Posting], date: time.Date) -> Bool {
   every posting in postings {
     posting.cause.date == date
       and @has_item(posting.cause.item)
-      and (posting.cents >= 0 or @is_user(posting.cause.person, posting.cause.item))
+      and (posting.cents >= 0
+        or @is_user(posting.cause.person, posting.cause.item)
+        or not @has_user(posting.cause.item))
   }
+}
+
+pub spec fn Flat.reclaimable(self, cause: Cause) -> Int {
+  @items.sum(item => item.reclaimable(cause))
+}
+
+// Even then, they only give back what those sales gave them.
+spec fn Flat.only_reclaims(self, before: Flat, postings: [Posting], date: time.Date) -> Bool {
+  every cause: Cause {
+    total_of(postings, cause) >= @reclaimable(cause) - before.reclaimable(cause)
+      or (cause.date == date and @has_item(cause.item) and @is_user(cause.person, cause.item))
+  }
+}
+
+// The postings are remembered with the item's sales, and if nobody wants it, they cancel those.
+spec fn Flat.tracks_sales(
+  self,
+  was: Item,
+  now: Item,
+  postings: [Posting],
+  date: time.Date,
+) -> Bool {
+  every cause: Cause {
+    if cause.item == was.name {
+      now.undoable(date, cause) == was.undoable(date, cause) + total_of(postings, cause)
+        and (@has_user(was.name) or now.undoable(date, cause) == 0)
+    }
+  }
+}
+
+spec fn changes_users(change: Change) -> Bool { change is :move(_) | :opt_out(_) | :opt_in(_) }
+
+spec fn mends_or_breaks(change: Change, item: Text) -> Bool {
+  (change is :repair(repair) and repair.item == item)
+    or (change is :breakage(breakage) and breakage.item == item)
 }
 
 pub spec fn moves_in(change: Change, person: Text) -> Bool {
@@ -82,10 +134,15 @@ pub spec fn states(change: Change, opt_out: Choice) -> Bool {
 pub fn Flat.apply(edit self, event: Event) -> List<Posting> {
   proved require @is_shared_out()
   claim if succeeds { total(result) == 0 and @respects(result, event.date) }
+  claim if succeeds { @only_reclaims(old self, result, event.date) }
   claim if succeeds { @is_shared_out() }
 
-  // No item is lost, and one that nobody here wants stays with its last owners.
-  claim if succeeds { @keeps_items_of(old self) }
+  // No item is lost. One that's left with nobody who wants it goes back to those who owned it that
+  // morning, or at its latest repair or breakage.
+  claim if succeeds { @keeps_items_of(old self, event) }
+  claim if succeeds and changes_users(event.change) {
+    every at, item in old @items { @tracks_sales(item, @items[at], result, event.date) }
+  }
 
   // An opt-out counts from the event that states it until the person opts in again.
   claim if succeeds {
@@ -183,6 +240,7 @@ fn Flat.repair(edit self, repair: Repair, date: time.Date) -> List<Posting> {
   Repair { item: name, receipt, kind } = repair
   at = @find_unbroken_item(name, date)
   @check_payers(receipt, date)
+  @items[at].confirm_sales(date)
   if kind is :damage(culprit) {
     @check_culprit(culprit, name, date)
     return @items[at].share_bill(:repair, receipt, [culprit], date)
@@ -233,15 +291,30 @@ fn Flat.opt_in(edit self, choice: Choice, date: time.Date) -> List<Posting> {
   @hand_over_items(date)
 }
 
-// Makes each item's users its owners.
+// Makes each item's users its owners, or if it has none, undoes its sales of that day.
 fn Flat.hand_over_items(edit self, date: time.Date) -> List<Posting> {
   claim total(result) == 0 and @respects(result, date)
   claim identical(self, Flat { ..old self, items: @items }) and @items.size == (old @items).size
-  claim @is_shared_out() and @keeps_items_of(old self)
+  claim @is_shared_out() and @only_reclaims(old self, result, date)
+  claim every at, item in old @items {
+    @items[at].name == item.name
+      and @items[at].keepers(date) == item.keepers(date)
+      and (@has_user(item.name) or @items[at].owners == item.keepers(date))
+      and @tracks_sales(item, @items[at], result, date)
+  }
 
   var postings = List<Posting>()
   for at in 0..@items.size {
     invariant every done in 0..at { @belongs_to_users(@items[done]) }
+    invariant every left in at..@items.size {
+      identical(@items[left], (old @items)[left]) and every cause: Cause {
+        if cause.item == @items[left].name { total_of(postings, cause) == 0 }
+      }
+    }
+
+    invariant every done in 0..at {
+      @tracks_sales((old @items)[done], @items[done], postings, date)
+    }
 
     users = @users_of(@items[at].name)
     postings.append(@items[at].hand_over(users, date))

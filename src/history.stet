@@ -184,8 +184,8 @@ pub fn fair_postings(facts: [Fact], newest: Int) -> List<Posting> {
       flat.has_item(item) == any done in facts[..at] { buys(done.event.change, item) }
     }
 
-    invariant every posting in postings {
-      posting.cents >= 0 or can_be_charged(facts, posting.cause)
+    invariant every cause: Cause {
+      total_of(postings, cause) >= flat.reclaimable(cause) or can_be_charged(facts, cause)
     }
 
     added = flat.apply(fact.event) catch Refusal(refused) {

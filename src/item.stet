@@ -2,7 +2,9 @@
 import time
 import ./events { Receipt }
 import ./money { Price, nth_part }
-import ./postings { Bill, BillKind, Cause, Posting, Reason, Trade, charges_only, total }
+import ./postings {
+  Bill, BillKind, Cause, Posting, Reason, Trade, are_about, charges_only, total, total_of,
+}
 
 // Money that went into an item. Its value falls in a straight line between the two dates.
 pub data Outlay { price: Price, made_on: time.Date, worthless_on: time.Date }
@@ -23,14 +25,34 @@ fn Outlay.value_on(self, date: time.Date) -> Int {
   money.remaining_value(@price, age, time.days_between(@made_on, @worthless_on))
 }
 
+// An item's sales of one day, since its latest purchase, repair or breakage. They're undone if it's
+// left with nobody who wants it, or whoever was recorded last would have bought out the others.
+type Sales { date: time.Date, first_owners: List<Text>, postings: List<Posting> = [] }
+
 // The owners have equal shares. Their order decides who gets the odd cents.
 pub type Item {
   pub readonly name: Text,
   pub readonly owners: List<Text>,
   pub readonly broken_on: time.Date? = none,
   outlays: List<Outlay>,
+  sales: Sales,
 }
   claim @owners.size >= 1 and are_distinct(@owners)
+  claim @sales.first_owners.size >= 1 and are_distinct(@sales.first_owners)
+  claim total(@sales.postings) == 0 and are_about(@sales.postings, @name, @sales.date)
+
+// Who would own the item if it were left unwanted on that day.
+pub spec fn Item.keepers(self, date: time.Date) -> [Text] {
+  if @sales.date == date { @sales.first_owners } else { @owners }
+}
+
+// What would then be undone under one cause.
+pub spec fn Item.undoable(self, date: time.Date, cause: Cause) -> Int {
+  if @sales.date == date { total_of(@sales.postings, cause) } else { 0 }
+}
+
+// The most that undoing sales could take back under one cause.
+pub spec fn Item.reclaimable(self, cause: Cause) -> Int { max(total_of(@sales.postings, cause), 0) }
 
 pub spec fn are_distinct(people: [Text]) -> Bool {
   every person in people { people.count_of(person) == 1 }
@@ -43,7 +65,12 @@ pub fn Item.new(name: Str, owners: [Text], outlay: Outlay) -> Item {
   require owners.size >= 1
   proved require are_distinct(owners)
 
-  Item { name, owners, outlays: [outlay] }
+  Item {
+    name,
+    owners,
+    outlays: [outlay],
+    sales: Sales { date: outlay.made_on, first_owners: owners },
+  }
 }
 
 pub fn Item.value_on(self, date: time.Date) -> Int {
@@ -108,15 +135,35 @@ pub fn Item.improve(edit self, outlay: Outlay) { @outlays.push(outlay) }
 pub fn Item.write_off(edit self, date: time.Date) {
   @outlays.clear()
   @broken_on = date
+  @confirm_sales(date)
 }
 
-// Passes the item to the people who now use it, at that day's value. If there are none, its
-// owners keep it until someone comes who can buy it from them.
+// The sales so far stand, whatever else happens that day.
+pub fn Item.confirm_sales(edit self, date: time.Date) {
+  @sales = Sales { date, first_owners: @owners }
+}
+
+// Passes the item to the people who now use it. If there are none, the day's sales are undone, and
+// those who owned it before them keep it until someone comes who can buy it from them.
 pub fn Item.hand_over(edit self, users: [Text], date: time.Date) -> List<Posting> {
   proved require are_distinct(users)
   claim total(result) == 0
-  claim @name == old @name and charges_only(result, @name, date, users)
-  claim if users.is_empty() { @owners == old @owners } else { is_permutation(@owners, users) }
+  claim @name == old @name and are_about(result, @name, date)
+  claim @keepers(date) == (old self).keepers(date)
+  claim if users.is_empty() { @owners == @keepers(date) } else { is_permutation(@owners, users) }
+
+  // Each sale is remembered, and if nobody wants the item, all of them are undone to the cent.
+  claim every cause: Cause {
+    @undoable(date, cause) == (old self).undoable(date, cause) + total_of(result, cause)
+      and if users.is_empty() { @undoable(date, cause) == 0 }
+  }
+
+  // Only users are charged, except to take back what a sale gave someone.
+  claim users.is_empty() or charges_only(result, @name, date, users)
+  claim every cause: Cause {
+    total_of(result, cause) >= @reclaimable(cause) - (old self).reclaimable(cause)
+      or (cause.item == @name and cause.date == date and users.has(cause.person))
+  }
 
   // If as many come as go, those who stay neither pay nor get a cent.
   claim if users.size == (old @owners).size {
@@ -125,7 +172,34 @@ pub fn Item.hand_over(edit self, users: [Text], date: time.Date) -> List<Posting
     }
   }
 
-  if users.is_empty() { return [] }
+  if @sales.date != date { @confirm_sales(date) }
+  if users.is_empty() { return @undo_sales() }
+  postings = @sell_to(users, date)
+  @sales.postings.extend(postings)
+  postings
+}
+
+fn Item.undo_sales(edit self) -> List<Posting> {
+  postings = @sales.postings.map(posting => Posting { ..posting, cents: -posting.cents })
+  @owners = @sales.first_owners
+  @sales.postings.clear()
+  postings
+}
+
+// Shares change hands at the day's value.
+fn Item.sell_to(edit self, users: [Text], date: time.Date) -> List<Posting> {
+  require users.size >= 1
+  proved require are_distinct(users)
+  claim total(result) == 0 and charges_only(result, @name, date, users)
+  claim identical(self, Item { ..old self, owners: @owners }) and is_permutation(@owners, users)
+
+  // If as many come as go, those who stay neither pay nor get a cent.
+  claim if users.size == (old @owners).size {
+    every posting in result {
+      not (users.has(posting.cause.person) and (old @owners).has(posting.cause.person))
+    }
+  }
+
   value = @value_on(date)
   sellers = copy @owners
   @owners = seated_like(sellers, users)

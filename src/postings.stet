@@ -31,6 +31,10 @@ pub spec fn total_of(postings: [Posting], cause: Cause) -> Int {
   postings.sum(posting => if posting.cause == cause { posting.cents } else { 0 })
 }
 
+pub spec fn are_about(postings: [Posting], item: Text, date: time.Date) -> Bool {
+  every posting in postings { posting.cause.item == item and posting.cause.date == date }
+}
+
 // The postings are all about this item and day, and nobody but these people is charged in them.
 pub spec fn charges_only(postings: [Posting], item: Text, date: time.Date, people: [Text]) -> Bool {
   every posting in postings {
