@@ -584,6 +584,58 @@ test "every kind of entry can replace another, and keeps its day" with scenarios
   })
 }
 
+test "putting a price right keeps the purchase's opt-outs and lifespan" with scenarios {
+  with_tv(() => {
+    _ = output_of("paid 2")
+    expect output_of("buy TV 330 --paid-by Ben --replaces 2") == """
+      Entry 3, 2023-01-10: TV bought for 330.00 €, paid by Ben, to last until 2026-01-10, without Dora, in place of entry 2
+
+      Correction 3
+        1. Anna pays Ben 10.00 €
+             TV  -100.00  taken back: Anna bears 1/3 of the 300.00 purchase
+             TV   110.00  Anna bears 1/3 of the 330.00 purchase
+        2. Cem pays Ben 10.00 €
+             TV  -100.00  taken back: Cem bears 1/3 of the 300.00 purchase
+             TV   110.00  Cem bears 1/3 of the 330.00 purchase
+        In all, Ben gets 20.00 €
+             TV  -300.00  taken back: Ben paid all of the 300.00 purchase
+             TV   100.00  taken back: Ben bears 1/3 of the 300.00 purchase
+             TV   330.00  Ben paid all of the 330.00 purchase
+             TV  -110.00  Ben bears 1/3 of the 330.00 purchase
+      """
+  })
+}
+
+// Emil takes Dora's room in entry 3, and wants no share of the TV.
+fn with_emil(scene: fn()) {
+  with_flat(() => {
+    _ = output_of("buy TV 300 --paid-by Ben --on 2023-01-10")
+    _ = output_of("move --on 2024-04-01 --out Dora --in Emil=4 --opt-out Emil=TV")
+    scene()
+  })
+}
+
+test "putting a move's day right keeps its opt-outs" with scenarios {
+  with_emil(() => {
+    expect output_of("move --on 2024-05-01 --out Dora --in Emil=4 --replaces 3") == """
+      Entry 4, 2024-05-01: Dora moves out, Emil moves into room 4, Emil opts out of TV, in place of entry 3
+
+      Settlement 3 is withdrawn, since none of it was marked as paid.
+      Anyone who did pay should be given that money back.
+
+      Correction 4
+        1. Anna pays Dora 18.47 €
+             TV  18.47  Anna goes from 1/4 to 1/3 of its value of 221.63
+        2. Ben pays Dora 18.47 €
+             TV  18.47  Ben goes from 1/4 to 1/3 of its value of 221.63
+        3. Cem pays Dora 18.46 €
+             TV  18.46  Cem goes from 1/4 to 1/3 of its value of 221.63
+        In all, Dora gets 55.40 €
+             TV  55.40  Dora sells 1/4 of its value of 221.63
+      """
+  })
+}
+
 // The simulated clock starts on 2027-03-01.
 test "without --on, the day is today" with scenarios {
   with_flat(() => {
