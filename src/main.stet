@@ -17,8 +17,22 @@ claim never uses files except [files.read, store.update]
 // Only the store makes an empty book. A command that did would get round the claims on its methods.
 claim never uses Book.new except [store.open]
 
+// If the action replaces a purchase or a move with another, that has all of the old one's opt-outs.
+spec fn keeps_opt_outs(book: Book, action: Action) -> Bool {
+  :replace(cancelled, event) = action else return true
+  :record(earlier) | :replace(_, earlier) = book.entries.get(cancelled - 1)?.action else return true
+  match (earlier.change, event.change) {
+    (:purchase(was), :purchase(now)) => every person in was.without { now.without.has(person) }
+    (:move(was), :move(now)) => every choice in was.opt_outs { now.opt_outs.has(choice) }
+    else => true
+  }
+}
+
 // Returns the text to print.
 fn run(path: Path, command: Command) -> Text {
+  // Putting an entry right never loses an opt-out.
+  claim before add_entry(book, action) { keeps_opt_outs(book, action) }
+
   match command {
     :move(move) =>
       record(path, move.on, move.replaces, (edit names, _) => recording.move(edit names, move))

@@ -3,6 +3,8 @@ import server/scenarios {
   CommandResult, check_all_or_nothing, check_concurrent, read_file, run_command, start_command,
   write_file,
 }
+import time
+import ./helpers { day }
 
 fn with_no_book(scene: fn()) { scenarios.run(main, autostart: false, scene) }
 
@@ -633,6 +635,136 @@ test "putting a move's day right keeps its opt-outs" with scenarios {
         In all, Dora gets 55.40 €
              TV  55.40  Dora sells 1/4 of its value of 221.63
       """
+  })
+}
+
+// What an entry's heading says between its day and the entry that it replaces.
+fn replaced_with(command: Str, cancelled: Int, day: Str) -> Text {
+  heading = output_of("{command} --replaces {cancelled}").lines()[0]
+  rest = heading.strip_prefix("Entry {cancelled + 1}, {day}: ")
+    ?.strip_suffix(", in place of entry {cancelled}")
+  rest else panic("the heading has both numbers and the day: {heading}")
+}
+
+// Anna never opts out, so there's always someone to share an item.
+table Flatmate | spelled: Str {
+  ben          | "Ben"
+  cem          | "Cem"
+  dora         | "Dora"
+}
+
+type Flatmates = List<Flatmate> where it.size <= 3
+
+// A month's end is cut short in a shorter month, which mustn't cost a kept lifespan a month.
+table Start | day: Str {
+  mid_month | "2023-01-10"
+  month_end | "2023-01-31"
+  leap_day  | "2024-02-29"
+}
+
+type Months = Int where 1 <= it <= 30
+
+fn months_after(start: Start, months: Int) -> time.Date {
+  day(start.day).plus_months(months) else panic("that's far from the year 9999")
+}
+
+// The options of one replacement. Each kind of entry takes those that it has.
+data Retyping {
+  out: Flatmates,
+  lasts: Months?,
+  fault: Flatmate?,
+  start: Start?,
+  is_other_item: Bool,
+}
+
+type Retypings = List<Retyping> where it.size <= 4
+
+fn Retyping.item(self) -> Str {
+  if @is_other_item { "radio" } else { "TV" }
+}
+
+fn Retyping.on_option(self) -> Text { @start.map(start => " --on {start.day}") else "" }
+fn Retyping.lasts_option(self) -> Text { @lasts.map(months => " --lasts {months}m") else "" }
+fn Retyping.fault_option(self) -> Text { @fault.map(person => " --fault {person.name}") else "" }
+
+test "a purchase keeps its opt-outs and lifespan, however it's put right" (retypings: Retypings)
+    with scenarios {
+  with_tv(() => {
+    var out = Set.of(["Dora"]), months = 36, start = Start.mid_month
+    for at, typed in retypings {
+      out.extend(typed.out.map(person => person.spelled))
+      months = typed.lasts else months
+      start = typed.start else start
+      options = typed.out.map(person => " --without {person.name}").join("")
+        + typed.lasts_option()
+        + typed.on_option()
+      expect replaced_with("buy {typed.item()} 330 --paid-by Ben{options}", 2 + at, start.day)
+        == "{typed.item()} bought for 330.00 €, paid by Ben, to last until {months_after(start, months)}, without {out.keys().join(" and ")}"
+    }
+  })
+}
+
+// The flat has a TV and a radio, and its next entry is number 4.
+fn with_tv_and_radio(scene: fn()) {
+  with_flat(() => {
+    for item in ["TV", "radio"] {
+      _ = output_of("buy {item} 300 --paid-by Ben --on 2022-01-01")
+    }
+
+    scene()
+  })
+}
+
+test "a move keeps its opt-outs, however it's put right" (retypings: Retypings) with scenarios {
+  with_tv_and_radio(() => {
+    _ = output_of("move --in Emil=5 --opt-out Dora=TV --on 2023-01-10")
+    var out = Set<Text>.of(["Dora opts out of TV"]), start = Start.mid_month
+    for at, typed in retypings {
+      out.extend(typed.out.map(person => "{person.spelled} opts out of {typed.item()}"))
+      start = typed.start else start
+      options = typed.out.map(person => " --opt-out {person.name}={typed.item()}").join("")
+        + typed.on_option()
+      expect replaced_with("move --in Emil=6{options}", 4 + at, start.day)
+        == "Emil moves into room 6, {out.keys().join(", ")}"
+    }
+  })
+}
+
+test "a repair keeps its lifespan or its culprit, unless either is typed" (retypings: Retypings)
+    with scenarios {
+  with_tv_and_radio(() => {
+    _ = output_of("repair TV 40 --paid-by Ben --on 2023-01-10")
+    var months: Months? = none, fault: Flatmate? = none, start = Start.mid_month
+    for at, drawn in retypings {
+      typed = if drawn.lasts is none { drawn } else { Retyping { ..drawn, fault: none } }
+      if typed.lasts is not none or typed.fault is not none {
+        months = typed.lasts
+        fault = typed.fault
+      }
+
+      start = typed.start else start
+      options = typed.lasts_option() + typed.fault_option() + typed.on_option()
+      expect replaced_with("repair {typed.item()} 50 --paid-by Ben{options}", 4 + at, start.day)
+        == "{typed.item()} repaired for 50.00 €, paid by Ben"
+          + (months.map(count => ", to last until {months_after(start, count)}") else "")
+          + (fault.map(person => ", after damage by {person.spelled}") else "")
+    }
+  })
+}
+
+test "a breakage keeps its culprit, unless one is typed" (retypings: Retypings) with scenarios {
+  with_tv_and_radio(() => {
+    _ = output_of("broke TV --on 2023-01-10")
+    var fault: Flatmate? = none, start = Start.mid_month
+    for at, typed in retypings {
+      fault = typed.fault else fault
+      start = typed.start else start
+      expect replaced_with(
+        "broke {typed.item()}{typed.fault_option()}{typed.on_option()}",
+        4 + at,
+        start.day,
+      ) == "{typed.item()} broken" + (fault.map(person => " by {person.spelled}") else "")
+    }
   })
 }
 
