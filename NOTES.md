@@ -3,9 +3,6 @@
 ## Open questions
 SPEC.md is a short brief. These are the choices that the owner may want to make differently.
 
-- **Should a replacement keep what isn't typed again?** It keeps only the day. So if a price is put
-  right without repeating `--without Dora`, Dora is charged, and `--lasts` goes back to five years.
-  Keeping them would need another way to remove a wrong opt-out.
 - **Should retracting a replacement bring back the entry that it replaced?** It doesn't. Both are
   then cancelled, and the first has to be recorded again.
 - **What if a newcomer has the name of someone who left?** They're taken for the same person, with
@@ -39,6 +36,8 @@ SPEC.md is a short brief. These are the choices that the owner may want to make 
 6. An entry is saved whole or not at all, and none is lost when two people record at once.
 7. If everyone leaves on one day and nothing else happens that day, each person's total is the same
    to the cent, in however many entries and whatever order it's typed.
+8. Putting a purchase or a move right with another of its kind never loses an opt-out, unless the
+   command says `--afresh`.
 
 ## Other rules
 - A purchase lasts five years unless `--lasts` says otherwise. Values are rounded down to the cent.
@@ -56,7 +55,7 @@ SPEC.md is a short brief. These are the choices that the owner may want to make 
   repair of it can be recorded.
 - A book that was saved without undoing such sales is put right by its next entry's settlement.
 - `--without` has to name someone who moves in, before or after the purchase. Their only move in
-  can't be cancelled or given another name until that purchase is replaced.
+  can't be cancelled or given another name until that purchase is replaced with `--afresh`.
 - An opt-out lasts until `opt-in`, even if the person moves out and comes back.
 - A correction can take back a payout from someone who has since opted out or left.
 - `broke` is final: the item can't be repaired afterward. For one that was mended, record only the
@@ -71,6 +70,12 @@ SPEC.md is a short brief. These are the choices that the owner may want to make 
   moves a rounded cent says "odd cents only". Both are told from the amount, so on a share of a few
   cents they may be off. A line that reverses a taken-back one says "correction undone".
 - A late entry leaves unpaid settlements alone too, since someone may have sent the money already.
+- What a replacement keeps counts as if typed, and shows in its heading. Typed opt-outs come after
+  the kept ones, with no repeats. They're kept even if a purchase is renamed, and a kept lifespan
+  has as many months as before, from the new entry's day.
+- A refused replacement's message says that `--afresh` drops what was kept, unless it would be
+  refused in the same words with `--afresh`. Without `--replaces`, that's a wrong command line.
+- A saved replacement means what its heading says, even if it was saved without keeping anything.
 - Retracting or replacing an entry withdraws its own settlement if none of that is marked as paid.
   Otherwise the settlement stands, and the correction undoes it.
 - An entry that would make another impossible is refused, and the message names the other.

@@ -37,11 +37,12 @@ the same flat:
 | give up a share, or take one after all | `whose opt-out Anna TV --on 2024-10-01` or `whose opt-in Emil TV --on 2024-10-01` |
 | charge a repair to whoever did the damage | `whose repair TV 40 --paid-by Ben --fault Emil --on 2024-11-01` |
 | write an item off (with `--fault`, the culprit pays the owners) | `whose broke TV --on 2025-02-01` |
-| put entry 2 right, or cancel entry 5 | `whose buy "washing machine" 499,90 --paid-by Anna --lasts 8y --replaces 2` or `whose retract 5` |
+| put entry 2 right, or cancel entry 5 | `whose buy "washing machine" 499,90 --paid-by Anna --replaces 2` or `whose retract 5` |
 | see the open payments, the shares, the entries or one settlement | `whose owed`, `whose shares`, `whose log` or `whose show 4` |
 
-An entry with `--replaces` keeps only the old one's day, so repeat its other options, above all
-`--without` and `--opt-out`.
+An entry with `--replaces` keeps the old one's day, unless `--on` is typed. A purchase, move, repair
+or breakage that replaces one of its own kind also keeps its `--without` names and `--opt-out` pairs,
+and its `--lasts` or `--fault` unless either is typed. To keep only the day, add `--afresh`.
 
 `whose COMMAND --help` lists the options, and NOTES.md has the finer rules. The exit code is 1 if an
 entry is refused, 2 for a wrong command line or a book that can't be read or saved, and 3 if the
@@ -76,6 +77,8 @@ command was carried out but its output was lost.
   leave or opt out, for an event that was recorded before that.
 - A new purchase can only leave out people who move in at some time, and no later entry can make
   one of them disappear from the history, as by respelling their name.
+- A purchase or a move that replaces one of its own kind has all of that one's opt-outs, unless the
+  command says `--afresh`. What else it keeps is only tested.
 
 **The book**
 - Adding an entry or marking a payment never alters an earlier settlement's lines or payments,
@@ -87,8 +90,9 @@ command was carried out but its output was lost.
 - The bytes that are saved read back as the same book, and one function does all the saving. It's
   only tested that it starts from the book that's there, and that the bytes reach the disk.
 
-These proofs begin at an event and end at a settlement. They don't cover turning a command line into
-an event, or a settlement into text, and they don't say that a possible event is accepted.
+Apart from the kept opt-outs, these proofs begin at an event and end at a settlement. They don't
+cover turning a command line into an event, or a settlement into text, and they don't say that a
+possible event is accepted.
 
 ## What's only tested
 On generated histories, entered in any order, against a separate model that charges each day's loss
@@ -104,6 +108,7 @@ of value to that day's owners. They have up to five people, two items and ten da
 
 By examples, and by simulation:
 - The command line, the spelling of names, the rooms and the rest of the printed text.
+- What a replacement keeps, on generated runs of up to four replacements.
 - That a crash or a power cut leaves the old book or the new one, and that commands run at once
   lose nothing.
 

@@ -5,7 +5,7 @@ import system
 import time
 import zone
 import ./book { Action, Book }
-import ./events { Change, Event, Refusal }
+import ./events { Change, Event, Refusal, refusal }
 import ./options { Command, Options }
 import ./recording { Names }
 import ./reports
@@ -16,6 +16,9 @@ claim never uses files except [files.read, store.update]
 
 // Only the store makes an empty book. A command that did would get round the claims on its methods.
 claim never uses Book.new except [store.open]
+
+// Every entry is added by the function that `run` has a claim about, or only to a copy of the book.
+claim never uses Book.add except [add_entry, refusal_afresh]
 
 // If the action replaces a purchase or a move with another, that has all of the old one's opt-outs.
 spec fn keeps_opt_outs(book: Book, action: Action) -> Bool {
@@ -28,32 +31,62 @@ spec fn keeps_opt_outs(book: Book, action: Action) -> Bool {
   }
 }
 
+spec fn is_afresh(command: Command) -> Bool {
+  match command {
+    :move(move) => move.afresh
+    :buy(_, _, buy) => buy.afresh
+    else => false
+  }
+}
+
 // Returns the text to print.
 fn run(path: Path, command: Command) -> Text {
-  // Putting an entry right never loses an opt-out.
-  claim before add_entry(book, action) { keeps_opt_outs(book, action) }
+  // Putting an entry right never loses an opt-out, unless the command says --afresh.
+  claim before add_entry(book, action) { is_afresh(command) or keeps_opt_outs(book, action) }
 
   match command {
-    :move(move) =>
-      record(path, move.on, move.replaces, (edit names, _) => recording.move(edit names, move))
-    :buy(item, price, buy) => record(path, buy.on, buy.replaces, (edit names, date) => {
-      recording.purchase(edit names, item, price, buy, date)
+    :move(move) => record(path, move.on, move.replaces, move.afresh, (edit names, _, replaced) => {
+      recording.move(edit names, move, replaced)
     })
-    :repair(item, price, repair) => record(path, repair.on, repair.replaces, (edit names, date) => {
-      recording.repair(edit names, item, price, repair, date)
-    })
-    :broke(item, broke) => record(path, broke.on, broke.replaces, (edit names, _) => {
-      recording.breakage(edit names, item, broke)
-    })
+    :buy(item, price, buy) => record(
+      path,
+      buy.on,
+      buy.replaces,
+      buy.afresh,
+      (edit names, date, replaced) => {
+        recording.purchase(edit names, item, price, buy, date, replaced)
+      },
+    )
+    :repair(item, price, repair) => record(
+      path,
+      repair.on,
+      repair.replaces,
+      repair.afresh,
+      (edit names, date, replaced) => {
+        recording.repair(edit names, item, price, repair, date, replaced)
+      },
+    )
+    :broke(item, broke) => record(
+      path,
+      broke.on,
+      broke.replaces,
+      broke.afresh,
+      (edit names, _, replaced) => { recording.breakage(edit names, item, broke, replaced) },
+    )
     :opt_out(person, item, opt_out) => record(
       path,
       opt_out.on,
       opt_out.replaces,
-      (edit names, _) => { :opt_out(recording.choice(edit names, person, item)) },
+      afresh: false,
+      (edit names, _, _) => { :opt_out(recording.choice(edit names, person, item)) },
     )
-    :opt_in(person, item, opt_in) => record(path, opt_in.on, opt_in.replaces, (edit names, _) => {
-      :opt_in(recording.choice(edit names, person, item))
-    })
+    :opt_in(person, item, opt_in) => record(
+      path,
+      opt_in.on,
+      opt_in.replaces,
+      afresh: false,
+      (edit names, _, _) => { :opt_in(recording.choice(edit names, person, item)) },
+    )
     :retract(cancelled) =>
       store.update(path, (edit book) => add_entry(edit book, :retract(cancelled)))
     :paid(number, payment) => store.update(path, (edit book) => {
@@ -67,26 +100,45 @@ fn run(path: Path, command: Command) -> Text {
   }
 }
 
+// Makes a command's change, given its day and any event that it should keep options from.
+type Draft = pure fn(edit Names, time.Date, Event?) -> Change fails Refusal
+
 // Adds an entry for the change that `draft` returns, and returns its settlement's text.
-fn record(
-  path: Path,
-  on: time.Date?,
-  replaces: Int?,
-  draft: pure fn(edit Names, time.Date) -> Change fails Refusal,
-) -> Text {
+fn record(path: Path, on: time.Date?, replaces: Int?, afresh: Bool, draft: Draft) -> Text {
   if replaces is some(cancelled) {
-    return store.update(path, (edit book) => {
-      date = on else book.event(cancelled).date
-      var names = Names.of(book)
-      add_entry(edit book, :replace(cancelled, Event { date, change: draft(edit names, date) }))
-    })
+    return store.update(path, (edit book) => put_right(edit book, cancelled, on, afresh, draft))
   }
 
   date = on else today()
-  store.update(path, (edit book) => {
-    var names = Names.of(book)
-    add_entry(edit book, :record(Event { date, change: draft(edit names, date) }))
-  })
+  store.update(path, (edit book) => add_entry(edit book, :record(drafted(book, date, none, draft))))
+}
+
+fn put_right(edit book: Book, cancelled: Int, on: time.Date?, afresh: Bool, draft: Draft) -> Text {
+  replaced = book.event(cancelled)
+  date = on else replaced.date
+  if afresh {
+    return add_entry(edit book, :replace(cancelled, drafted(book, date, none, draft)))
+  }
+
+  add_entry(edit book, :replace(cancelled, drafted(book, date, replaced, draft))) catch refused {
+    // What was kept is at fault, unless the entry is refused in the same way without it.
+    if refusal_afresh(book, cancelled, date, draft) == refused { fail refused }
+    fail refusal("{refused.message}. --afresh drops what was kept from entry {cancelled}")
+  }
+}
+
+fn refusal_afresh(book: Book, cancelled: Int, date: time.Date, draft: Draft) -> Refusal? {
+  var trial = copy book
+  _ = trial.add(:replace(cancelled, drafted(book, date, none, draft))) catch refused {
+    return refused
+  }
+
+  none
+}
+
+fn drafted(book: Book, date: time.Date, replaced: Event?, draft: Draft) -> Event {
+  var names = Names.of(book)
+  Event { date, change: draft(edit names, date, replaced) }
 }
 
 fn add_entry(edit book: Book, action: Action) -> Text {

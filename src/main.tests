@@ -317,7 +317,7 @@ test "putting a name right doesn't lose an opt-out under the old one" with scena
       == "that doesn't fit with entry 3: nobody called Emli has ever lived here"
 
     // The purchase has to let go of the old name first.
-    _ = output_of("buy TV 300 --paid-by Ben --replaces 3")
+    _ = output_of("buy TV 300 --paid-by Ben --replaces 3 --afresh")
     _ = output_of("move --out Dora --in Emil=4 --replaces 2")
     _ = output_of("buy TV 300 --paid-by Ben --without Emil --replaces 4")
     expect output_of("shares --on 2021-07-01").ends_with("Opted out: Emil")
@@ -638,6 +638,84 @@ test "putting a move's day right keeps its opt-outs" with scenarios {
   })
 }
 
+test "--afresh lets someone in who was left out" with scenarios {
+  with_tv(() => {
+    _ = output_of("paid 2")
+    _ = output_of("buy TV 330 --paid-by Ben --replaces 2")
+    expect output_of("buy TV 330 --paid-by Ben --replaces 3 --afresh") == """
+      Entry 4, 2023-01-10: TV bought for 330.00 €, paid by Ben, to last until 2028-01-10, in place of entry 3
+
+      Settlement 3 is withdrawn, since none of it was marked as paid.
+      Anyone who did pay should be given that money back.
+
+      Correction 4
+        1. Dora pays Ben 47.50 €
+             TV  -300.00  taken back: Ben paid all of the 300.00 purchase
+             TV   100.00  taken back: Ben bears 1/3 of the 300.00 purchase
+             TV   330.00  Ben paid all of the 330.00 purchase
+             TV   -82.50  Ben bears 1/4 of the 330.00 purchase
+        2. Dora pays Anna 17.50 €
+             TV  100.00  taken back: Anna bears 1/3 of the 300.00 purchase
+             TV  -82.50  Anna bears 1/4 of the 330.00 purchase
+        3. Dora pays Cem 17.50 €
+             TV  100.00  taken back: Cem bears 1/3 of the 300.00 purchase
+             TV  -82.50  Cem bears 1/4 of the 330.00 purchase
+        In all, Dora pays 82.50 €
+             TV  82.50  Dora bears 1/4 of the 330.00 purchase
+      """
+  })
+}
+
+// For each command that has --afresh, a command line, some options that a replacement would keep,
+// and the heading without them.
+table Kind | command: Str                | kept: Str                  | bare_heading: Str {
+  move     | "move --in Emil=5"          | "--opt-out Emil=TV"        | "Emil moves into room 5"
+  buy      | "buy sofa 9 --paid-by Ben"  | "--without Cem --lasts 1y" | "sofa bought for 9.00 €, paid by Ben, to last until 2029-01-10"
+  improve  | "repair TV 9 --paid-by Ben" | "--lasts 1y"               | "TV repaired for 9.00 €, paid by Ben"
+  mend     | "repair TV 9 --paid-by Ben" | "--fault Cem"              | "TV repaired for 9.00 €, paid by Ben"
+  broke    | "broke TV"                  | "--fault Cem"              | "TV broken"
+}
+
+test "--afresh, or an entry of another kind, keeps only the day" with scenarios {
+  with_tv(() => {
+    first = each(Kind.all)
+    second = each(Kind.all)
+    _ = output_of("{first.command} {first.kept} --on 2024-01-10")
+    afresh = if first.command == second.command { " --afresh" } else { "" }
+    expect replaced_with("{second.command}{afresh}", 3, "2024-01-10") == second.bare_heading
+  })
+}
+
+test "--afresh needs --replaces" with scenarios {
+  with_tv(() => {
+    expect error_of("{each(Kind.all).command} --afresh", 2).contains("--afresh needs --replaces")
+  })
+}
+
+test "a refusal that's due to something kept says that --afresh drops it" with scenarios {
+  with_emil(() => {
+    expect error_of("move --out Dora --in Emilio=4 --replaces 3")
+      == "Emil doesn't live here on 2024-04-01. --afresh drops what was kept from entry 3"
+    _ = output_of("repair TV 40 --paid-by Ben --fault Dora --on 2024-01-01")
+    expect error_of("repair TV 40 --paid-by Ben --on 2024-05-01 --replaces 4")
+      == "Dora doesn't live here on 2024-05-01. --afresh drops what was kept from entry 4"
+    _ = output_of("buy piano 900 --paid-by Ben --lasts 7975y --on 2024-01-01")
+    expect error_of("buy piano 900 --paid-by Ben --on 2025-01-01 --replaces 5")
+      == "it can't last beyond the year 9999. --afresh drops what was kept from entry 5"
+
+    // It would be refused afresh too, but for another reason.
+    expect error_of("move --out Dora --in Emilio=4 --opt-out Emilio=sofa --replaces 3")
+      .ends_with("--afresh drops what was kept from entry 3")
+  })
+}
+
+test "a refusal that's due to something typed doesn't suggest --afresh" with scenarios {
+  with_tv(() => {
+    expect error_of("buy TV 330 --paid-by Emil --replaces 2")
+      == "Emil hasn't moved in by 2023-01-10"
+  })
+}
+
 // What an entry's heading says between its day and the entry that it replaces.
 fn replaced_with(command: Str, cancelled: Int, day: Str) -> Text {
   heading = output_of("{command} --replaces {cancelled}").lines()[0]
@@ -955,7 +1033,9 @@ test "a book that already leaves out names that are nobody's can be put right" w
     expect output_of("move --on 2021-02-01 --in Emil=5").contains("Dora bears 1/4")
     expect error_of("buy TV 300 --paid-by Ben --without Dori --replaces 2")
       == "nobody called Dori has ever lived here"
-    _ = output_of("buy TV 300 --paid-by Ben --without Dora --replaces 2")
+    expect error_of("buy TV 300 --paid-by Ben --without Dora --replaces 2")
+      == "nobody called Dori has ever lived here. --afresh drops what was kept from entry 2"
+    _ = output_of("buy TV 300 --paid-by Ben --without Dora --replaces 2 --afresh")
     expect output_of("shares --on 2021-02-01").count("Opted out: Dora") == 1
   })
 }

@@ -28,32 +28,39 @@ pub data MoveOptions {
   arrivals: List<(Text, Text)>,  // someone who moves in, and their room
   opt_outs: List<(Text, Text)>,  // an item that a newcomer wants no share of
   on: time.Date?,                // the day, as YYYY-MM-DD (default: today)
-  replaces: Int?,                // the entry that this puts right, and whose day it keeps
-} where leavers.size + arrivals.size > 0, "a move needs --out or --in"
+  replaces: Int?,                // the entry that this puts right, keeping its day and opt-outs
+  afresh: Bool,                  // with --replaces, keep only the day
+}
+  where leavers.size + arrivals.size > 0, "a move needs --out or --in",
+    replaces is not none or not afresh, "--afresh needs --replaces"
 
 pub data BuyOptions {
-  payers: Payers,  // who put up the money, in equal parts
+  payers: Payers,       // who put up the money, in equal parts
   without: List<Text>,  // someone who wants no share of it
-  lasts: Lifespan = Lifespan { months: 60 },  // how long until it's worth nothing, as 8y or 18m
-  on: time.Date?,  // the day, as YYYY-MM-DD (default: today)
-  replaces: Int?,  // the entry that this puts right, and whose day it keeps
-}
+  lasts: Lifespan?,     // how long until it's worth nothing, as 8y or 18m (default: 5y)
+  on: time.Date?,       // the day, as YYYY-MM-DD (default: today)
+  replaces: Int?,       // the entry that this puts right, keeping its day, --without and --lasts
+  afresh: Bool,         // with --replaces, keep only the day
+} where replaces is not none or not afresh, "--afresh needs --replaces"
 
 pub data RepairOptions {
   payers: Payers,    // who put up the money, in equal parts
   lasts: Lifespan?,  // add the price to the item's value, for this long
   fault: Text?,      // who did the damage, and bears the whole price
   on: time.Date?,    // the day, as YYYY-MM-DD (default: today)
-  replaces: Int?,    // the entry that this puts right, and whose day it keeps
+  replaces: Int?,    // the entry that this puts right, keeping its day, and --lasts or --fault
+  afresh: Bool,      // with --replaces, keep only the day
 }
   where lasts is none or fault is none,
-    "mending someone's damage adds no value, so --fault can't have --lasts"
+    "mending someone's damage adds no value, so --fault can't have --lasts",
+    replaces is not none or not afresh, "--afresh needs --replaces"
 
 pub data BrokeOptions {
   fault: Text?,    // who did the damage, and owes the others for their shares
   on: time.Date?,  // the day, as YYYY-MM-DD (default: today)
-  replaces: Int?,  // the entry that this puts right, and whose day it keeps
-}
+  replaces: Int?,  // the entry that this puts right, keeping its day and --fault
+  afresh: Bool,    // with --replaces, keep only the day
+} where replaces is not none or not afresh, "--afresh needs --replaces"
 
 pub data ChoiceOptions {
   on: time.Date?,  // the day, as YYYY-MM-DD (default: today)

@@ -1,11 +1,12 @@
-// Turns what was typed into the change that it describes.
+// Turns what was typed into the change that it describes. If `replaced` is an event of the same
+// kind, the change keeps its opt-outs, and its lifespan or culprit unless another was typed.
 import time
 import ./book { Book }
 import ./events {
-  Arrival, Breakage, Change, Choice, Move, Purchase, Receipt, Repair, RepairKind, refusal,
+  Arrival, Breakage, Change, Choice, Event, Move, Purchase, Receipt, Repair, RepairKind, refusal,
 }
 import ./names { Spellings }
-import ./options { Amount, BrokeOptions, BuyOptions, Lifespan, MoveOptions, Payers, RepairOptions }
+import ./options { Amount, BrokeOptions, BuyOptions, MoveOptions, Payers, RepairOptions }
 
 // The spellings that the book already has. Each kind of name has its own.
 pub type Names { people: Spellings, rooms: Spellings, items: Spellings }
@@ -25,13 +26,14 @@ pub fn Names.of(book: Book) -> Names {
   Names { people: Spellings.of(people), rooms: Spellings.of(rooms), items: Spellings.of(items) }
 }
 
-pub fn move(edit names: Names, options: MoveOptions) -> Change {
+pub fn move(edit names: Names, options: MoveOptions, replaced: Event?) -> Change {
   leavers = options.leavers.map(person => names.people.spell(person))
   arrivals = options.arrivals.map(((person, room)) => {
     Arrival { person: names.people.spell(person), room: names.rooms.spell(room) }
   })
 
-  opt_outs = options.opt_outs.map(((person, item)) => choice(edit names, person, item))
+  var opt_outs = options.opt_outs.map(((person, item)) => choice(edit names, person, item))
+  if replaced?.change is :move(kept) { opt_outs = once_each(kept.opt_outs + opt_outs) }
   :move(Move { leavers, arrivals, opt_outs })
 }
 
@@ -39,19 +41,27 @@ pub fn choice(edit names: Names, person: Str, item: Str) -> Choice {
   Choice { person: names.people.spell(person), item: names.items.spell(item) }
 }
 
+const default_months = 60
+
 pub fn purchase(
   edit names: Names,
   item: Str,
   price: Amount,
   options: BuyOptions,
   date: time.Date,
+  replaced: Event?,
 ) -> Change {
-  :purchase(Purchase {
-    item: names.items.spell(item),
-    receipt: receipt(edit names, price, options.payers),
-    worthless_on: end_of(options.lasts, date),
-    without: options.without.map(person => names.people.spell(person)),
-  })
+  name = names.items.spell(item)
+  paid = receipt(edit names, price, options.payers)
+  var without = options.without.map(person => names.people.spell(person))
+  var months = default_months
+  if replaced is some(event) and event.change is :purchase(kept) {
+    without = once_each(kept.without + without)
+    months = months_between(event.date, kept.worthless_on)
+  }
+
+  worthless_on = end_of(options.lasts?.months else months, date)
+  :purchase(Purchase { item: name, receipt: paid, worthless_on, without })
 }
 
 pub fn repair(
@@ -60,11 +70,12 @@ pub fn repair(
   price: Amount,
   options: RepairOptions,
   date: time.Date,
+  replaced: Event?,
 ) -> Change {
   kind: RepairKind = match (options.fault, options.lasts) {
     (some(culprit), _) => :damage(names.people.spell(culprit))
-    (none, some(lifespan)) => :improvement(end_of(lifespan, date))
-    (none, none) => :upkeep
+    (none, some(lifespan)) => :improvement(end_of(lifespan.months, date))
+    (none, none) => kept_kind(replaced, date)
   }
 
   :repair(Repair {
@@ -74,8 +85,16 @@ pub fn repair(
   })
 }
 
-pub fn breakage(edit names: Names, item: Str, options: BrokeOptions) -> Change {
-  culprit = options.fault.map(person => names.people.spell(person))
+fn kept_kind(replaced: Event?, date: time.Date) -> RepairKind {
+  event = replaced else return :upkeep
+  :repair(kept) = event.change else return :upkeep
+  :improvement(worthless_on) = kept.kind else return kept.kind
+  :improvement(end_of(months_between(event.date, worthless_on), date))
+}
+
+pub fn breakage(edit names: Names, item: Str, options: BrokeOptions, replaced: Event?) -> Change {
+  var culprit = options.fault.map(person => names.people.spell(person))
+  if culprit is none and replaced?.change is :breakage(kept) { culprit = kept.culprit }
   :breakage(Breakage { item: names.items.spell(item), culprit })
 }
 
@@ -83,6 +102,13 @@ fn receipt(edit names: Names, price: Amount, payers: Payers) -> Receipt {
   Receipt { price: price.cents, payers: payers.map(payer => names.people.spell(payer)) }
 }
 
-fn end_of(lifespan: Lifespan, start: time.Date) -> time.Date {
-  start.plus_months(lifespan.months) else fail refusal("it can't last beyond the year 9999")
+fn once_each<T: Key + Copy>(values: [T]) -> List<T> { Set.of(values).keys() }
+
+fn end_of(months: Int, start: time.Date) -> time.Date {
+  start.plus_months(months) else fail refusal("it can't last beyond the year 9999")
+}
+
+// The days are left out, since a month from January 31 ends on February 28 and is still a month.
+fn months_between(start: time.Date, end: time.Date) -> Int {
+  start.year_month().months_until(end.year_month())
 }
