@@ -846,6 +846,29 @@ test "a breakage keeps its culprit, unless one is typed" (retypings: Retypings) 
   })
 }
 
+fn namesake_warning(person: Str) -> Text {
+  "whose: {person} has lived here before, and is taken for the same person. "
+    + "If this is someone else, replace this entry with another name.\n"
+}
+
+test "a newcomer with the name of someone who left is warned about" with scenarios {
+  with_emil(() => {
+    outcome = run_command("move --out Cem --in dora=3 --on 2025-01-10")
+    expect (outcome.exit_code, outcome.stderr) == (0, namesake_warning("Dora"))
+    expect outcome.stdout.trim_end() == """
+      Entry 4, 2025-01-10: Cem moves out, Dora moves into room 3
+
+      Settlement 4
+        1. Dora pays Cem 59.96 €
+             TV  59.96  Dora buys 1/3 of its value of 179.90
+      """
+
+    // Neither showing the entry nor doing as the warning says brings it up again.
+    _ = output_of("show 4")
+    _ = output_of("move --out Cem --in 'Dora K=3' --replaces 4")
+  })
+}
+
 // The simulated clock starts on 2027-03-01.
 test "without --on, the day is today" with scenarios {
   with_flat(() => {
