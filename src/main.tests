@@ -869,6 +869,71 @@ test "a newcomer with the name of someone who left is warned about" with scenari
   })
 }
 
+type DayOfMay = Int where 1 <= it <= 4
+type Back = Int where 0 <= it <= 3
+
+// Each of `switching` moves out if they live here, and in if they don't. Any of `changing_rooms`
+// who move out also move back in.
+type Shuffle =
+  | move(DayOfMay, switching: Flatmates, changing_rooms: Flatmates, replaces: Back?)
+  | retract(Back)
+
+type Shuffles = List<Shuffle> where it.size <= 12
+
+data Moved { number: Int, day: Int, leavers: List<Flatmate>, arrivals: List<Flatmate> }
+
+fn lives_here_after(moves: [Moved], person: Flatmate) -> Bool {
+  moves.count(one => one.arrivals.has(person)) > moves.count(one => one.leavers.has(person))
+}
+
+test "a move warns of just those who had left before it" (shuffles: Shuffles) with scenarios {
+  with_no_book(() => {
+    _ = output_of("move --on 2023-01-01 --in Ben=ben --in Cem=cem")
+    var moves: List<Moved> = [Moved { number: 1, day: 0, leavers: [], arrivals: [:ben, :cem] }]
+    var newest = 1
+    for shuffle in shuffles {
+      match shuffle {
+        :retract(back) => {
+          if newest - back <= 1 { continue }
+          outcome = run_command("retract {newest - back}")
+          expect not outcome.stderr.contains("has lived here before")
+          if outcome.exit_code != 0 { continue }
+          moves.retain(one => one.number != newest - back)
+        }
+        :move(day, switching, changing_rooms, replaces) => {
+          place = moves[1..].find_where(one => replaces == newest - one.number).map(at => at + 1)
+          at = place else moves.size
+          later = moves[if place is none { at } else { at + 1 }..]
+          earlier = moves[..at].filter(one => one.day <= day) + later.filter(one => one.day < day)
+          people = Set.of(switching).keys()
+          leavers = people.filter(person => lives_here_after(earlier, person))
+          arrivals = people.filter(person => not leavers.has(person) or changing_rooms.has(person))
+          outcome = run_command(
+            "move --on 2023-05-0{day}"
+              + leavers.map(person => " --out {person.name}").join("")
+              + arrivals.map(person => " --in {person.spelled}={person.name}").join("")
+              + (place.map(found => " --replaces {moves[found].number}") else "")
+          )
+          if outcome.exit_code != 0 {
+            expect not outcome.stderr.contains("has lived here before")
+            continue
+          }
+
+          returners = arrivals.filter(person => {
+            not leavers.has(person) and earlier.any(one => one.leavers.has(person))
+          })
+
+          expect outcome.stderr
+            == returners.map(person => namesake_warning(person.spelled)).join("")
+          moves = moves[..at] + [Moved { number: newest + 1, day, leavers, arrivals }] + later
+        }
+      }
+
+      newest += 1
+    }
+  })
+}
+
 // The simulated clock starts on 2027-03-01.
 test "without --on, the day is today" with scenarios {
   with_flat(() => {
