@@ -5,8 +5,6 @@ SPEC.md is a short brief. These are the choices that the owner may want to make 
 
 - **Should retracting a replacement bring back the entry that it replaced?** It doesn't. Both are
   then cancelled, and the first has to be recorded again.
-- **What if a newcomer has the name of someone who left?** They're taken for the same person, with
-  that one's opt-outs and corrections, and nothing warns of it. They need a name such as "Anna K".
 - **Should a book whose events were changed by hand be refused?** It isn't. The next settlement
   makes up the difference, even between a name's old and new spelling. Refusing it would mean
   replaying the history on every read.
@@ -60,6 +58,8 @@ SPEC.md is a short brief. These are the choices that the owner may want to make 
 - A correction can take back a payout from someone who has since opted out or left.
 - `broke` is final: the item can't be repaired afterward. For one that was mended, record only the
   repair.
+- The warning that someone has lived here before is given once for each such person, when the move
+  is recorded or put right. Only earlier moves out that still count are looked at.
 - Names ignore case and keep their first spelling. No two items have the same name, even if one is
   broken.
 - Events of one day count in the order they were recorded in. So a repair that's dated on a move's

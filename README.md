@@ -44,6 +44,11 @@ An entry with `--replaces` keeps the old one's day, unless `--on` is typed. A pu
 or breakage that replaces one of its own kind also keeps its `--without` names and `--opt-out` pairs,
 and its `--lasts` or `--fault` unless either is typed. To keep only the day, add `--afresh`.
 
+A name means one person. A newcomer with the name of someone who left is taken for them, and gets
+their opt-outs and corrections, so give a second Dora a name such as "Dora K". A move that brings
+back a name warns of this on standard error, and is still recorded. Changing rooms within one `move`
+gives no warning.
+
 `whose COMMAND --help` lists the options, and NOTES.md has the finer rules. The exit code is 1 if an
 entry is refused, 2 for a wrong command line or a book that can't be read or saved, and 3 if the
 command was carried out but its output was lost.
@@ -109,6 +114,7 @@ of value to that day's owners. They have up to five people, two items and ten da
 By examples, and by simulation:
 - The command line, the spelling of names, the rooms and the rest of the printed text.
 - What a replacement keeps, on generated runs of up to four replacements.
+- Whom a move warns about, on generated runs of up to twelve moves and retractions.
 - That a crash or a power cut leaves the old book or the new one, and that commands run at once
   lose nothing.
 

@@ -156,6 +156,19 @@ fn flatmates(facts: [Fact]) -> Set<Text> {
   people
 }
 
+// Those whom an entry's move brings back after they had left. Changing rooms isn't leaving.
+pub fn returners(facts: [Fact], number: Int) -> List<Text> {
+  at = facts.find_where(fact => fact.number == number) else return []
+  :move(move) = facts[at].event.change else return []
+  move.arrivals
+    .map(arrival => arrival.person)
+    .filter(person => not move.leavers.has(person) and has_ever_left(facts[..at], person))
+}
+
+fn has_ever_left(facts: [Fact], person: Text) -> Bool {
+  facts.any(fact => fact.event.change is :move(move) and move.leavers.has(person))
+}
+
 // Names the entry that has become impossible, unless it's the one that's being added.
 fn refusal_at(fact: Fact, newest: Int, reason: Str) -> Refusal {
   if fact.number == newest { return refusal(reason) }

@@ -39,8 +39,10 @@ spec fn is_afresh(command: Command) -> Bool {
   }
 }
 
-// Returns the text to print.
-fn run(path: Path, command: Command) -> Text {
+// The text is for standard output, and the warnings for standard error.
+data Output { text: Text, warnings: List<Text> = [] }
+
+fn run(path: Path, command: Command) -> Output {
   // Putting an entry right never loses an opt-out, unless the command says --afresh.
   claim before add_entry(book, action) { is_afresh(command) or keeps_opt_outs(book, action) }
 
@@ -91,20 +93,22 @@ fn run(path: Path, command: Command) -> Text {
       store.update(path, (edit book) => add_entry(edit book, :retract(cancelled)))
     :paid(number, payment) => store.update(path, (edit book) => {
       book.mark_paid(number, payment)
-      reports.progress_text(book, number)
+      Output { text: reports.progress_text(book, number) }
     })
-    :owed => reports.owed_text(store.load(path))
-    :shares(shares) => reports.shares_text(store.load(path), shares.on else today())
-    :log => reports.log_text(store.load(path))
-    :show(number) => reports.entry_text(store.load(path), number)
+    :owed => Output { text: reports.owed_text(store.load(path)) }
+    :shares(shares) => Output {
+      text: reports.shares_text(store.load(path), shares.on else today()),
+    }
+    :log => Output { text: reports.log_text(store.load(path)) }
+    :show(number) => Output { text: reports.entry_text(store.load(path), number) }
   }
 }
 
 // Makes a command's change, given its day and any event that it should keep options from.
 type Draft = pure fn(edit Names, time.Date, Event?) -> Change fails Refusal
 
-// Adds an entry for the change that `draft` returns, and returns its settlement's text.
-fn record(path: Path, on: time.Date?, replaces: Int?, afresh: Bool, draft: Draft) -> Text {
+// Adds an entry for the change that `draft` returns.
+fn record(path: Path, on: time.Date?, replaces: Int?, afresh: Bool, draft: Draft) -> Output {
   if replaces is some(cancelled) {
     return store.update(path, (edit book) => put_right(edit book, cancelled, on, afresh, draft))
   }
@@ -113,7 +117,13 @@ fn record(path: Path, on: time.Date?, replaces: Int?, afresh: Bool, draft: Draft
   store.update(path, (edit book) => add_entry(edit book, :record(drafted(book, date, none, draft))))
 }
 
-fn put_right(edit book: Book, cancelled: Int, on: time.Date?, afresh: Bool, draft: Draft) -> Text {
+fn put_right(
+  edit book: Book,
+  cancelled: Int,
+  on: time.Date?,
+  afresh: Bool,
+  draft: Draft,
+) -> Output {
   replaced = book.event(cancelled)
   date = on else replaced.date
   if afresh {
@@ -141,9 +151,9 @@ fn drafted(book: Book, date: time.Date, replaced: Event?, draft: Draft) -> Event
   Event { date, change: draft(edit names, date, replaced) }
 }
 
-fn add_entry(edit book: Book, action: Action) -> Text {
+fn add_entry(edit book: Book, action: Action) -> Output {
   number = book.add(action)
-  reports.entry_text(book, number)
+  Output { text: reports.entry_text(book, number), warnings: reports.warnings(book, number) }
 }
 
 fn today() -> time.Date { zone.local(system.time_zone()).to_local(Clock.now()).date }
@@ -164,7 +174,8 @@ fn main() -> u8 {
     }
   }
 
-  io.write_stdout(output) catch e {
+  for warning in output.warnings { io.print_error("whose: {warning}") }
+  io.write_stdout(output.text) catch e {
     return report_error(3, "the command was carried out, but its output was lost: {e}")
   }
 

@@ -16,19 +16,19 @@ pub fn load(path: Path) -> Book {
 
 // Changes the book, or starts one, and returns what `change` does. Other runs wait for their turn,
 // and if `change` refuses, the file stays as it was.
-pub fn update(path: Path, change: pure fn(edit Book) -> Text fails Refusal) -> Text {
+pub fn update<T>(path: Path, change: pure fn(edit Book) -> T fails Refusal) -> T {
   claim never uses files except [io.update]
   claim io.update.calls.size <= 1
   claim if succeeds { io.update returned _ }
 
-  var output = ""
+  var output: T? = none
   io.update(path, contents => {
     var book = open(contents)
     output = change(edit book)
     encode(book)
   })
 
-  output
+  output else panic("the book is only saved after it was changed")
 }
 
 fn open(contents: [u8]?) -> Book {
