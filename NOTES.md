@@ -1,28 +1,7 @@
 # Notes
 
 ## Open questions
-SPEC.md is a short brief. These are the choices that the owner may want to make differently.
-
-- **Should retracting a replacement bring back the entry that it replaced?** It doesn't. Both are
-  then cancelled, and the first has to be recorded again.
-- **Should a book whose events were changed by hand be refused?** It isn't. The next settlement
-  makes up the difference, even between a name's old and new spelling. Refusing it would mean
-  replaying the history on every read.
-- **Who carries an empty room's share?** Those who stay. They buy the leaver out at once, and the
-  next person buys in at the value on their own day. The other way would be for the leaver to wait.
-- **How does value fall?** In a straight line, day by day, to nothing at the end of a lifespan that
-  is given with the purchase.
-- **Does an opt-out reach back?** No, it counts from its date. Someone who shared an item before
-  then still owes their part of a receipt from that time, even if it turns up later.
-- **Does a repair add value?** Only if it's given a lifespan of its own. Otherwise it's upkeep, and
-  those who come later pay nothing for it.
-- **What if someone breaks an item that they opted out of?** The spec says that they're never charged
-  for it, so `--fault` is refused, and the flatmates have to settle that among themselves.
-- **May a backdated one-for-one move cost someone who stays an odd cent?** It can today. The move
-  itself costs them nothing, but the odd cents of a later purchase go to those who have had their
-  rooms longest, and the correction puts them where they'd have gone on time. So a backdated change
-  of rooms can move a cent too. A newcomer could take the leaver's turn for those cents, but existing
-  books would then get a correction of a few cents.
+None.
 
 ## Rules that must always hold
 1. The shares in every item add up to the whole.
@@ -38,9 +17,17 @@ SPEC.md is a short brief. These are the choices that the owner may want to make 
    command says `--afresh`.
 
 ## Other rules
-- A purchase lasts five years unless `--lasts` says otherwise. Values are rounded down to the cent.
+- Value falls in a straight line, day by day, to nothing at the end of a lifespan that's given with
+  the purchase. That's five years unless `--lasts` says otherwise. Values are rounded down to the
+  cent.
+- A repair adds value only if it's given a lifespan of its own. Otherwise it's upkeep, and those who
+  come later pay nothing for it.
+- Those who stay carry an empty room's share. They buy the leaver out at once, and the next person
+  buys in at the value on their own day.
 - An item's odd cents go to the same places each time, so a one-for-one move costs those who stay
   nothing, unless just one of the two has opted out of the item.
+- A purchase's odd cents go to those who have had their rooms longest. So a backdated move or change
+  of rooms can shift a cent of a later purchase, to where it would have gone on time.
 - A price is from 0.01 to a billion euros, which keeps sums from overflowing. It has a point or a
   comma and at most two places, so "1.200" is refused and not read as 1.20.
 - Several `--paid-by` names put up equal parts. A payer has to have moved in by that day, but may
@@ -54,7 +41,11 @@ SPEC.md is a short brief. These are the choices that the owner may want to make 
 - A book that was saved without undoing such sales is put right by its next entry's settlement.
 - `--without` has to name someone who moves in, before or after the purchase. Their only move in
   can't be cancelled or given another name until that purchase is replaced with `--afresh`.
+- An opt-out counts from its date. Someone who shared an item before then still owes their part of a
+  receipt from that time, even if it turns up later.
 - An opt-out lasts until `opt-in`, even if the person moves out and comes back.
+- `--fault` is refused for someone who opted out of the item, since they're never charged for it.
+  The flatmates have to settle that among themselves.
 - A correction can take back a payout from someone who has since opted out or left.
 - `broke` is final: the item can't be repaired afterward. For one that was mended, record only the
   repair.
@@ -78,5 +69,9 @@ SPEC.md is a short brief. These are the choices that the owner may want to make 
 - A saved replacement means what its heading says, even if it was saved without keeping anything.
 - Retracting or replacing an entry withdraws its own settlement if none of that is marked as paid.
   Otherwise the settlement stands, and the correction undoes it.
+- Retracting a replacement doesn't bring back the entry that it replaced. Both are then cancelled,
+  and the first has to be recorded again.
+- A book whose events were changed by hand isn't refused. The next settlement makes up the
+  difference, even between a name's old and new spelling.
 - An entry that would make another impossible is refused, and the message names the other.
 - A payment that's marked as paid can't be unmarked.
