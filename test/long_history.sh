@@ -21,3 +21,16 @@ grep -q '^Correction 242$' out
 "$PROGRAM" shares --on 9999-12-31 > out
 grep -q '^piano, worth 0.00 €$' out
 "$PROGRAM" owed > out
+
+# Putting the piano's price right keeps its lifespan, and goes through the thirty years again.
+"$PROGRAM" buy piano 999999999 --paid-by P0 --replaces 242 > out
+grep -q 'to last until 9999-01-01, in place of entry 242$' out
+
+# All eight leave on one day, one at a time, and keep their shares.
+"$PROGRAM" shares --on 2030-01-01 | grep ' 1/8 ' > before
+for n in $(seq 120 127); do "$PROGRAM" move --on 2030-01-01 --out "P$n" > out; done
+grep -q '^Correction 251$' out
+"$PROGRAM" shares --on 2030-01-01 | sed -n 's/  *waiting for a buyer$//p' | cmp - before
+
+"$PROGRAM" move --on 2030-02-01 --in P0=0 --in P128=1 --in P127=2 > out 2> err
+[ "$(cut -d ' ' -f 2 err | tr '\n' ' ')" = "P0 P127 " ]
