@@ -56,7 +56,8 @@ None.
 - Events of one day count in the order they were recorded in. So a repair that's dated on a move's
   day, but recorded after it, goes to the newcomer. A date may be in the future.
 - A settlement has its entry's number. It's called a correction if the entry cancels another, is
-  dated before a move, changes what's due for another day, or undoes a sale.
+  dated before a move, changes what's due for another day, or undoes a sale. One that leaves
+  everyone even just says "Nothing to pay."
 - A correction has one line for like events of one day, which says "2 times", and a line that only
   moves a rounded cent says "odd cents only". Both are told from the amount, so on a share of a few
   cents they may be off. A line that reverses a taken-back one says "correction undone".

@@ -47,7 +47,8 @@ and its `--lasts` or `--fault` unless either is typed. To keep only the day, add
 A name means one person. A newcomer with the name of someone who left is taken for them, and gets
 their opt-outs and corrections, so give a second Dora a name such as "Dora K". A move that brings
 back a name warns of this on standard error, and is still recorded. Changing rooms within one `move`
-gives no warning.
+gives no warning. If you give the newcomer another name later, a `--without Dora` that was meant for
+her still means the first Dora, so put that purchase right too.
 
 `whose COMMAND --help` lists the options, and NOTES.md has the finer rules. The exit code is 1 if an
 entry is refused, 2 for a wrong command line or a book that can't be read or saved, and 3 if the
@@ -59,9 +60,9 @@ command was carried out but its output was lost.
   share is more than a cent above another.
 - After every event, an item's owners are just the residents who haven't opted out of it, if there
   are any.
-- A move or an opt-out that leaves none undoes the item's remembered sales to the cent, and gives it
-  back to those who owned it before them. Every sale is remembered. That they're forgotten at just
-  the right times, which are a new day, a repair and a breakage, is only tested.
+- If a move or an opt-out leaves none, the item's latest sales are undone to the cent, and it goes
+  back to those who owned it before them. That those are just the day's sales since its latest
+  purchase, repair or breakage is only tested.
 - What was paid for an item loses its value in a straight line, rounded down to the cent. What a
   purchase, a repair or a breakage does to the value is only tested.
 - If an item changes hands and has as many owners as before, those who keep their share neither pay
