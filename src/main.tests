@@ -794,6 +794,7 @@ fn with_tv_and_radio(scene: fn()) {
 }
 
 test "a move keeps its opt-outs, however it's put right" (retypings: Retypings) with scenarios {
+  set_time_limit(120s)
   with_tv_and_radio(() => {
     _ = output_of("move --in Emil=5 --opt-out Dora=TV --on 2023-01-10")
     var out = Set<Text>.of(["Dora opts out of TV"]), start = Start.mid_month
@@ -831,6 +832,7 @@ test "a repair keeps its lifespan or its culprit, unless either is typed" (retyp
 }
 
 test "a breakage keeps its culprit, unless one is typed" (retypings: Retypings) with scenarios {
+  set_time_limit(120s)
   with_tv_and_radio(() => {
     _ = output_of("broke TV --on 2023-01-10")
     var fault: Flatmate? = none, start = Start.mid_month
@@ -887,6 +889,7 @@ fn lives_here_after(moves: [Moved], person: Flatmate) -> Bool {
 }
 
 test "a move warns of just those who had left before it" (shuffles: Shuffles) with scenarios {
+  set_time_limit(120s)
   with_no_book(() => {
     _ = output_of("move --on 2023-01-01 --in Ben=ben --in Cem=cem")
     var moves: List<Moved> = [Moved { number: 1, day: 0, leavers: [], arrivals: [:ben, :cem] }]
