@@ -41,8 +41,8 @@ the same flat:
 | see the open payments, the shares, the entries or one settlement | `whose owed`, `whose shares`, `whose log` or `whose show 4` |
 
 An entry with `--replaces` keeps the old one's day, unless `--on` is typed. A purchase, move, repair
-or breakage that replaces one of its own kind also keeps its `--without` names and `--opt-out` pairs,
-and its `--lasts` or `--fault` unless either is typed. To keep only the day, add `--afresh`.
+or breakage that replaces one of its own kind also keeps its `--without` names and `--opt-out`
+pairs, and its `--lasts` or `--fault` unless either is typed. To keep only the day, add `--afresh`.
 
 A name means one person. A newcomer with the name of someone who left is taken for them, and gets
 their opt-outs and corrections, so give a second Dora a name such as "Dora K". A move that brings
