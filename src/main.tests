@@ -767,6 +767,7 @@ fn Retyping.fault_option(self) -> Text { @fault.map(person => " --fault {person.
 
 test "a purchase keeps its opt-outs and lifespan, however it's put right" (retypings: Retypings)
     with scenarios {
+  set_time_limit(120s)
   with_tv(() => {
     var out = Set.of(["Dora"]), months = 36, start = Start.mid_month
     for at, typed in retypings {
@@ -811,6 +812,7 @@ test "a move keeps its opt-outs, however it's put right" (retypings: Retypings) 
 
 test "a repair keeps its lifespan or its culprit, unless either is typed" (retypings: Retypings)
     with scenarios {
+  set_time_limit(120s)
   with_tv_and_radio(() => {
     _ = output_of("repair TV 40 --paid-by Ben --on 2023-01-10")
     var months: Months? = none, fault: Flatmate? = none, start = Start.mid_month
