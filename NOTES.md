@@ -6,7 +6,8 @@ None.
 ## Rules that must always hold
 1. The shares in every item add up to the whole.
 2. Each settlement sums to zero cents, and its payments leave everyone exactly even.
-3. Nobody is charged for an item they opted out of.
+3. Nobody is charged for an item they opted out of, beyond handing on money that they received for
+   it.
 4. A paid settlement never changes.
 5. A receipt found later produces a separate correction among the people it concerned, after which
    everyone has paid what they would have if it had been recorded on time.
@@ -15,6 +16,10 @@ None.
    to the cent, in however many entries and whatever order it's typed.
 8. Putting a purchase or a move right with another of its kind never loses an opt-out, unless the
    command says `--afresh`.
+9. A sale gives the item's owners exactly its price, and nothing that happens after the sale makes
+   anyone pay or get a cent for that item.
+10. If a day has only moves and one sale or offer, each person's total is the same to the cent,
+    whether that is typed before, between or after the moves, wherever it's accepted.
 
 ## Other rules
 - Value falls in a straight line, day by day, to nothing at the end of a lifespan that's given with
@@ -34,11 +39,29 @@ None.
   have left or opted out.
 - A room holds one person, so a couple gives theirs two names. To change rooms, move out and in in
   one `move`.
-- When a move or an opt-out leaves an item with no resident who wants it, that day's sales of it are
-  undone, back to the start of the day or to the day's latest purchase, repair or breakage of it.
-  Those who owned it then keep it, with the same odd cents, until someone wants it. Meanwhile no
-  repair of it can be recorded.
-- A book that was saved without undoing such sales is put right by its next entry's settlement.
+- When a move or an opt-out leaves an item with no resident who wants it, that day's buy-ins and
+  payouts for it are undone, back to the start of the day or to the day's latest purchase, repair or
+  breakage of it. Those who owned it then keep it, with the same odd cents, until someone wants it.
+  Meanwhile no repair of it can be recorded.
+- A book that was saved without undoing them is put right by its next entry's settlement.
+- A sale or an offer first undoes that day's buy-ins and payouts for the item in the same way. The
+  day's opt-outs and opt-ins themselves still count.
+- Whoever a sale names owes its whole price. The owners get equal parts, even those who are waiting
+  for a buyer, and the odd cents go to those whom `shares` lists first.
+- A sale with no price is at the day's value, even if that's 0.00. A late entry can change that
+  value, or who gets the price, but never a typed price.
+- Whoever a sale names has to have moved in by that day, and may have left. On the day they move in,
+  the move has to be recorded first. `--to` is refused for someone who has opted out of the item,
+  and `--received-by` isn't.
+- An item on offer keeps its owners until it's sold or broken, and its value goes on falling. No
+  repair of it can be recorded, even with `--fault`. `broke --fault` can name any resident who
+  hasn't opted out, even one who owns none of it.
+- Opting out of or into an item that's on offer, sold or broken is accepted, and moves no money.
+  `shares` lists as opted out only the residents who are, whether or not they own a share.
+- Retracting an offer makes the buy-ins and payouts that it had held back, each at its own day's
+  value.
+- An item that's broken, sold or not yet bought can't be sold or offered, and one that's on offer
+  can't be offered again. A sold one can't be repaired or broken.
 - `--without` has to name someone who moves in, before or after the purchase. Their only move in
   can't be cancelled or given another name until that purchase is replaced with `--afresh`.
 - An opt-out counts from its date. Someone who shared an item before then still owes their part of a
@@ -52,12 +75,12 @@ None.
 - The warning that someone has lived here before is given once for each such person, when the move
   is recorded or put right. Only earlier moves out that still count are looked at.
 - Names ignore case and keep their first spelling. No two items have the same name, even if one is
-  broken.
+  broken or sold.
 - Events of one day count in the order they were recorded in. So a repair that's dated on a move's
   day, but recorded after it, goes to the newcomer. A date may be in the future.
 - A settlement has its entry's number. It's called a correction if the entry cancels another, is
-  dated before a move, changes what's due for another day, or undoes a sale. One that leaves
-  everyone even just says "Nothing to pay."
+  dated before a move, changes what's due for another day, or undoes a buy-in or a payout. One that
+  leaves everyone even just says "Nothing to pay."
 - A correction has one line for like events of one day, which says "2 times", and a line that only
   moves a rounded cent says "odd cents only". Both are told from the amount, so on a share of a few
   cents they may be off. A line that reverses a taken-back one says "correction undone".
@@ -65,6 +88,7 @@ None.
 - What a replacement keeps counts as if typed, and shows in its heading. Typed opt-outs come after
   the kept ones, with no repeats. They're kept even if a purchase is renamed, and a kept lifespan
   has as many months as before, from the new entry's day.
+- A sale or an offer that replaces an entry keeps only its day, so neither has `--afresh`.
 - A refused replacement's message says that `--afresh` drops what was kept, unless it would be
   refused in the same words with `--afresh`. Without `--replaces`, that's a wrong command line.
 - A saved replacement means what its heading says, even if it was saved without keeping anything.
