@@ -25,8 +25,8 @@ The last of those prints:
 
 Name the leaver and the newcomer in one `move` if they change on the same day, so that one pays the
 other directly. If an entry leaves an item with no resident who wants it, a correction undoes that
-day's sales of it, and its owners wait for a buyer. Without `--on`, the day is today. Some more, in
-the same flat:
+day's buy-ins and payouts for it, and its owners wait for a buyer. Without `--on`, the day is today.
+Some more, in the same flat:
 
 | To | Run |
 |-|-|
@@ -60,9 +60,9 @@ command was carried out but its output was lost.
   share is more than a cent above another.
 - After every event, an item's owners are just the residents who haven't opted out of it, if there
   are any.
-- If a move or an opt-out leaves none, the item's latest sales are undone to the cent, and it goes
-  back to those who owned it before them. That those are just the day's sales since its latest
-  purchase, repair or breakage is only tested.
+- If a move or an opt-out leaves none, the item's latest buy-ins and payouts are undone to the cent,
+  and it goes back to those who owned it before them. That those are just the day's, since its
+  latest purchase, repair or breakage, is only tested.
 - What was paid for an item loses its value in a straight line, rounded down to the cent. What a
   purchase, a repair or a breakage does to the value is only tested.
 - If an item changes hands and has as many owners as before, those who keep their share neither pay

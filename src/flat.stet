@@ -62,7 +62,7 @@ pub spec fn Flat.has_item(self, name: Text) -> Bool {
 }
 
 // Nobody is charged for an item they opted out of, nor for a time when they don't live here, unless
-// nobody wants it and its sales are undone.
+// nobody wants it and its trades are undone.
 spec fn Flat.respects(self, postings: [Posting], date: time.Date) -> Bool {
   every posting in postings {
     posting.cause.date == date
@@ -77,7 +77,7 @@ pub spec fn Flat.reclaimable(self, cause: Cause) -> Int {
   @items.sum(item => item.reclaimable(cause))
 }
 
-// Even then, they only give back what those sales gave them.
+// Even then, they only give back what those trades gave them.
 spec fn Flat.only_reclaims(self, before: Flat, postings: [Posting], date: time.Date) -> Bool {
   every cause: Cause {
     total_of(postings, cause) >= @reclaimable(cause) - before.reclaimable(cause)
@@ -85,8 +85,8 @@ spec fn Flat.only_reclaims(self, before: Flat, postings: [Posting], date: time.D
   }
 }
 
-// The postings are remembered with the item's sales, and if nobody wants it, they cancel those.
-spec fn Flat.tracks_sales(
+// The postings are remembered with the item's trades, and if nobody wants it, they cancel those.
+spec fn Flat.tracks_trades(
   self,
   was: Item,
   now: Item,
@@ -141,7 +141,7 @@ pub fn Flat.apply(edit self, event: Event) -> List<Posting> {
   // morning, or at its latest repair or breakage.
   claim if succeeds { @keeps_items_of(old self, event) }
   claim if succeeds and changes_users(event.change) {
-    every at, item in old @items { @tracks_sales(item, @items[at], result, event.date) }
+    every at, item in old @items { @tracks_trades(item, @items[at], result, event.date) }
   }
 
   // An opt-out counts from the event that states it until the person opts in again.
@@ -240,7 +240,7 @@ fn Flat.repair(edit self, repair: Repair, date: time.Date) -> List<Posting> {
   Repair { item: name, receipt, kind } = repair
   at = @find_unbroken_item(name, date)
   @check_payers(receipt, date)
-  @items[at].confirm_sales(date)
+  @items[at].confirm_trades(date)
   if kind is :damage(culprit) {
     @check_culprit(culprit, name, date)
     return @items[at].share_bill(:repair, receipt, [culprit], date)
@@ -291,7 +291,7 @@ fn Flat.opt_in(edit self, choice: Choice, date: time.Date) -> List<Posting> {
   @hand_over_items(date)
 }
 
-// Makes each item's users its owners, or if it has none, undoes its sales of that day.
+// Makes each item's users its owners, or if it has none, undoes its trades of that day.
 fn Flat.hand_over_items(edit self, date: time.Date) -> List<Posting> {
   claim total(result) == 0 and @respects(result, date)
   claim identical(self, Flat { ..old self, items: @items }) and @items.size == (old @items).size
@@ -300,7 +300,7 @@ fn Flat.hand_over_items(edit self, date: time.Date) -> List<Posting> {
     @items[at].name == item.name
       and @items[at].keepers(date) == item.keepers(date)
       and (@has_user(item.name) or @items[at].owners == item.keepers(date))
-      and @tracks_sales(item, @items[at], result, date)
+      and @tracks_trades(item, @items[at], result, date)
   }
 
   var postings = List<Posting>()
@@ -313,7 +313,7 @@ fn Flat.hand_over_items(edit self, date: time.Date) -> List<Posting> {
     }
 
     invariant every done in 0..at {
-      @tracks_sales((old @items)[done], @items[done], postings, date)
+      @tracks_trades((old @items)[done], @items[done], postings, date)
     }
 
     users = @users_of(@items[at].name)

@@ -25,9 +25,10 @@ fn Outlay.value_on(self, date: time.Date) -> Int {
   money.remaining_value(@price, age, time.days_between(@made_on, @worthless_on))
 }
 
-// An item's sales of one day, since its latest purchase, repair or breakage. They're undone if it's
-// left with nobody who wants it, or whoever was recorded last would have bought out the others.
-type Sales { date: time.Date, first_owners: List<Text>, postings: List<Posting> = [] }
+// An item's buy-ins and payouts of one day, since its latest purchase, repair or breakage. They're
+// undone if it's left with nobody who wants it, or whoever was recorded last would have bought out
+// the others.
+type Trades { date: time.Date, first_owners: List<Text>, postings: List<Posting> = [] }
 
 // The owners have equal shares. Their order decides who gets the odd cents.
 pub type Item {
@@ -35,24 +36,26 @@ pub type Item {
   pub readonly owners: List<Text>,
   pub readonly broken_on: time.Date? = none,
   outlays: List<Outlay>,
-  sales: Sales,
+  trades: Trades,
 }
   claim @owners.size >= 1 and are_distinct(@owners)
-  claim @sales.first_owners.size >= 1 and are_distinct(@sales.first_owners)
-  claim total(@sales.postings) == 0 and are_about(@sales.postings, @name, @sales.date)
+  claim @trades.first_owners.size >= 1 and are_distinct(@trades.first_owners)
+  claim total(@trades.postings) == 0 and are_about(@trades.postings, @name, @trades.date)
 
 // Who would own the item if it were left unwanted on that day.
 pub spec fn Item.keepers(self, date: time.Date) -> [Text] {
-  if @sales.date == date { @sales.first_owners } else { @owners }
+  if @trades.date == date { @trades.first_owners } else { @owners }
 }
 
 // What would then be undone under one cause.
 pub spec fn Item.undoable(self, date: time.Date, cause: Cause) -> Int {
-  if @sales.date == date { total_of(@sales.postings, cause) } else { 0 }
+  if @trades.date == date { total_of(@trades.postings, cause) } else { 0 }
 }
 
-// The most that undoing sales could take back under one cause.
-pub spec fn Item.reclaimable(self, cause: Cause) -> Int { max(total_of(@sales.postings, cause), 0) }
+// The most that undoing trades could take back under one cause.
+pub spec fn Item.reclaimable(self, cause: Cause) -> Int {
+  max(total_of(@trades.postings, cause), 0)
+}
 
 pub spec fn are_distinct(people: [Text]) -> Bool {
   every person in people { people.count_of(person) == 1 }
@@ -69,7 +72,7 @@ pub fn Item.new(name: Str, owners: [Text], outlay: Outlay) -> Item {
     name,
     owners,
     outlays: [outlay],
-    sales: Sales { date: outlay.made_on, first_owners: owners },
+    trades: Trades { date: outlay.made_on, first_owners: owners },
   }
 }
 
@@ -135,15 +138,15 @@ pub fn Item.improve(edit self, outlay: Outlay) { @outlays.push(outlay) }
 pub fn Item.write_off(edit self, date: time.Date) {
   @outlays.clear()
   @broken_on = date
-  @confirm_sales(date)
+  @confirm_trades(date)
 }
 
-// The sales so far stand, whatever else happens that day.
-pub fn Item.confirm_sales(edit self, date: time.Date) {
-  @sales = Sales { date, first_owners: @owners }
+// The trades so far stand, whatever else happens that day.
+pub fn Item.confirm_trades(edit self, date: time.Date) {
+  @trades = Trades { date, first_owners: @owners }
 }
 
-// Passes the item to the people who now use it. If there are none, the day's sales are undone, and
+// Passes the item to the people who now use it. If there are none, the day's trades are undone, and
 // those who owned it before them keep it until someone comes who can buy it from them.
 pub fn Item.hand_over(edit self, users: [Text], date: time.Date) -> List<Posting> {
   proved require are_distinct(users)
@@ -152,13 +155,13 @@ pub fn Item.hand_over(edit self, users: [Text], date: time.Date) -> List<Posting
   claim @keepers(date) == (old self).keepers(date)
   claim if users.is_empty() { @owners == @keepers(date) } else { is_permutation(@owners, users) }
 
-  // Each sale is remembered, and if nobody wants the item, all of them are undone to the cent.
+  // Each trade is remembered, and if nobody wants the item, all of them are undone to the cent.
   claim every cause: Cause {
     @undoable(date, cause) == (old self).undoable(date, cause) + total_of(result, cause)
       and if users.is_empty() { @undoable(date, cause) == 0 }
   }
 
-  // Only users are charged, except to take back what a sale gave someone.
+  // Only users are charged, except to take back what a trade gave someone.
   claim users.is_empty() or charges_only(result, @name, date, users)
   claim every cause: Cause {
     total_of(result, cause) >= @reclaimable(cause) - (old self).reclaimable(cause)
@@ -172,22 +175,22 @@ pub fn Item.hand_over(edit self, users: [Text], date: time.Date) -> List<Posting
     }
   }
 
-  if @sales.date != date { @confirm_sales(date) }
-  if users.is_empty() { return @undo_sales() }
-  postings = @sell_to(users, date)
-  @sales.postings.extend(postings)
+  if @trades.date != date { @confirm_trades(date) }
+  if users.is_empty() { return @undo_trades() }
+  postings = @trade_to(users, date)
+  @trades.postings.extend(postings)
   postings
 }
 
-fn Item.undo_sales(edit self) -> List<Posting> {
-  postings = @sales.postings.map(posting => Posting { ..posting, cents: -posting.cents })
-  @owners = @sales.first_owners
-  @sales.postings.clear()
+fn Item.undo_trades(edit self) -> List<Posting> {
+  postings = @trades.postings.map(posting => Posting { ..posting, cents: -posting.cents })
+  @owners = @trades.first_owners
+  @trades.postings.clear()
   postings
 }
 
 // Shares change hands at the day's value.
-fn Item.sell_to(edit self, users: [Text], date: time.Date) -> List<Posting> {
+fn Item.trade_to(edit self, users: [Text], date: time.Date) -> List<Posting> {
   require users.size >= 1
   proved require are_distinct(users)
   claim total(result) == 0 and charges_only(result, @name, date, users)
@@ -204,7 +207,7 @@ fn Item.sell_to(edit self, users: [Text], date: time.Date) -> List<Posting> {
   sellers = copy @owners
   @owners = seated_like(sellers, users)
 
-  gains = gains_from_sale(value, sellers, @owners).entry_list()
+  gains = gains_from_trade(value, sellers, @owners).entry_list()
   prove every seat, person in sellers {
     if users.size == sellers.size and users.has(person) {
       held_by(share_out(value, sellers), person) == held_by(share_out(value, @owners), person)
@@ -237,7 +240,7 @@ proof fn holds_one_share(shares: [Share], people: [Text], seat: Int) {
 }
 
 // What each person's old share is worth, less what their new one is.
-fn gains_from_sale(value: Int, sellers: [Text], buyers: [Text]) -> Map<Text, Int> {
+fn gains_from_trade(value: Int, sellers: [Text], buyers: [Text]) -> Map<Text, Int> {
   require value >= 0, sellers.size >= 1, buyers.size >= 1
   claim result.values().sum() == 0
   claim every person, cents in result { cents >= 0 or buyers.has(person) }
