@@ -11,6 +11,7 @@ pub type Change =
   | breakage(Breakage)
   | opt_out(Choice)
   | opt_in(Choice)
+  | offer(Offer)
 
 // Everyone who leaves or arrives on one day, so that a newcomer can pay the leaver directly.
 pub data Move {
@@ -40,6 +41,9 @@ pub type RepairKind =
 
 // The item is beyond repair. A culprit owes its owners what it was worth.
 pub data Breakage { item: Text, culprit: Text? }
+
+// The item's owners keep their shares until it's sold or broken.
+pub data Offer { item: Text }
 
 // The payers put up equal parts of the price.
 pub data Receipt { price: Price, payers: List<Text> } where payers.size >= 1

@@ -125,7 +125,7 @@ pub spec fn states(change: Change, opt_out: Choice) -> Bool {
     :move(move) => move.opt_outs.has(opt_out)
     :purchase(purchase) => purchase.item == opt_out.item and purchase.without.has(opt_out.person)
     :opt_out(choice) => choice == opt_out
-    :repair(_) | :breakage(_) | :opt_in(_) => false
+    :repair(_) | :breakage(_) | :opt_in(_) | :offer(_) => false
   }
 }
 
@@ -175,6 +175,7 @@ pub fn Flat.apply(edit self, event: Event) -> List<Posting> {
     :breakage(breakage) => @write_off(breakage, event.date)
     :opt_out(choice) => @opt_out(choice, event.date)
     :opt_in(choice) => @opt_in(choice, event.date)
+    :offer(offer) => @offer(offer.item, event.date)
   }
 }
 
@@ -238,7 +239,7 @@ fn Flat.buy(edit self, purchase: Purchase, date: time.Date) -> List<Posting> {
 
 fn Flat.repair(edit self, repair: Repair, date: time.Date) -> List<Posting> {
   Repair { item: name, receipt, kind } = repair
-  at = @find_unbroken_item(name, date)
+  at = @find_item_in_use(name, date)
   @check_payers(receipt, date)
   @items[at].confirm_trades(date)
   if kind is :damage(culprit) {
@@ -261,7 +262,7 @@ fn Flat.repair(edit self, repair: Repair, date: time.Date) -> List<Posting> {
 }
 
 fn Flat.write_off(edit self, breakage: Breakage, date: time.Date) -> List<Posting> {
-  at = @find_unbroken_item(breakage.item, date)
+  at = @find_remaining_item(breakage.item, date)
   var postings = List<Posting>()
   if breakage.culprit is some(culprit) {
     @check_culprit(culprit, breakage.item, date)
@@ -270,6 +271,11 @@ fn Flat.write_off(edit self, breakage: Breakage, date: time.Date) -> List<Postin
 
   @items[at].write_off(date)
   postings
+}
+
+fn Flat.offer(edit self, name: Str, date: time.Date) -> List<Posting> {
+  at = @find_item_in_use(name, date)
+  @items[at].offer(date)
 }
 
 fn Flat.opt_out(edit self, choice: Choice, date: time.Date) -> List<Posting> {
@@ -291,7 +297,7 @@ fn Flat.opt_in(edit self, choice: Choice, date: time.Date) -> List<Posting> {
   @hand_over_items(date)
 }
 
-// Makes each item's users its owners, or if it has none, undoes its trades of that day.
+// Passes each item that's in use to its users, or if it has none, undoes its trades of that day.
 fn Flat.hand_over_items(edit self, date: time.Date) -> List<Posting> {
   claim total(result) == 0 and @respects(result, date)
   claim identical(self, Flat { ..old self, items: @items }) and @items.size == (old @items).size
@@ -316,6 +322,7 @@ fn Flat.hand_over_items(edit self, date: time.Date) -> List<Posting> {
       @tracks_trades((old @items)[done], @items[done], postings, date)
     }
 
+    if @items[at].status is not :in_use { continue }
     users = @users_of(@items[at].name)
     postings.append(@items[at].hand_over(users, date))
   }
@@ -337,10 +344,18 @@ fn Flat.find_item(self, name: Str, date: time.Date) -> Int {
     else fail refusal("there's no item called {name} on {date}")
 }
 
-fn Flat.find_unbroken_item(self, name: Str, date: time.Date) -> Int {
+fn Flat.find_remaining_item(self, name: Str, date: time.Date) -> Int {
   at = @find_item(name, date)
-  if @items[at].broken_on is some(broken_on) {
-    fail refusal("{name} broke beyond repair on {broken_on}")
+  match @items[at].status {
+    :in_use | :on_offer(_) => at
+    :broken(on) => fail refusal("{name} broke beyond repair on {on}")
+  }
+}
+
+fn Flat.find_item_in_use(self, name: Str, date: time.Date) -> Int {
+  at = @find_remaining_item(name, date)
+  if @items[at].status is :on_offer(since) {
+    fail refusal("{name} has been on offer since {since}")
   }
 
   at

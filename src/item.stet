@@ -26,15 +26,18 @@ fn Outlay.value_on(self, date: time.Date) -> Int {
 }
 
 // An item's buy-ins and payouts of one day, since its latest purchase, repair or breakage. They're
-// undone if it's left with nobody who wants it, or whoever was recorded last would have bought out
-// the others.
+// undone if it's offered or left with nobody who wants it, or the order in which the day's moves
+// were recorded would decide who owns it.
 type Trades { date: time.Date, first_owners: List<Text>, postings: List<Posting> = [] }
+
+// Shares only change hands while an item is in use.
+pub type Status = in_use | on_offer(since: time.Date) | broken(on: time.Date)
 
 // The owners have equal shares. Their order decides who gets the odd cents.
 pub type Item {
   pub readonly name: Text,
   pub readonly owners: List<Text>,
-  pub readonly broken_on: time.Date? = none,
+  pub readonly status: Status = :in_use,
   outlays: List<Outlay>,
   trades: Trades,
 }
@@ -137,8 +140,14 @@ pub fn Item.improve(edit self, outlay: Outlay) { @outlays.push(outlay) }
 
 pub fn Item.write_off(edit self, date: time.Date) {
   @outlays.clear()
-  @broken_on = date
+  @status = :broken(date)
   @confirm_trades(date)
+}
+
+// The day's trades are undone, and those who owned the item before them wait for a buyer.
+pub fn Item.offer(edit self, date: time.Date) -> List<Posting> {
+  @status = :on_offer(date)
+  @hand_over([], date)
 }
 
 // The trades so far stand, whatever else happens that day.

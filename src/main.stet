@@ -75,6 +75,13 @@ fn run(path: Path, command: Command) -> Output {
       broke.afresh,
       (edit names, _, replaced) => { recording.breakage(edit names, item, broke, replaced) },
     )
+    :offer(item, offer) => record(
+      path,
+      offer.on,
+      offer.replaces,
+      afresh: false,
+      (edit names, _, _) => { recording.offer(edit names, item) },
+    )
     :opt_out(person, item, opt_out) => record(
       path,
       opt_out.on,

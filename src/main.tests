@@ -412,6 +412,108 @@ test "someone who opted out isn't charged for a repair or a breakage" with scena
   })
 }
 
+// The washer is entry 2, and the TV, which leaves Dora out, is entry 3.
+fn with_washer_and_tv(scene: fn()) {
+  with_older_washer(() => {
+    _ = output_of("buy TV 300 --paid-by Ben --without Dora --on 2023-01-10")
+    scene()
+  })
+}
+
+// In entry 4, Emil takes Dora's room on 2024-04-01. He opts out of the TV, and pays her 97.65.
+fn with_paid_buy_in(scene: fn()) {
+  with_washer_and_tv(() => {
+    _ = output_of("move --on 2024-04-01 --out Dora --in Emil=4 --opt-out Emil=TV")
+    _ = output_of("paid 4")
+    scene()
+  })
+}
+
+// Entry 4 offers the washer on 2025-09-01.
+fn with_offer(scene: fn()) {
+  with_washer_and_tv(() => {
+    expect output_of("offer WASHER --on 2025-09-01") == """
+      Entry 4, 2025-09-01: washer offered for sale
+
+      Nothing to pay.
+      """
+    scene()
+  })
+}
+
+test "a move leaves out an item that's on offer" with scenarios {
+  with_offer(() => {
+    expect output_of("move --out Anna --in Emil=1 --on 2025-09-15") == """
+      Entry 5, 2025-09-15: Anna moves out, Emil moves into room 1
+
+      Settlement 5
+        1. Emil pays Anna 46.39 €
+             TV  46.39  Emil buys 1/3 of its value of 139.15
+      """
+  })
+}
+
+test "owners keep an offered item whoever opts out or in, and shares says who has" with scenarios {
+  with_offer(() => {
+    _ = output_of("move --out Anna --in Emil=1 --in Finn=5 --opt-out Finn=washer --on 2025-09-15")
+    for command in ["opt-out Ben", "opt-out Emil", "opt-in Finn"] {
+      expect output_of("{command} washer --on 2025-09-16").ends_with("Nothing to pay.")
+    }
+
+    expect output_of("shares --on 2025-09-20").contains("""
+      washer, worth 302.42 €, on offer since 2025-09-01
+        Anna  1/4  75.61  waiting for a buyer
+        Ben   1/4  75.61  waiting for a buyer
+        Cem   1/4  75.60  waiting for a buyer
+        Dora  1/4  75.60  waiting for a buyer
+        Opted out: Ben, Emil
+
+      """)
+    expect not output_of("shares --on 2025-08-31").contains("on offer")
+  })
+}
+
+test "an offer undoes that day's buy-in" with scenarios {
+  with_paid_buy_in(() => {
+    expect output_of("offer washer --on 2024-04-01") == """
+      Entry 5, 2024-04-01: washer offered for sale
+
+      Correction 5
+        1. Dora pays Emil 97.65 €
+             washer  97.65  taken back: Dora sells 1/4 of its value of 390.63
+      """
+  })
+}
+
+test "an offered item can't be repaired or offered again" with scenarios {
+  with_offer(() => {
+    repair = "repair washer 5 --paid-by Ben"
+    command = each("offer washer", repair, "{repair} --lasts 1y", "{repair} --fault Cem")
+    expect error_of("{command} --on {each("2025-09-01", "2025-09-02")}")
+      == "washer has been on offer since 2025-09-01"
+  })
+}
+
+test "whoever breaks an offered item pays its owners, without being one" with scenarios {
+  with_offer(() => {
+    _ = output_of("move --out Anna --in Emil=1 --on 2025-09-15")
+    printed = output_of("broke washer --fault Emil --on 2025-09-20")
+    expect printed.contains("1. Emil pays Anna 75.61 €") and printed.contains("Emil pays 302.42 €")
+    expect output_of("shares --on 2025-09-20").contains("washer, broken on 2025-09-20\n")
+  })
+}
+
+test "retracting an offer makes the buy-ins that it held back" with scenarios {
+  with_offer(() => {
+    _ = output_of("move --out Anna --in Emil=1 --on 2025-09-20")
+    expect output_of("retract 4").ends_with("""
+      Correction 6
+        1. Emil pays Anna 75.61 €
+             washer  75.61  Emil buys 1/4 of its value of 302.42 on 2025-09-20
+      """)
+  })
+}
+
 test "a repair bill that turns up later is for those who lived here then" with scenarios {
   with_washer(() => {
     _ = output_of("move --on 2021-10-28 --out Dora --in Emil=4")
@@ -578,6 +680,7 @@ test "every kind of entry can replace another, and keeps its day" with scenarios
       "broke washer",
       "opt-out Dora washer",
       "opt-in Ben washer",
+      "offer washer",
     )
     printed = output_of("{command} --replaces 4")
     expect printed.starts_with("Entry 5, 2021-10-28: ")

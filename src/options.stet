@@ -14,8 +14,9 @@ pub type Command =
   | buy(item: Text, price: Amount, BuyOptions)  // record a shared purchase, in euros
   | repair(item: Text, price: Amount, RepairOptions)  // record a repair, in euros
   | broke(item: Text, BrokeOptions)  // record that an item is beyond repair, or gone
-  | opt_out(name: Text, item: Text, ChoiceOptions)  // sell someone's share of an item to the others
-  | opt_in(name: Text, item: Text, ChoiceOptions)  // buy into an item after opting out of it
+  | offer(item: Text, EntryOptions)  // let an item's owners keep their shares until it's sold
+  | opt_out(name: Text, item: Text, EntryOptions)  // sell someone's share of an item to the others
+  | opt_in(name: Text, item: Text, EntryOptions)  // buy into an item after opting out of it
   | retract(entry: Int)  // cancel an entry that was a mistake
   | paid(settlement: Int, payment: Int?)  // mark a settlement, or one payment in it, as paid
   | owed  // list the payments that are still open
@@ -62,7 +63,7 @@ pub data BrokeOptions {
   afresh: Bool,    // with --replaces, keep only the day
 } where replaces is not none or not afresh, "--afresh needs --replaces"
 
-pub data ChoiceOptions {
+pub data EntryOptions {
   on: time.Date?,  // the day, as YYYY-MM-DD (default: today)
   replaces: Int?,  // the entry that this puts right, and whose day it keeps
 }
@@ -103,7 +104,7 @@ pub BrokeOptions is cli.Cli {
   fault as "--fault NAME", on as "--on DATE", replaces as "--replaces ENTRY"
 }
 
-pub ChoiceOptions is cli.Cli { on as "--on DATE", replaces as "--replaces ENTRY" }
+pub EntryOptions is cli.Cli { on as "--on DATE", replaces as "--replaces ENTRY" }
 pub SharesOptions is cli.Cli { on as "--on DATE" }
 
 pub data Amount { cents: Price }

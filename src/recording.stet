@@ -3,7 +3,8 @@
 import time
 import ./book { Book }
 import ./events {
-  Arrival, Breakage, Change, Choice, Event, Move, Purchase, Receipt, Repair, RepairKind, refusal,
+  Arrival, Breakage, Change, Choice, Event, Move, Offer, Purchase, Receipt, Repair, RepairKind,
+  refusal,
 }
 import ./names { Spellings }
 import ./options { Amount, BrokeOptions, BuyOptions, MoveOptions, Payers, RepairOptions }
@@ -96,6 +97,10 @@ pub fn breakage(edit names: Names, item: Str, options: BrokeOptions, replaced: E
   var culprit = options.fault.map(person => names.people.spell(person))
   if culprit is none and replaced?.change is :breakage(kept) { culprit = kept.culprit }
   :breakage(Breakage { item: names.items.spell(item), culprit })
+}
+
+pub fn offer(edit names: Names, item: Str) -> Change {
+  :offer(Offer { item: names.items.spell(item) })
 }
 
 fn receipt(edit names: Names, price: Amount, payers: Payers) -> Receipt {

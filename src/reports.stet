@@ -102,16 +102,25 @@ pub fn shares_text(book: Book, date: time.Date) -> Text {
 }
 
 fn item_text(flat: Flat, item: Item, date: time.Date) -> Text {
-  if item.broken_on is some(broken_on) { return "{item.name}, broken on {broken_on}\n" }
+  offer = match item.status {
+    :in_use => ""
+    :on_offer(since) => ", on offer since {since}"
+    :broken(on) => return "{item.name}, broken on {on}\n"
+  }
 
   users = flat.users_of(item.name)
   var rows = List<List<Text>>()
   for share in item.shares_on(date) {
-    note = if users.has(share.person) { "" } else { "waiting for a buyer" }
+    note = if item.status is :in_use and users.has(share.person) {
+      ""
+    } else {
+      "waiting for a buyer"
+    }
+
     rows.push([share.person, explain.fraction(share.out_of), euros(share.cents), note])
   }
 
-  var text = "{item.name}, worth {euros(item.value_on(date))} €\n"
+  var text = "{item.name}, worth {euros(item.value_on(date))} €{offer}\n"
   text.add(table_text(rows, [:left, :left, :right]))
   opted_out = flat.residents().filter(person => not users.has(person))
   if not opted_out.is_empty() { text.add("  Opted out: {opted_out.join(", ")}\n") }
@@ -130,6 +139,7 @@ fn event_text(event: Event) -> Text {
     :breakage(breakage) => breakage_text(breakage)
     :opt_out(choice) => opt_out_text(choice)
     :opt_in(choice) => "{choice.person} opts into {choice.item}"
+    :offer(offer) => "{offer.item} offered for sale"
   }
 
   "{event.date}: {what}"
