@@ -12,6 +12,7 @@ pub type Change =
   | opt_out(Choice)
   | opt_in(Choice)
   | offer(Offer)
+  | sale(Sale)
 
 // Everyone who leaves or arrives on one day, so that a newcomer can pay the leaver directly.
 pub data Move {
@@ -44,6 +45,13 @@ pub data Breakage { item: Text, culprit: Text? }
 
 // The item's owners keep their shares until it's sold or broken.
 pub data Offer { item: Text }
+
+// The item is gone, and the person owes its owners the price.
+pub data Sale { item: Text, person: Text, kind: SaleKind }
+
+pub type SaleKind =
+  | to_flatmate(price: Price?)  // The person buys it. With no price, that's at the day's value.
+  | to_outsider(price: Price)   // Someone else has bought it, and the person has the money.
 
 // The payers put up equal parts of the price.
 pub data Receipt { price: Price, payers: List<Text> } where payers.size >= 1

@@ -122,8 +122,10 @@ fn why(posting: Posting, date: time.Date?) -> Text {
   deed = match posting.cause.reason {
     :paid(bill) => "paid {bill_text(bill)}"
     :shared(bill) => "bears {bill_text(bill)}"
-    :suffered(bill) => "is owed {bill_text(bill)}"
+    :suffered(bill) | :sold(bill) => "is owed {bill_text(bill)}"
     :traded(trade) => "{trade_text(trade)} of its value of {euros(trade.value)}"
+    :bought(price) => "buys it for {euros(price)}"
+    :received(price) => "received {euros(price)} for it"
   }
 
   times = times_over(posting)
@@ -147,9 +149,10 @@ fn why(posting: Posting, date: time.Date?) -> Text {
 // many of them it stands for. That's negative if it reverses them, and 0 if only odd cents moved.
 fn times_over(posting: Posting) -> i128 {
   once = match posting.cause.reason {
-    :paid(bill) | :suffered(bill) => part_of(bill.cents, bill.people)
+    :paid(bill) | :suffered(bill) | :sold(bill) => part_of(bill.cents, bill.people)
     :shared(bill) => -part_of(bill.cents, bill.people)
     :traded(trade) => part_of(trade.value, trade.before) - part_of(trade.value, trade.after)
+    :bought(price) | :received(price) => -i128(price)
   }
 
   // One event's odd cent mustn't make it count as several, however small its amount is.

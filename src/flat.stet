@@ -1,6 +1,6 @@
 // The flat at one point in its history: who lives in which room, and what they own.
 import time
-import ./events { Breakage, Change, Choice, Event, Move, Purchase, Receipt, Repair, refusal }
+import ./events { Breakage, Change, Choice, Event, Move, Purchase, Receipt, Repair, Sale, refusal }
 import ./item { Item, Outlay, are_distinct }
 import ./postings { Cause, Posting, total, total_of }
 
@@ -125,7 +125,7 @@ pub spec fn states(change: Change, opt_out: Choice) -> Bool {
     :move(move) => move.opt_outs.has(opt_out)
     :purchase(purchase) => purchase.item == opt_out.item and purchase.without.has(opt_out.person)
     :opt_out(choice) => choice == opt_out
-    :repair(_) | :breakage(_) | :opt_in(_) | :offer(_) => false
+    :repair(_) | :breakage(_) | :opt_in(_) | :offer(_) | :sale(_) => false
   }
 }
 
@@ -176,6 +176,7 @@ pub fn Flat.apply(edit self, event: Event) -> List<Posting> {
     :opt_out(choice) => @opt_out(choice, event.date)
     :opt_in(choice) => @opt_in(choice, event.date)
     :offer(offer) => @offer(offer.item, event.date)
+    :sale(sale) => @sell(sale, event.date)
   }
 }
 
@@ -278,6 +279,15 @@ fn Flat.offer(edit self, name: Str, date: time.Date) -> List<Posting> {
   @items[at].offer(date)
 }
 
+fn Flat.sell(edit self, sale: Sale, date: time.Date) -> List<Posting> {
+  at = @find_remaining_item(sale.item, date)
+  @check_has_moved_in(sale.person, date)
+
+  // Someone who has an outsider's money only hands it on, so they may have opted out.
+  if sale.kind is :to_flatmate(_) { @check_not_opted_out(sale.person, sale.item) }
+  @items[at].sell(sale, date)
+}
+
 fn Flat.opt_out(edit self, choice: Choice, date: time.Date) -> List<Posting> {
   @check_choice(choice, date)
   if not @opt_outs.add(choice) {
@@ -349,6 +359,7 @@ fn Flat.find_remaining_item(self, name: Str, date: time.Date) -> Int {
   match @items[at].status {
     :in_use | :on_offer(_) => at
     :broken(on) => fail refusal("{name} broke beyond repair on {on}")
+    :sold(on) => fail refusal("{name} was sold on {on}")
   }
 }
 
@@ -363,6 +374,10 @@ fn Flat.find_item_in_use(self, name: Str, date: time.Date) -> Int {
 
 fn Flat.check_culprit(self, person: Str, item: Str, date: time.Date) {
   @check_resident(person, date)
+  @check_not_opted_out(person, item)
+}
+
+fn Flat.check_not_opted_out(self, person: Str, item: Str) {
   if @opt_outs.has(Choice { person, item }) {
     fail refusal("{person} opted out of {item}, and can't be charged for it")
   }
@@ -379,10 +394,14 @@ fn Flat.check_resident(self, person: Str, date: time.Date) {
   if not @room_by_resident.has(person) { fail refusal("{person} doesn't live here on {date}") }
 }
 
+fn Flat.check_has_moved_in(self, person: Str, date: time.Date) {
+  if not @people.has(person) { fail refusal("{person} hasn't moved in by {date}") }
+}
+
 // A payer may have left, as when a receipt is dated on the day of their move.
 fn Flat.check_payers(self, receipt: Receipt, date: time.Date) {
   for payer in receipt.payers {
-    if not @people.has(payer) { fail refusal("{payer} hasn't moved in by {date}") }
+    @check_has_moved_in(payer, date)
     if receipt.payers.count(other => other == payer) > 1 {
       fail refusal("{payer} is named twice as a payer")
     }

@@ -1,6 +1,6 @@
 // One jointly owned thing: who owns it, what it's worth, and who owes what when that changes.
 import time
-import ./events { Receipt }
+import ./events { Receipt, Sale }
 import ./money { Price, nth_part }
 import ./postings {
   Bill, BillKind, Cause, Posting, Reason, Trade, are_about, charges_only, total, total_of,
@@ -26,12 +26,12 @@ fn Outlay.value_on(self, date: time.Date) -> Int {
 }
 
 // An item's buy-ins and payouts of one day, since its latest purchase, repair or breakage. They're
-// undone if it's offered or left with nobody who wants it, or the order in which the day's moves
-// were recorded would decide who owns it.
+// undone if it's sold, offered or left with nobody who wants it, or the order in which the day's
+// moves were recorded would decide who owns it.
 type Trades { date: time.Date, first_owners: List<Text>, postings: List<Posting> = [] }
 
 // Shares only change hands while an item is in use.
-pub type Status = in_use | on_offer(since: time.Date) | broken(on: time.Date)
+pub type Status = in_use | on_offer(since: time.Date) | broken(on: time.Date) | sold(on: time.Date)
 
 // The owners have equal shares. Their order decides who gets the odd cents.
 pub type Item {
@@ -148,6 +148,25 @@ pub fn Item.write_off(edit self, date: time.Date) {
 pub fn Item.offer(edit self, date: time.Date) -> List<Posting> {
   @status = :on_offer(date)
   @hand_over([], date)
+}
+
+// The day's trades are undone, and those who owned the item before them share its price.
+pub fn Item.sell(edit self, sale: Sale, date: time.Date) -> List<Posting> {
+  var postings = @hand_over([], date)
+  price: Int = match sale.kind {
+    :to_flatmate(some(typed)) | :to_outsider(typed) => typed
+    :to_flatmate(none) => @value_on(date)
+  }
+
+  sold = Reason.sold(Bill { kind: :sale, cents: price, people: @owners.size })
+  owed: Reason = if sale.kind is :to_flatmate(_) { :bought(price) } else { :received(price) }
+  postings.append(
+    share_out(price, @owners).map(share => @posting(share.person, date, sold, share.cents))
+  )
+  postings.push(@posting(sale.person, date, owed, -price))
+  @outlays.clear()
+  @status = :sold(date)
+  postings
 }
 
 // The trades so far stand, whatever else happens that day.

@@ -75,6 +75,9 @@ fn run(path: Path, command: Command) -> Output {
       broke.afresh,
       (edit names, _, replaced) => { recording.breakage(edit names, item, broke, replaced) },
     )
+    :sell(sell) => record(path, sell.on, sell.replaces, afresh: false, (edit names, _, _) => {
+      recording.sale(edit names, sell)
+    })
     :offer(item, offer) => record(
       path,
       offer.on,

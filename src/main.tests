@@ -514,6 +514,144 @@ test "retracting an offer makes the buy-ins that it held back" with scenarios {
   })
 }
 
+test "a leaver takes an item along, and the newcomer's buy-in is undone" with scenarios {
+  with_paid_buy_in(() => {
+    paid = output_of("show 4")
+    expect output_of("sell washer {each("250.01", "250,01")} --to dora --on 2024-04-01") == """
+      Entry 5, 2024-04-01: washer sold to Dora for 250.01 €
+
+      Correction 5
+        1. Dora pays Emil 97.65 €
+             washer  97.65  taken back: Emil buys 1/4 of its value of 390.63
+        2. Dora pays Anna 62.51 €
+             washer  62.51  Anna is owed 1/4 of the 250.01 sale
+        3. Dora pays Ben 62.50 €
+             washer  62.50  Ben is owed 1/4 of the 250.01 sale
+        4. Dora pays Cem 62.50 €
+             washer  62.50  Cem is owed 1/4 of the 250.01 sale
+        In all, Dora pays 285.16 €
+             washer   97.65  taken back: Dora sells 1/4 of its value of 390.63
+             washer  -62.50  Dora is owed 1/4 of the 250.01 sale
+             washer  250.01  Dora buys it for 250.01
+      """
+    expect output_of("show 4") == paid
+  })
+}
+
+test "someone who opted out can't buy an item, but can hand on its price" with scenarios {
+  with_paid_buy_in(() => {
+    _ = output_of("sell washer 250.01 --to Dora --on 2024-04-01")
+    buyer = each("Emil", "Dora")
+    expect error_of("sell TV --to {buyer} --on 2024-06-01")
+      == "{buyer} opted out of TV, and can't be charged for it"
+    expect output_of("sell tv 100 --received-by Emil --on 2024-06-01") == """
+      Entry 6, 2024-06-01: TV sold for 100.00 €, received by Emil
+
+      Settlement 6
+        1. Emil pays Anna 33.34 €
+             TV  33.34  Anna is owed 1/3 of the 100.00 sale
+        2. Emil pays Ben 33.33 €
+             TV  33.33  Ben is owed 1/3 of the 100.00 sale
+        3. Emil pays Cem 33.33 €
+             TV  33.33  Cem is owed 1/3 of the 100.00 sale
+        In all, Emil pays 100.00 €
+             TV  100.00  Emil received 100.00 for it
+      """
+  })
+}
+
+// Emil takes Anna's room in entry 5, and entry 6 sells the TV to Ben on 2025-09-20.
+fn with_sold_tv(scene: fn()) {
+  with_offer(() => {
+    _ = output_of("move --out Anna --in Emil=1 --on 2025-09-15")
+    _ = output_of("sell TV --to Ben --on 2025-09-20")
+    scene()
+  })
+}
+
+test "without a price, a flatmate buys an item at its value" with scenarios {
+  with_sold_tv(() => {
+    expect output_of("show 6") == """
+      Entry 6, 2025-09-20: TV sold to Ben at its value
+
+      Settlement 6
+        1. Ben pays Emil 46.11 €
+             TV  46.11  Emil is owed 1/3 of the 138.33 sale
+        2. Ben pays Cem 46.11 €
+             TV  46.11  Cem is owed 1/3 of the 138.33 sale
+        In all, Ben pays 92.22 €
+             TV  -46.11  Ben is owed 1/3 of the 138.33 sale
+             TV  138.33  Ben buys it for 138.33
+      """
+    expect output_of("shares --on 2025-09-20") == """
+      Rooms on 2025-09-20
+        1  Emil
+        2  Ben
+        3  Cem
+        4  Dora
+
+      washer, worth 302.42 €, on offer since 2025-09-01
+        Anna  1/4  75.61  waiting for a buyer
+        Ben   1/4  75.61  waiting for a buyer
+        Cem   1/4  75.60  waiting for a buyer
+        Dora  1/4  75.60  waiting for a buyer
+
+      TV, sold on 2025-09-20
+      """
+  })
+}
+
+test "an item that's worth nothing is sold for nothing" with scenarios {
+  with_washer(() => {
+    expect output_of("sell washer --to Ben --on 2025-01-01").ends_with("Nothing to pay.")
+    expect output_of("shares --on 2025-01-01").ends_with("washer, sold on 2025-01-01")
+  })
+}
+
+test "a sale needs one name, and an outsider's needs a price" with scenarios {
+  with_washer(() => {
+    expect error_of("sell washer 10{each("", " --to Ben --received-by Cem")}", 2)
+      .contains("a sale needs either --to or --received-by")
+    expect error_of("sell washer --received-by Ben", 2).contains("--received-by needs a PRICE")
+    expect error_of("sell washer {each("0", "1.200")} --to Ben", 2).contains("such as 399.90")
+    expect error_of("{each("sell washer --to Ben", "offer washer")} --replaces 2 --afresh", 2)
+      .contains("--afresh")
+  })
+}
+
+test "whoever a sale names has to have moved in by its day" with scenarios {
+  with_paid_buy_in(() => {
+    expect error_of("sell washer 10 {each("--to", "--received-by")} Emil --on 2024-03-31")
+      == "Emil hasn't moved in by 2024-03-31"
+  })
+}
+
+test "what's broken, sold or not yet bought can't be sold or offered" with scenarios {
+  with_sold_tv(() => {
+    _ = output_of("broke washer --on 2025-09-20")
+    command = each("sell --to Cem", "sell --received-by Cem", "offer")
+    price = if command == "offer" { "" } else { " 10" }
+    expect error_of("{command} TV{price} --on 2025-09-20") == "TV was sold on 2025-09-20"
+    expect error_of("{command} washer{price} --on 2025-09-20")
+      == "washer broke beyond repair on 2025-09-20"
+    expect error_of("{command} TV{price} --on 2023-01-09")
+      == "there's no item called TV on 2023-01-09"
+  })
+}
+
+test "a sold item costs nobody anything more, even on the same day" with scenarios {
+  with_sold_tv(() => {
+    on = "--on {each("2025-09-20", "2025-09-21")}"
+    for command in ["repair TV 5 --paid-by Ben", "broke TV --fault Cem"] {
+      expect error_of("{command} {on}") == "TV was sold on 2025-09-20"
+    }
+
+    for command in ["opt-out Cem TV", "opt-in Dora TV", "move --out Ben --out Dora --out Emil"] {
+      expect output_of("{command} {on}").ends_with("Nothing to pay.")
+    }
+  })
+}
+
 test "a repair bill that turns up later is for those who lived here then" with scenarios {
   with_washer(() => {
     _ = output_of("move --on 2021-10-28 --out Dora --in Emil=4")
@@ -681,6 +819,7 @@ test "every kind of entry can replace another, and keeps its day" with scenarios
       "opt-out Dora washer",
       "opt-in Ben washer",
       "offer washer",
+      "sell washer --to Dora",
     )
     printed = output_of("{command} --replaces 4")
     expect printed.starts_with("Entry 5, 2021-10-28: ")

@@ -14,6 +14,7 @@ pub type Command =
   | buy(item: Text, price: Amount, BuyOptions)  // record a shared purchase, in euros
   | repair(item: Text, price: Amount, RepairOptions)  // record a repair, in euros
   | broke(item: Text, BrokeOptions)  // record that an item is beyond repair, or gone
+  | sell(SellOptions)  // record that a flatmate or an outsider has bought an item
   | offer(item: Text, EntryOptions)  // let an item's owners keep their shares until it's sold
   | opt_out(name: Text, item: Text, EntryOptions)  // sell someone's share of an item to the others
   | opt_in(name: Text, item: Text, EntryOptions)  // buy into an item after opting out of it
@@ -63,6 +64,17 @@ pub data BrokeOptions {
   afresh: Bool,    // with --replaces, keep only the day
 } where replaces is not none or not afresh, "--afresh needs --replaces"
 
+pub data SellOptions {
+  item: Text,
+  price: Amount?,      // in euros (default with --to: its value on that day)
+  to: Text?,           // the flatmate who buys it
+  received_by: Text?,  // who has the money, if an outsider bought it
+  on: time.Date?,      // the day, as YYYY-MM-DD (default: today)
+  replaces: Int?,      // the entry that this puts right, and whose day it keeps
+}
+  where (to is none) != (received_by is none), "a sale needs either --to or --received-by",
+    received_by is none or price is not none, "--received-by needs a PRICE"
+
 pub data EntryOptions {
   on: time.Date?,  // the day, as YYYY-MM-DD (default: today)
   replaces: Int?,  // the entry that this puts right, and whose day it keeps
@@ -102,6 +114,15 @@ pub RepairOptions is cli.Cli {
 
 pub BrokeOptions is cli.Cli {
   fault as "--fault NAME", on as "--on DATE", replaces as "--replaces ENTRY"
+}
+
+pub SellOptions is cli.Cli {
+  item as "ITEM",
+  price as "PRICE",
+  to as "--to NAME",
+  received_by as "--received-by NAME",
+  on as "--on DATE",
+  replaces as "--replaces ENTRY"
 }
 
 pub EntryOptions is cli.Cli { on as "--on DATE", replaces as "--replaces ENTRY" }

@@ -10,12 +10,15 @@ pub data Posting {
 pub data Cause { person: Text, item: Text, date: time.Date, reason: Reason }
 
 pub type Reason =
-  | paid(Bill)      // They put up the money, as one of `people`.
-  | shared(Bill)    // They bear part of the cost, as one of `people`.
-  | suffered(Bill)  // Someone broke what they owned, as one of `people`.
-  | traded(Trade)   // Their share changed.
+  | paid(Bill)            // They put up the money, as one of `people`.
+  | shared(Bill)          // They bear part of the cost, as one of `people`.
+  | suffered(Bill)        // Someone broke what they owned, as one of `people`.
+  | traded(Trade)         // Their share changed.
+  | sold(Bill)            // What they owned was sold, and they're one of `people`.
+  | bought(price: Int)    // They bought the item outright.
+  | received(price: Int)  // An outsider bought the item, and gave them the money.
 
-pub type BillKind = purchase | repair | damage
+pub type BillKind = purchase | repair | damage | sale
 pub data Bill { kind: BillKind, cents: Int, people: Int }
 
 // A share is 1/n, and these give the n before and after. It's none for no share.

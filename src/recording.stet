@@ -4,10 +4,12 @@ import time
 import ./book { Book }
 import ./events {
   Arrival, Breakage, Change, Choice, Event, Move, Offer, Purchase, Receipt, Repair, RepairKind,
-  refusal,
+  Sale, SaleKind, refusal,
 }
 import ./names { Spellings }
-import ./options { Amount, BrokeOptions, BuyOptions, MoveOptions, Payers, RepairOptions }
+import ./options {
+  Amount, BrokeOptions, BuyOptions, MoveOptions, Payers, RepairOptions, SellOptions,
+}
 
 // The spellings that the book already has. Each kind of name has its own.
 pub type Names { people: Spellings, rooms: Spellings, items: Spellings }
@@ -97,6 +99,16 @@ pub fn breakage(edit names: Names, item: Str, options: BrokeOptions, replaced: E
   var culprit = options.fault.map(person => names.people.spell(person))
   if culprit is none and replaced?.change is :breakage(kept) { culprit = kept.culprit }
   :breakage(Breakage { item: names.items.spell(item), culprit })
+}
+
+pub fn sale(edit names: Names, options: SellOptions) -> Change {
+  (person, kind) = match (options.to, options.received_by, options.price?.cents) {
+    (some(buyer), _, price) => (buyer, SaleKind.to_flatmate(price))
+    (none, some(receiver), some(price)) => (receiver, SaleKind.to_outsider(price))
+    else => panic("the command line has --to, or --received-by and a price")
+  }
+
+  :sale(Sale { item: names.items.spell(options.item), person: names.people.spell(person), kind })
 }
 
 pub fn offer(edit names: Names, item: Str) -> Change {

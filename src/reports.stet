@@ -2,7 +2,7 @@
 import time
 import unicode
 import ./book { Book, Entry }
-import ./events { Breakage, Choice, Event, Move, Purchase, Receipt, Repair }
+import ./events { Breakage, Choice, Event, Move, Purchase, Receipt, Repair, Sale }
 import ./explain
 import ./flat { Flat }
 import ./item { Item }
@@ -106,6 +106,7 @@ fn item_text(flat: Flat, item: Item, date: time.Date) -> Text {
     :in_use => ""
     :on_offer(since) => ", on offer since {since}"
     :broken(on) => return "{item.name}, broken on {on}\n"
+    :sold(on) => return "{item.name}, sold on {on}\n"
   }
 
   users = flat.users_of(item.name)
@@ -140,6 +141,7 @@ fn event_text(event: Event) -> Text {
     :opt_out(choice) => opt_out_text(choice)
     :opt_in(choice) => "{choice.person} opts into {choice.item}"
     :offer(offer) => "{offer.item} offered for sale"
+    :sale(sale) => sale_text(sale)
   }
 
   "{event.date}: {what}"
@@ -170,6 +172,14 @@ fn repair_text(repair: Repair) -> Text {
 fn breakage_text(breakage: Breakage) -> Text {
   culprit = breakage.culprit else return "{breakage.item} broken"
   "{breakage.item} broken by {culprit}"
+}
+
+fn sale_text(sale: Sale) -> Text {
+  match sale.kind {
+    :to_flatmate(some(price)) => "{sale.item} sold to {sale.person} for {euros(price)} €"
+    :to_flatmate(none) => "{sale.item} sold to {sale.person} at its value"
+    :to_outsider(price) => "{sale.item} sold for {euros(price)} €, received by {sale.person}"
+  }
 }
 
 fn receipt_text(receipt: Receipt) -> Text {
