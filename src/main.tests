@@ -652,6 +652,112 @@ test "a sold item costs nobody anything more, even on the same day" with scenari
   })
 }
 
+test "a late repair changes a price that was left to the item's value" with scenarios {
+  with_sold_tv(() => {
+    expect output_of("repair TV 90 --paid-by Cem --lasts 2y --on 2025-09-18") == """
+      Entry 7, 2025-09-18: TV repaired for 90.00 €, paid by Cem, to last until 2027-09-18
+
+      Correction 7
+        1. Ben pays Cem 89.83 €
+             TV    30.00  Ben bears 1/3 of the 90.00 repair
+             TV    46.11  taken back: Ben is owed 1/3 of the 138.33 sale on 2025-09-20
+             TV  -138.33  taken back: Ben buys it for 138.33 on 2025-09-20
+             TV   -76.03  Ben is owed 1/3 of the 228.08 sale on 2025-09-20
+             TV   228.08  Ben buys it for 228.08 on 2025-09-20
+        2. Emil pays Cem 0.08 €
+             TV   30.00  Emil bears 1/3 of the 90.00 repair
+             TV   46.11  taken back: Emil is owed 1/3 of the 138.33 sale on 2025-09-20
+             TV  -76.03  Emil is owed 1/3 of the 228.08 sale on 2025-09-20
+        In all, Cem gets 89.91 €
+             TV   90.00  Cem paid all of the 90.00 repair
+             TV  -30.00  Cem bears 1/3 of the 90.00 repair
+             TV  -46.11  taken back: Cem is owed 1/3 of the 138.33 sale on 2025-09-20
+             TV   76.02  Cem is owed 1/3 of the 228.08 sale on 2025-09-20
+      """
+  })
+}
+
+test "a late entry changes who gets a typed price, but not the price" with scenarios {
+  with_washer(() => {
+    _ = output_of("sell washer 100 --to Ben --on 2021-11-01")
+    expect not output_of("repair washer 365 --paid-by Cem --lasts 1y --on 2021-10-29")
+      .contains("sale")
+    _ = output_of("retract 4")
+    expect output_of("move --out Dora --in Emil=4 --on 2021-10-28").ends_with("""
+      Correction 6
+        1. Emil pays Dora 71.75 €
+             washer   96.75  Emil buys 1/4 of its value of 387.00
+             washer  -25.00  Emil is owed 1/4 of the 100.00 sale on 2021-11-01
+      """)
+  })
+}
+
+test "a late sale or offer takes back the buy-ins that came after it" with scenarios {
+  with_paid_buy_in(() => {
+    printed = output_of("{each("sell washer 100 --to Dora", "offer washer")} --on 2024-03-01")
+    expect printed.contains("Correction 5\n  1. Dora pays Emil 97.65 €\n")
+  })
+}
+
+test "a late entry that would make a sale or a repair impossible is refused" with scenarios {
+  with_sold_tv(() => {
+    expect error_of("opt-out Ben TV --on 2025-09-19")
+      == "that doesn't fit with entry 6: Ben opted out of TV, and can't be charged for it"
+    expect error_of("sell washer --to Ben --on 2025-08-31")
+      == "that doesn't fit with entry 4: washer was sold on 2025-08-31"
+    _ = output_of("repair TV 5 --paid-by Ben --on 2025-09-19")
+    expect error_of("offer TV --on 2025-09-18")
+      == "that doesn't fit with entry 7: TV has been on offer since 2025-09-18"
+  })
+}
+
+test "a sale that replaces another keeps its day, and not its price" with scenarios {
+  with_sold_tv(() => {
+    expect replaced_with("sell TV 90 --received-by Cem", 6, "2025-09-20")
+      == "TV sold for 90.00 €, received by Cem"
+    expect replaced_with("sell TV --to Emil", 7, "2025-09-20") == "TV sold to Emil at its value"
+    expect error_of("sell TV --to Dora --replaces 8")
+      == "Dora opted out of TV, and can't be charged for it"
+  })
+}
+
+test "retracting a paid sale brings back the item, and that day's buy-in" with scenarios {
+  with_paid_buy_in(() => {
+    shares = output_of("shares --on 2024-04-01")
+    _ = output_of("sell washer 250.01 --to Dora --on 2024-04-01")
+    _ = output_of("paid 5")
+    printed = output_of("retract 5")
+    expect printed.contains("Correction 6\n  1. Emil pays Dora 97.65 €\n")
+    expect printed.contains("In all, Dora gets 285.16 €")
+    expect output_of("shares --on 2024-04-01") == shares
+  })
+}
+
+test "a sale or an offer undoes a day's payouts only back to its repair" with scenarios {
+  with_tv(() => {
+    for command in ["opt-out Anna TV", "repair TV 40 --paid-by Ben", "opt-out Ben TV"] {
+      _ = output_of("{command} --on 2024-01-10")
+    }
+
+    printed = output_of("{each("sell TV 50 --to Cem", "offer TV")} --on 2024-01-10")
+    expect printed.contains("taken back: Ben sells 1/2 of its value of 200.09")
+    expect not printed.contains("Anna")
+  })
+}
+
+test "a flat is given up by offering things, moving out and selling them" with scenarios {
+  with_offer(() => {
+    _ = output_of("offer TV --on 2025-09-01")
+    for at, person in ["Anna", "Ben", "Cem", "Dora"] {
+      expect output_of("move --out {person} --on 2025-09-1{at}").ends_with("Nothing to pay.")
+    }
+
+    expect output_of("sell washer 200 --received-by Dora --on 2025-10-04")
+      .contains("In all, Dora pays 150.00 €")
+    expect output_of("sell TV --to Ben --on 2025-10-04").contains("In all, Ben pays 90.69 €")
+  })
+}
+
 test "a repair bill that turns up later is for those who lived here then" with scenarios {
   with_washer(() => {
     _ = output_of("move --on 2021-10-28 --out Dora --in Emil=4")
@@ -1229,6 +1335,7 @@ test "a receipt that changes what an opt-out paid is a correction" with scenario
 table Concurrent | arguments: Str {
   move           | "move --on 2022-01-01 --out Dora --in Emil=4"
   repair         | "repair washer 80 --paid-by Ben --on 2021-06-01"
+  sell           | "sell washer --to Dora --on 2022-01-01"
   paid           | "paid 2"
   retract        | "retract 2"
   owed           | "owed"
@@ -1354,6 +1461,14 @@ test "a line whose bill was changed by hand to a huge amount is still printed" w
     cents = each(Int.min_value(), Int.max_value())
     edit_by_hand(`"cents":48700,"people":1`, `"cents":` + "{cents}" + `,"people":1`)
     expect output_of("show 2").contains("Anna paid all of the ")
+  })
+}
+
+test "a line whose sale was changed by hand to a huge price is still printed" with scenarios {
+  with_washer(() => {
+    _ = output_of("sell washer 100 --to Ben --on 2021-06-01")
+    edit_by_hand(`"bought":10000`, `"bought":` + "{each(Int.min_value(), Int.max_value())}")
+    expect output_of("show 3").contains("Ben buys it for ")
   })
 }
 
