@@ -2,13 +2,14 @@
 //
 // The model has no buy-ins or payouts. It lives through the days, and charges each one's loss of
 // value to that day's owners. Everything is worthless by the last day, so a person's payments have
-// to come to what they put up, less what they used. It counts in fractions of a cent, and never
-// rounds.
+// to come to what they put up, less what they used, apart from what a sale gains or loses. It
+// counts in fractions of a cent, and never rounds.
 import json
 import time
 import ./book { Action, Book, Entry }
 import ./events {
-  Arrival, Breakage, Change, Choice, Event, Move, Purchase, Receipt, Repair, RepairKind,
+  Arrival, Breakage, Change, Choice, Event, Move, Offer, Purchase, Receipt, Repair, RepairKind,
+  Sale,
 }
 import ./explain
 import ./item { Share }
@@ -54,6 +55,11 @@ type Deed =
   | wreck(Thing, culprit: Person?)
   | opt_out(Person, Thing)
   | opt_in(Person, Thing)
+  | offer(Thing)
+  | sell(Thing, Person, Deal)
+
+// A typed price is the test's price.
+type Deal = at_value | at_price | to_outsider
 
 // Most drawn deeds are impossible, so `fit` records one without the names that make it so.
 type Step =
@@ -77,7 +83,8 @@ data Owned {
   owners: List<Person>,
   keepers: List<Person>,  // The owners this morning, or at today's latest bill or breakage.
   wears: List<Wear>,
-  is_broken: Bool = false,
+  is_gone: Bool = false,
+  is_on_offer: Bool = false,
 }
 
 fn Owned.value(self) -> Int { @wears.sum(wear => wear.units_a_day * wear.days_left) }
@@ -144,7 +151,11 @@ fn Model.users(self, thing: Thing) -> List<Person> {
 }
 
 fn Model.is_whole(self, thing: Thing) -> Bool {
-  @things.get(thing) is some(owned) and not owned.is_broken
+  @things.get(thing) is some(owned) and not owned.is_gone
+}
+
+fn Model.is_in_use(self, thing: Thing) -> Bool {
+  @is_whole(thing) and not @things[thing].is_on_offer
 }
 
 fn Model.act(edit self, deed: Deed) {
@@ -175,7 +186,7 @@ fn Model.act(edit self, deed: Deed) {
       @invest(thing, units, life)
     }
     :mend(thing, paper, adds_value) => {
-      need(@is_whole(thing) and not @users(thing).is_empty())
+      need(@is_in_use(thing) and not @users(thing).is_empty())
       units = @put_up(paper)
       if adds_value is some(life) {
         @invest(thing, units, life)
@@ -184,7 +195,7 @@ fn Model.act(edit self, deed: Deed) {
       }
     }
     :mend_damage(thing, paper, culprit) => {
-      need(@is_whole(thing) and @users(thing).has(culprit))
+      need(@is_in_use(thing) and @users(thing).has(culprit))
       units = @put_up(paper)
       @split_bill([culprit], units)
     }
@@ -195,9 +206,7 @@ fn Model.act(edit self, deed: Deed) {
         @pass_on(thing, [person])
       }
 
-      owned = copy @things[thing]
-      @charge(owned.owners, owned.value())
-      @things[thing] = Owned { ..owned, wears: [], is_broken: true }
+      @give_up(thing)
     }
     :opt_out(person, thing) => {
       need(@things.has(thing) and @users(thing).has(person))
@@ -207,6 +216,12 @@ fn Model.act(edit self, deed: Deed) {
       need(@things.has(thing) and @here.has(person) and @outs.has((person, thing)))
       @outs.retain(out => out != (person, thing))
     }
+    :offer(thing) => {
+      need(@is_in_use(thing))
+      @things[thing].owners = @things[thing].keepers
+      @things[thing].is_on_offer = true
+    }
+    :sell(thing, person, deal) => @sell(thing, person, deal)
   }
 
   if deed is :mend(thing, _, _) | :mend_damage(thing, _, _) | :wreck(thing, _) {
@@ -214,6 +229,7 @@ fn Model.act(edit self, deed: Deed) {
   }
 
   for thing in @things.keys() {
+    if not @is_in_use(thing) { continue }
     if @users(thing).is_empty() {
       @things[thing].owners = @things[thing].keepers
     } else {
@@ -222,9 +238,33 @@ fn Model.act(edit self, deed: Deed) {
   }
 }
 
+// The owners lose what the thing is still worth.
+fn Model.give_up(edit self, thing: Thing) {
+  owned = copy @things[thing]
+  @charge(owned.owners, owned.value())
+  @things[thing] = Owned { ..owned, wears: [], is_gone: true }
+}
+
+fn Model.sell(edit self, thing: Thing, person: Person, deal: Deal) {
+  need(@is_whole(thing) and @seen.has(person))
+  need(deal is :to_outsider or not @outs.has((person, thing)))
+  @things[thing].owners = @things[thing].keepers
+  owned = copy @things[thing]
+  units = if deal is :at_value { owned.value() } else { @price * cent }
+  @charge([person], units)
+  @charge(owned.owners, -units)
+  @give_up(thing)
+
+  // Only a price that's left to the value has anything to do with the receipts.
+  wears = owned.wears.filter(_ => deal is :at_value)
+  for wear in wears { @concern(wear.line, [person]) }
+  @allow(person, 1, wears.size)
+  for owner in owned.owners { @allow(owner, owned.owners.size, wears.size) }
+}
+
 // Someone whose fraction stays the same gets no leeway.
 fn Model.pass_on(edit self, thing: Thing, buyers: [Person]) {
-  Owned { owners: sellers, keepers: _, wears, is_broken: _ } = copy @things[thing]
+  Owned { owners: sellers, keepers: _, wears, is_gone: _, is_on_offer: _ } = copy @things[thing]
   @things[thing].owners = buyers
   if wears.is_empty() { return }
   for wear in wears { @concern(wear.line, buyers) }
@@ -262,7 +302,7 @@ fn Model.fitted(self, deed: Deed) -> Deed {
       :buy(thing, @fitted_paper(paper), life, without.filter(person => @flatmates.has(person)))
     :mend(thing, paper, adds_value) => :mend(thing, @fitted_paper(paper), adds_value)
     :mend_damage(thing, paper, culprit) => :mend_damage(thing, @fitted_paper(paper), culprit)
-    :wreck(_, _) | :opt_out(_, _) | :opt_in(_, _) => deed
+    :wreck(_, _) | :opt_out(_, _) | :opt_in(_, _) | :offer(_) | :sell(_, _, _) => deed
   }
 }
 
@@ -320,6 +360,16 @@ fn event_of(day: Day, deed: Deed, price: Price) -> Event {
       :breakage(Breakage { item: thing.name, culprit: culprit.map(person => person.name) })
     :opt_out(person, thing) => :opt_out(choice(person, thing))
     :opt_in(person, thing) => :opt_in(choice(person, thing))
+    :offer(thing) => :offer(Offer { item: thing.name })
+    :sell(thing, person, deal) => :sale(Sale {
+      item: thing.name,
+      person: person.name,
+      kind: match deal {
+        :at_value => :to_flatmate(none)
+        :at_price => :to_flatmate(price)
+        :to_outsider => :to_outsider(price)
+      },
+    })
   }
 
   Event { date: date_of(day), change }
@@ -497,6 +547,89 @@ test "a day on which everyone leaves costs nobody a cent, however it's typed" (
   expect trial.book.entries[..before.book.entries.size] == before.book.entries
 }
 
+data Swap { leavers: People, newcomers: People, skips: Skips }
+type Swaps = List<Swap> where it.size <= 5
+
+// The washer is offered if there's no buyer.
+test "a sale or an offer costs the same wherever it's typed among a day's moves" (
+  steps: List<Step>,
+  cents: Price,
+  day: Day,
+  swaps: Swaps,
+  buyer: (Person, Deal)?,
+) {
+  set_time_limit(120s)
+  before = trial_of(steps.filter(step => day_of(step) != day), cents)
+  var moved = copy before, moves = List<Step>()
+  for swap in swaps {
+    deed = moved.model(day).fitted(:swap(swap.leavers, swap.newcomers, swap.skips))
+    if moved.take_step(:record(day, deed)) { moves.push(:record(day, deed)) }
+  }
+
+  deed: Deed = buyer.map(((person, deal)) => Deed.sell(:washer, person, deal)) else :offer(:washer)
+  var outcomes = List<(List<Int>, List<List<Share>>)>()
+  for place in 0..=moves.size {
+    var trial = copy before
+    typed = moves[..place] + [Step.record(day, deed)] + moves[place..]
+    if typed.count(step => trial.take_step(step)) == typed.size {
+      outcomes.push((paid_out(trial.book), shares_on(trial.book, day)))
+    }
+  }
+
+  for outcome in outcomes { expect outcome == outcomes[0] }
+}
+
+fn day_of(step: Step) -> Day? {
+  :fit(day, _) | :record(day, _) | :replace(_, day, _) = step else return none
+  day
+}
+
+// What the settlements that stand come to for the washer, under each cause that isn't even.
+fn washer_account(book: Book) -> Map<Cause, Int> {
+  var account = Map<Cause, Int>()
+  for entry in book.entries.filter(entry => not entry.is_withdrawn) {
+    for posting in entry.settlement.postings {
+      account.get_or_insert(posting.cause, 0) += posting.cents
+    }
+  }
+
+  account.retain((cause, cents) => cause.item == "washer" and cents != 0)
+  account
+}
+
+test "a typed price goes to the owners to the cent, whatever is entered afterward" (
+  steps: List<Step>,
+  cents: Price,
+  day: Day,
+  is_outsider: Bool,
+  later_steps: List<Step>,
+) {
+  var trial = trial_of(steps, cents)
+  deal: Deal = if is_outsider { :to_outsider } else { :at_price }
+  if not trial.take_step(:record(day, :sell(:washer, :ben, deal))) { return }
+  number = trial.book.entries.size
+  for step in [Step.pay(0)] + later_steps {
+    before = washer_account(trial.book)
+    _ = trial.take_step(step)
+    if trial.place_of(number) is none { return }
+
+    var parts = Map<Text, Int>(), owed = List<(Text, Int)>()
+    for cause, amount in washer_account(trial.book) {
+      expect cause.date <= date_of(day)
+      if cause.reason is :sold(_) { parts[cause.person] = amount }
+      if cause.reason is :bought(_) | :received(_) { owed.push((cause.person, amount)) }
+    }
+
+    expect owed == [("ben", -cents)] and parts.values().sum() == cents
+    owners = names_of(trial.model().things[:washer].owners)
+    expect parts.all((person, part) => owners.has(person) and part <= cents / owners.size + 1)
+    expect owners.all(owner => (parts.get(owner) else 0) >= cents / owners.size)
+    if step is :fit(on, _) | :record(on, _) and on >= day {
+      expect washer_account(trial.book) == before
+    }
+  }
+}
+
 fn cents_in(word: Str) -> Int {
   word.replace(".", "").to_int() else panic("that's an amount")
 }
@@ -539,7 +672,9 @@ fn sixtieths_in(word: Str) -> Int? {
 fn said_by(words: [Str]) -> Int {
   whole = cents_in(words.last_where(word => word.has('.')) else panic("a line names an amount"))
   parts = words.filter_map(word => sixtieths_in(word))
-  part = if words.has("goes") {
+  part = if words.has("it") {
+    -60  // They bought it outright, or received its price.
+  } else if words.has("goes") {
     parts[0] - parts[1]
   } else if words.has("bears") or words.has("buys") {
     -parts[0]
@@ -675,7 +810,7 @@ test "a late repair concerns only its payers and those who have owned the item" 
 
 // The ways in which Cem would take part in the sofa after all.
 fn lets_cem_in(deed: Deed) -> Bool {
-  deed is :opt_in(:cem, :sofa)
+  deed is :opt_in(:cem, :sofa) | :sell(:sofa, :cem, :to_outsider)
     or (deed is :mend(:sofa, paper, _) | :mend_damage(:sofa, paper, _) and paper.payers().has(:cem))
 }
 
