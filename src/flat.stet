@@ -1,8 +1,8 @@
 // The flat at one point in its history: who lives in which room, and what they own.
 import time
 import ./events { Breakage, Change, Choice, Event, Move, Purchase, Receipt, Repair, Sale, refusal }
-import ./item { Item, Outlay, are_distinct }
-import ./postings { Cause, Posting, total, total_of }
+import ./item { Item, Outlay, Status, are_distinct, is_price_of }
+import ./postings { Cause, Posting, are_about, total, total_of }
 
 pub type Flat {
   pub readonly room_by_resident: Map<Text, Text> = Map(),
@@ -31,12 +31,13 @@ spec fn Flat.has_user(self, item: Text) -> Bool {
 }
 
 spec fn Flat.belongs_to_users(self, item: Item) -> Bool {
-  if @has_user(item.name) {
+  if item.status is :in_use and @has_user(item.name) {
     every person: Text { item.owners.has(person) == @is_user(person, item.name) }
   }
 }
 
-// Each item's owners are just the residents who haven't opted out of it, if there are any.
+// The owners of an item in use are just the residents who haven't opted out of it, if there are
+// any.
 pub spec fn Flat.is_shared_out(self) -> Bool {
   every item in @items { @belongs_to_users(item) }
 }
@@ -52,9 +53,33 @@ spec fn Flat.keeps_items_of(self, before: Flat, event: Event) -> Bool {
 
     now.name == item.name
       and now.keepers(event.date) == keepers
-      and (@has_user(item.name)
-        or now.owners == if changes_users(event.change) { keepers } else { item.owners })
+      and now.status == status_after(item, event)
+      and if sold_or_offered(event.change) == item.name {
+        now.owners == keepers
+      } else {
+        (now.status is :in_use and @has_user(item.name))
+          or now.owners == if changes_users(event.change) { keepers } else { item.owners }
+      }
   }
+}
+
+spec fn status_after(item: Item, event: Event) -> Status {
+  match event.change {
+    :offer(offer) if offer.item == item.name => :on_offer(event.date)
+    :sale(sale) if sale.item == item.name => :sold(event.date)
+    :breakage(breakage) if breakage.item == item.name => :broken(event.date)
+    else => item.status
+  }
+}
+
+// The item is sold or broken, or it's on offer and the event doesn't sell or break it.
+spec fn is_set_aside(item: Item, event: Event) -> Bool {
+  item.status is :sold(_) | :broken(_)
+    or (item.status is :on_offer(_) and status_after(item, event) is :on_offer(_))
+}
+
+spec fn leaves_alone(was: Item, now: Item, postings: [Posting]) -> Bool {
+  identical(now, was) and every posting in postings { posting.cause.item != was.name }
 }
 
 pub spec fn Flat.has_item(self, name: Text) -> Bool {
@@ -78,11 +103,24 @@ pub spec fn Flat.reclaimable(self, cause: Cause) -> Int {
 }
 
 // Even then, they only give back what those trades gave them.
-spec fn Flat.only_reclaims(self, before: Flat, postings: [Posting], date: time.Date) -> Bool {
-  every cause: Cause {
-    total_of(postings, cause) >= @reclaimable(cause) - before.reclaimable(cause)
-      or (cause.date == date and @has_item(cause.item) and @is_user(cause.person, cause.item))
-  }
+spec fn Flat.only_reclaims(
+  self,
+  before: Flat,
+  postings: [Posting],
+  date: time.Date,
+  cause: Cause,
+) -> Bool {
+  total_of(postings, cause) >= @reclaimable(cause) - before.reclaimable(cause)
+    or (cause.date == date and @has_item(cause.item) and @is_user(cause.person, cause.item))
+}
+
+// The cause is the price of the event's sale, owed by a buyer who hasn't opted out, or by whoever
+// received it from an outsider.
+pub spec fn owes_price(event: Event, cause: Cause, is_opted_out: Bool) -> Bool {
+  event.change is :sale(sale)
+    and cause.date == event.date
+    and is_price_of(sale, cause)
+    and (sale.kind is :to_outsider(_) or not is_opted_out)
 }
 
 // The postings are remembered with the item's trades, and if nobody wants it, they cancel those.
@@ -102,6 +140,14 @@ spec fn Flat.tracks_trades(
 }
 
 spec fn changes_users(change: Change) -> Bool { change is :move(_) | :opt_out(_) | :opt_in(_) }
+
+spec fn sold_or_offered(change: Change) -> Text? {
+  match change {
+    :sale(sale) => sale.item
+    :offer(offer) => offer.item
+    else => none
+  }
+}
 
 spec fn mends_or_breaks(change: Change, item: Text) -> Bool {
   (change is :repair(repair) and repair.item == item)
@@ -133,13 +179,52 @@ pub spec fn states(change: Change, opt_out: Choice) -> Bool {
 // A refusal may leave the flat half changed.
 pub fn Flat.apply(edit self, event: Event) -> List<Posting> {
   proved require @is_shared_out()
-  claim if succeeds { total(result) == 0 and @respects(result, event.date) }
-  claim if succeeds { @only_reclaims(old self, result, event.date) }
-  claim if succeeds { @is_shared_out() }
+  claim if succeeds {
+    total(result) == 0
+      and if sold_or_offered(event.change) is some(name) {
+        @has_item(name) and are_about(result, name, event.date)
+      } else {
+        @respects(result, event.date)
+      }
+  }
 
-  // No item is lost. One that's left with nobody who wants it goes back to those who owned it that
-  // morning, or at its latest repair or breakage.
+  claim if succeeds {
+    every cause: Cause {
+      @only_reclaims(old self, result, event.date, cause)
+        or owes_price(event, cause, @opt_outs.has(Choice {
+          person: cause.person,
+          item: cause.item,
+        }))
+    }
+  }
+
+  claim if succeeds { @is_shared_out() }
+  claim if succeeds {
+    every at in (old @items).size..@items.size { @items[at].status is :in_use }
+  }
+
+  // A sale gives the owners exactly its price, and an offer only undoes the day's trades.
+  claim if succeeds {
+    every item in old @items {
+      match event.change {
+        :sale(sale) if sale.item == item.name => item.settles_sale(sale, result, event.date)
+        :offer(offer) if offer.item == item.name => item.undoes_trades(result, event.date)
+        else => true
+      }
+    }
+  }
+
+  // No item is lost. One that's sold, offered or left with nobody who wants it goes back to those
+  // who owned it that morning, or at its latest repair or breakage.
   claim if succeeds { @keeps_items_of(old self, event) }
+
+  // Nobody pays or gets a cent for an item that's gone, or while it's on offer.
+  claim if succeeds {
+    every at, item in old @items {
+      if is_set_aside(item, event) { leaves_alone(item, @items[at], result) }
+    }
+  }
+
   claim if succeeds and changes_users(event.change) {
     every at, item in old @items { @tracks_trades(item, @items[at], result, event.date) }
   }
@@ -311,9 +396,11 @@ fn Flat.opt_in(edit self, choice: Choice, date: time.Date) -> List<Posting> {
 fn Flat.hand_over_items(edit self, date: time.Date) -> List<Posting> {
   claim total(result) == 0 and @respects(result, date)
   claim identical(self, Flat { ..old self, items: @items }) and @items.size == (old @items).size
-  claim @is_shared_out() and @only_reclaims(old self, result, date)
+  claim @is_shared_out() and every cause: Cause { @only_reclaims(old self, result, date, cause) }
   claim every at, item in old @items {
     @items[at].name == item.name
+      and @items[at].status == item.status
+      and (item.status is :in_use or leaves_alone(item, @items[at], result))
       and @items[at].keepers(date) == item.keepers(date)
       and (@has_user(item.name) or @items[at].owners == item.keepers(date))
       and @tracks_trades(item, @items[at], result, date)
@@ -330,6 +417,10 @@ fn Flat.hand_over_items(edit self, date: time.Date) -> List<Posting> {
 
     invariant every done in 0..at {
       @tracks_trades((old @items)[done], @items[done], postings, date)
+    }
+
+    invariant every other, item in old @items {
+      if item.status is not :in_use { leaves_alone(item, @items[other], postings) }
     }
 
     if @items[at].status is not :in_use { continue }

@@ -1,7 +1,7 @@
 // The history: the events that count, in the order they happened, and what they come to.
 import ./book { Action, Entry, can_follow, counts, is_cancelled }
 import ./events { Choice, Event, Refusal, refusal }
-import ./flat { Flat, buys, moves_in, moves_out, states }
+import ./flat { Flat, buys, moves_in, moves_out, owes_price, states }
 import ./postings { Cause, Posting, total, total_of }
 
 // An event that counts, and the number of the entry that has it.
@@ -101,10 +101,15 @@ spec fn takes_part(facts: [Fact], person: Text, item: Text) -> Bool {
     and not is_opted_out(facts, Choice { person, item })
 }
 
-// The person took part in the item just after one of that day's events.
+// The person took part in the item just after one of that day's events. Or that was its sale, and
+// they either bought it without having opted out, or are handing on its price.
 pub spec fn can_be_charged(facts: [Fact], cause: Cause) -> Bool {
   any at, fact in facts {
-    fact.event.date == cause.date and takes_part(facts[..at + 1], cause.person, cause.item)
+    (fact.event.date == cause.date and takes_part(facts[..at + 1], cause.person, cause.item))
+      or owes_price(fact.event, cause, is_opted_out(facts[..at + 1], Choice {
+        person: cause.person,
+        item: cause.item,
+      }))
   }
 }
 

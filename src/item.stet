@@ -44,6 +44,7 @@ pub type Item {
   claim @owners.size >= 1 and are_distinct(@owners)
   claim @trades.first_owners.size >= 1 and are_distinct(@trades.first_owners)
   claim total(@trades.postings) == 0 and are_about(@trades.postings, @name, @trades.date)
+  claim @status is :in_use or (@trades.postings.is_empty() and @trades.first_owners == @owners)
 
 // Who would own the item if it were left unwanted on that day.
 pub spec fn Item.keepers(self, date: time.Date) -> [Text] {
@@ -58,6 +59,40 @@ pub spec fn Item.undoable(self, date: time.Date, cause: Cause) -> Int {
 // The most that undoing trades could take back under one cause.
 pub spec fn Item.reclaimable(self, cause: Cause) -> Int {
   max(total_of(@trades.postings, cause), 0)
+}
+
+pub spec fn Item.undoes_trades(self, postings: [Posting], date: time.Date) -> Bool {
+  every cause: Cause { total_of(postings, cause) == -@undoable(date, cause) }
+}
+
+// The postings undo the day's trades, give each of those who owned the item before them an equal
+// part of the price, with the odd cents first, and charge the whole price to whoever the sale
+// names.
+pub spec fn Item.settles_sale(self, sale: Sale, postings: [Posting], date: time.Date) -> Bool {
+  owners = @keepers(date)
+  first = postings.size - owners.size - 1
+  if first < 0 { return false }
+  parts = postings[first..postings.size - 1]
+  charge = postings[postings.size - 1]
+  price = total(parts)
+  @undoes_trades(postings[..first], date)
+    and (every seat, part in parts {
+      part.cause.person == owners[seat] and part.cents == nth_part(price, owners.size, seat)
+    })
+    and charge.cause.person == sale.person
+    and charge.cents == -price
+    and match sale.kind {
+      :to_flatmate(some(typed)) | :to_outsider(typed) => price == typed
+      :to_flatmate(none) => price == @outlays.sum(outlay => worth(outlay, date))
+    }
+}
+
+// The cause is the price that the sale's person owes.
+pub spec fn is_price_of(sale: Sale, cause: Cause) -> Bool {
+  cause.item == sale.item and cause.person == sale.person and match sale.kind {
+    :to_flatmate(_) => cause.reason is :bought(_)
+    :to_outsider(price) => cause.reason == :received(price)
+  }
 }
 
 pub spec fn are_distinct(people: [Text]) -> Bool {
@@ -140,19 +175,34 @@ pub fn Item.improve(edit self, outlay: Outlay) { @outlays.push(outlay) }
 
 pub fn Item.write_off(edit self, date: time.Date) {
   @outlays.clear()
-  @status = :broken(date)
   @confirm_trades(date)
+  @status = :broken(date)
 }
 
 // The day's trades are undone, and those who owned the item before them wait for a buyer.
 pub fn Item.offer(edit self, date: time.Date) -> List<Posting> {
+  claim total(result) == 0 and are_about(result, @name, date)
+  claim @name == old @name and @status == :on_offer(date) and @owners == (old self).keepers(date)
+  claim (old self).undoes_trades(result, date) and @outlays == old @outlays
+  claim every cause: Cause { total_of(result, cause) >= -(old self).reclaimable(cause) }
+
+  postings = @hand_over([], date)
   @status = :on_offer(date)
-  @hand_over([], date)
+  postings
 }
 
 // The day's trades are undone, and those who owned the item before them share its price.
 pub fn Item.sell(edit self, sale: Sale, date: time.Date) -> List<Posting> {
-  var postings = @hand_over([], date)
+  proved require sale.item == @name
+  claim total(result) == 0 and are_about(result, @name, date)
+  claim @name == old @name and @status == :sold(date) and @owners == (old self).keepers(date)
+  claim (old self).settles_sale(sale, result, date)
+  claim every cause: Cause {
+    total_of(result, cause) >= -(old self).reclaimable(cause)
+      or (cause.date == date and is_price_of(sale, cause))
+  }
+
+  var postings = @offer(date)
   price: Int = match sale.kind {
     :to_flatmate(some(typed)) | :to_outsider(typed) => typed
     :to_flatmate(none) => @value_on(date)
@@ -177,9 +227,9 @@ pub fn Item.confirm_trades(edit self, date: time.Date) {
 // Passes the item to the people who now use it. If there are none, the day's trades are undone, and
 // those who owned it before them keep it until someone comes who can buy it from them.
 pub fn Item.hand_over(edit self, users: [Text], date: time.Date) -> List<Posting> {
-  proved require are_distinct(users)
+  proved require are_distinct(users) and (users.is_empty() or @status is :in_use)
   claim total(result) == 0
-  claim @name == old @name and are_about(result, @name, date)
+  claim @name == old @name and @status == old @status and are_about(result, @name, date)
   claim @keepers(date) == (old self).keepers(date)
   claim if users.is_empty() { @owners == @keepers(date) } else { is_permutation(@owners, users) }
 
@@ -220,7 +270,7 @@ fn Item.undo_trades(edit self) -> List<Posting> {
 // Shares change hands at the day's value.
 fn Item.trade_to(edit self, users: [Text], date: time.Date) -> List<Posting> {
   require users.size >= 1
-  proved require are_distinct(users)
+  proved require are_distinct(users) and @status is :in_use
   claim total(result) == 0 and charges_only(result, @name, date, users)
   claim identical(self, Item { ..old self, owners: @owners }) and is_permutation(@owners, users)
 
