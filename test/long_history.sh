@@ -34,3 +34,15 @@ grep -q '^Correction 251$' out
 
 "$PROGRAM" move --on 2030-02-01 --in P0=0 --in P128=1 --in P127=2 > out 2> err
 [ "$(cut -d ' ' -f 2 err | tr '\n' ' ')" = "P0 P127 " ]
+
+# The piano is offered after five years, which takes back a hundred buy-ins, and sold much later.
+"$PROGRAM" offer piano --on 2005-01-01 > out
+grep -q '^Correction 253$' out
+"$PROGRAM" sell piano 1000000000 --received-by P128 --on 2030-03-01 > out
+[ "$(grep -cE '^  [1-8]\. P128 pays P2[0-7] 125000000\.00 €$' out)" = 8 ]
+
+# A repair from before the offer takes its value above any price that could be typed.
+"$PROGRAM" repair piano 1000000000 --paid-by P0 --lasts 7999y --on 2000-01-01 > out
+"$PROGRAM" sell piano --to P0 --replaces 254 > out
+grep -qE 'P0 buys it for 19[0-9]{8}\.[0-9]{2}$' out
+"$PROGRAM" shares --on 2030-03-01 | grep -q '^piano, sold on 2030-03-01$'
