@@ -1,7 +1,7 @@
 # Who Owns the Washing Machine
 
-`whose` keeps flatmates' shares in what they bought together. Record purchases, repairs, breakages
-and moves, and it prints who pays whom, item by item.
+`whose` keeps flatmates' shares in what they bought together. Record purchases, repairs, breakages,
+sales and moves, and it prints who pays whom, item by item.
 
 Everyone who lives in the flat owns an equal share of each item, unless they opt out of it. An item's
 value falls in a straight line to nothing, and shares change hands at the value of the day.
@@ -37,6 +37,7 @@ Some more, in the same flat:
 | give up a share, or take one after all | `whose opt-out Anna TV --on 2024-10-01` or `whose opt-in Emil TV --on 2024-10-01` |
 | charge a repair to whoever did the damage | `whose repair TV 40 --paid-by Ben --fault Emil --on 2024-11-01` |
 | write an item off (with `--fault`, the culprit pays the owners) | `whose broke TV --on 2025-02-01` |
+| sell an item to a flatmate (with no price, at its value) | `whose sell "washing machine" 250 --to Ben --on 2025-03-01` |
 | put entry 2 right, or cancel entry 5 | `whose buy "washing machine" 499,90 --paid-by Anna --replaces 2` or `whose retract 5` |
 | see the open payments, the shares, the entries or one settlement | `whose owed`, `whose shares`, `whose log` or `whose show 4` |
 
@@ -44,6 +45,24 @@ An entry with `--replaces` keeps the old one's day, unless `--on` is typed. A pu
 or breakage that replaces one of its own kind also keeps its `--without` names and `--opt-out`
 pairs, and its `--lasts` or `--fault` unless either is typed. To keep only the day, add `--afresh`.
 
+### Giving up the flat
+If you leave on different days, each move makes those who are left buy the leaver out. So first
+offer your things for sale. Their owners then keep their shares, whoever moves. Move out, and record
+each sale when it happens. In the flat of the first four commands above:
+
+    whose offer "washing machine" --on 2025-09-01
+    whose offer TV --on 2025-09-01
+    whose move --out Anna --on 2025-09-15
+    whose move --out Ben --out Cem --out Emil --on 2025-09-30
+    whose sell TV --to Ben --on 2025-09-30
+    whose sell "washing machine" 200 --received-by Emil --on 2025-10-04
+
+Ben takes the TV along at its value. An outsider buys the washing machine, and Emil hands on the
+money. The owners get equal parts of each price. A sale or an offer undoes that day's buy-ins and
+payouts for the item, so it can be typed before or after the day's moves, once whoever it names has
+moved in. An item on offer can't be repaired. To keep it after all, retract the offer.
+
+### Names and exit codes
 A name means one person. A newcomer with the name of someone who left is taken for them, and gets
 their opt-outs and corrections, so give a second Dora a name such as "Dora K". A move that brings
 back a name warns of this on standard error, and is still recorded. Changing rooms within one `move`
@@ -59,10 +78,14 @@ command was carried out but its output was lost.
 - An item always has an owner. Its shares add up to the whole, and their cents to its value, and no
   share is more than a cent above another.
 - After every event, an item's owners are just the residents who haven't opted out of it, if there
-  are any.
-- If a move or an opt-out leaves none, the item's latest buy-ins and payouts are undone to the cent,
-  and it goes back to those who owned it before them. That those are just the day's, since its
-  latest purchase, repair or breakage, is only tested.
+  are any, unless it's on offer, sold or broken.
+- If a move or an opt-out leaves none, or the item is sold or offered, its latest buy-ins and
+  payouts are undone to the cent, and it goes back to those who owned it before them. That those are
+  just the day's, since its latest purchase, repair or breakage, is only tested.
+- A sale then gives those owners exactly its price, in equal parts with the odd cents first, and
+  charges all of it to the person it names. The price is the typed one, or else the day's value.
+- An item on offer keeps its owners, and nobody pays or gets a cent for it, until it's sold or
+  broken. After that, no later event changes it or makes anyone pay or get a cent for it.
 - What was paid for an item loses its value in a straight line, rounded down to the cent. What a
   purchase, a repair or a breakage does to the value is only tested.
 - If an item changes hands and has as many owners as before, those who keep their share neither pay
@@ -77,9 +100,10 @@ command was carried out but its output was lost.
 - The history that's replayed has each event that isn't cancelled, once, in order of date. Those of
   one day are in the order they were recorded in, with a replacement in the old entry's place.
 - After each entry, the settlements that stand, taken together, charge someone for an item and a day
-  only if they lived here and weren't opted out of it after one of that day's events. The new
-  settlement makes no other charge either, except to take back what the others gave that person, on
-  a line that's marked as taken back or undone. So someone can still be charged on the day they
+  only if they lived here and weren't opted out of it after one of that day's events, or for the
+  price of that day's sale, if they bought it without having opted out or received the money. The
+  new settlement makes no other charge either, except to take back what the others gave that person,
+  on a line that's marked as taken back or undone. So someone can still be charged on the day they
   leave or opt out, for an event that was recorded before that.
 - A new purchase can only leave out people who move in at some time, and no later entry can make
   one of them disappear from the history, as by respelling their name.
@@ -107,8 +131,11 @@ of value to that day's owners. They have up to five people, two items and ten da
 - Everyone pays exactly what's fair if nothing rounds, and otherwise is off by no more than the odd
   cents of their own bills and trades.
 - A day on which everyone leaves changes nobody's total or share, however it's typed.
+- If a day has only moves and one sale or offer, everyone's total and share is the same wherever
+  that's typed among the moves.
+- A typed price goes to the owners to the cent, whatever is entered afterward.
 - A late purchase or repair has lines only for that item, and only for its payers, those who bear it
-  and those who have owned what it paid for.
+  and those who have owned what it paid for, or bought that at its value.
 - The payments that are printed are the book's, and the lines under each add up to it. Each line's
   amount is what its words say, to within odd cents.
 
