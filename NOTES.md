@@ -1,7 +1,10 @@
 # Notes
 
 ## Open questions
-None.
+- The TV breaks in January, and Emil opts out of "TV" in March. Only then is February's new TV
+  recorded. Did he opt out of the new one? When he typed it, the book knew only the old one. For now
+  he did, since rule 5 asks for what would have been paid on time. The same goes for an opt-in, so
+  the late purchase is refused if that person would already share the item.
 
 ## Rules that must always hold
 1. The shares in every item add up to the whole.
@@ -20,6 +23,8 @@ None.
    anyone pay or get a cent for that item.
 10. If a day has only moves and one sale or offer, each person's total is the same to the cent,
     whether that is typed before, between or after the moves, wherever it's accepted.
+11. No two items that are in the flat at the same time have the same name.
+12. Buying under an old name changes nothing that anyone pays or gets for the old item.
 
 ## Other rules
 - Value falls in a straight line, day by day, to nothing at the end of a lifespan that's given with
@@ -66,7 +71,8 @@ None.
   can't be cancelled or given another name until that purchase is replaced with `--afresh`.
 - An opt-out counts from its date. Someone who shared an item before then still owes their part of a
   receipt from that time, even if it turns up later.
-- An opt-out lasts until `opt-in`, even if the person moves out and comes back.
+- An opt-out lasts until `opt-in`, even if the person moves out and comes back. It's for one item,
+  and doesn't pass to the next of that name.
 - `--fault` is refused for someone who opted out of the item, since they're never charged for it.
   The flatmates have to settle that among themselves.
 - A correction can take back a payout from someone who has since opted out or left.
@@ -74,8 +80,16 @@ None.
   repair.
 - The warning that someone has lived here before is given once for each such person, when the move
   is recorded or put right. Only earlier moves out that still count are looked at.
-- Names ignore case and keep their first spelling. No two items have the same name, even if one is
-  broken or sold.
+- Names ignore case and keep their first spelling. An item's name is free again once it's broken or
+  sold, but not while it's on offer.
+- An item's name means the latest one bought under it by the command's day. On the day of a new
+  purchase, it means the old item in the entries that were recorded before that purchase.
+- A purchase under an old name can't be retracted, renamed or moved to after an opt-out or opt-in
+  for it, which would then be for the old item. Nor can a replacement put it before an opt-in for the
+  old item. It can be moved to before an opt-out, which is then for the new item.
+- A move that keeps an opt-out can't be moved to before that item's purchase without `--afresh`,
+  even if an older item had the name then. Moved to after a new purchase, it opts out of the new
+  item.
 - Events of one day count in the order they were recorded in. So a repair that's dated on a move's
   day, but recorded after it, goes to the newcomer. A date may be in the future.
 - A settlement has its entry's number. It's called a correction if the entry cancels another, is
