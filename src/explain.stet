@@ -52,7 +52,8 @@ fn explained_by(settlement: Settlement, payment: Payment) -> Text {
 
   payer_postings = postings_of(settlement, payer)
   payer_owes_for_all = postings_of(settlement, payee).all(posting => {
-    payer_postings.filter(own => own.cause.item == posting.cause.item).sum(own => own.cents) < 0
+    item = posting.cause.item_id()
+    payer_postings.filter(own => own.cause.item_id() == item).sum(own => own.cents) < 0
   })
 
   if payer_owes_for_all { payee } else { payer }
@@ -103,7 +104,7 @@ fn account_text(settlement: Settlement, person: Str, date: time.Date?) -> Text {
 // `sign` is -1 to show what the person owes as positive.
 fn item_lines(settlement: Settlement, person: Str, sign: Int, date: time.Date?) -> List<Line> {
   postings_of(settlement, person)
-    .sorted_by(posting => (posting.cause.item[..], posting.cause.date))
+    .sorted_by(posting => (posting.cause.item[..], posting.cause.generation, posting.cause.date))
     .map(posting => Line {
       subject: posting.cause.item,
       cents: sign * posting.cents,

@@ -1,6 +1,7 @@
 import ./book { Book }
 import ./events { Event, Purchase, Receipt }
 import ./helpers { day, founding, move, purchase }
+import ./postings { Cause }
 
 // The text of the last event's settlement, in a flat that has a washer and a sofa.
 fn explained(events: [Event]) -> Text {
@@ -78,4 +79,26 @@ test "a correction gives the date of each later move" {
 
 test "a move after everything has worn out costs nothing" {
   expect explained([move("2030-01-01", ["Dora"], [("Emil", "4")])]) == "Nothing to pay."
+}
+
+fn tv_trade(person: Str, generation: Int, cents: Int) -> Posting {
+  (before, after): (Int?, Int?) = if cents > 0 { (4, none) } else { (none, 4) }
+  trade = Trade { value: 4 * cents.abs(), before, after }
+  cause = Cause { person, item: "TV", generation, date: day("2022-01-01"), reason: :traded(trade) }
+  Posting { cause, cents }
+}
+
+test "a payment never lists another item of the same name, in which the payer has no part" {
+  postings = [
+    tv_trade("Emil", 1, -2000),
+    tv_trade("Anna", 1, 1000),
+    tv_trade("Ben", 1, 1000),
+    tv_trade("Anna", 2, 300),
+    tv_trade("Ben", 2, -300),
+  ]
+  expect settlement_text(Settlement.between([], postings), day("2022-01-01")).starts_with("""
+    1. Emil pays Anna 13.00 €
+         TV    20.00  Emil buys 1/4 of its value of 80.00
+         less  -7.00  Emil pays this to Ben
+    """)
 }

@@ -2,7 +2,7 @@
 import time
 import ./events { Breakage, Change, Choice, Event, Move, Purchase, Receipt, Repair, Sale, refusal }
 import ./item { Item, Outlay, Status, are_distinct, is_price_of }
-import ./postings { Cause, Posting, are_about, total, total_of }
+import ./postings { Cause, ItemId, Posting, are_about, total, total_of }
 
 pub type Flat {
   pub readonly room_by_resident: Map<Text, Text> = Map(),
@@ -317,7 +317,8 @@ fn Flat.buy(edit self, purchase: Purchase, date: time.Date) -> List<Posting> {
   owners = @users_of(name)
   if owners.is_empty() { fail refusal("nobody is here to share {name} on {date}") }
 
-  item = Item(name, owners, Outlay { price: receipt.price, made_on: date, worthless_on })
+  id = ItemId { name, generation: @items.count(item => item.name == name) + 1 }
+  item = Item(id, owners, Outlay { price: receipt.price, made_on: date, worthless_on })
   postings = item.share_bill(:purchase, receipt, owners, date)
   @items.push(item)
   postings

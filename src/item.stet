@@ -3,7 +3,7 @@ import time
 import ./events { Receipt, Sale }
 import ./money { Price, nth_part }
 import ./postings {
-  Bill, BillKind, Cause, Posting, Reason, Trade, are_about, charges_only, total, total_of,
+  Bill, BillKind, Cause, ItemId, Posting, Reason, Trade, are_about, charges_only, total, total_of,
 }
 
 // Money that went into an item. Its value falls in a straight line between the two dates.
@@ -36,6 +36,7 @@ pub type Status = in_use | on_offer(since: time.Date) | broken(on: time.Date) | 
 // The owners have equal shares. Their order decides who gets the odd cents.
 pub type Item {
   pub readonly name: Text,
+  pub readonly generation: Int,
   pub readonly owners: List<Text>,
   pub readonly status: Status = :in_use,
   outlays: List<Outlay>,
@@ -102,12 +103,13 @@ pub spec fn are_distinct(people: [Text]) -> Bool {
 // One owner's share, which is 1/`out_of` of the item and is worth `cents`.
 pub data Share { person: Text, out_of: Int, cents: Int }
 
-pub fn Item.new(name: Str, owners: [Text], outlay: Outlay) -> Item {
+pub fn Item.new(id: ItemId, owners: [Text], outlay: Outlay) -> Item {
   require owners.size >= 1
   proved require are_distinct(owners)
 
   Item {
-    name,
+    name: id.name,
+    generation: id.generation,
     owners,
     outlays: [outlay],
     trades: Trades { date: outlay.made_on, first_owners: owners },
@@ -350,7 +352,7 @@ fn gains_from_trade(value: Int, sellers: [Text], buyers: [Text]) -> Map<Text, In
 }
 
 fn Item.posting(self, person: Str, date: time.Date, reason: Reason, cents: Int) -> Posting {
-  Posting { cause: Cause { person, item: @name, date, reason }, cents }
+  Posting { cause: Cause { person, item: @name, generation: @generation, date, reason }, cents }
 }
 
 fn out_of(person: Str, owners: [Text]) -> Int? {

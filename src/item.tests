@@ -3,7 +3,7 @@ import ./helpers { day, totals }
 // It loses a quarter of its value in each of the years 2021 to 2023, and has 1,460 days in all.
 fn washer(price: Price) -> Item {
   outlay = Outlay { price, made_on: day("2021-01-01"), worthless_on: day("2024-12-31") }
-  Item("washer", ["Anna", "Ben", "Cem", "Dora"], outlay)
+  Item(ItemId { name: "washer", generation: 1 }, ["Anna", "Ben", "Cem", "Dora"], outlay)
 }
 
 fn purchase_totals(payers: [Text]) -> Text {

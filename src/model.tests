@@ -500,7 +500,7 @@ test "a one-for-one move costs those who stay nothing" (steps: List<Step>, cents
 
       // If the move is backdated, its correction also has lines for the events of later days.
       for posting in trial.newest().settlement.postings {
-        Cause { person, item, date, reason: _ } = posting.cause
+        Cause { person, item, generation: _, date, reason: _ } = posting.cause
         if date > date_of(day) { continue }
         thing = Thing.from_name(item) else panic("every item is a thing")
         if model.outs.has((leaver, thing)) == model.outs.has((newcomer, thing)) {

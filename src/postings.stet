@@ -1,4 +1,5 @@
 // A posting is one line of a person's account: what they get or owe for one item, and why.
+import json { Json }
 import time
 
 pub data Posting {
@@ -7,7 +8,14 @@ pub data Posting {
   is_taken_back: Bool = false,  // It undoes a posting of an earlier settlement.
 }
 
-pub data Cause { person: Text, item: Text, date: time.Date, reason: Reason }
+// The first item that's bought under a name is its generation 1, the next is 2, and so on.
+pub data ItemId { name: Text, generation: Int }
+
+pub data Cause { person: Text, item: Text, generation: Int = 1, date: time.Date, reason: Reason }
+
+pub Cause is Json { omits_defaults = true }
+
+pub fn Cause.item_id(self) -> ItemId { ItemId { name: @item, generation: @generation } }
 
 pub type Reason =
   | paid(Bill)            // They put up the money, as one of `people`.
