@@ -8,12 +8,14 @@ pub type Flat {
   pub readonly room_by_resident: Map<Text, Text> = Map(),
   pub readonly rooms: Set<Text> = Set(),
   pub readonly items: List<Item> = [],
-  people: Set<Text> = Set(),  // Everyone who has ever lived here.
-  pub readonly opt_outs: Set<Choice> = Set(),
+  people: Set<Text> = Set(),                   // Everyone who has ever lived here.
+  pub readonly opt_outs: Set<Choice> = Set(),  // Each is for the latest item of its name.
 }
-  // No two items have the same name.
+  // No two items that are in the flat have the same name: all but the latest are sold or broken.
   claim every later in 0..@items.size {
-    every earlier in 0..later { @items[earlier].name != @items[later].name }
+    every earlier in 0..later {
+      @items[earlier].name != @items[later].name or @items[earlier].status is :sold(_) | :broken(_)
+    }
   }
 
 pub fn Flat.new() -> Flat { Flat {} }
@@ -308,11 +310,12 @@ fn Flat.move_in(edit self, person: Str, room: Str, date: time.Date) {
 
 fn Flat.buy(edit self, purchase: Purchase, date: time.Date) -> List<Posting> {
   Purchase { item: name, receipt, worthless_on, without } = purchase
-  if @items.any(item => item.name == name) {
+  if @items.any(item => item.name == name and not item.status.is_gone()) {
     fail refusal("there's already an item called {name}, so this one needs another name")
   }
 
   @check_payers(receipt, date)
+  @opt_outs.retain(choice => choice.item != name)
   @opt_outs.extend(without.map(person => Choice { person, item: name }))
   owners = @users_of(name)
   if owners.is_empty() { fail refusal("nobody is here to share {name} on {date}") }
@@ -441,8 +444,9 @@ pub fn Flat.users_of(self, item: Str) -> List<Text> {
   @residents().filter(person => not @opt_outs.has(Choice { person, item }))
 }
 
+// A name means the latest item that was bought under it.
 fn Flat.find_item(self, name: Str, date: time.Date) -> Int {
-  @items.find_where(item => item.name == name)
+  @items.find_last_where(item => item.name == name)
     else fail refusal("there's no item called {name} on {date}")
 }
 

@@ -33,6 +33,8 @@ type Trades { date: time.Date, first_owners: List<Text>, postings: List<Posting>
 // Shares only change hands while an item is in use.
 pub type Status = in_use | on_offer(since: time.Date) | broken(on: time.Date) | sold(on: time.Date)
 
+pub fn Status.is_gone(self) -> Bool { self is :broken(_) | :sold(_) }
+
 // The owners have equal shares. Their order decides who gets the odd cents.
 pub type Item {
   pub readonly name: Text,

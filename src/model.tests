@@ -95,7 +95,8 @@ type Model {
   here: List<Person> = [],
   seen: List<Person> = [],
   outs: List<(Person, Thing)> = [],
-  things: Map<Thing, Owned> = Map(),
+  things: Map<Thing, Owned> = Map(),  // The latest of each kind.
+  gone: List<(Thing, Owned)> = [],    // All that were broken or sold, in that order.
   units: List<Int> = [0, 0, 0, 0, 0],
   leeway: List<Int> = [0, 0, 0, 0, 0],  // How far rounding can have taken each person from that.
   line: Int = 0,                        // The number of the line that's being acted out.
@@ -179,8 +180,8 @@ fn Model.act(edit self, deed: Deed) {
     }
     :buy(thing, paper, life, without) => {
       need(without.all(person => @flatmates.has(person)))
-      for person in without { @outs.push((person, thing)) }
-      need(not @things.has(thing) and not @users(thing).is_empty())
+      @outs = @outs.filter(out => out.1 != thing) + without.map(person => (person, thing))
+      need(not @is_whole(thing) and not @users(thing).is_empty())
       units = @put_up(paper)
       @things[thing] = Owned { owners: @users(thing), keepers: @users(thing), wears: [] }
       @invest(thing, units, life)
@@ -243,6 +244,7 @@ fn Model.give_up(edit self, thing: Thing) {
   owned = copy @things[thing]
   @charge(owned.owners, owned.value())
   @things[thing] = Owned { ..owned, wears: [], is_gone: true }
+  @gone.push((thing, @things[thing]))
 }
 
 fn Model.sell(edit self, thing: Thing, person: Person, deal: Deal) {
@@ -584,8 +586,8 @@ fn day_of(step: Step) -> Day? {
   day
 }
 
-// What the settlements that stand come to for the washer, under each cause that isn't even.
-fn washer_account(book: Book) -> Map<Cause, Int> {
+// What the settlements that stand come to for one washer, under each cause that isn't even.
+fn washer_account(book: Book, generation: Int) -> Map<Cause, Int> {
   var account = Map<Cause, Int>()
   for entry in book.entries.filter(entry => not entry.is_withdrawn) {
     for posting in entry.settlement.postings {
@@ -593,8 +595,14 @@ fn washer_account(book: Book) -> Map<Cause, Int> {
     }
   }
 
-  account.retain((cause, cents) => cause.item == "washer" and cents != 0)
+  account.retain(
+    (cause, cents) => cause.item == "washer" and cause.generation == generation and cents != 0
+  )
   account
+}
+
+fn Model.gone_washers(self) -> List<Owned> {
+  @gone.filter(gone => gone.0 is :washer).map(gone => gone.1)
 }
 
 test "a typed price goes to the owners to the cent, whatever is entered afterward" (
@@ -608,24 +616,25 @@ test "a typed price goes to the owners to the cent, whatever is entered afterwar
   deal: Deal = if is_outsider { :to_outsider } else { :at_price }
   if not trial.take_step(:record(day, :sell(:washer, :ben, deal))) { return }
   number = trial.book.entries.size
+  generation = trial.model().gone_washers().size
   for step in [Step.pay(0)] + later_steps {
-    before = washer_account(trial.book)
+    before = washer_account(trial.book, generation)
     _ = trial.take_step(step)
     if trial.place_of(number) is none { return }
 
     var parts = Map<Text, Int>(), owed = List<(Text, Int)>()
-    for cause, amount in washer_account(trial.book) {
+    for cause, amount in washer_account(trial.book, generation) {
       expect cause.date <= date_of(day)
       if cause.reason is :sold(_) { parts[cause.person] = amount }
       if cause.reason is :bought(_) | :received(_) { owed.push((cause.person, amount)) }
     }
 
     expect owed == [("ben", -cents)] and parts.values().sum() == cents
-    owners = names_of(trial.model().things[:washer].owners)
+    owners = names_of(trial.model().gone_washers()[generation - 1].owners)
     expect parts.all((person, part) => owners.has(person) and part <= cents / owners.size + 1)
     expect owners.all(owner => (parts.get(owner) else 0) >= cents / owners.size)
     if step is :fit(on, _) | :record(on, _) and on >= day {
-      expect washer_account(trial.book) == before
+      expect washer_account(trial.book, generation) == before
     }
   }
 }
@@ -653,8 +662,8 @@ fn check_explanation(settlement: Settlement) {
 
 test "each item sums to zero, and each payment to its lines" (steps: List<Step>, cents: Price) {
   for entry in trial_of(steps, cents).book.entries {
-    for thing in Thing.all {
-      postings = entry.settlement.postings.filter(posting => posting.cause.item == thing.name)
+    for item in Set.of(entry.settlement.postings.map(posting => posting.cause.item_id())) {
+      postings = entry.settlement.postings.filter(posting => posting.cause.item_id() == item)
       expect postings.sum(posting => posting.cents) == 0
     }
 
@@ -814,6 +823,8 @@ fn lets_cem_in(deed: Deed) -> Bool {
     or (deed is :mend(:sofa, paper, _) | :mend_damage(:sofa, paper, _) and paper.payers().has(:cem))
 }
 
+fn is_cems_sofa(cause: Cause) -> Bool { cause.person == "cem" and cause.item == "sofa" }
+
 test "someone left out of a purchase never hears of it" (steps: List<Step>, cents: Price) {
   var trial = trial_of([:record(0, :buy(:sofa, Paper { payer: :anna }, :long, [:cem]))], cents)
   for step in steps {
@@ -824,11 +835,12 @@ test "someone left out of a purchase never hears of it" (steps: List<Step>, cent
 
   book = trial.book
   for posting in book.entries.flat_map(entry => entry.settlement.postings) {
-    expect posting.cause.person != "cem" or posting.cause.item != "sofa"
+    expect not is_cems_sofa(posting.cause) or posting.cause.generation > 1
   }
 
-  // Nor is the item listed under a payment of theirs.
+  // Nor is the item listed under a payment of theirs. A later sofa's lines look the same.
   for entry in book.entries {
+    if entry.settlement.postings.any(posting => is_cems_sofa(posting.cause)) { continue }
     var is_cem_paying = false
     for line in explain.settlement_text(entry.settlement, none).lines() {
       if not line.starts_with(" ") { is_cem_paying = line.contains("cem pays") }
