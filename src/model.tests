@@ -639,6 +639,57 @@ test "a typed price goes to the owners to the cent, whatever is entered afterwar
   }
 }
 
+type Ending = wreck(culprit: Person?) | sell(Person, Deal)
+
+fn Ending.deed(self) -> Deed {
+  match self {
+    :wreck(culprit) => :wreck(:washer, culprit)
+    :sell(person, deal) => :sell(:washer, person, deal)
+  }
+}
+
+test "buying under an old name changes nothing for the old item, and takes nothing over" (
+  steps: List<Step>,
+  cents: Price,
+  days: (Day, Day),
+  ending: Ending,
+  paper: Paper,
+  without: People,
+) {
+  var trial = trial_of(steps + [Step.record(min(days.0, days.1), ending.deed())], cents)
+  before = copy trial
+  day = max(days.0, days.1)
+  if not trial.take_step(:fit(day, :buy(:washer, paper, :long, without))) { return }
+
+  old_washers = before.model().gone_washers().size
+  for generation in 1..=old_washers {
+    expect washer_account(trial.book, generation) == washer_account(before.book, generation)
+  }
+
+  bearers = washer_account(trial.book, old_washers + 1)
+    .keys()
+    .filter(cause => cause.reason is :shared(_))
+    .map(cause => cause.person)
+  sharers = names_of(before.model(day).here.filter(person => not without.has(person)))
+  expect bearers.all(person => sharers.has(person))
+    and bearers.size == min(sharers.size, paper.cents(cents))
+}
+
+// Drawn steps seldom use a name again, so here the second washer is there from the start.
+const second_washer: List<Step> = [
+  :record(1, :opt_out(:ben, :washer)),
+  :record(3, :wreck(:washer, none)),
+  :record(6, :buy(:washer, Paper { payer: :ben }, :long, [:cem])),
+]
+
+test "everyone pays for what they used of two items with one name" (steps: List<Step>) {
+  var trial = trial_of(second_washer, round_price)
+  for step in steps {
+    if not trial.take_step(step) { continue }
+    expect trial.model().units == paid_out(trial.book).map(cents => cents * cent)
+  }
+}
+
 fn cents_in(word: Str) -> Int {
   word.replace(".", "").to_int() else panic("that's an amount")
 }
