@@ -211,7 +211,9 @@ pub fn Book.add(edit self, action: Action) -> Int {
   number = @entries.size + 1
   facts = @history_after(action)
   fair = fair_postings(facts, number)
-  history.check_left_out(@history(), facts, number)
+  before = @history()
+  history.check_left_out(before, facts, number)
+  if action is not :record(_) { history.check_choices(before, facts, number) }
   if action.cancelled_entry() is some(cancelled) and @entries[cancelled - 1].paid.is_empty() {
     @entries[cancelled - 1].is_withdrawn = true
   }

@@ -1,6 +1,7 @@
 // The history: the events that count, in the order they happened, and what they come to.
+import time
 import ./book { Action, Entry, can_follow, counts, is_cancelled }
-import ./events { Choice, Event, Refusal, refusal }
+import ./events { Change, Choice, Event, Refusal, refusal }
 import ./flat { Flat, buys, moves_in, moves_out, owes_price, states }
 import ./postings { Cause, Posting, total, total_of }
 
@@ -159,6 +160,45 @@ fn flatmates(facts: [Fact]) -> Set<Text> {
   }
 
   people
+}
+
+// Refuses a replacement or a retraction after which another entry's opt-out would be for an earlier
+// item of its name, or its opt-in for any other, since the person could be charged for an item that
+// they had opted out of. An opt-out may pass to a later item, as the one that it was for is gone.
+pub fn check_choices(before: [Fact], after: [Fact], newest: Int) {
+  for fact in after {
+    if fact.number == newest { continue }
+    for choice in opt_outs_in(fact.event.change) {
+      if generation_at(after, fact.number, choice.item)
+          < generation_at(before, fact.number, choice.item) {
+        fail refusal_at(fact, newest, opt_out_lost(choice, fact.event.date))
+      }
+    }
+
+    :opt_in(Choice { person, item }) = fact.event.change else continue
+    if generation_at(after, fact.number, item) != generation_at(before, fact.number, item) {
+      fail refusal_at(fact, newest, "{person} would opt into another {item} on {fact.event.date}")
+    }
+  }
+}
+
+// A purchase's own opt-outs are left out, since they go wherever it does.
+fn opt_outs_in(change: Change) -> List<Choice> {
+  match change {
+    :move(move) => move.opt_outs
+    :opt_out(choice) => [choice]
+    :purchase(_) | :repair(_) | :breakage(_) | :opt_in(_) | :offer(_) | :sale(_) => []
+  }
+}
+
+// The generation of the item that a name means in an entry, or 0 if none has been bought before it.
+fn generation_at(facts: [Fact], number: Int, name: Str) -> Int {
+  at = facts.find_where(fact => fact.number == number) else return 0
+  facts[..at].count(fact => fact.event.change is :purchase(purchase) and purchase.item == name)
+}
+
+fn opt_out_lost(choice: Choice, date: time.Date) -> Text {
+  "{choice.person} would opt out of an earlier {choice.item} on {date}"
 }
 
 // Those whom an entry's move brings back after they had left. Changing rooms isn't leaving.

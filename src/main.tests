@@ -915,6 +915,37 @@ test "a purchase that's recorded late gets the opt-outs that are dated after it"
   })
 }
 
+test "putting a purchase right doesn't leave its opt-out with the old item" with scenarios {
+  with_second_tv(() => {
+    _ = output_of("{each("opt-out Anna TV", "move --in Emil=5 --opt-out Anna=TV")} --on 2025-03-01")
+    for command in [
+      "buy TV 400 --paid-by Cem --replaces 4 --on 2025-03-02",
+      "buy telly 400 --paid-by Cem --replaces 4",
+      "retract 4",
+    ] {
+      expect error_of(command)
+        == "that doesn't fit with entry 5: Anna would opt out of an earlier TV on 2025-03-01"
+    }
+
+    _ = output_of("buy TV 410 --paid-by Cem --replaces 4 --on 2025-03-01")
+    expect output_of("shares --on 2025-03-01").ends_with("Opted out: Anna")
+  })
+}
+
+test "a purchase can be moved to before an opt-out of the old item, but not an opt-in"
+    with scenarios {
+  with_gone_tv("broke TV", () => {
+    _ = output_of("opt-in Dora TV --on 2025-02-10")
+    _ = output_of("opt-out Anna TV --on 2025-02-20")
+    _ = output_of("buy TV 400 --paid-by Cem --without Dora --on 2025-03-01")
+    expect error_of("buy TV 400 --paid-by Cem --replaces 6 --on 2025-02-05")
+      == "that doesn't fit with entry 4: Dora would opt into another TV on 2025-02-10. "
+        + "--afresh drops what was kept from entry 6"
+    _ = output_of("buy TV 400 --paid-by Cem --replaces 6 --on 2025-02-15")
+    expect output_of("shares --on 2025-03-01").ends_with("Opted out: Anna, Dora")
+  })
+}
+
 test "a repair bill that turns up later is for those who lived here then" with scenarios {
   with_washer(() => {
     _ = output_of("move --on 2021-10-28 --out Dora --in Emil=4")

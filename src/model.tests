@@ -102,6 +102,14 @@ type Model {
   line: Int = 0,                        // The number of the line that's being acted out.
   // For each receipt's line, those who put up the money, bore it or owned what it bought.
   concerned: Set<(Int, Person)> = Set(),
+  bought: List<Thing> = [],
+  // For each line that opts out of a thing or into it, which one of its kind that was.
+  meant: Map<(Int, Thing), Int> = Map(),
+}
+
+fn Model.choose(edit self, thing: Thing) {
+  need(@things.has(thing))
+  @meant[(@line, thing)] = @bought.count(other => other == thing)
 }
 
 fn Model.concern(edit self, line: Int, people: [Person]) {
@@ -174,7 +182,8 @@ fn Model.act(edit self, deed: Deed) {
       }
 
       for (person, thing) in skips {
-        need(@here.has(person) and @things.has(thing))
+        @choose(thing)
+        need(@here.has(person))
         @outs.push((person, thing))
       }
     }
@@ -184,6 +193,7 @@ fn Model.act(edit self, deed: Deed) {
       need(not @is_whole(thing) and not @users(thing).is_empty())
       units = @put_up(paper)
       @things[thing] = Owned { owners: @users(thing), keepers: @users(thing), wears: [] }
+      @bought.push(thing)
       @invest(thing, units, life)
     }
     :mend(thing, paper, adds_value) => {
@@ -210,11 +220,13 @@ fn Model.act(edit self, deed: Deed) {
       @give_up(thing)
     }
     :opt_out(person, thing) => {
-      need(@things.has(thing) and @users(thing).has(person))
+      @choose(thing)
+      need(@users(thing).has(person))
       @outs.push((person, thing))
     }
     :opt_in(person, thing) => {
-      need(@things.has(thing) and @here.has(person) and @outs.has((person, thing)))
+      @choose(thing)
+      need(@here.has(person) and @outs.has((person, thing)))
       @outs.retain(out => out != (person, thing))
     }
     :offer(thing) => {
@@ -442,9 +454,21 @@ fn Trial.place_of(self, number: Int) -> Int? { @lines.find_where(line => line.nu
 fn Trial.add(edit self, action: Action, proposed: List<Line>?) -> Bool {
   var is_accepted = true
   _ = @book.add(action) catch _ { is_accepted = false }
-  expect is_accepted == (proposed is some(lines) and lived(lines, @price) is not none)
+  expect is_accepted
+    == (proposed is some(lines)
+      and lived(lines, @price) is some(model)
+      and (action is :record(_) or @keeps_choices(model)))
   if is_accepted and proposed is some(lines) { @lines = lines }
   is_accepted
+}
+
+// No line's opt-out has gone back to an older thing, and no line's opt-in to any other.
+fn Trial.keeps_choices(self, after: Model) -> Bool {
+  @model().meant.all((key, was) => {
+    now = after.meant.get(key) else return true
+    is_opt_in = @lines.any(line => line.number == key.0 and line.deed is :opt_in(_, _))
+    now == was or (now > was and not is_opt_in)
+  })
 }
 
 fn paid_out(book: Book) -> List<Int> {
@@ -687,6 +711,26 @@ test "everyone pays for what they used of two items with one name" (steps: List<
   for step in steps {
     if not trial.take_step(step) { continue }
     expect trial.model().units == paid_out(trial.book).map(cents => cents * cent)
+  }
+}
+
+// Drawn steps seldom move a purchase past an opt-out or an opt-in, so here every day is tried.
+test "moving or retracting a purchase lets nobody in who was out" {
+  choice = each(
+    Deed.opt_out(:anna, :washer),
+    :opt_in(:cem, :washer),
+    :swap([], [:dora], [(:dora, :washer)]),
+  )
+  steps = [Step.record(0, :opt_out(:cem, :washer))] + second_washer
+  var trial = trial_of(steps + [Step.record(Day(each(4..=8)), choice)], round_price)
+  owners = trial.model().things[:washer].owners
+  if each(true, false) {
+    _ = trial.take_step(:retract(1))
+  } else {
+    _ = trial.take_step(
+      :replace(1, Day(each(3..=9)), :buy(:washer, Paper { payer: :ben }, :long, [:cem]))
+    )
+    for share in shares_on(trial.book, 9)[1] { expect names_of(owners).has(share.person) }
   }
 }
 
