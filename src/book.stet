@@ -226,6 +226,12 @@ pub fn Book.add(edit self, action: Action) -> Int {
   number
 }
 
+// Refuses a replacement that keeps a move's opt-outs, if one would then be for an earlier item.
+pub fn Book.check_kept_opt_outs(self, cancelled: Int, event: Event) {
+  after = @history_after(:replace(cancelled, event))
+  history.check_kept_opt_outs(@history(), after, cancelled, @entries.size + 1)
+}
+
 // Whether the entry has the payment `other`, and `payment` is either that one or none, for all.
 spec fn names(entry: Entry, payment: Int?, other: Int) -> Bool {
   1 <= other <= entry.settlement.payments.size and (payment is none or payment == other)

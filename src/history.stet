@@ -182,6 +182,20 @@ pub fn check_choices(before: [Fact], after: [Fact], newest: Int) {
   }
 }
 
+// Refuses to take the opt-outs of the move `cancelled` to where they'd be for an earlier item. If
+// there's no such item at all, it's the replay that says so.
+pub fn check_kept_opt_outs(before: [Fact], after: [Fact], cancelled: Int, newest: Int) {
+  :move(kept) = before.first_where(fact => fact.number == cancelled)?.event.change else return
+  some(Event { date, change: :move(_) }) =
+    after.first_where(fact => fact.number == newest)?.event else return
+  for choice in kept.opt_outs {
+    now = generation_at(after, newest, choice.item)
+    if 0 < now < generation_at(before, cancelled, choice.item) {
+      fail refusal(opt_out_lost(choice, date))
+    }
+  }
+}
+
 // A purchase's own opt-outs are left out, since they go wherever it does.
 fn opt_outs_in(change: Change) -> List<Choice> {
   match change {

@@ -140,7 +140,11 @@ fn put_right(
     return add_entry(edit book, :replace(cancelled, drafted(book, date, none, draft)))
   }
 
-  add_entry(edit book, :replace(cancelled, drafted(book, date, replaced, draft))) catch refused {
+  {
+    event = drafted(book, date, replaced, draft)
+    book.check_kept_opt_outs(cancelled, event)
+    add_entry(edit book, :replace(cancelled, event))
+  } catch refused {
     // What was kept is at fault, unless the entry is refused in the same way without it.
     if refusal_afresh(book, cancelled, date, draft) == refused { fail refused }
     fail refusal("{refused.message}. --afresh drops what was kept from entry {cancelled}")

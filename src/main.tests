@@ -946,6 +946,41 @@ test "a purchase can be moved to before an opt-out of the old item, but not an o
   })
 }
 
+test "a move can't take its opt-out back to the old item, unless it's --afresh" with scenarios {
+  with_second_tv(() => {
+    _ = output_of("move --in Emil=5 --opt-out Emil=TV --on 2025-03-01")
+    on = each("2025-01-15", "2025-02-02")
+    command = "move --in Emil=5 --replaces 5 --on {on}{each("", " --opt-out Emil=TV")}"
+    hint = "--afresh drops what was kept from entry 5"
+    expect error_of(command) == "Emil would opt out of an earlier TV on {on}. {hint}"
+    expect error_of("move --in Emil=5 --replaces 5 --on 2022-01-01")
+      == "there's no item called TV on 2022-01-01. {hint}"
+    expect output_of("{command} --afresh").contains("Emil bears 1/5 of the 400.00 purchase")
+  })
+}
+
+test "a move keeps its opt-out on the day of the new purchase only if it comes after it"
+    with scenarios {
+  with_gone_tv("broke TV", () => {
+    _ = output_of("move --in Emil=5 --opt-out Emil=TV --on 2025-03-01")
+    _ = output_of("buy TV 400 --paid-by Cem --on 2025-02-03")
+    _ = output_of("move --in Finn=6 --opt-out Finn=TV --on 2025-03-01")
+    expect error_of("move --in Emil=5 --replaces 4 --on 2025-02-03")
+      .starts_with("Emil would opt out of an earlier TV")
+    _ = output_of("move --in Finn=6 --replaces 6 --on 2025-02-03")
+    expect output_of("shares --on 2025-03-01").ends_with("Opted out: Finn, Emil")
+  })
+}
+
+test "a move that's put after the new purchase opts out of the new item" with scenarios {
+  with_second_tv(() => {
+    _ = output_of("move --in Emil=5 --opt-out Emil=TV --on 2025-01-15")
+    expect not output_of("shares --on 2025-03-01").contains("Opted out")
+    _ = output_of("move --in Emil=5 --replaces 5 --on 2025-03-01")
+    expect output_of("shares --on 2025-03-01").ends_with("Opted out: Emil")
+  })
+}
+
 test "a repair bill that turns up later is for those who lived here then" with scenarios {
   with_washer(() => {
     _ = output_of("move --on 2021-10-28 --out Dora --in Emil=4")
