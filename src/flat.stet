@@ -8,15 +8,32 @@ pub type Flat {
   pub readonly room_by_resident: Map<Text, Text> = Map(),
   pub readonly rooms: Set<Text> = Set(),
   pub readonly items: List<Item> = [],
+  generations: Map<Text, Int> = Map(),         // How many items have been bought under each name.
   people: Set<Text> = Set(),                   // Everyone who has ever lived here.
   pub readonly opt_outs: Set<Choice> = Set(),  // Each is for the latest item of its name.
 }
-  // No two items that are in the flat have the same name: all but the latest are sold or broken.
+  // No two items that are in the flat have the same name. Of two that do have one, the earlier is
+  // sold or broken, and its lines can be told from the later one's.
   claim every later in 0..@items.size {
     every earlier in 0..later {
-      @items[earlier].name != @items[later].name or @items[earlier].status is :sold(_) | :broken(_)
+      if @items[earlier].name == @items[later].name {
+        has_left(@items[earlier]) and @items[earlier].generation < @items[later].generation
+      }
     }
   }
+
+  // An item that's in the flat is the latest of its name.
+  claim every item in @items {
+    1 <= item.generation <= @generation_of(item.name) and (has_left(item) or @is_latest(item.id()))
+  }
+
+  claim every _, count in @generations { count >= 1 }
+
+spec fn has_left(item: Item) -> Bool { item.status is :sold(_) | :broken(_) }
+
+pub spec fn Flat.generation_of(self, name: Text) -> Int { @generations.get(name) else 0 }
+
+spec fn Flat.is_latest(self, id: ItemId) -> Bool { 1 <= id.generation == @generation_of(id.name) }
 
 pub fn Flat.new() -> Flat { Flat {} }
 
@@ -53,7 +70,7 @@ spec fn Flat.keeps_items_of(self, before: Flat, event: Event) -> Bool {
       item.keepers(event.date)
     }
 
-    now.name == item.name
+    now.id() == item.id()
       and now.keepers(event.date) == keepers
       and now.status == status_after(item, event)
       and if sold_or_offered(event.change) == item.name {
@@ -66,6 +83,7 @@ spec fn Flat.keeps_items_of(self, before: Flat, event: Event) -> Bool {
 }
 
 spec fn status_after(item: Item, event: Event) -> Status {
+  if has_left(item) { return item.status }
   match event.change {
     :offer(offer) if offer.item == item.name => :on_offer(event.date)
     :sale(sale) if sale.item == item.name => :sold(event.date)
@@ -76,16 +94,17 @@ spec fn status_after(item: Item, event: Event) -> Status {
 
 // The item is sold or broken, or it's on offer and the event doesn't sell or break it.
 spec fn is_set_aside(item: Item, event: Event) -> Bool {
-  item.status is :sold(_) | :broken(_)
-    or (item.status is :on_offer(_) and status_after(item, event) is :on_offer(_))
+  has_left(item) or (item.status is :on_offer(_) and status_after(item, event) is :on_offer(_))
 }
 
 spec fn leaves_alone(was: Item, now: Item, postings: [Posting]) -> Bool {
-  identical(now, was) and every posting in postings { posting.cause.item != was.name }
+  identical(now, was) and every posting in postings { posting.cause.item_id() != was.id() }
 }
 
-pub spec fn Flat.has_item(self, name: Text) -> Bool {
-  any item in @items { item.name == name }
+spec fn Flat.is_new(self, item: Item, purchase: Purchase) -> Bool {
+  item.name == purchase.item and item.status is :in_use and every person: Text {
+    item.owners.has(person) == (@room_by_resident.has(person) and not purchase.without.has(person))
+  }
 }
 
 // Nobody is charged for an item they opted out of, nor for a time when they don't live here, unless
@@ -93,7 +112,7 @@ pub spec fn Flat.has_item(self, name: Text) -> Bool {
 spec fn Flat.respects(self, postings: [Posting], date: time.Date) -> Bool {
   every posting in postings {
     posting.cause.date == date
-      and @has_item(posting.cause.item)
+      and @is_latest(posting.cause.item_id())
       and (posting.cents >= 0
         or @is_user(posting.cause.person, posting.cause.item)
         or not @has_user(posting.cause.item))
@@ -113,7 +132,7 @@ spec fn Flat.only_reclaims(
   cause: Cause,
 ) -> Bool {
   total_of(postings, cause) >= @reclaimable(cause) - before.reclaimable(cause)
-    or (cause.date == date and @has_item(cause.item) and @is_user(cause.person, cause.item))
+    or (cause.date == date and @is_latest(cause.item_id()) and @is_user(cause.person, cause.item))
 }
 
 // The cause is the price of the event's sale, owed by a buyer who hasn't opted out, or by whoever
@@ -134,7 +153,7 @@ spec fn Flat.tracks_trades(
   date: time.Date,
 ) -> Bool {
   every cause: Cause {
-    if cause.item == was.name {
+    if cause.item_id() == was.id() {
       now.undoable(date, cause) == was.undoable(date, cause) + total_of(postings, cause)
         and (@has_user(was.name) or now.undoable(date, cause) == 0)
     }
@@ -177,6 +196,10 @@ pub spec fn states(change: Change, opt_out: Choice) -> Bool {
   }
 }
 
+pub spec fn ends(change: Change, opt_out: Choice) -> Bool {
+  change == :opt_in(opt_out) or buys(change, opt_out.item)
+}
+
 // Returns what each person gets or owes because of the event. Events have to come in order of date.
 // A refusal may leave the flat half changed.
 pub fn Flat.apply(edit self, event: Event) -> List<Posting> {
@@ -184,7 +207,9 @@ pub fn Flat.apply(edit self, event: Event) -> List<Posting> {
   claim if succeeds {
     total(result) == 0
       and if sold_or_offered(event.change) is some(name) {
-        @has_item(name) and are_about(result, name, event.date)
+        any item in @items {
+          item.name == name and @is_latest(item.id()) and are_about(result, item.id(), event.date)
+        }
       } else {
         @respects(result, event.date)
       }
@@ -193,22 +218,28 @@ pub fn Flat.apply(edit self, event: Event) -> List<Posting> {
   claim if succeeds {
     every cause: Cause {
       @only_reclaims(old self, result, event.date, cause)
-        or owes_price(event, cause, @opt_outs.has(Choice {
+        or (@is_latest(cause.item_id()) and owes_price(event, cause, @opt_outs.has(Choice {
           person: cause.person,
           item: cause.item,
-        }))
+        })))
     }
   }
 
   claim if succeeds { @is_shared_out() }
+
+  // Only a purchase brings an item. It's for all who live here but those that it leaves out itself.
   claim if succeeds {
-    every at in (old @items).size..@items.size { @items[at].status is :in_use }
+    if event.change is :purchase(purchase) {
+      @items.size == (old @items).size + 1 and @is_new(@items[@items.size - 1], purchase)
+    } else {
+      @items.size == (old @items).size
+    }
   }
 
   // A sale gives the owners exactly its price, and an offer only undoes the day's trades.
   claim if succeeds {
     every item in old @items {
-      match event.change {
+      has_left(item) or match event.change {
         :sale(sale) if sale.item == item.name => item.settles_sale(sale, result, event.date)
         :offer(offer) if offer.item == item.name => item.undoes_trades(result, event.date)
         else => true
@@ -231,16 +262,17 @@ pub fn Flat.apply(edit self, event: Event) -> List<Posting> {
     every at, item in old @items { @tracks_trades(item, @items[at], result, event.date) }
   }
 
-  // An opt-out counts from the event that states it until the person opts in again.
+  // An opt-out counts from the event that states it until the person opts in again, or its name
+  // passes to a new item.
   claim if succeeds {
     every choice: Choice {
       @opt_outs.has(choice)
         == (states(event.change, choice)
-          or ((old @opt_outs).has(choice) and event.change != :opt_in(choice)))
+          or ((old @opt_outs).has(choice) and not ends(event.change, choice)))
     }
   }
 
-  // Only a move changes who lives here, and only a purchase brings an item.
+  // Only a move changes who lives here, and only a purchase changes which item a name means.
   claim if succeeds {
     every person: Text {
       @room_by_resident.has(person)
@@ -251,7 +283,7 @@ pub fn Flat.apply(edit self, event: Event) -> List<Posting> {
 
   claim if succeeds {
     every name: Text {
-      @has_item(name) == (buys(event.change, name) or (old self).has_item(name))
+      @generation_of(name) == (old self).generation_of(name) + Int(buys(event.change, name))
     }
   }
 
@@ -317,10 +349,22 @@ fn Flat.buy(edit self, purchase: Purchase, date: time.Date) -> List<Posting> {
   @check_payers(receipt, date)
   @opt_outs.retain(choice => choice.item != name)
   @opt_outs.extend(without.map(person => Choice { person, item: name }))
+  prove every person: Text {
+    @is_user(person, name) == (@room_by_resident.has(person) and not without.has(person))
+  }
+
+  prove every item in @items {
+    has_left(item) or every person: Text {
+      @is_user(person, item.name) == (old self).is_user(person, item.name)
+    }
+  }
+
+  prove if (old self).is_shared_out() { @is_shared_out() }
   owners = @users_of(name)
   if owners.is_empty() { fail refusal("nobody is here to share {name} on {date}") }
 
-  id = ItemId { name, generation: @items.count(item => item.name == name) + 1 }
+  @generations.get_or_insert(name, 0) += 1
+  id = ItemId { name, generation: @generations[name] }
   item = Item(id, owners, Outlay { price: receipt.price, made_on: date, worthless_on })
   postings = item.share_bill(:purchase, receipt, owners, date)
   @items.push(item)
@@ -402,7 +446,7 @@ fn Flat.hand_over_items(edit self, date: time.Date) -> List<Posting> {
   claim identical(self, Flat { ..old self, items: @items }) and @items.size == (old @items).size
   claim @is_shared_out() and every cause: Cause { @only_reclaims(old self, result, date, cause) }
   claim every at, item in old @items {
-    @items[at].name == item.name
+    @items[at].id() == item.id()
       and @items[at].status == item.status
       and (item.status is :in_use or leaves_alone(item, @items[at], result))
       and @items[at].keepers(date) == item.keepers(date)
@@ -415,7 +459,7 @@ fn Flat.hand_over_items(edit self, date: time.Date) -> List<Posting> {
     invariant every done in 0..at { @belongs_to_users(@items[done]) }
     invariant every left in at..@items.size {
       identical(@items[left], (old @items)[left]) and every cause: Cause {
-        if cause.item == @items[left].name { total_of(postings, cause) == 0 }
+        if cause.item_id() == @items[left].id() { total_of(postings, cause) == 0 }
       }
     }
 

@@ -2,7 +2,7 @@
 import time
 import ./book { Action, Entry, can_follow, counts, is_cancelled }
 import ./events { Change, Choice, Event, Refusal, refusal }
-import ./flat { Flat, buys, moves_in, moves_out, owes_price, states }
+import ./flat { Flat, buys, ends, moves_in, moves_out, owes_price, states }
 import ./postings { Cause, Posting, total, total_of }
 
 // An event that counts, and the number of the entry that has it.
@@ -92,25 +92,29 @@ spec fn lives_here(facts: [Fact], person: Text) -> Bool {
 spec fn is_opted_out(facts: [Fact], choice: Choice) -> Bool {
   last = facts.last() else return false
   states(last.event.change, choice)
-    or (is_opted_out(facts[..facts.size - 1], choice) and last.event.change != :opt_in(choice))
+    or (is_opted_out(facts[..facts.size - 1], choice) and not ends(last.event.change, choice))
 }
 
-// After these events, the item has been bought, and the person lives here and hasn't opted out.
+spec fn times_bought(facts: [Fact], name: Text) -> Int {
+  facts.count(fact => buys(fact.event.change, name))
+}
+
+// After these events, the person lives here and hasn't opted out of the latest item of that name.
 spec fn takes_part(facts: [Fact], person: Text, item: Text) -> Bool {
-  (any fact in facts { buys(fact.event.change, item) })
-    and lives_here(facts, person)
-    and not is_opted_out(facts, Choice { person, item })
+  lives_here(facts, person) and not is_opted_out(facts, Choice { person, item })
 }
 
-// The person took part in the item just after one of that day's events. Or that was its sale, and
-// they either bought it without having opted out, or are handing on its price.
+// Just after one of that day's events, the item was the latest of its name, and the person took
+// part in it. Or that was its sale, and they either bought it without having opted out, or are
+// handing on its price.
 pub spec fn can_be_charged(facts: [Fact], cause: Cause) -> Bool {
   any at, fact in facts {
-    (fact.event.date == cause.date and takes_part(facts[..at + 1], cause.person, cause.item))
-      or owes_price(fact.event, cause, is_opted_out(facts[..at + 1], Choice {
-        person: cause.person,
-        item: cause.item,
-      }))
+    1 <= cause.generation == times_bought(facts[..at + 1], cause.item)
+      and ((fact.event.date == cause.date and takes_part(facts[..at + 1], cause.person, cause.item))
+        or owes_price(fact.event, cause, is_opted_out(facts[..at + 1], Choice {
+          person: cause.person,
+          item: cause.item,
+        })))
   }
 }
 
@@ -252,9 +256,7 @@ pub fn fair_postings(facts: [Fact], newest: Int) -> List<Posting> {
       flat.opt_outs.has(choice) == is_opted_out(facts[..at], choice)
     }
 
-    invariant every item: Text {
-      flat.has_item(item) == any done in facts[..at] { buys(done.event.change, item) }
-    }
+    invariant every item: Text { flat.generation_of(item) == times_bought(facts[..at], item) }
 
     invariant every cause: Cause {
       total_of(postings, cause) >= flat.reclaimable(cause) or can_be_charged(facts, cause)

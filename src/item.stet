@@ -46,8 +46,10 @@ pub type Item {
 }
   claim @owners.size >= 1 and are_distinct(@owners)
   claim @trades.first_owners.size >= 1 and are_distinct(@trades.first_owners)
-  claim total(@trades.postings) == 0 and are_about(@trades.postings, @name, @trades.date)
+  claim total(@trades.postings) == 0 and are_about(@trades.postings, @id(), @trades.date)
   claim @status is :in_use or (@trades.postings.is_empty() and @trades.first_owners == @owners)
+
+pub spec fn Item.id(self) -> ItemId { ItemId { name: @name, generation: @generation } }
 
 // Who would own the item if it were left unwanted on that day.
 pub spec fn Item.keepers(self, date: time.Date) -> [Text] {
@@ -149,7 +151,7 @@ pub fn Item.share_bill(
 ) -> List<Posting> {
   require bearers.size >= 1
   claim total(result) == 0
-  claim charges_only(result, @name, date, bearers)
+  claim charges_only(result, @id(), date, bearers)
 
   Receipt { price, payers } = receipt
   paid = Reason.paid(Bill { kind, cents: price, people: payers.size })
@@ -164,7 +166,7 @@ pub fn Item.share_bill(
 // The culprit pays each owner what their share is worth.
 pub fn Item.compensation(self, culprit: Str, date: time.Date) -> List<Posting> {
   claim total(result) == 0
-  claim charges_only(result, @name, date, [culprit])
+  claim charges_only(result, @id(), date, [culprit])
 
   value = @value_on(date)
   shared = Reason.shared(Bill { kind: :damage, cents: value, people: 1 })
@@ -185,8 +187,10 @@ pub fn Item.write_off(edit self, date: time.Date) {
 
 // The day's trades are undone, and those who owned the item before them wait for a buyer.
 pub fn Item.offer(edit self, date: time.Date) -> List<Posting> {
-  claim total(result) == 0 and are_about(result, @name, date)
-  claim @name == old @name and @status == :on_offer(date) and @owners == (old self).keepers(date)
+  claim total(result) == 0 and are_about(result, @id(), date)
+  claim @id() == (old self).id()
+    and @status == :on_offer(date)
+    and @owners == (old self).keepers(date)
   claim (old self).undoes_trades(result, date) and @outlays == old @outlays
   claim every cause: Cause { total_of(result, cause) >= -(old self).reclaimable(cause) }
 
@@ -198,12 +202,12 @@ pub fn Item.offer(edit self, date: time.Date) -> List<Posting> {
 // The day's trades are undone, and those who owned the item before them share its price.
 pub fn Item.sell(edit self, sale: Sale, date: time.Date) -> List<Posting> {
   proved require sale.item == @name
-  claim total(result) == 0 and are_about(result, @name, date)
-  claim @name == old @name and @status == :sold(date) and @owners == (old self).keepers(date)
+  claim total(result) == 0 and are_about(result, @id(), date)
+  claim @id() == (old self).id() and @status == :sold(date) and @owners == (old self).keepers(date)
   claim (old self).settles_sale(sale, result, date)
   claim every cause: Cause {
     total_of(result, cause) >= -(old self).reclaimable(cause)
-      or (cause.date == date and is_price_of(sale, cause))
+      or (cause.item_id() == @id() and cause.date == date and is_price_of(sale, cause))
   }
 
   var postings = @offer(date)
@@ -233,7 +237,7 @@ pub fn Item.confirm_trades(edit self, date: time.Date) {
 pub fn Item.hand_over(edit self, users: [Text], date: time.Date) -> List<Posting> {
   proved require are_distinct(users) and (users.is_empty() or @status is :in_use)
   claim total(result) == 0
-  claim @name == old @name and @status == old @status and are_about(result, @name, date)
+  claim @id() == (old self).id() and @status == old @status and are_about(result, @id(), date)
   claim @keepers(date) == (old self).keepers(date)
   claim if users.is_empty() { @owners == @keepers(date) } else { is_permutation(@owners, users) }
 
@@ -244,10 +248,10 @@ pub fn Item.hand_over(edit self, users: [Text], date: time.Date) -> List<Posting
   }
 
   // Only users are charged, except to take back what a trade gave someone.
-  claim users.is_empty() or charges_only(result, @name, date, users)
+  claim users.is_empty() or charges_only(result, @id(), date, users)
   claim every cause: Cause {
     total_of(result, cause) >= @reclaimable(cause) - (old self).reclaimable(cause)
-      or (cause.item == @name and cause.date == date and users.has(cause.person))
+      or (cause.item_id() == @id() and cause.date == date and users.has(cause.person))
   }
 
   // If as many come as go, those who stay neither pay nor get a cent.
@@ -275,7 +279,7 @@ fn Item.undo_trades(edit self) -> List<Posting> {
 fn Item.trade_to(edit self, users: [Text], date: time.Date) -> List<Posting> {
   require users.size >= 1
   proved require are_distinct(users) and @status is :in_use
-  claim total(result) == 0 and charges_only(result, @name, date, users)
+  claim total(result) == 0 and charges_only(result, @id(), date, users)
   claim identical(self, Item { ..old self, owners: @owners }) and is_permutation(@owners, users)
 
   // If as many come as go, those who stay neither pay nor get a cent.

@@ -42,14 +42,21 @@ pub spec fn total_of(postings: [Posting], cause: Cause) -> Int {
   postings.sum(posting => if posting.cause == cause { posting.cents } else { 0 })
 }
 
-pub spec fn are_about(postings: [Posting], item: Text, date: time.Date) -> Bool {
-  every posting in postings { posting.cause.item == item and posting.cause.date == date }
+pub spec fn are_about(postings: [Posting], item: ItemId, date: time.Date) -> Bool {
+  every posting in postings {
+    posting.cause.item_id() == item and posting.cause.date == date
+  }
 }
 
 // The postings are all about this item and day, and nobody but these people is charged in them.
-pub spec fn charges_only(postings: [Posting], item: Text, date: time.Date, people: [Text]) -> Bool {
+pub spec fn charges_only(
+  postings: [Posting],
+  item: ItemId,
+  date: time.Date,
+  people: [Text],
+) -> Bool {
   every posting in postings {
-    posting.cause.item == item
+    posting.cause.item_id() == item
       and posting.cause.date == date
       and (posting.cents >= 0 or people.has(posting.cause.person))
   }
