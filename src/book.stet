@@ -6,7 +6,7 @@ import ./events { Event, refusal }
 import ./flat { Flat }
 import ./history {
   Fact, are_recorded, can_be_charged, fair_postings, follow, followed, in_order, is_flatmate,
-  is_history, leaves_out,
+  is_history, keeps_choices, leaves_out,
 }
 import ./payments { received }
 import ./postings { Cause, Posting, total, total_for, total_of }
@@ -190,6 +190,11 @@ pub fn Book.add(edit self, action: Action) -> Int {
         }
       }
     }
+  }
+
+  // Putting an entry right, or retracting it, never leaves another's opt-out with an older item.
+  claim if succeeds and action is not :record(_) {
+    keeps_choices((old self).history(), (old self).history_after(action), result)
   }
 
   // The new entry's payments make up just the difference, among those whose total has changed.

@@ -166,10 +166,37 @@ fn flatmates(facts: [Fact]) -> Set<Text> {
   people
 }
 
+spec fn generation_meant(facts: [Fact], number: Int, name: Text) -> Int {
+  at = facts.find_where(fact => fact.number == number) else return 0
+  times_bought(facts[..at], name)
+}
+
+// But for the newest entry's, no opt-out is for an earlier item than before, and each opt-in is for
+// the same one.
+pub spec fn keeps_choices(before: [Fact], after: [Fact], newest: Int) -> Bool {
+  every fact in after {
+    fact.number == newest or keeps_choices_of(fact, before, after)
+  }
+}
+
+spec fn keeps_choices_of(fact: Fact, before: [Fact], after: [Fact]) -> Bool {
+  every choice: Choice {
+    was = generation_meant(before, fact.number, choice.item)
+    now = generation_meant(after, fact.number, choice.item)
+    if fact.event.change == :opt_in(choice) {
+      now == was
+    } else {
+      now >= was or fact.event.change is :purchase(_) or not states(fact.event.change, choice)
+    }
+  }
+}
+
 // Refuses a replacement or a retraction after which another entry's opt-out would be for an earlier
 // item of its name, or its opt-in for any other, since the person could be charged for an item that
 // they had opted out of. An opt-out may pass to a later item, as the one that it was for is gone.
 pub fn check_choices(before: [Fact], after: [Fact], newest: Int) {
+  claim if succeeds { keeps_choices(before, after, newest) }
+
   for fact in after {
     if fact.number == newest { continue }
     for choice in opt_outs_in(fact.event.change) {
@@ -211,6 +238,8 @@ fn opt_outs_in(change: Change) -> List<Choice> {
 
 // The generation of the item that a name means in an entry, or 0 if none has been bought before it.
 fn generation_at(facts: [Fact], number: Int, name: Str) -> Int {
+  claim result == generation_meant(facts, number, name)
+
   at = facts.find_where(fact => fact.number == number) else return 0
   facts[..at].count(fact => fact.event.change is :purchase(purchase) and purchase.item == name)
 }
