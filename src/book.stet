@@ -5,8 +5,8 @@ import time
 import ./events { Event, refusal }
 import ./flat { Flat }
 import ./history {
-  Fact, are_recorded, can_be_charged, fair_postings, follow, followed, in_order, is_flatmate,
-  is_history, keeps_choices, leaves_out,
+  Fact, are_recorded, can_be_charged, fair_postings, follow, followed, generation_at,
+  generation_meant, in_order, is_flatmate, is_history, keeps_choices, leaves_out,
 }
 import ./payments { received }
 import ./postings { Cause, Posting, total, total_for, total_of }
@@ -231,10 +231,30 @@ pub fn Book.add(edit self, action: Action) -> Int {
   number
 }
 
-// Refuses a replacement that keeps a move's opt-outs, if one would then be for an earlier item.
+// In the replacement, the name would mean an earlier item than it does in the entry `cancelled`.
+pub spec fn Book.means_earlier(self, cancelled: Int, event: Event, name: Text) -> Bool {
+  after = @history_after(:replace(cancelled, event)) catch _ { return false }
+  0
+    < generation_meant(after, @entries.size + 1, name)
+    < generation_meant(@history(), cancelled, name)
+}
+
+// Refuses a replacement that keeps a move's opt-outs, if one would then be for an earlier item. If
+// there'd be no such item at all, it's `add` that says so.
 pub fn Book.check_kept_opt_outs(self, cancelled: Int, event: Event) {
+  claim if succeeds and event.change is :move(_) and @event(cancelled).change is :move(kept) {
+    every choice in kept.opt_outs { not @means_earlier(cancelled, event, choice.item) }
+  }
+
+  (:move(kept), :move(_)) = (@event(cancelled).change, event.change) else return
+  before = @history()
   after = @history_after(:replace(cancelled, event))
-  history.check_kept_opt_outs(@history(), after, cancelled, @entries.size + 1)
+  for choice in kept.opt_outs {
+    now = generation_at(after, @entries.size + 1, choice.item)
+    if 0 < now < generation_at(before, cancelled, choice.item) {
+      fail refusal(history.opt_out_lost(choice, event.date))
+    }
+  }
 }
 
 // Whether the entry has the payment `other`, and `payment` is either that one or none, for all.

@@ -166,7 +166,7 @@ fn flatmates(facts: [Fact]) -> Set<Text> {
   people
 }
 
-spec fn generation_meant(facts: [Fact], number: Int, name: Text) -> Int {
+pub spec fn generation_meant(facts: [Fact], number: Int, name: Text) -> Int {
   at = facts.find_where(fact => fact.number == number) else return 0
   times_bought(facts[..at], name)
 }
@@ -213,20 +213,6 @@ pub fn check_choices(before: [Fact], after: [Fact], newest: Int) {
   }
 }
 
-// Refuses to take the opt-outs of the move `cancelled` to where they'd be for an earlier item. If
-// there's no such item at all, it's the replay that says so.
-pub fn check_kept_opt_outs(before: [Fact], after: [Fact], cancelled: Int, newest: Int) {
-  :move(kept) = before.first_where(fact => fact.number == cancelled)?.event.change else return
-  some(Event { date, change: :move(_) }) =
-    after.first_where(fact => fact.number == newest)?.event else return
-  for choice in kept.opt_outs {
-    now = generation_at(after, newest, choice.item)
-    if 0 < now < generation_at(before, cancelled, choice.item) {
-      fail refusal(opt_out_lost(choice, date))
-    }
-  }
-}
-
 // A purchase's own opt-outs are left out, since they go wherever it does.
 fn opt_outs_in(change: Change) -> List<Choice> {
   match change {
@@ -237,14 +223,14 @@ fn opt_outs_in(change: Change) -> List<Choice> {
 }
 
 // The generation of the item that a name means in an entry, or 0 if none has been bought before it.
-fn generation_at(facts: [Fact], number: Int, name: Str) -> Int {
+pub fn generation_at(facts: [Fact], number: Int, name: Str) -> Int {
   claim result == generation_meant(facts, number, name)
 
   at = facts.find_where(fact => fact.number == number) else return 0
   facts[..at].count(fact => fact.event.change is :purchase(purchase) and purchase.item == name)
 }
 
-fn opt_out_lost(choice: Choice, date: time.Date) -> Text {
+pub fn opt_out_lost(choice: Choice, date: time.Date) -> Text {
   "{choice.person} would opt out of an earlier {choice.item} on {date}"
 }
 

@@ -20,13 +20,16 @@ claim never uses Book.new except [store.open]
 // Every entry is added by the function that `run` has a claim about, or only to a copy of the book.
 claim never uses Book.add except [add_entry, refusal_afresh]
 
-// If the action replaces a purchase or a move with another, that has all of the old one's opt-outs.
+// If the action replaces a purchase or a move with another, that has all of the old one's opt-outs,
+// and none of them has gone back to an earlier item of its name.
 spec fn keeps_opt_outs(book: Book, action: Action) -> Bool {
   :replace(cancelled, event) = action else return true
   :record(earlier) | :replace(_, earlier) = book.entries.get(cancelled - 1)?.action else return true
   match (earlier.change, event.change) {
     (:purchase(was), :purchase(now)) => every person in was.without { now.without.has(person) }
-    (:move(was), :move(now)) => every choice in was.opt_outs { now.opt_outs.has(choice) }
+    (:move(was), :move(now)) => every choice in was.opt_outs {
+      now.opt_outs.has(choice) and not book.means_earlier(cancelled, event, choice.item)
+    }
     else => true
   }
 }
