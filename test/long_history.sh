@@ -46,3 +46,22 @@ grep -q '^Correction 253$' out
 "$PROGRAM" sell piano --to P0 --replaces 254 > out
 grep -qE 'P0 buys it for 19[0-9]{8}\.[0-9]{2}$' out
 "$PROGRAM" shares --on 2030-03-01 | grep -q '^piano, sold on 2030-03-01$'
+
+# A new kettle is bought in each of the thirty years, on the day that the last one breaks.
+"$PROGRAM" buy kettle 1000000000 --paid-by P0 --on 2000-01-01 > out
+for year in $(seq 2001 2029); do
+  "$PROGRAM" broke kettle --on "$year-01-01" > out
+  "$PROGRAM" buy KETTLE 1000000000 --paid-by P0 --on "$year-01-01" > out
+done
+"$PROGRAM" shares --on 2029-12-31 > out
+[ "$(grep -c '^kettle, broken on ' out)" = 29 ]
+[ "$(grep -c '^kettle, worth ' out)" = 1 ]
+
+# A receipt for the first one concerns only those who lived here then.
+"$PROGRAM" repair kettle 800 --paid-by P0 --on 2000-01-15 > out
+[ "$(grep -cE '^  [1-7]\. P[1-7] pays P0 100\.00 €$' out)" = 7 ]
+
+# The last one, which is entry 315, can't be moved past an opt-out of it.
+"$PROGRAM" opt-out P120 kettle --on 2029-06-01 > out
+if "$PROGRAM" buy kettle 10 --paid-by P0 --replaces 315 --on 2029-07-01 2> err; then exit 1; fi
+grep -q "doesn't fit with entry 317: P120 would opt out of an earlier kettle" err
