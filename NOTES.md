@@ -3,8 +3,8 @@
 ## Open questions
 - The TV breaks in January, and Emil opts out of "TV" in March. Only then is February's new TV
   recorded. Did he opt out of the new one? When he typed it, the book knew only the old one. For now
-  he did, since rule 5 asks for what would have been paid on time. The same goes for an opt-in, so
-  the late purchase is refused if that person would already share the item.
+  he did, since rule 5 asks for what would have been paid on time. The same goes for an opt-in. If
+  either is then impossible, as for someone who already shares the item, the purchase is refused.
 
 ## Rules that must always hold
 1. The shares in every item add up to the whole.

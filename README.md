@@ -45,6 +45,18 @@ An entry with `--replaces` keeps the old one's day, unless `--on` is typed. A pu
 or breakage that replaces one of its own kind also keeps its `--without` names and `--opt-out`
 pairs, and its `--lasts` or `--fault` unless either is typed. To keep only the day, add `--afresh`.
 
+### Using a name again
+Once an item is broken or sold, a new one can have its name, even on the same day if that was
+recorded first:
+
+    whose broke TV --on 2025-02-01
+    whose buy TV 400 --paid-by Cem --on 2025-02-03
+
+The new TV takes nothing over from the old one, not even its opt-outs, and `shares` lists each by
+itself. A name means the latest item bought under it by the command's day, so a repair that's dated
+2024 is still for the old TV. A replacement is refused if it would leave an opt-out of the new TV
+with the old one.
+
 ### Giving up the flat
 If you leave on different days, each move makes those who are left buy the leaver out. So first
 offer your things for sale. Their owners then keep their shares, whoever moves. Move out, and record
@@ -75,6 +87,9 @@ command was carried out but its output was lost.
 
 ## What's proved
 **Shares**
+- No two items that are in the flat at the same time have the same name.
+- A new item is shared by just the residents whom its own purchase doesn't leave out, even if its
+  name was used before.
 - An item always has an owner. Its shares add up to the whole, and their cents to its value, and no
   share is more than a cent above another.
 - After every event, an item's owners are just the residents who haven't opted out of it, if there
@@ -85,7 +100,9 @@ command was carried out but its output was lost.
 - A sale then gives those owners exactly its price, in equal parts with the odd cents first, and
   charges all of it to the person it names. The price is the typed one, or else the day's value.
 - An item on offer keeps its owners, and nobody pays or gets a cent for it, until it's sold or
-  broken. After that, no later event changes it or makes anyone pay or get a cent for it.
+  broken. After that, no later event changes it or makes anyone pay or get a cent for it, not even
+  a purchase under its name. That such a purchase leaves the old item's earlier lines alone too is
+  only tested.
 - What was paid for an item loses its value in a straight line, rounded down to the cent. What a
   purchase, a repair or a breakage does to the value is only tested.
 - If an item changes hands and has as many owners as before, those who keep their share neither pay
@@ -108,7 +125,10 @@ command was carried out but its output was lost.
 - A new purchase can only leave out people who move in at some time, and no later entry can make
   one of them disappear from the history, as by respelling their name.
 - A purchase or a move that replaces one of its own kind has all of that one's opt-outs, unless the
-  command says `--afresh`. What else it keeps is only tested.
+  command says `--afresh`. A move's are never for an earlier item of that name than they were. What
+  else it keeps is only tested.
+- No replacement or retraction makes another entry's opt-out be for an earlier item of that name, or
+  its opt-in for a different one.
 
 **The book**
 - Adding an entry or marking a payment never alters an earlier settlement's lines or payments,
@@ -126,7 +146,8 @@ possible event is accepted.
 
 ## What's only tested
 On generated histories, entered in any order, against a separate model that charges each day's loss
-of value to that day's owners. They have up to five people, two items and ten days of events.
+of value to that day's owners. They have up to five people, two names for items and ten days of
+events.
 - Just the possible entries are accepted.
 - Everyone pays exactly what's fair if nothing rounds, and otherwise is off by no more than the odd
   cents of their own bills and trades.
@@ -134,6 +155,7 @@ of value to that day's owners. They have up to five people, two items and ten da
 - If a day has only moves and one sale or offer, everyone's total and share is the same wherever
   that's typed among the moves.
 - A typed price goes to the owners to the cent, whatever is entered afterward.
+- Buying under an old name changes nothing that anyone pays or gets for the old item.
 - A late purchase or repair has lines only for that item, and only for its payers, those who bear it
   and those who have owned what it paid for, or bought that at its value.
 - The payments that are printed are the book's, and the lines under each add up to it. Each line's
