@@ -85,8 +85,8 @@
 - An item's name means the latest one bought under it by the command's day. On the day of a new
   purchase, it means the old item in the entries that were recorded before that purchase.
 - A purchase under an old name can't be retracted, renamed or moved to after an opt-out or opt-in
-  for it, which would then be for the old item. Nor can a replacement put it before an opt-in for the
-  old item. It can be moved to before an opt-out, which is then for the new item.
+  for it, which would then be for the old item. Nor can a replacement put it before an opt-in for
+  the old item. It can be moved to before an opt-out, which is then for the new item.
 - A move that keeps an opt-out can't be moved to before that item's purchase without `--afresh`,
   even if an older item had the name then. Moved to after a new purchase, it opts out of the new
   item.
