@@ -88,21 +88,23 @@ command was carried out but its output was lost.
 ## What's proved
 **Shares**
 - No two items that are in the flat at the same time have the same name.
-- A new item is shared by just the residents whom its own purchase doesn't leave out, even if its
-  name was used before.
+- A new item starts out shared by just the residents whom its own purchase doesn't leave out, even
+  if its name was used before.
 - An item always has an owner. Its shares add up to the whole, and their cents to its value, and no
   share is more than a cent above another.
 - After every event, an item's owners are just the residents who haven't opted out of it, if there
   are any, unless it's on offer, sold or broken.
-- If a move or an opt-out leaves none, or the item is sold or offered, its latest buy-ins and
-  payouts are undone to the cent, and it goes back to those who owned it before them. That those are
-  just the day's, since its latest purchase, repair or breakage, is only tested.
+- If an item is sold, offered or left with no resident who wants it, its latest buy-ins and payouts
+  are undone to the cent, and it goes back to those who owned it before them. How far back that goes
+  is only tested: to the start of the day, or to that day's latest purchase, repair or breakage of
+  it.
 - A sale then gives those owners exactly its price, in equal parts with the odd cents first, and
   charges all of it to the person it names. The price is the typed one, or else the day's value.
 - An item on offer keeps its owners, and nobody pays or gets a cent for it, until it's sold or
-  broken. After that, no later event changes it or makes anyone pay or get a cent for it, not even
-  a purchase under its name. That such a purchase leaves the old item's earlier lines alone too is
-  only tested.
+  broken.
+- Nothing that happens after an item is sold or broken changes it, or makes anyone pay or get a cent
+  for it, not even a purchase under its name. A receipt from before then still can. It's only tested
+  that such a purchase also leaves alone what was due for the old item earlier.
 - What was paid for an item loses its value in a straight line, rounded down to the cent. What a
   purchase, a repair or a breakage does to the value is only tested.
 - If an item changes hands and has as many owners as before, those who keep their share neither pay
@@ -112,23 +114,34 @@ command was carried out but its output was lost.
 - Each settlement's lines sum to zero cents. Its payments give each person exactly what their lines
   come to, there are fewer of them than people, and nobody both pays and is paid.
 - After each entry, however late, every person's settlements add up to what replaying the whole
-  history gives them, and the new one has payments only for people whose total changed. That the
-  replay's amounts are fair is only tested.
+  history gives them. Withdrawn settlements don't count. The new one has payments only for people
+  whose total would be wrong without it. That the replay's amounts are fair, such as the price of a
+  buy-in or each person's part of a bill, is only tested.
 - The history that's replayed has each event that isn't cancelled, once, in order of date. Those of
   one day are in the order they were recorded in, with a replacement in the old entry's place.
-- After each entry, the settlements that stand, taken together, charge someone for an item and a day
-  only if they lived here and weren't opted out of it after one of that day's events, or for the
-  price of that day's sale, if they bought it without having opted out or received the money. The
-  new settlement makes no other charge either, except to take back what the others gave that person,
-  on a line that's marked as taken back or undone. So someone can still be charged on the day they
-  leave or opt out, for an event that was recorded before that.
+
+**Opt-outs**
+- Taken together, the settlements that aren't withdrawn charge someone for an item only on a day
+  when they lived here and weren't opted out of it. Part of the day is enough, so they can still be
+  charged on the day they leave or opt out. The exception is a sale's price, which is owed by a
+  buyer who hasn't opted out, or by whoever received the money.
+- A new settlement keeps to the same rule, except that it can take back what earlier ones gave
+  someone. Such a line is marked as taken back or undone.
 - A new purchase can only leave out people who move in at some time, and no later entry can make
   one of them disappear from the history, as by respelling their name.
-- A purchase or a move that replaces one of its own kind has all of that one's opt-outs, unless the
-  command says `--afresh`. A move's are never for an earlier item of that name than they were. What
-  else it keeps is only tested.
-- No replacement or retraction makes another entry's opt-out be for an earlier item of that name, or
-  its opt-in for a different one.
+- A purchase or a move that replaces one of its own kind keeps all of that one's opt-outs, unless
+  the command says `--afresh`. Those that a move keeps never pass to an earlier item of that name.
+  What else is kept is only tested.
+- No replacement or retraction passes another entry's opt-out to an earlier item of that name, or
+  another entry's opt-in to any other item.
+
+If a name has been used again, these rules take an opt-out or opt-in to be for the latest item of
+that name at its place in the history. That may not be the one you meant, so check `shares` in these
+cases, which REVIEWS.md shows:
+- A purchase that's recorded late takes over the opt-outs and opt-ins that are dated after it, even
+  if they were typed for the old item. Such an opt-in overrides its `--without`.
+- An opt-out that you type with `--replaces` is for the old item if it's dated before the new
+  purchase, or if it has the purchase's day and replaces an entry that was recorded before it.
 
 **The book**
 - Adding an entry or marking a payment never alters an earlier settlement's lines or payments,
@@ -140,9 +153,9 @@ command was carried out but its output was lost.
 - The bytes that are saved read back as the same book, and one function does all the saving. It's
   only tested that it starts from the book that's there, and that the bytes reach the disk.
 
-Apart from the kept opt-outs, these proofs begin at an event and end at a settlement. They don't
-cover turning a command line into an event, or a settlement into text, and they don't say that a
-possible event is accepted.
+Apart from the kept opt-outs, these proofs don't cover reading the command line, such as taking "tv"
+and "TV" for one name. Nor do they cover the printed text, or say that every possible entry is
+accepted.
 
 ## What's only tested
 On generated histories, entered in any order, against a separate model that charges each day's loss
