@@ -100,3 +100,52 @@ These look deliberate, but could cost someone money or leave them stuck. I saw e
   name.
 - If a price is changed by hand in flat.json, the book is read without a word, and the next entry
   bills the difference, even if that entry has nothing to do with it.
+
+## 2027-01-09, a second look, at 67678f4
+I found no new bug. The code hasn't changed since the review above, so its four are still open.
+Bug 4 is in a release too: there, Zoe's move out took 45 s, and `owed` then took 85 s.
+
+I looked where that review didn't:
+- **Sales, offers and crowded days.** I gave 1,000 random books 110 commands each, on just six days,
+  and compared them with a model in exact fractions that I wrote for this review. After each of the
+  17,219 accepted entries, what had been paid plus what `owed` listed was right to within odd cents,
+  and `shares` had the right owners and values. They agreed on what's refused, apart from the rule
+  on passing opt-outs to another item, which the model lacks. Replacements kept nothing.
+- **Upgrades.** I read 900 random books that three earlier commits had saved. None was refused, and
+  `log` and `owed` were unchanged. Nine from the oldest had a buy-in or payout undone, as NOTES.md
+  allows.
+- **Saving.** No entry was lost by 120 commands at once, some through links, by 30 that started one
+  book at once, by 300 that were sent a signal at a random moment, or by closed output streams.
+- **The rest.** Missing, empty and extra arguments, time zones, and names in Persian and emoji. With
+  15 people, 240 items and ten years, no command that I timed took more than 0.6 s.
+
+### For the owner to decide
+These follow from README.md or NOTES.md, but could cost someone money or leave them stuck. I saw
+each of them. They begin with this book:
+
+    whose move --on 2024-01-01 --in Anna=1 --in Ben=2
+    whose buy TV 300 --paid-by Anna --on 2024-01-01
+    whose paid 2
+
+- **Renaming a namesake sends money to the wrong person.** Ben leaves on 2024-06-01, and another Ben
+  moves in on 2025-01-01. He pays his buy-in, and buys a sofa for 400 €. Only then is his move
+  replaced with "Ben K", as the warning advised. The correction says "Ben K pays Ben 319.95 €",
+  though the first Ben paid for none of that. His buy-in and his `--paid-by` stay with the first
+  Ben, and README.md warns only of `--without`. That gap is real too: it charged Ben K 150.00 € for
+  a grill that was bought without him. Should there be a way to rename someone from a given move on?
+- **A small repair on the last day can decide who bears the loss.** On 2025-01-01, Anna moves out,
+  Ben pays 5 € for a repair of the TV, moves out, and sells it to an outsider for 60 €. Typed in
+  that order, Ben owes Anna 119.95 €, since the repair keeps her payout from being undone. With the
+  repair typed first, he owes 27.50 €. "Giving up the flat" in README.md doesn't give this limit.
+- **A replacement can come before a move that was recorded before it.** This is bug 2's rule, with
+  no name used again. Record a repair for 100 € on 2024-05-01, then `move --out Ben --in Emil=2 --on
+  2024-06-01`, and then put the repair's day right to June 1. Ben pays 50.00 €, though Emil would if
+  it were retracted and recorded again. A replacement with `--paid-by Emil` or `--to Emil` is
+  refused with "Emil hasn't moved in by 2024-06-01", which is untrue and doesn't say what to do.
+- **A forgotten sublet can't be recorded once the tenant's last move out is in the book.** After
+  `move --out Ben --in Emil=2 --on 2026-01-01`, both Ben's handing his room to Zoe in 2024 and her
+  handing it back are refused, each for want of the other. It works if the later move is retracted
+  and recorded again, but no message says so.
+- **A leaver can't be blamed for damage on their moving day once the move is recorded.** `broke TV
+  --fault Ben` is refused with "Ben doesn't live here", and so is such a repair. It needs another
+  date.
