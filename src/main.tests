@@ -981,6 +981,70 @@ test "a move that's put after the new purchase opts out of the new item" with sc
   })
 }
 
+// Anna and Ben move in on 2024-01-01, and in entry 2 she buys a TV for 300.00.
+fn with_annas_tv(scene: fn()) {
+  with_no_book(() => {
+    _ = output_of("move --on 2024-01-01 --in Anna=1 --in Ben=2")
+    _ = output_of("buy TV 300 --paid-by Anna --on 2024-01-01")
+    scene()
+  })
+}
+
+fn needs_without(person: Str) -> Text { "To leave {person} out, a new item needs --without" }
+
+test "an opt-out that's added to a move before the new purchase is refused" with scenarios {
+  with_annas_tv(() => {
+    _ = output_of("broke TV --on 2025-02-01")
+    _ = output_of("move --in Emil=3 --on 2025-03-01")
+    _ = output_of("buy TV 900 --paid-by Anna --on 2025-03-01")
+    expect error_of("move --in Emil=3 --opt-out Emil=TV --replaces 4{each("", " --afresh")}")
+      == "TV broke beyond repair on 2025-02-01. {needs_without("Emil")}"
+    expect output_of("buy TV 900 --paid-by Anna --without Emil --replaces 5").ends_with("""
+      Correction 6
+        1. Ben pays Anna 450.00 €
+             TV  450.00  Ben bears 1/2 of the 900.00 purchase
+      """)
+  })
+}
+
+test "nobody can opt out of or into an item that's gone" with scenarios {
+  (ending, reason) = each(
+    ("broke TV", "TV broke beyond repair on 2025-02-01"),
+    ("sell TV 100 --to Anna", "TV was sold on 2025-02-01"),
+  )
+  with_gone_tv(ending, () => {
+    on = "--on {each("2025-02-01", "2025-02-02")}"
+
+    // Dora has opted out, and Ben hasn't.
+    for person in ["Ben", "Dora"] {
+      for command in ["opt-out {person} tv", "move --in Emil=5 --opt-out {person}=TV"] {
+        expect error_of("{command} {on}") == "{reason}. {needs_without(person)}"
+      }
+
+      expect error_of("opt-in {person} TV {on}") == reason
+    }
+
+    _ = output_of("opt-out Ben TV --on 2025-01-31")
+    _ = output_of("opt-in Dora TV --replaces 3")
+  })
+}
+
+test "an opt-out outlasts a late breakage, and can be kept but not typed again" with scenarios {
+  with_annas_tv(() => {
+    _ = output_of("move --in Emil=3 --opt-out Emil=TV --on 2025-03-01")
+    expect output_of("broke TV --on 2025-02-01")
+      == "Entry 4, 2025-02-01: TV broken\n\nNothing to pay."
+    person = each("Emil", "Ben")
+    expect error_of("move --in Emil=4 --opt-out {person}=tv --replaces 3")
+      == "TV broke beyond repair on 2025-02-01. {needs_without(person)}"
+    expect output_of("move --in Emil=4 --replaces 3") == """
+      Entry 5, 2025-03-01: Emil moves into room 4, Emil opts out of TV, in place of entry 3
+
+      Nothing to pay.
+      """
+  })
+}
+
 test "a repair bill that turns up later is for those who lived here then" with scenarios {
   with_washer(() => {
     _ = output_of("move --on 2021-10-28 --out Dora --in Emil=4")
