@@ -2,11 +2,11 @@
 // Entries are numbered from 1, in the order they were made, which needn't be the order of dates.
 import json { Json }
 import time
-import ./events { Event, refusal }
+import ./events { Choice, Event, refusal }
 import ./flat { Flat }
 import ./history {
   Fact, are_recorded, can_be_charged, fair_postings, follow, followed, generation_at,
-  generation_meant, in_order, is_flatmate, is_history, keeps_choices, leaves_out,
+  generation_meant, has_no_strays, in_order, is_flatmate, is_history, keeps_choices, leaves_out,
 }
 import ./payments { received }
 import ./postings { Cause, Posting, total, total_for, total_of }
@@ -132,8 +132,9 @@ spec fn settled_of(entries: [Entry], cause: Cause) -> Int {
 }
 
 // Adds an entry, and returns its number. The whole history is worked out again, and the entry's
-// settlement is whatever has changed.
-pub fn Book.add(edit self, action: Action) -> Int {
+// settlement is whatever has changed. `kept` is the opt-outs that a move only has from the one that
+// it replaces, and that nobody typed this time.
+pub fn Book.add(edit self, action: Action, kept: [Choice] = []) -> Int {
   claim if fails { identical(self, old self) }
 
   // The entry goes at the end, with nothing paid.
@@ -191,6 +192,9 @@ pub fn Book.add(edit self, action: Action) -> Int {
       }
     }
   }
+
+  // A newly typed opt-out or opt-in is never for an item that's gone.
+  claim if succeeds { has_no_strays((old self).history_after(action), result, kept) }
 
   // Putting an entry right, or retracting it, never leaves another's opt-out with an older item.
   claim if succeeds and action is not :record(_) {

@@ -213,6 +213,31 @@ pub fn check_choices(before: [Fact], after: [Fact], newest: Int) {
   }
 }
 
+// The change opts someone out of an item or into it, other than by a purchase's `without`.
+pub spec fn chooses(change: Change, choice: Choice) -> Bool {
+  change == :opt_in(choice) or (change is not :purchase(_) and states(change, choice))
+}
+
+// After these events, the latest item of that name is broken or sold.
+spec fn is_gone(facts: [Fact], name: Text) -> Bool {
+  last = facts.last() else return false
+  match last.event.change {
+    :breakage(breakage) if breakage.item == name => true
+    :sale(sale) if sale.item == name => true
+    else => not buys(last.event.change, name) and is_gone(facts[..facts.size - 1], name)
+  }
+}
+
+// The entry has no opt-out or opt-in for an item that's gone by its place, apart from `kept`.
+pub spec fn has_no_strays(facts: [Fact], number: Int, kept: [Choice]) -> Bool {
+  at = facts.find_where(fact => fact.number == number) else return true
+  every choice: Choice {
+    if chooses(facts[at].event.change, choice) {
+      kept.has(choice) or not is_gone(facts[..at], choice.item)
+    }
+  }
+}
+
 // A purchase's own opt-outs are left out, since they go wherever it does.
 fn opt_outs_in(change: Change) -> List<Choice> {
   match change {

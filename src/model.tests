@@ -105,11 +105,13 @@ type Model {
   bought: List<Thing> = [],
   // For each line that opts out of a thing or into it, which one of its kind that was.
   meant: Map<(Int, Thing), Int> = Map(),
+  strays: Set<Int> = Set(),  // The lines that do so when that one is broken or sold.
 }
 
 fn Model.choose(edit self, thing: Thing) {
   need(@things.has(thing))
   @meant[(@line, thing)] = @bought.count(other => other == thing)
+  if not @is_whole(thing) { @strays.add(@line) }
 }
 
 fn Model.concern(edit self, line: Int, people: [Person]) {
@@ -309,7 +311,7 @@ fn Model.fitted(self, deed: Deed) -> Deed {
       :swap(
         going,
         coming,
-        skips.filter(((person, thing)) => coming.has(person) and @things.has(thing)),
+        skips.filter(((person, thing)) => coming.has(person) and @is_whole(thing)),
       )
     }
     :buy(thing, paper, life, without) =>
@@ -452,11 +454,13 @@ fn Trial.place_of(self, number: Int) -> Int? { @lines.find_where(line => line.nu
 
 // `proposed` is the lines afterward, or none if the action cancels one that isn't there.
 fn Trial.add(edit self, action: Action, proposed: List<Line>?) -> Bool {
+  number = @book.entries.size + 1
   var is_accepted = true
   _ = @book.add(action) catch _ { is_accepted = false }
   expect is_accepted
     == (proposed is some(lines)
       and lived(lines, @price) is some(model)
+      and not model.strays.has(number)
       and (action is :record(_) or @keeps_choices(model)))
   if is_accepted and proposed is some(lines) { @lines = lines }
   is_accepted
@@ -721,14 +725,20 @@ test "moving or retracting a purchase lets nobody in who was out" {
     :opt_in(:cem, :washer),
     :swap([], [:dora], [(:dora, :washer)]),
   )
-  steps = [Step.record(0, :opt_out(:cem, :washer))] + second_washer
-  var trial = trial_of(steps + [Step.record(Day(each(4..=8)), choice)], round_price)
+  day = Day(each(4..=8))
+
+  // Between the two washers, it's only accepted if it's recorded before the breakage.
+  var steps = [Step.record(0, :opt_out(:cem, :washer))] + second_washer
+  steps.insert(if day < 6 { 2 } else { 4 }, :record(day, choice))
+  var trial = trial_of(steps, round_price)
+  expect trial.lines.size == opening.size + steps.size
+  purchase: Pick = if day < 6 { 0 } else { 1 }
   owners = trial.model().things[:washer].owners
   if each(true, false) {
-    _ = trial.take_step(:retract(1))
+    _ = trial.take_step(:retract(purchase))
   } else {
     _ = trial.take_step(
-      :replace(1, Day(each(3..=9)), :buy(:washer, Paper { payer: :ben }, :long, [:cem]))
+      :replace(purchase, Day(each(3..=9)), :buy(:washer, Paper { payer: :ben }, :long, [:cem]))
     )
     for share in shares_on(trial.book, 9)[1] { expect names_of(owners).has(share.person) }
   }
