@@ -25,6 +25,7 @@
     whether that is typed before, between or after the moves, wherever it's accepted.
 11. No two items that are in the flat at the same time have the same name.
 12. Buying under an old name changes nothing that anyone pays or gets for the old item.
+13. A newly typed opt-out or opt-in is never for an item that's broken or sold.
 
 ## Other rules
 - Value falls in a straight line, day by day, to nothing at the end of a lifespan that's given with
@@ -61,8 +62,10 @@
 - An item on offer keeps its owners until it's sold or broken, and its value goes on falling. No
   repair of it can be recorded, even with `--fault`. `broke --fault` can name any resident who
   hasn't opted out, even one who owns none of it.
-- Opting out of or into an item that's on offer, sold or broken is accepted, and moves no money.
-  `shares` lists as opted out only the residents who are, whether or not they own a share.
+- Opting out of or into an item that's on offer is accepted, and moves no money. `shares` lists as
+  opted out only the residents who are, whether or not they own a share.
+- An opt-out or opt-in stays valid if an earlier breakage or sale is recorded later. A move's
+  replacement can keep such an opt-out, but is refused if it's typed again.
 - Retracting an offer makes the buy-ins and payouts that it had held back, each at its own day's
   value.
 - An item that's broken, sold or not yet bought can't be sold or offered, and one that's on offer
@@ -99,9 +102,9 @@
   moves a rounded cent says "odd cents only". Both are told from the amount, so on a share of a few
   cents they may be off. A line that reverses a taken-back one says "correction undone".
 - A late entry leaves unpaid settlements alone too, since someone may have sent the money already.
-- What a replacement keeps counts as if typed, and shows in its heading. Typed opt-outs come after
-  the kept ones, with no repeats. They're kept even if a purchase is renamed, and a kept lifespan
-  has as many months as before, from the new entry's day.
+- What a replacement keeps shows in its heading, and counts as if typed, except for rule 13. Typed
+  opt-outs come after the kept ones, with no repeats. They're kept even if a purchase is renamed,
+  and a kept lifespan has as many months as before, from the new entry's day.
 - A sale or an offer that replaces an entry keeps only its day, so neither has `--afresh`.
 - A refused replacement's message says that `--afresh` drops what was kept, unless it would be
   refused in the same words with `--afresh`. Without `--replaces`, that's a wrong command line.

@@ -57,6 +57,9 @@ itself. A name means the latest item bought under it by the command's day, so a 
 2024 is still for the old TV. A replacement is refused if it would leave an opt-out of the new TV
 with the old one.
 
+An opt-out or opt-in is refused if its item is already broken or sold. So if a newcomer's move is
+recorded before that day's purchase, leave them out with the purchase's `--without`.
+
 ### Giving up the flat
 If you leave on different days, each move makes those who are left buy the leaver out. So first
 offer your things for sale. Their owners then keep their shares, whoever moves. Move out, and record
@@ -132,6 +135,9 @@ command was carried out but its output was lost.
 - A purchase or a move that replaces one of its own kind keeps all of that one's opt-outs, unless
   the command says `--afresh`. Those that a move keeps never pass to an earlier item of that name.
   What else is kept is only tested.
+- A new entry never opts out of or into an item that's broken or sold at its place in the history,
+  unless it's a move, and the move that it replaces had that opt-out. It's only tested that even
+  that one is refused if it's typed again.
 - No replacement or retraction passes another entry's opt-out to an earlier item of that name, or
   another entry's opt-in to any other item.
 

@@ -194,7 +194,9 @@ pub fn Book.add(edit self, action: Action, kept: [Choice] = []) -> Int {
   }
 
   // A newly typed opt-out or opt-in is never for an item that's gone.
-  claim if succeeds { has_no_strays((old self).history_after(action), result, kept) }
+  claim if succeeds {
+    has_no_strays((old self).history_after(action), result, kept)
+  }
 
   // Putting an entry right, or retracting it, never leaves another's opt-out with an older item.
   claim if succeeds and action is not :record(_) {
@@ -219,6 +221,7 @@ pub fn Book.add(edit self, action: Action, kept: [Choice] = []) -> Int {
 
   number = @entries.size + 1
   facts = @history_after(action)
+  history.check_strays(facts, number, kept)
   fair = fair_postings(facts, number)
   before = @history()
   history.check_left_out(before, facts, number)

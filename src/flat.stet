@@ -498,10 +498,13 @@ fn Flat.find_remaining_item(self, name: Str, date: time.Date) -> Int {
   at = @find_item(name, date)
   match @items[at].status {
     :in_use | :on_offer(_) => at
-    :broken(on) => fail refusal("{name} broke beyond repair on {on}")
-    :sold(on) => fail refusal("{name} was sold on {on}")
+    :broken(on) => fail refusal(broken_text(name, on))
+    :sold(on) => fail refusal(sold_text(name, on))
   }
 }
+
+pub fn broken_text(name: Str, on: time.Date) -> Text { "{name} broke beyond repair on {on}" }
+pub fn sold_text(name: Str, on: time.Date) -> Text { "{name} was sold on {on}" }
 
 fn Flat.find_item_in_use(self, name: Str, date: time.Date) -> Int {
   at = @find_remaining_item(name, date)

@@ -2,7 +2,7 @@
 import time
 import ./book { Action, Entry, can_follow, counts, is_cancelled }
 import ./events { Change, Choice, Event, Refusal, refusal }
-import ./flat { Flat, buys, ends, moves_in, moves_out, owes_price, states }
+import ./flat { Flat, broken_text, buys, ends, moves_in, moves_out, owes_price, sold_text, states }
 import ./postings { Cause, Posting, total, total_of }
 
 // An event that counts, and the number of the entry that has it.
@@ -238,8 +238,48 @@ pub spec fn has_no_strays(facts: [Fact], number: Int, kept: [Choice]) -> Bool {
   }
 }
 
+// Refuses the newest entry if it opts out of an item that's gone, or into one, since whoever typed
+// that meant another. The replay can't, as it has to let through those that are already recorded.
+pub fn check_strays(facts: [Fact], newest: Int, kept: [Choice]) {
+  claim succeeds == has_no_strays(facts, newest, kept)
+
+  at = facts.find_where(fact => fact.number == newest) else return
+  change = facts[at].event.change
+  for choice in choices_in(change) {
+    if kept.has(choice) { continue }
+    reason = why_gone(facts[..at], choice.item) else continue
+    if change is :opt_in(_) { fail refusal(reason) }
+    fail refusal("{reason}. To leave {choice.person} out, a new item needs --without")
+  }
+}
+
+fn why_gone(facts: [Fact], name: Str) -> Text? {
+  claim (result is not none) == is_gone(facts, name)
+
+  var reason: Text? = none
+  for at, fact in facts {
+    invariant (reason is not none) == is_gone(facts[..at], name)
+
+    Event { date, change } = fact.event
+    match change {
+      :purchase(purchase) if purchase.item == name => reason = none
+      :breakage(breakage) if breakage.item == name => reason = broken_text(name, date)
+      :sale(sale) if sale.item == name => reason = sold_text(name, date)
+      else => {}
+    }
+  }
+
+  reason
+}
+
+fn choices_in(change: Change) -> List<Choice> {
+  claim every choice: Choice { result.has(choice) == chooses(change, choice) }
+
+  if change is :opt_in(choice) { [choice] } else { opt_outs_in(change) }
+}
+
 // A purchase's own opt-outs are left out, since they go wherever it does.
-fn opt_outs_in(change: Change) -> List<Choice> {
+pub fn opt_outs_in(change: Change) -> List<Choice> {
   match change {
     :move(move) => move.opt_outs
     :opt_out(choice) => [choice]

@@ -5,7 +5,8 @@ import system
 import time
 import zone
 import ./book { Action, Book }
-import ./events { Change, Event, Refusal, refusal }
+import ./events { Change, Choice, Event, Refusal, refusal }
+import ./history { opt_outs_in }
 import ./options { Command, Options }
 import ./recording { Names }
 import ./reports
@@ -34,6 +35,14 @@ spec fn keeps_opt_outs(book: Book, action: Action) -> Bool {
   }
 }
 
+spec fn replaces_move_with(book: Book, action: Action, opt_out: Choice) -> Bool {
+  action is :replace(cancelled, event)
+    and event.change is :move(_)
+    and book.entries.get(cancelled - 1)?.action is :record(earlier) | :replace(_, earlier)
+    and earlier.change is :move(was)
+    and was.opt_outs.has(opt_out)
+}
+
 spec fn is_afresh(command: Command) -> Bool {
   match command {
     :move(move) => move.afresh
@@ -47,7 +56,12 @@ data Output { text: Text, warnings: List<Text> = [] }
 
 fn run(path: Path, command: Command) -> Output {
   // Putting an entry right never loses an opt-out, unless the command says --afresh.
-  claim before add_entry(book, action) { is_afresh(command) or keeps_opt_outs(book, action) }
+  claim before add_entry(book, action, _) { is_afresh(command) or keeps_opt_outs(book, action) }
+
+  // Only an opt-out that the replaced move had is let off the rule about items that are gone.
+  claim before add_entry(book, action, kept) {
+    every choice in kept { replaces_move_with(book, action, choice) }
+  }
 
   match command {
     :move(move) => record(path, move.on, move.replaces, move.afresh, (edit names, _, replaced) => {
@@ -146,12 +160,19 @@ fn put_right(
   {
     event = drafted(book, date, replaced, draft)
     book.check_kept_opt_outs(cancelled, event)
-    add_entry(edit book, :replace(cancelled, event))
+    add_entry(edit book, :replace(cancelled, event), only_kept(book, replaced, event, draft))
   } catch refused {
     // What was kept is at fault, unless the entry is refused in the same way without it.
     if refusal_afresh(book, cancelled, date, draft) == refused { fail refused }
     fail refusal("{refused.message}. --afresh drops what was kept from entry {cancelled}")
   }
+}
+
+// The opt-outs that a move has from the one that it replaces, and that weren't typed again.
+fn only_kept(book: Book, replaced: Event, event: Event, draft: Draft) -> List<Choice> {
+  (:move(was), :move(_)) = (replaced.change, event.change) else return []
+  typed = opt_outs_in(drafted(book, event.date, none, draft).change)
+  was.opt_outs.filter(choice => not typed.has(choice))
 }
 
 fn refusal_afresh(book: Book, cancelled: Int, date: time.Date, draft: Draft) -> Refusal? {
@@ -168,8 +189,8 @@ fn drafted(book: Book, date: time.Date, replaced: Event?, draft: Draft) -> Event
   Event { date, change: draft(edit names, date, replaced) }
 }
 
-fn add_entry(edit book: Book, action: Action) -> Output {
-  number = book.add(action)
+fn add_entry(edit book: Book, action: Action, kept: [Choice] = []) -> Output {
+  number = book.add(action, kept)
   Output { text: reports.entry_text(book, number), warnings: reports.warnings(book, number) }
 }
 

@@ -646,9 +646,11 @@ test "a sold item costs nobody anything more, even on the same day" with scenari
       expect error_of("{command} {on}") == "TV was sold on 2025-09-20"
     }
 
-    for command in ["opt-out Cem TV", "opt-in Dora TV", "move --out Ben --out Dora --out Emil"] {
-      expect output_of("{command} {on}").ends_with("Nothing to pay.")
+    for command in ["opt-out Cem TV", "opt-in Dora TV"] {
+      expect error_of("{command} {on}").starts_with("TV was sold on 2025-09-20")
     }
+
+    expect output_of("move --out Ben --out Dora --out Emil {on}").ends_with("Nothing to pay.")
   })
 }
 
@@ -905,10 +907,19 @@ test "the old item has to stay gone by the time of the new purchase" with scenar
   })
 }
 
+// The same TV, with these commands from entry 3 on. Only then is its breakage recorded.
+fn with_late_breakage(commands: [Str], scene: fn()) {
+  with_flat(() => {
+    _ = output_of("buy TV 300 --paid-by Ben --without Dora --on 2023-01-10")
+    for command in commands { _ = output_of(command) }
+    _ = output_of("broke TV --on 2025-02-01")
+    scene()
+  })
+}
+
 test "a purchase that's recorded late gets the opt-outs that are dated after it" with scenarios {
-  with_gone_tv("broke TV", () => {
-    _ = output_of("opt-out Anna TV --on 2025-02-02")
-    _ = output_of("move --out Dora --in Emil=4 --opt-out Emil=TV --on 2025-03-01")
+  move = "move --out Dora --in Emil=4 --opt-out Emil=TV --on 2025-03-01"
+  with_late_breakage(["opt-out Anna TV --on 2025-02-02", move], () => {
     printed = output_of("buy TV 400 --paid-by Cem --on 2025-02-03")
     expect printed.contains("Anna bears 1/4") and not printed.contains("Emil")
     expect output_of("shares --on 2025-03-01").ends_with("Opted out: Emil")
@@ -934,12 +945,10 @@ test "putting a purchase right doesn't leave its opt-out with the old item" with
 
 test "a purchase can be moved to before an opt-out of the old item, but not an opt-in"
     with scenarios {
-  with_gone_tv("broke TV", () => {
-    _ = output_of("opt-in Dora TV --on 2025-02-10")
-    _ = output_of("opt-out Anna TV --on 2025-02-20")
+  with_late_breakage(["opt-in Dora TV --on 2025-02-10", "opt-out Anna TV --on 2025-02-20"], () => {
     _ = output_of("buy TV 400 --paid-by Cem --without Dora --on 2025-03-01")
     expect error_of("buy TV 400 --paid-by Cem --replaces 6 --on 2025-02-05")
-      == "that doesn't fit with entry 4: Dora would opt into another TV on 2025-02-10. "
+      == "that doesn't fit with entry 3: Dora would opt into another TV on 2025-02-10. "
         + "--afresh drops what was kept from entry 6"
     _ = output_of("buy TV 400 --paid-by Cem --replaces 6 --on 2025-02-15")
     expect output_of("shares --on 2025-03-01").ends_with("Opted out: Anna, Dora")
@@ -955,17 +964,20 @@ test "a move can't take its opt-out back to the old item, unless it's --afresh" 
     expect error_of(command) == "Emil would opt out of an earlier TV on {on}. {hint}"
     expect error_of("move --in Emil=5 --replaces 5 --on 2022-01-01")
       == "there's no item called TV on 2022-01-01. {hint}"
-    expect output_of("{command} --afresh").contains("Emil bears 1/5 of the 400.00 purchase")
+    if on == "2025-02-02" and command.contains("--opt-out") {
+      expect error_of("{command} --afresh").starts_with("TV broke beyond repair on 2025-02-01")
+    } else {
+      expect output_of("{command} --afresh").contains("Emil bears 1/5 of the 400.00 purchase")
+    }
   })
 }
 
 test "a move keeps its opt-out on the day of the new purchase only if it comes after it"
     with scenarios {
-  with_gone_tv("broke TV", () => {
-    _ = output_of("move --in Emil=5 --opt-out Emil=TV --on 2025-03-01")
+  with_late_breakage(["move --in Emil=5 --opt-out Emil=TV --on 2025-03-01"], () => {
     _ = output_of("buy TV 400 --paid-by Cem --on 2025-02-03")
     _ = output_of("move --in Finn=6 --opt-out Finn=TV --on 2025-03-01")
-    expect error_of("move --in Emil=5 --replaces 4 --on 2025-02-03")
+    expect error_of("move --in Emil=5 --replaces 3 --on 2025-02-03")
       .starts_with("Emil would opt out of an earlier TV")
     _ = output_of("move --in Finn=6 --replaces 6 --on 2025-02-03")
     expect output_of("shares --on 2025-03-01").ends_with("Opted out: Finn, Emil")
