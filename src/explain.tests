@@ -1,3 +1,4 @@
+import json
 import ./book { Book }
 import ./events { Event, Purchase, Receipt }
 import ./helpers { day, founding, move, purchase }
@@ -101,4 +102,19 @@ test "a payment never lists another item of the same name, in which the payer ha
          TV    20.00  Emil buys 1/4 of its value of 80.00
          less  -7.00  Emil pays this to Ben
     """)
+}
+
+// It takes minutes if anything goes through the lines, or just one person's, for each line.
+test "a settlement of 100,000 lines is read and explained in time" {
+  set_time_limit(30s)
+  payees = each(2, 20)
+  var postings = List<Posting>()
+  for at in 0..50_000 {
+    cause = Cause { person: "Anna", item: "item {at}", date: day("2021-01-01"), reason: :bought(1) }
+    postings.push(Posting { cause, cents: -1 })
+    postings.push(Posting { cause: Cause { ..cause, person: "P{at % payees}" }, cents: 1 })
+  }
+
+  saved = json.encode(Settlement.between([], postings))
+  expect settlement_text(json.decode<Settlement>(saved), none).lines().size > postings.size
 }

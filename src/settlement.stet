@@ -10,7 +10,6 @@ pub type Settlement { pub readonly postings: List<Posting>, pub readonly payment
   claim total(@postings) == 0
 
   // Money only goes from someone who owes it to someone who is owed it.
-  // allow(slow-guard): most have a few lines. Reworking thirty years adds half a second to a read.
   claim every payment in @payments {
     payment.cents > 0
       and total_for(@postings, payment.payer) < 0
@@ -18,7 +17,6 @@ pub type Settlement { pub readonly postings: List<Posting>, pub readonly payment
   }
 
   // The payments give each person just what their lines come to.
-  // allow(slow-guard): as above.
   claim every posting in @postings {
     received(@payments, posting.cause.person) == total_for(@postings, posting.cause.person)
   }

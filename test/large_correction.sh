@@ -26,3 +26,18 @@ in_time move --out Zoe --on 2005-09-01
 [ "$(wc -l < out)" -gt 90000 ]
 in_time owed
 grep -q '^Correction 323$' out
+
+# Every other command has to read those corrections too, and some make another.
+in_time log
+in_time shares --on 2025-01-01
+in_time show 322
+in_time paid 322
+in_time buy piano 900 --paid-by P0 --lasts 30y --on 2005-01-01
+in_time repair piano 90 --paid-by P0 --lasts 30y --on 2005-01-01
+in_time opt-out P1 piano --on 2005-01-02
+in_time opt-in P1 piano --on 2005-01-03
+in_time offer piano --on 2025-01-01
+in_time sell piano --to P87 --on 2025-01-02
+in_time broke a0 --on 2006-01-01
+in_time move --in Zoe=attic --on 2005-03-02 --replaces 322
+in_time retract 323
