@@ -186,6 +186,7 @@ By examples, and by simulation:
 - Whom a move warns about, on generated runs of up to twelve moves and retractions.
 - That a crash or a power cut leaves the old book or the new one, and that commands run at once
   lose nothing.
+- That every command stays quick on twenty years of entries, with corrections of 100,000 lines.
 
 ## What's checked as it runs
 Whenever the book is read, it's refused with exit code 2, and left as it is, unless:

@@ -50,10 +50,10 @@ fn explained_by(settlement: Settlement, payment: Payment) -> Text {
     < settlement.payments.count(other => other.payer == payer)
   if not is_simpler { return payer }
 
-  payer_postings = postings_of(settlement, payer)
-  payer_owes_for_all = postings_of(settlement, payee).all(posting => {
-    item = posting.cause.item_id()
-    payer_postings.filter(own => own.cause.item_id() == item).sum(own => own.cents) < 0
+  payer_lines = postings_of(settlement, payer).group_by(posting => posting.cause.item_id())
+  payee_items = Set.of(postings_of(settlement, payee).map(posting => posting.cause.item_id()))
+  payer_owes_for_all = payee_items.all(item => {
+    payer_lines.get(item) is some(lines) and lines.sum(line => line.cents) < 0
   })
 
   if payer_owes_for_all { payee } else { payer }

@@ -10,11 +10,13 @@ pub spec fn received(payments: [Payment], person: Text) -> Int {
   })
 }
 
-spec fn balance_of(balances: Map<Text, Int>, person: Text) -> Int { balances.get(person) else 0 }
+pub spec fn balance_of(balances: Map<Text, i128>, person: Text) -> Int {
+  balances.get(person) else 0
+}
 
 // A balance is positive for someone who gets money. The largest debt goes to the largest credit
 // each time, so every payment leaves at least one of its two people even.
-pub fn even_out(balances: Map<Text, Int>) -> List<Payment> {
+pub fn even_out(balances: Map<Text, i128>) -> List<Payment> {
   proved require balances.values().sum() == 0
 
   // Everyone ends up exactly even.
@@ -54,7 +56,7 @@ pub fn even_out(balances: Map<Text, Int>) -> List<Payment> {
   }
 }
 
-fn next_payment(balances: Map<Text, Int>) -> Payment? {
+fn next_payment(balances: Map<Text, i128>) -> Payment? {
   proved require balances.values().sum() == 0
   claim if result is none {
     every _, cents in balances { cents == 0 }
@@ -71,5 +73,5 @@ fn next_payment(balances: Map<Text, Int>) -> Payment? {
   creditor = try entries.max_by(entry => entry.value)
   cents = min(-debtor.value, creditor.value)
   if cents <= 0 { return none }
-  Payment { payer: debtor.key, payee: creditor.key, cents }
+  Payment { payer: debtor.key, payee: creditor.key, cents: Int(cents) }
 }

@@ -1,4 +1,4 @@
-fn described(balances: [(Text, Int)]) -> Text {
+fn described(balances: [(Text, i128)]) -> Text {
   even_out(Map.of_pairs(balances))
     .map(payment => "{payment.payer}>{payment.payee} {payment.cents}")
     .join(", ")

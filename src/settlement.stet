@@ -1,7 +1,7 @@
 // A settlement closes the gap between what has been settled so far and what's fair. That one rule
 // covers a move, a receipt that turns up years late and a mistake that's taken back.
 import json { Json }
-import ./payments { Payment, received }
+import ./payments { Payment, balance_of, received }
 import ./postings { Cause, Posting, total, total_for, total_of }
 
 // These claims are also checked whenever a saved settlement is read.
@@ -9,19 +9,34 @@ pub type Settlement { pub readonly postings: List<Posting>, pub readonly payment
   // Each settlement sums to zero cents.
   claim total(@postings) == 0
 
-  // Money only goes from someone who owes it to someone who is owed it.
-  claim every payment in @payments {
-    payment.cents > 0
-      and total_for(@postings, payment.payer) < 0
-      and total_for(@postings, payment.payee) > 0
-  }
-
-  // The payments give each person just what their lines come to.
-  claim every posting in @postings {
-    received(@payments, posting.cause.person) == total_for(@postings, posting.cause.person)
-  }
+  // Every command tests this, and a correction can have a hundred thousand lines. So they're added
+  // up just once.
+  claim evens_out(@payments, balances(@postings))
 
 pub Settlement is Json
+
+// Money only goes from someone who owes it to someone who is owed it, and the payments give each
+// person just their balance.
+spec fn evens_out(payments: [Payment], due: Map<Text, i128>) -> Bool {
+  (every payment in payments {
+    payment.cents > 0 and balance_of(due, payment.payer) < 0 and balance_of(due, payment.payee) > 0
+  }) and every person, cents in due { received(payments, person) == cents }
+}
+
+// That's the same as comparing the payments with the lines themselves.
+pub proof fn payments_match_lines(payments: [Payment], postings: [Posting]) {
+  claim if balances(postings) returns due {
+    evens_out(payments, due)
+      == ((every payment in payments {
+        payment.cents > 0
+          and total_for(postings, payment.payer) < 0
+          and total_for(postings, payment.payee) > 0
+      })
+        and every posting in postings {
+          received(payments, posting.cause.person) == total_for(postings, posting.cause.person)
+        })
+  }
+}
 
 // `settled` is the postings of earlier settlements, and `fair` those that the history calls for.
 pub fn Settlement.between(settled: [Posting], fair: [Posting]) -> Settlement {
@@ -133,16 +148,19 @@ fn add_up(edit amounts: Map<Cause, Int>, postings: [Posting], sign: Int) {
   }
 }
 
-fn balances(postings: [Posting]) -> Map<Text, Int> {
+// Even a damaged book's amounts can't overflow these.
+fn balances(postings: [Posting]) -> Map<Text, i128> {
   claim result.values().sum() == total(postings)
   claim every person: Text { (result.get(person) else 0) == total_for(postings, person) }
 
-  var by_person = Map<Text, Int>()
+  var by_person = Map<Text, i128>()
   for at, posting in postings {
     invariant by_person.values().sum() == total(postings[..at])
     invariant every person: Text {
       (by_person.get(person) else 0) == total_for(postings[..at], person)
     }
+
+    invariant every _, cents in by_person { -at * (1 << 63) <= cents <= at * (1 << 63) }
 
     by_person.get_or_insert(posting.cause.person, 0) += posting.cents
   }
