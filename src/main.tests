@@ -1057,6 +1057,51 @@ test "an opt-out outlasts a late breakage, and can be kept but not typed again" 
   })
 }
 
+// Anna's TV broke on 2025-02-01, and in entry 4 she buys another on 2025-02-03.
+fn with_annas_second_tv(options: Str, scene: fn()) {
+  with_annas_tv(() => {
+    _ = output_of("broke TV --on 2025-02-01")
+    _ = output_of("buy TV 900 --paid-by Anna --on 2025-02-03{options}")
+    scene()
+  })
+}
+
+test "putting an opt-out's day right can't take it to the old item" with scenarios {
+  with_annas_second_tv("", () => {
+    _ = output_of("opt-out Ben TV --on 2025-02-04")
+    _ = output_of("paid 5")
+    on = each("2025-01-04", "2025-02-02")
+    expect error_of("opt-out ben tv --on {on} --replaces 5")
+      == "Ben would opt out of an earlier TV on {on}"
+    expect error_of("opt-out Ben TV --on 2023-01-01 --replaces 5")
+      == "Ben doesn't live here on 2023-01-01"
+    _ = output_of("opt-out Ben TV --on 2025-02-03 --replaces 5")
+
+    // Someone else's is another opt-out, and may be for any item.
+    _ = output_of("opt-out Anna TV --on 2025-01-04 --replaces 6")
+  })
+}
+
+test "putting an opt-in's day right can't take it to the old item" with scenarios {
+  with_annas_second_tv(" --without Ben", () => {
+    _ = output_of("opt-in Ben TV --on 2025-02-04")
+    if each(true, false) { _ = output_of("opt-out Ben TV --on 2024-01-01") }
+    expect error_of("opt-in Ben TV --on 2025-01-04 --replaces 5")
+      == "Ben would opt into an earlier TV on 2025-01-04"
+  })
+}
+
+test "nor can an opt-out get there by being taken out of a move, or put into one" with scenarios {
+  alone = "opt-out Ben TV"
+  in_move = "move --in Emil=3 --opt-out Ben=TV"
+  (first, second) = each((alone, in_move), (in_move, alone))
+  with_annas_second_tv("", () => {
+    _ = output_of("{first} --on 2025-02-04")
+    expect error_of("{second} --on 2025-01-04 --replaces 5")
+      == "Ben would opt out of an earlier TV on 2025-01-04"
+  })
+}
+
 test "a repair bill that turns up later is for those who lived here then" with scenarios {
   with_washer(() => {
     _ = output_of("move --on 2021-10-28 --out Dora --in Emil=4")
