@@ -6,7 +6,7 @@ import ./events { Choice, Event, refusal }
 import ./flat { Flat }
 import ./history {
   Fact, are_recorded, can_be_charged, fair_postings, follow, followed, generation_at,
-  generation_meant, has_no_strays, in_order, is_flatmate, is_history, keeps_choices, leaves_out,
+  generation_meant, has_no_strays, in_order, is_flatmate, is_history, keeps_choices, leaves_out, repeats,
 }
 import ./payments { received }
 import ./postings { Cause, Posting, total, total_for, total_of }
@@ -201,6 +201,16 @@ pub fn Book.add(edit self, action: Action, kept: [Choice] = []) -> Int {
   // Putting an entry right, or retracting it, never leaves another's opt-out with an older item.
   claim if succeeds and action is not :record(_) {
     keeps_choices((old self).history(), (old self).history_after(action), result)
+  }
+
+  // Nor does it take its own there. Only a move that replaces a move may, for the sake of --afresh.
+  claim if succeeds and action is :replace(cancelled, event) {
+    was = (old self).event(cancelled).change
+    (was is :move(_) and event.change is :move(_)) or every choice: Choice {
+      if repeats(was, event.change, choice) {
+        not (old self).means_earlier(cancelled, event, choice.item)
+      }
+    }
   }
 
   // The new entry's payments make up just the difference, among those whose total has changed.

@@ -218,6 +218,11 @@ pub spec fn chooses(change: Change, choice: Choice) -> Bool {
   change == :opt_in(choice) or (change is not :purchase(_) and states(change, choice))
 }
 
+// Both changes opt the person out of an item of that name, or both opt them into one.
+pub spec fn repeats(was: Change, now: Change, choice: Choice) -> Bool {
+  chooses(was, choice) and chooses(now, choice) and (was is :opt_in(_)) == (now is :opt_in(_))
+}
+
 // After these events, the latest item of that name is broken or sold.
 spec fn is_gone(facts: [Fact], name: Text) -> Bool {
   last = facts.last() else return false

@@ -461,7 +461,8 @@ fn Trial.add(edit self, action: Action, proposed: List<Line>?) -> Bool {
     == (proposed is some(lines)
       and lived(lines, @price) is some(model)
       and not model.strays.has(number)
-      and (action is :record(_) or @keeps_choices(model)))
+      and (action is :record(_) or @keeps_choices(model))
+      and not (action is :replace(cancelled, _) and @goes_back(cancelled, lines, model)))
   if is_accepted and proposed is some(lines) { @lines = lines }
   is_accepted
 }
@@ -472,6 +473,28 @@ fn Trial.keeps_choices(self, after: Model) -> Bool {
     now = after.meant.get(key) else return true
     is_opt_in = @lines.any(line => line.number == key.0 and line.deed is :opt_in(_, _))
     now == was or (now > was and not is_opt_in)
+  })
+}
+
+// Whom a deed opts out of what, or with true, into it.
+fn choices_of(deed: Deed) -> List<(Person, Thing, Bool)> {
+  match deed {
+    :swap(_, _, skips) => skips.map(((person, thing)) => (person, thing, false))
+    :opt_out(person, thing) => [(person, thing, false)]
+    :opt_in(person, thing) => [(person, thing, true)]
+    else => []
+  }
+}
+
+// The replacement has an opt-out or opt-in that the old line had, but for an older thing. Nothing's
+// kept here, so a move that replaces a move is as if --afresh, which may do that.
+fn Trial.goes_back(self, cancelled: Int, lines: [Line], after: Model) -> Bool {
+  at = @place_of(cancelled) else return false
+  (was, now) = (@lines[at], lines[at])
+  if was.deed is :swap(_, _, _) and now.deed is :swap(_, _, _) { return false }
+  choices_of(now.deed).any(choice => {
+    choices_of(was.deed).has(choice)
+      and after.meant[(now.number, choice.1)] < @model().meant[(was.number, choice.1)]
   })
 }
 
@@ -742,6 +765,21 @@ test "moving or retracting a purchase lets nobody in who was out" {
     )
     for share in shares_on(trial.book, 9)[1] { expect names_of(owners).has(share.person) }
   }
+}
+
+// Drawn steps seldom replace a choice with the same one, so here every pair and day is tried.
+test "replacing an opt-out or opt-in is refused just if it would go back to the old item" {
+  choices: List<Deed> = [
+    :opt_out(:anna, :washer),
+    :opt_out(:ben, :washer),
+    :opt_out(:cem, :washer),
+    :opt_in(:cem, :washer),
+    :swap([], [:dora], [(:anna, :washer)]),
+  ]
+  steps = [Step.record(each(Day(0), 5), :opt_out(:cem, :washer))] + second_washer
+  var trial = trial_of(steps, round_price)
+  if not trial.take_step(:record(each(Day(2), 7), each(choices))) { return }
+  _ = trial.take_step(:replace(0, Day(each(0..=8)), each(choices)))
 }
 
 fn cents_in(word: Str) -> Int {
