@@ -93,6 +93,9 @@
 - A move that keeps an opt-out can't be moved to before that item's purchase without `--afresh`,
   even if an older item had the name then. Moved to after a new purchase, it opts out of the new
   item.
+- An opt-out or opt-in can't replace the same person's for a later item of that name, whether it's
+  alone or in a move, unless a move replaces a move with `--afresh`. If the earlier item is gone as
+  well, the refusal only says that it's an earlier one.
 - Events of one day count in the order they were recorded in. So a repair that's dated on a move's
   day, but recorded after it, goes to the newcomer. A date may be in the future.
 - A settlement has its entry's number. It's called a correction if the entry cancels another, is

@@ -55,7 +55,7 @@ recorded first:
 The new TV takes nothing over from the old one, not even its opt-outs, and `shares` lists each by
 itself. A name means the latest item bought under it by the command's day, so a repair that's dated
 2024 is still for the old TV. A replacement is refused if it would leave an opt-out of the new TV
-with the old one.
+with the old one, unless a move replaces a move with `--afresh`.
 
 An opt-out or opt-in is refused if its item is already broken or sold. So if a newcomer's move is
 recorded before that day's purchase, leave them out with the purchase's `--without`.
@@ -140,14 +140,14 @@ command was carried out but its output was lost.
   that one is refused if it's typed again.
 - No replacement or retraction passes another entry's opt-out to an earlier item of that name, or
   another entry's opt-in to any other item.
+- A replacement that repeats the old entry's opt-out or opt-in never has it for an earlier item of
+  that name, unless a move replaces a move with `--afresh`.
 
 If a name has been used again, these rules take an opt-out or opt-in to be for the latest item of
 that name at its place in the history. That may not be the one you meant, so check `shares` in these
 cases, which REVIEWS.md shows:
 - A purchase that's recorded late takes over the opt-outs and opt-ins that are dated after it, even
   if they were typed for the old item. Such an opt-in overrides its `--without`.
-- An opt-out that you type with `--replaces` is for the old item if it's dated before the new
-  purchase, or if it has the purchase's day and replaces an entry that was recorded before it.
 
 **The book**
 - Adding an entry or marking a payment never alters an earlier settlement's lines or payments,

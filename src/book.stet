@@ -6,7 +6,8 @@ import ./events { Choice, Event, refusal }
 import ./flat { Flat }
 import ./history {
   Fact, are_recorded, can_be_charged, fair_postings, follow, followed, generation_at,
-  generation_meant, has_no_strays, in_order, is_flatmate, is_history, keeps_choices, leaves_out, repeats,
+  generation_meant, has_no_strays, in_order, is_flatmate, is_history, keeps_choices, leaves_out,
+  repeats,
 }
 import ./payments { received }
 import ./postings { Cause, Posting, total, total_for, total_of }
@@ -231,6 +232,11 @@ pub fn Book.add(edit self, action: Action, kept: [Choice] = []) -> Int {
 
   number = @entries.size + 1
   facts = @history_after(action)
+  if action is :replace(cancelled, event)
+      and (@event(cancelled).change, event.change) is not (:move(_), :move(_)) {
+    @check_repeats(cancelled, event)
+  }
+
   history.check_strays(facts, number, kept)
   fair = fair_postings(facts, number)
   before = @history()
@@ -256,20 +262,23 @@ pub spec fn Book.means_earlier(self, cancelled: Int, event: Event, name: Text) -
     < generation_meant(@history(), cancelled, name)
 }
 
-// Refuses a replacement that keeps a move's opt-outs, if one would then be for an earlier item. If
-// there'd be no such item at all, it's `add` that says so.
-pub fn Book.check_kept_opt_outs(self, cancelled: Int, event: Event) {
-  claim if succeeds and event.change is :move(_) and @event(cancelled).change is :move(kept) {
-    every choice in kept.opt_outs { not @means_earlier(cancelled, event, choice.item) }
+// Refuses a replacement that has one of the old entry's opt-outs or opt-ins, if that would then be
+// for an earlier item. If there'd be no such item at all, it's the replay that says so.
+pub fn Book.check_repeats(self, cancelled: Int, event: Event) {
+  claim if succeeds {
+    every choice: Choice {
+      if repeats(@event(cancelled).change, event.change, choice) {
+        not @means_earlier(cancelled, event, choice.item)
+      }
+    }
   }
 
-  (:move(kept), :move(_)) = (@event(cancelled).change, event.change) else return
   before = @history()
   after = @history_after(:replace(cancelled, event))
-  for choice in kept.opt_outs {
+  for choice in history.repeated(@event(cancelled).change, event.change) {
     now = generation_at(after, @entries.size + 1, choice.item)
     if 0 < now < generation_at(before, cancelled, choice.item) {
-      fail refusal(history.opt_out_lost(choice, event.date))
+      fail refusal(history.choice_lost(event, choice))
     }
   }
 }

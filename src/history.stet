@@ -1,5 +1,4 @@
 // The history: the events that count, in the order they happened, and what they come to.
-import time
 import ./book { Action, Entry, can_follow, counts, is_cancelled }
 import ./events { Change, Choice, Event, Refusal, refusal }
 import ./flat { Flat, broken_text, buys, ends, moves_in, moves_out, owes_price, sold_text, states }
@@ -202,7 +201,7 @@ pub fn check_choices(before: [Fact], after: [Fact], newest: Int) {
     for choice in opt_outs_in(fact.event.change) {
       if generation_at(after, fact.number, choice.item)
           < generation_at(before, fact.number, choice.item) {
-        fail refusal_at(fact, newest, opt_out_lost(choice, fact.event.date))
+        fail refusal_at(fact, newest, choice_lost(fact.event, choice))
       }
     }
 
@@ -277,6 +276,13 @@ fn why_gone(facts: [Fact], name: Str) -> Text? {
   reason
 }
 
+pub fn repeated(was: Change, now: Change) -> List<Choice> {
+  claim every choice: Choice { result.has(choice) == repeats(was, now, choice) }
+
+  if (was is :opt_in(_)) != (now is :opt_in(_)) { return [] }
+  choices_in(was).filter(choice => choices_in(now).has(choice))
+}
+
 fn choices_in(change: Change) -> List<Choice> {
   claim every choice: Choice { result.has(choice) == chooses(change, choice) }
 
@@ -300,8 +306,9 @@ pub fn generation_at(facts: [Fact], number: Int, name: Str) -> Int {
   facts[..at].count(fact => fact.event.change is :purchase(purchase) and purchase.item == name)
 }
 
-pub fn opt_out_lost(choice: Choice, date: time.Date) -> Text {
-  "{choice.person} would opt out of an earlier {choice.item} on {date}"
+pub fn choice_lost(event: Event, choice: Choice) -> Text {
+  way = if event.change is :opt_in(_) { "into" } else { "out of" }
+  "{choice.person} would opt {way} an earlier {choice.item} on {event.date}"
 }
 
 // Those whom an entry's move brings back after they had left. Changing rooms isn't leaving.

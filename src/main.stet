@@ -159,7 +159,7 @@ fn put_right(
 
   {
     event = drafted(book, date, replaced, draft)
-    book.check_kept_opt_outs(cancelled, event)
+    book.check_repeats(cancelled, event)
     add_entry(edit book, :replace(cancelled, event), only_kept(book, replaced, event, draft))
   } catch refused {
     // What was kept is at fault, unless the entry is refused in the same way without it.
