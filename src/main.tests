@@ -24,9 +24,12 @@ fn with_washer(scene: fn()) {
 }
 
 // Runs a command that has to succeed.
-fn output_of(arguments: Str) -> Text {
+fn output_of(arguments: Str) -> Text { warned_output_of(arguments, []) }
+
+// Runs a command that has to succeed, with just these warnings.
+fn warned_output_of(arguments: Str, warnings: [Text]) -> Text {
   outcome = run_command(arguments)
-  expect (outcome.exit_code, outcome.stderr) == (0, "")
+  expect (outcome.exit_code, outcome.stderr) == (0, warnings.join(""))
   outcome.stdout.trim_end()
 }
 
@@ -917,10 +920,15 @@ fn with_late_breakage(commands: [Str], scene: fn()) {
   })
 }
 
+fn takeover_warning(number: Int) -> Text {
+  "whose: entry {number} has an opt-out or opt-in that was for an earlier TV, and is now for this "
+    + "one. If it wasn't meant for the new item, retract or replace it.\n"
+}
+
 test "a purchase that's recorded late gets the opt-outs that are dated after it" with scenarios {
   move = "move --out Dora --in Emil=4 --opt-out Emil=TV --on 2025-03-01"
   with_late_breakage(["opt-out Anna TV --on 2025-02-02", move], () => {
-    printed = output_of("buy TV 400 --paid-by Cem --on 2025-02-03")
+    printed = warned_output_of("buy TV 400 --paid-by Cem --on 2025-02-03", [takeover_warning(4)])
     expect printed.contains("Anna bears 1/4") and not printed.contains("Emil")
     expect output_of("shares --on 2025-03-01").ends_with("Opted out: Emil")
   })
@@ -950,7 +958,9 @@ test "a purchase can be moved to before an opt-out of the old item, but not an o
     expect error_of("buy TV 400 --paid-by Cem --replaces 6 --on 2025-02-05")
       == "that doesn't fit with entry 3: Dora would opt into another TV on 2025-02-10. "
         + "--afresh drops what was kept from entry 6"
-    _ = output_of("buy TV 400 --paid-by Cem --replaces 6 --on 2025-02-15")
+    _ = warned_output_of("buy TV 400 --paid-by Cem --replaces 6 --on 2025-02-15", [
+      takeover_warning(4),
+    ])
     expect output_of("shares --on 2025-03-01").ends_with("Opted out: Anna, Dora")
   })
 }
@@ -975,7 +985,7 @@ test "a move can't take its opt-out back to the old item, unless it's --afresh" 
 test "a move keeps its opt-out on the day of the new purchase only if it comes after it"
     with scenarios {
   with_late_breakage(["move --in Emil=5 --opt-out Emil=TV --on 2025-03-01"], () => {
-    _ = output_of("buy TV 400 --paid-by Cem --on 2025-02-03")
+    _ = warned_output_of("buy TV 400 --paid-by Cem --on 2025-02-03", [takeover_warning(3)])
     _ = output_of("move --in Finn=6 --opt-out Finn=TV --on 2025-03-01")
     expect error_of("move --in Emil=5 --replaces 3 --on 2025-02-03")
       .starts_with("Emil would opt out of an earlier TV")
@@ -1099,6 +1109,43 @@ test "nor can an opt-out get there by being taken out of a move, or put into one
     _ = output_of("{first} --on 2025-02-04")
     expect error_of("{second} --on 2025-01-04 --replaces 5")
       == "Ben would opt out of an earlier TV on 2025-01-04"
+  })
+}
+
+test "a purchase warns if an opt-in for the old item overrides its --without" with scenarios {
+  with_annas_tv(() => {
+    _ = output_of("opt-out Ben TV --on 2024-01-01")
+    _ = output_of("opt-in Ben TV --on 2025-03-01")
+    _ = output_of("broke TV --on 2025-02-01")
+    buy = "buy TV 900 --paid-by Anna --on 2025-02-03"
+    expect error_of(buy) == "that doesn't fit with entry 4: Ben already shares TV on 2025-03-01"
+    expect warned_output_of("{buy} --without Ben", [takeover_warning(4)]) == """
+      Entry 6, 2025-02-03: TV bought for 900.00 €, paid by Anna, to last until 2030-02-03, without Ben
+
+      Correction 6
+        1. Ben pays Anna 443.59 €
+             TV  443.59  Ben buys 1/2 of its value of 887.18 on 2025-03-01
+      """
+
+    // Putting the purchase right takes nothing more over.
+    _ = output_of("{buy} --replaces 6")
+    _ = output_of("retract 4")
+    expect output_of("shares --on 2025-03-01").ends_with("Opted out: Ben")
+  })
+}
+
+test "each entry that's taken over is named once, however the purchase gets there" with scenarios {
+  commands = [
+    "move --in Emil=5 --opt-out Emil=TV --opt-out Anna=TV --on 2025-03-01",
+    "opt-out Ben TV --on 2025-04-01",
+    "buy telly 400 --paid-by Cem --on 2025-02-03",
+    "repair TV 5 --paid-by Cem --on 2025-01-01",
+  ]
+  with_late_breakage(commands, () => {
+    _ = warned_output_of(
+      "buy TV 400 --paid-by Cem --on 2025-02-03{each("", " --replaces 5", " --replaces 6")}",
+      [takeover_warning(3), takeover_warning(4)],
+    )
   })
 }
 
