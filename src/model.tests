@@ -782,6 +782,42 @@ test "replacing an opt-out or opt-in is refused just if it would go back to the 
   _ = trial.take_step(:replace(0, Day(each(0..=8)), each(choices)))
 }
 
+// Takes a step, and checks that its warnings name each other line whose choice has changed things.
+fn Trial.check_takeovers(edit self, step: Step) {
+  before = copy self
+  if not @take_step(step) or step is :pay(_) { return }
+  was = before.model().meant
+  var passed = List<Int>()
+  for key, now in @model().meant {
+    if was.get(key) is some(earlier) and earlier != now { passed.push_unique(key.0) }
+  }
+
+  named = reports.warnings(@book, @book.entries.size)
+    .filter(warning => warning.contains("retract or replace"))
+    .map(warning => warning.words().get(1)?.to_int())
+  expect named == passed.map(number => some(number))
+}
+
+// Drawn steps seldom leave a choice after a breakage, so some are put there.
+test "no opt-out or opt-in passes to another item without a warning" (
+  first: List<Step>,
+  days: (Day, Day, Day, Day),
+  ending: Ending,
+  without: People,
+  later: List<Step>,
+) {
+  var trial = trial_of([], round_price)
+  reuse: List<Step> = [
+    :record(0, :opt_out(:cem, :washer)),
+    :record(days.0, :opt_in(:cem, :washer)),
+    :record(days.1, :swap([], [:dora], [(:dora, :washer), (:ben, :washer)])),
+    :record(1, ending.deed()),
+    :fit(days.2, :buy(:washer, Paper { payer: :anna }, :long, without)),
+    :replace(0, days.3, :buy(:washer, Paper { payer: :anna }, :long, [:cem])),
+  ]
+  for step in first + reuse + later { trial.check_takeovers(step) }
+}
+
 fn cents_in(word: Str) -> Int {
   word.replace(".", "").to_int() else panic("that's an amount")
 }
