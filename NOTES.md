@@ -1,10 +1,7 @@
 # Notes
 
 ## Open questions
-- The TV breaks in January, and Emil opts out of "TV" in March. Only then is February's new TV
-  recorded. Did he opt out of the new one? When he typed it, the book knew only the old one. For now
-  he did, since rule 5 asks for what would have been paid on time. The same goes for an opt-in. If
-  either is then impossible, as for someone who already shares the item, the purchase is refused.
+None.
 
 ## Rules that must always hold
 1. The shares in every item add up to the whole.
@@ -26,6 +23,8 @@
 11. No two items that are in the flat at the same time have the same name.
 12. Buying under an old name changes nothing that anyone pays or gets for the old item.
 13. A newly typed opt-out or opt-in is never for an item that's broken or sold.
+14. No opt-out or opt-in passes to another item without a refusal or a warning, unless its own entry
+    is replaced.
 
 ## Other rules
 - Value falls in a straight line, day by day, to nothing at the end of a lifespan that's given with
@@ -90,6 +89,8 @@
 - A purchase under an old name can't be retracted, renamed or moved to after an opt-out or opt-in
   for it, which would then be for the old item. Nor can a replacement put it before an opt-in for
   the old item. It can be moved to before an opt-out, which is then for the new item.
+- A purchase that takes over opt-outs or opt-ins gives one warning for each of their entries. It's
+  refused if one of them is then impossible, as for someone who already shares the item.
 - A move that keeps an opt-out can't be moved to before that item's purchase without `--afresh`,
   even if an older item had the name then. Moved to after a new purchase, it opts out of the new
   item.

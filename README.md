@@ -60,6 +60,12 @@ with the old one, unless a move replaces a move with `--afresh`.
 An opt-out or opt-in is refused if its item is already broken or sold. So if a newcomer's move is
 recorded before that day's purchase, leave them out with the purchase's `--without`.
 
+The book can't know which TV someone meant, so an opt-out or opt-in is for the one that was in the
+flat on its day. A purchase that's recorded late, or moved to an earlier day, therefore takes over
+those that come after it, and such an opt-in overrides its `--without`. A warning on standard error
+names each entry. If that wasn't meant for the new TV, retract it or replace it, with `--afresh` if
+it's a move. To put it back in the old TV's time, retract it and record it again.
+
 ### Giving up the flat
 If you leave on different days, each move makes those who are left buy the leaver out. So first
 offer your things for sale. Their owners then keep their shares, whoever moves. Move out, and record
@@ -142,12 +148,11 @@ command was carried out but its output was lost.
   another entry's opt-in to any other item.
 - A replacement that repeats the old entry's opt-out or opt-in never has it for an earlier item of
   that name, unless a move replaces a move with `--afresh`.
+- If an entry passes another's opt-out or opt-in to a new item, it has a warning that names the
+  other. It's only tested that this is printed, and that no other entry is named.
 
 If a name has been used again, these rules take an opt-out or opt-in to be for the latest item of
-that name at its place in the history. That may not be the one you meant, so check `shares` in these
-cases, which REVIEWS.md shows:
-- A purchase that's recorded late takes over the opt-outs and opt-ins that are dated after it, even
-  if they were typed for the old item. Such an opt-in overrides its `--without`.
+that name at its place in the history, which may not be the one you meant.
 
 **The book**
 - Adding an entry or marking a payment never alters an earlier settlement's lines or payments,

@@ -341,9 +341,6 @@ pub fn Book.cancelled_by(self, number: Int) -> Int? {
   @entries.find_where(entry => entry.action.cancelled_entry() == number).map(at => at + 1)
 }
 
-// Those whom the entry moves in again, after an earlier move out.
-pub fn Book.returners(self, number: Int) -> List<Text> { history.returners(@history(), number) }
-
 // The flat as it was at the end of a day.
 pub fn Book.flat_on(self, date: time.Date) -> Flat {
   claim if succeeds { result.is_shared_out() }
@@ -372,7 +369,7 @@ fn Book.facts(self) -> List<Fact> {
   facts
 }
 
-fn Book.history(self) -> List<Fact> {
+pub fn Book.history(self) -> List<Fact> {
   claim is_history(result, @entries)
 
   in_order(@facts())

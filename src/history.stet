@@ -283,7 +283,7 @@ pub fn repeated(was: Change, now: Change) -> List<Choice> {
   choices_in(was).filter(choice => choices_in(now).has(choice))
 }
 
-fn choices_in(change: Change) -> List<Choice> {
+pub fn choices_in(change: Change) -> List<Choice> {
   claim every choice: Choice { result.has(choice) == chooses(change, choice) }
 
   if change is :opt_in(choice) { [choice] } else { opt_outs_in(change) }

@@ -11,6 +11,7 @@ import ./options { Command, Options }
 import ./recording { Names }
 import ./reports
 import ./store
+import ./warnings { name_takeovers }
 
 // Every change to a file goes through the one function that saves a book whole, in its turn.
 claim never uses files except [files.read, store.update]
@@ -190,8 +191,14 @@ fn drafted(book: Book, date: time.Date, replaced: Event?, draft: Draft) -> Event
 }
 
 fn add_entry(edit book: Book, action: Action, kept: [Choice] = []) -> Output {
+  // No other entry's opt-out or opt-in passes to another item without a warning.
+  claim if succeeds {
+    name_takeovers(result.warnings, (old book).history(), book.history(), book.entries.size)
+  }
+
+  before = book.history()
   number = book.add(action, kept)
-  Output { text: reports.entry_text(book, number), warnings: reports.warnings(book, number) }
+  Output { text: reports.entry_text(book, number), warnings: warnings.of_newest(book, before) }
 }
 
 fn today() -> time.Date { zone.local(system.time_zone()).to_local(Clock.now()).date }

@@ -17,6 +17,7 @@ import ./money { Price }
 import ./postings { Cause }
 import ./reports
 import ./settlement { Settlement }
+import ./warnings
 
 type Person = anna | ben | cem | dora | emil
 type People = List<Person> where it.size <= 3
@@ -792,7 +793,7 @@ fn Trial.check_takeovers(edit self, step: Step) {
     if was.get(key) is some(earlier) and earlier != now { passed.push_unique(key.0) }
   }
 
-  named = reports.warnings(@book, @book.entries.size)
+  named = warnings.of_newest(@book, before.book.history())
     .filter(warning => warning.contains("retract or replace"))
     .map(warning => warning.words().get(1)?.to_int())
   expect named == passed.map(number => some(number))

@@ -22,14 +22,6 @@ pub fn entry_text(book: Book, number: Int) -> Text {
   "{text}{title_text(book, number)}\n{explain.indented(settlement, "  ")}"
 }
 
-// A name means one person, so the flatmates have to be told when an entry brings one back.
-pub fn warnings(book: Book, number: Int) -> List<Text> {
-  book.returners(number).map(person => {
-    "{person} has lived here before, and is taken for the same person. "
-      + "If this is someone else, replace this entry with another name."
-  })
-}
-
 fn summary(book: Book, number: Int) -> Text {
   text = match book.entry(number).action {
     :record(event) => event_text(event)
