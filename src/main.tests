@@ -1612,6 +1612,92 @@ test "a newcomer with the name of someone who left is warned about" with scenari
   })
 }
 
+fn renaming_warning(person: Str, numbers: [Int]) -> Text {
+  "whose: what was paid or recorded as {person} stays with the earlier {person}, so check it "
+    + "before sending money: {numbers.map(number => "entry {number}").join(", ")}.\n"
+}
+
+// Ben leaves, all is paid, and in entry 4 another Ben moves in on 2025-01-01.
+fn with_second_ben(scene: fn()) {
+  with_annas_tv(() => {
+    for command in ["move --out Ben --on 2024-06-01", "paid 2", "paid 3"] { _ = output_of(command) }
+    _ = warned_output_of("move --in Ben=2 --on 2025-01-01", [namesake_warning("Ben")])
+    scene()
+  })
+}
+
+const rename_ben = "move --in 'Ben K=2' --replaces"
+
+test "renaming a namesake warns of what stays with the earlier person" with scenarios {
+  with_second_ben(() => {
+    for command in ["paid 4", "buy sofa 400 --paid-by Ben --on 2025-02-01", "paid 5"] {
+      _ = output_of(command)
+    }
+
+    expect warned_output_of("{rename_ben} 4", [renaming_warning("Ben", [4, 5])]) == """
+      Entry 6, 2025-01-01: Ben K moves into room 2, in place of entry 4
+
+      Correction 6
+        1. Ben K pays Ben 319.95 €
+             TV    119.95  Ben K buys 1/2 of its value of 239.90
+             sofa  200.00  Ben K bears 1/2 of the 400.00 purchase on 2025-02-01
+      """
+  })
+}
+
+test "an entry that names the namesake is listed, even if nothing is paid" with scenarios {
+  with_second_ben(() => {
+    command = each(
+      "buy grill 300 --paid-by Anna --without Ben",
+      "repair TV 10 --paid-by Anna --paid-by Ben",
+      "sell TV 10 --received-by Ben",
+    )
+    _ = output_of("{command} --on 2025-01-01")
+    _ = warned_output_of("{rename_ben} 4", [renaming_warning("Ben", [5])])
+  })
+}
+
+test "there's no warning for what's unpaid, cancelled, earlier or someone else's" with scenarios {
+  with_second_ben(() => {
+    for command in [
+      "move --in Cem=3 --on 2025-01-02",
+      "buy lamp 30 --paid-by Anna --on 2025-02-01",
+      "paid 6 2",
+      "buy sofa 400 --paid-by Ben --on 2025-02-01",
+      "retract 7",
+      "repair TV 10 --paid-by Ben --on 2024-12-31",
+      "paid 9",
+    ] {
+      _ = output_of(command)
+    }
+
+    expect output_of("show 6").contains("2. Cem pays Anna")
+    _ = output_of("{rename_ben} 4")
+  })
+}
+
+test "there's no warning unless another name takes the place of one that came back" with scenarios {
+  with_second_ben(() => {
+    _ = output_of("paid 4")
+    _ = output_of(each("retract 4", "move --out Anna --in Anna=2 --replaces 4"))
+    _ = output_of("move --in Emli=3 --on 2025-02-01")
+    _ = output_of("paid 6")
+    _ = output_of("move --in Emil=3 --replaces 6")
+  })
+}
+
+test "a namesake's payments are listed though their entries have an earlier day" with scenarios {
+  with_second_ben(() => {
+    for command in ["paid 4", "buy rug 100 --paid-by Anna --on 2024-12-01", "paid 5"] {
+      _ = output_of(command)
+    }
+
+    move = "move --in Ben=2 --in Cem=3 --on 2025-01-15 --replaces 4"
+    _ = warned_output_of(move, [namesake_warning("Ben")])
+    _ = warned_output_of("{rename_ben} 6", [renaming_warning("Ben", [4, 5])])
+  })
+}
+
 type DayOfMay = Int where 1 <= it <= 4
 type Back = Int where 0 <= it <= 3
 
