@@ -819,6 +819,70 @@ test "no opt-out or opt-in passes to another item without a warning" (
   for step in first + reuse + later { trial.check_takeovers(step) }
 }
 
+fn people_in(deed: Deed) -> List<Person> {
+  match deed {
+    :swap(leavers, newcomers, skips) => leavers + newcomers + skips.map(skip => skip.0)
+    :buy(_, paper, _, without) => paper.payers() + without
+    :mend(_, paper, _) => paper.payers()
+    :mend_damage(_, paper, culprit) => paper.payers() + [culprit]
+    :wreck(_, some(person)) | :opt_out(person, _) | :opt_in(person, _) | :sell(_, person, _) => [
+      person,
+    ]
+    :wreck(_, none) | :offer(_) => []
+  }
+}
+
+// Ben's payment is marked as paid, and the entry or one of his lines in it is from that day on.
+fn has_ben_paid(entry: Entry, day: Day) -> Bool {
+  var dates = entry.settlement.postings
+    .filter(posting => posting.cause.person == "ben")
+    .map(posting => posting.cause.date)
+  if entry.action.event() is some(event) { dates.push(event.date) }
+  payments = entry.paid.map(number => entry.settlement.payments[number - 1])
+  dates.any(date => date >= date_of(day))
+    and payments.any(payment => payment.payer == "ben" or payment.payee == "ben")
+}
+
+test "renaming a namesake lists just what was paid or recorded under his name since he came" (
+  day: Day,
+  steps: List<(Step, Bool)>,
+) {
+  var trial = trial_of(
+    [
+      :pay(0),
+      :record(day / 2, :swap([:ben], [], [])),
+      :pay(0),
+      :record(day, :swap([], [:ben], [])),
+    ],
+    round_price,
+  )
+  move_in = trial.book.entries.size
+  for (step, is_paid) in steps {
+    if is_paid { _ = trial.take_step(:pay(0)) }
+    _ = trial.take_step(step)
+  }
+
+  at = trial.place_of(move_in) else return
+  before = copy trial
+  deed = Deed.swap([], [:emil], [])
+  line = Line { number: before.book.entries.size + 1, day, deed }
+  lines = before.lines[..at] + [line] + before.lines[at + 1..]
+  if not trial.add(:replace(move_in, event_of(day, deed, round_price)), lines) { return }
+
+  var expected = List<Text>()
+  for index, entry in before.book.entries {
+    is_named = lines.any(other => {
+      other.number == index + 1 and other.day >= day and people_in(other.deed).has(:ben)
+    })
+
+    if is_named or has_ben_paid(entry, day) { expected.push("entry {index + 1}") }
+  }
+
+  listed = warnings.of_newest(trial.book, before.book.history())
+    .filter_map(warning => warning.cut_text("before sending money: ").1.map(rest => "{rest}"))
+  expect listed == if expected.is_empty() { [] } else { ["{expected.join(", ")}."] }
+}
+
 fn cents_in(word: Str) -> Int {
   word.replace(".", "").to_int() else panic("that's an amount")
 }
