@@ -82,6 +82,12 @@ None.
   repair.
 - The warning that someone has lived here before is given once for each such person, when the move
   is recorded or put right. Only earlier moves out that still count are looked at.
+- A replacement renames someone who had moved back in if it's a move that leaves them out, and
+  brings in a name that the old one didn't. Changing rooms doesn't count. There's one warning for
+  each such person.
+- That warning lists a settlement if one of the person's own payments in it is marked as paid, even
+  if its entry is cancelled. The entry, or one of their lines in it, has to be dated on or after the
+  old move's day. If that day had been put right, the earliest one counts.
 - Names ignore case and keep their first spelling. An item's name is free again once it's broken or
   sold, but not while it's on offer.
 - An item's name means the latest one bought under it by the command's day. On the day of a new

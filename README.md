@@ -87,8 +87,14 @@ moved in. An item on offer can't be repaired. To keep it after all, retract the 
 A name means one person. A newcomer with the name of someone who left is taken for them, and gets
 their opt-outs and corrections, so give a second Dora a name such as "Dora K". A move that brings
 back a name warns of this on standard error, and is still recorded. Changing rooms within one `move`
-gives no warning. If you give the newcomer another name later, a `--without Dora` that was meant for
-her still means the first Dora, so put that purchase right too.
+gives no warning.
+
+Replacing the newcomer's move with another name changes only that move. Whatever she has paid or
+been paid as "Dora" stays with the first Dora, and so does a `--paid-by Dora` or a `--without Dora`
+that was meant for her. The correction may then send money to the wrong person. So a warning lists
+her paid settlements, and the entries that name her, from the move's day on. Check them before
+sending money: replace those entries, and settle among yourselves what's marked as paid, since that
+can't be changed. There's no such warning if you retract the move and record it again.
 
 `whose COMMAND --help` lists the options, and NOTES.md has the finer rules. The exit code is 1 if an
 entry is refused, 2 for a wrong command line or a book that can't be read or saved, and 3 if the
@@ -189,6 +195,7 @@ By examples, and by simulation:
 - The command line, the spelling of names, the rooms and the rest of the printed text.
 - What a replacement keeps, on generated runs of up to four replacements.
 - Whom a move warns about, on generated runs of up to twelve moves and retractions.
+- What's listed when a namesake is renamed, also on generated histories.
 - That a crash or a power cut leaves the old book or the new one, and that commands run at once
   lose nothing.
 - That every command stays quick on twenty years of entries, with corrections of 100,000 lines.

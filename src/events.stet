@@ -14,11 +14,31 @@ pub type Change =
   | offer(Offer)
   | sale(Sale)
 
+// Everyone whom the change names.
+pub fn Change.people(self) -> List<Text> {
+  match self {
+    :move(move) => move.leavers
+      + move.arrivals.map(arrival => arrival.person)
+      + move.opt_outs.map(choice => choice.person)
+    :purchase(purchase) => purchase.receipt.payers + purchase.without
+    :repair(repair) if repair.kind is :damage(culprit) => repair.receipt.payers + [culprit]
+    :repair(repair) => repair.receipt.payers
+    :breakage(breakage) if breakage.culprit is some(culprit) => [culprit]
+    :opt_out(choice) | :opt_in(choice) => [choice.person]
+    :sale(sale) => [sale.person]
+    :breakage(_) | :offer(_) => []
+  }
+}
+
 // Everyone who leaves or arrives on one day, so that a newcomer can pay the leaver directly.
 pub data Move {
   leavers: List<Text> = [],
   arrivals: List<Arrival> = [],
   opt_outs: List<Choice> = [],
+}
+
+pub fn Move.moves_in(self, person: Str) -> Bool {
+  @arrivals.any(arrival => arrival.person == person)
 }
 
 pub data Arrival { person: Text, room: Text }

@@ -1709,10 +1709,37 @@ type Shuffle =
 
 type Shuffles = List<Shuffle> where it.size <= 12
 
-data Moved { number: Int, day: Int, leavers: List<Flatmate>, arrivals: List<Flatmate> }
+data Moved {
+  number: Int,
+  day: Int,
+  leavers: List<Flatmate>,
+  arrivals: List<Flatmate>,
+  since: Map<Flatmate, Int> = Map(),  // Each arrival's earliest day, here or in what this replaced.
+}
 
 fn lives_here_after(moves: [Moved], person: Flatmate) -> Bool {
   moves.count(one => one.arrivals.has(person)) > moves.count(one => one.leavers.has(person))
+}
+
+// The warnings for replacing `moves[at]`. Nothing's bought here, so only moves can be listed.
+fn renaming_warnings(moves: [Moved], at: Int, now: Moved) -> Text {
+  was = moves[at]
+  if now.arrivals.all(person => was.arrivals.has(person) or now.leavers.has(person)) { return "" }
+  earlier =
+    moves[..at].filter(one => one.day <= was.day) + moves[at..].filter(one => one.day < was.day)
+  var text = ""
+  for person, since in was.since {
+    had_left = not was.leavers.has(person) and earlier.any(one => one.leavers.has(person))
+    naming = moves.filter(one => {
+      one != was and one.day >= since and (one.leavers + one.arrivals).has(person)
+    })
+
+    if had_left and not now.arrivals.has(person) and not naming.is_empty() {
+      text.add(renaming_warning(person.spelled, naming.map(one => one.number).sorted()))
+    }
+  }
+
+  text
 }
 
 test "a move warns of just those who had left before it" (shuffles: Shuffles) with scenarios {
@@ -1749,13 +1776,22 @@ test "a move warns of just those who had left before it" (shuffles: Shuffles) wi
             continue
           }
 
+          var since = Map.of(arrivals, person => (person, Int(day)))
+          if place is some(found) {
+            for person, first in moves[found].since {
+              if since.has(person) { since[person] = min(first, day) }
+            }
+          }
+
+          moved = Moved { number: newest + 1, day, leavers, arrivals, since }
           returners = arrivals.filter(person => {
             not leavers.has(person) and earlier.any(one => one.leavers.has(person))
           })
 
           expect outcome.stderr
             == returners.map(person => namesake_warning(person.spelled)).join("")
-          moves = moves[..at] + [Moved { number: newest + 1, day, leavers, arrivals }] + later
+              + (place.map(found => renaming_warnings(moves, found, moved)) else "")
+          moves = moves[..at] + [moved] + later
         }
       }
 
