@@ -65,3 +65,19 @@ done
 "$PROGRAM" opt-out P120 kettle --on 2029-06-01 > out
 if "$PROGRAM" buy kettle 10 --paid-by P0 --replaces 315 --on 2029-07-01 2> err; then exit 1; fi
 grep -q "doesn't fit with entry 317: P120 would opt out of an earlier kettle" err
+
+# Nor can the opt-out be moved back to the one before.
+if "$PROGRAM" opt-out P120 kettle --replaces 317 --on 2028-06-01 2> err; then exit 1; fi
+grep -q 'P120 would opt out of an earlier kettle' err
+
+# Once the kettle is broken, nobody else can opt out of it, and its successor takes that one over.
+"$PROGRAM" broke kettle --on 2029-03-01 > out
+if "$PROGRAM" opt-out P121 kettle --on 2029-06-01 2> err; then exit 1; fi
+grep -q 'kettle broke beyond repair on 2029-03-01' err
+"$PROGRAM" buy kettle 10 --paid-by P0 --on 2029-04-01 > out 2> err
+grep -q '^whose: entry 317 has an opt-out' err
+
+# The P0 who came back in entry 252 was someone else, and has bought the piano in entry 256.
+"$PROGRAM" paid 252 > out
+"$PROGRAM" move --in 'P0 K=0' --in P128=1 --in P127=2 --replaces 252 > out 2> err
+grep -q 'stays with the earlier P0, .*: entry 252, entry 256\.$' err
