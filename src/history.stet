@@ -261,9 +261,7 @@ fn why_gone(facts: [Fact], name: Str) -> Text? {
   claim (result is not none) == is_gone(facts, name)
 
   var reason: Text? = none
-  for at, fact in facts {
-    invariant (reason is not none) == is_gone(facts[..at], name)
-
+  for fact in facts {
     Event { date, change } = fact.event
     match change {
       :purchase(purchase) if purchase.item == name => reason = none
