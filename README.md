@@ -60,11 +60,12 @@ with the old one, unless a move replaces a move with `--afresh`.
 An opt-out or opt-in is refused if its item is already broken or sold. So if a newcomer's move is
 recorded before that day's purchase, leave them out with the purchase's `--without`.
 
-The book can't know which TV someone meant, so an opt-out or opt-in is for the one that was in the
-flat on its day. A purchase that's recorded late, or moved to an earlier day, therefore takes over
-those that come after it, and such an opt-in overrides its `--without`. A warning on standard error
-names each entry. If that wasn't meant for the new TV, retract it or replace it, with `--afresh` if
-it's a move. To put it back in the old TV's time, retract it and record it again.
+There's one limit. The book can't know which TV someone meant, so an opt-out or opt-in is for the
+one that was in the flat on its day. A purchase that's recorded late, or moved to an earlier day,
+therefore does take over those that come after it, and such an opt-in overrides its `--without`. A
+warning on standard error names each such entry. If one wasn't meant for the new TV, retract it or
+replace it, with `--afresh` if it's a move. To give an opt-out or opt-in a day before the old TV
+broke, retract it and record it again.
 
 ### Giving up the flat
 If you leave on different days, each move makes those who are left buy the leaver out. So first
