@@ -1092,6 +1092,27 @@ test "putting an opt-out's day right can't take it to the old item" with scenari
   })
 }
 
+test "a move that's put right with --afresh can opt out of the old item in place of the new"
+    with scenarios {
+  with_annas_second_tv("", () => {
+    _ = output_of("move --in Emil=3 --opt-out Emil=TV --on 2025-03-01")
+    expect output_of("move --in Emil=3 --opt-out Emil=TV --on 2025-01-15 --replaces 5 --afresh")
+      == """
+        Entry 6, 2025-01-15: Emil moves into room 3, Emil opts out of TV, in place of entry 5
+
+        Correction 6
+          1. Emil pays Anna 150.00 €
+               TV   450.00  taken back: Anna bears 1/2 of the 900.00 purchase on 2025-02-03
+               TV  -300.00  Anna bears 1/3 of the 900.00 purchase on 2025-02-03
+          2. Emil pays Ben 150.00 €
+               TV   450.00  taken back: Ben bears 1/2 of the 900.00 purchase on 2025-02-03
+               TV  -300.00  Ben bears 1/3 of the 900.00 purchase on 2025-02-03
+          In all, Emil pays 300.00 €
+               TV  300.00  Emil bears 1/3 of the 900.00 purchase on 2025-02-03
+        """
+  })
+}
+
 test "putting an opt-in's day right can't take it to the old item" with scenarios {
   with_annas_second_tv(" --without Ben", () => {
     _ = output_of("opt-in Ben TV --on 2025-02-04")
@@ -1231,6 +1252,63 @@ test "an entry can be retracted once, if no other depends on it" with scenarios 
     _ = output_of("retract 2")
     expect error_of("retract 2") == "entry 2 was already cancelled by entry 3"
     expect error_of("retract 3").starts_with("entry 3 is a retraction")
+  })
+}
+
+test "a partly paid opt-in is retracted, and the item then has just its earlier owners"
+    with scenarios {
+  with_no_book(() => {
+    _ = output_of("move --on 2021-01-01 --in Anna=1 --in Ben=2 --in Cem=3")
+    _ = output_of("buy washer 487 --paid-by Anna --without Cem --lasts 4y --on 2021-01-01")
+    expect output_of("opt-in Cem washer --on 2021-10-28") == """
+      Entry 3, 2021-10-28: Cem opts into washer
+
+      Settlement 3
+        1. Cem pays Anna 64.50 €
+             washer  64.50  Anna goes from 1/2 to 1/3 of its value of 387.00
+        2. Cem pays Ben 64.50 €
+             washer  64.50  Ben goes from 1/2 to 1/3 of its value of 387.00
+        In all, Cem pays 129.00 €
+             washer  129.00  Cem buys 1/3 of its value of 387.00
+      """
+    expect output_of("paid 3 1") == "Settlement 3 (partly paid)\n  2. Cem pays Ben 64.50 €"
+    expect output_of("retract 3") == """
+      Entry 4, retracts entry 3
+
+      Correction 4
+        1. Anna pays Cem 64.50 €
+             washer  64.50  taken back: Anna goes from 1/2 to 1/3 of its value of 387.00 on 2021-10-28
+        2. Ben pays Cem 64.50 €
+             washer  64.50  taken back: Ben goes from 1/2 to 1/3 of its value of 387.00 on 2021-10-28
+        In all, Cem gets 129.00 €
+             washer  129.00  taken back: Cem buys 1/3 of its value of 387.00 on 2021-10-28
+      """
+    expect output_of("broke washer --fault Ben --on 2021-10-31") == """
+      Entry 5, 2021-10-31: washer broken by Ben
+
+      Settlement 5
+        1. Ben pays Anna 193.00 €
+             washer  -193.00  Ben is owed 1/2 of the 386.00 damage
+             washer   386.00  Ben bears all of the 386.00 damage
+      """
+    expect output_of("owed") == """
+      Settlement 2
+        1. Ben pays Anna 243.50 €
+      Settlement 3 (partly paid)
+        2. Cem pays Ben 64.50 €
+      Correction 4
+        1. Anna pays Cem 64.50 €
+        2. Ben pays Cem 64.50 €
+      Settlement 5
+        1. Ben pays Anna 193.00 €
+      """
+    expect output_of("log") == """
+      1  2021-01-01: Anna moves into room 1, Ben moves into room 2, Cem moves into room 3
+      2  2021-01-01: washer bought for 487.00 €, paid by Anna, to last until 2025-01-01, without Cem
+      3  2021-10-28: Cem opts into washer (cancelled by entry 4)
+      4  retracts entry 3
+      5  2021-10-31: washer broken by Ben
+      """
   })
 }
 
@@ -1452,6 +1530,14 @@ test "a refusal that's due to something typed doesn't suggest --afresh" with sce
   with_tv(() => {
     expect error_of("buy TV 330 --paid-by Emil --replaces 2")
       == "Emil hasn't moved in by 2023-01-10"
+  })
+}
+
+test "a kept lifespan is used even where the usual five years would be too long" with scenarios {
+  with_tv(() => {
+    command = "buy TV 300 --paid-by Ben --on 9996-01-01 --replaces 2"
+    expect error_of("{command} --afresh") == "it can't last beyond the year 9999"
+    expect output_of(command).contains("to last until 9999-01-01")
   })
 }
 
@@ -1920,6 +2006,14 @@ test "a book whose payments don't match its lines is refused" with scenarios {
       ),
     )
     check_unreadable(bad_payments)
+  })
+}
+
+test "the book that --file names is checked too, though flat.json is sound" with scenarios {
+  with_washer(() => {
+    sound = read_file("flat.json") else panic("the book was saved")
+    write_file("old.json", sound.replace(`"cents": 12175`, `"cents": 12000`))
+    expect error_of("--file old.json owed", 2) == "the book can't be read: {bad_payments}"
   })
 }
 
