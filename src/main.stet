@@ -5,10 +5,10 @@ import system
 import time
 import zone
 import ./book { Action, Book }
-import ./events { Change, Choice, Event, Refusal, refusal }
+import ./events { Choice, Event, Refusal, refusal }
 import ./history { opt_outs_in }
-import ./options { Command, Options }
-import ./recording { Names }
+import ./options { Command, Options, Placement }
+import ./recording { event_of }
 import ./reports
 import ./store
 import ./warnings { name_takeovers }
@@ -65,58 +65,14 @@ fn run(path: Path, command: Command) -> Output {
   }
 
   match command {
-    :move(move) => record(path, move.on, move.replaces, move.afresh, (edit names, _, replaced) => {
-      recording.move(edit names, move, replaced)
-    })
-    :buy(item, price, buy) => record(
-      path,
-      buy.on,
-      buy.replaces,
-      buy.afresh,
-      (edit names, date, replaced) => {
-        recording.purchase(edit names, item, price, buy, date, replaced)
-      },
-    )
-    :repair(item, price, repair) => record(
-      path,
-      repair.on,
-      repair.replaces,
-      repair.afresh,
-      (edit names, date, replaced) => {
-        recording.repair(edit names, item, price, repair, date, replaced)
-      },
-    )
-    :broke(item, broke) => record(
-      path,
-      broke.on,
-      broke.replaces,
-      broke.afresh,
-      (edit names, _, replaced) => { recording.breakage(edit names, item, broke, replaced) },
-    )
-    :sell(sell) => record(path, sell.on, sell.replaces, afresh: false, (edit names, _, _) => {
-      recording.sale(edit names, sell)
-    })
-    :offer(item, offer) => record(
-      path,
-      offer.on,
-      offer.replaces,
-      afresh: false,
-      (edit names, _, _) => { recording.offer(edit names, item) },
-    )
-    :opt_out(person, item, opt_out) => record(
-      path,
-      opt_out.on,
-      opt_out.replaces,
-      afresh: false,
-      (edit names, _, _) => { :opt_out(recording.choice(edit names, person, item)) },
-    )
-    :opt_in(person, item, opt_in) => record(
-      path,
-      opt_in.on,
-      opt_in.replaces,
-      afresh: false,
-      (edit names, _, _) => { :opt_in(recording.choice(edit names, person, item)) },
-    )
+    :move(_)
+      | :buy(_, _, _)
+      | :repair(_, _, _)
+      | :broke(_, _)
+      | :sell(_)
+      | :offer(_, _)
+      | :opt_out(_, _, _)
+      | :opt_in(_, _, _) => record(path, command)
     :retract(cancelled) =>
       store.update(path, (edit book) => add_entry(edit book, :retract(cancelled)))
     :paid(number, payment) => store.update(path, (edit book) => {
@@ -132,62 +88,51 @@ fn run(path: Path, command: Command) -> Output {
   }
 }
 
-// Makes a command's change, given its day and any event that it should keep options from.
-type Draft = pure fn(edit Names, time.Date, Event?) -> Change fails Refusal
-
-// Adds an entry for the change that `draft` returns.
-fn record(path: Path, on: time.Date?, replaces: Int?, afresh: Bool, draft: Draft) -> Output {
+fn record(path: Path, command: Command) -> Output {
+  Placement { on, replaces, afresh: _ } = command.placement()
   if replaces is some(cancelled) {
-    return store.update(path, (edit book) => put_right(edit book, cancelled, on, afresh, draft))
+    return store.update(path, (edit book) => put_right(edit book, cancelled, command))
   }
 
   date = on else today()
-  store.update(path, (edit book) => add_entry(edit book, :record(drafted(book, date, none, draft))))
+  store.update(path, (edit book) => {
+    add_entry(edit book, :record(event_of(book, command, date, none)))
+  })
 }
 
-fn put_right(
-  edit book: Book,
-  cancelled: Int,
-  on: time.Date?,
-  afresh: Bool,
-  draft: Draft,
-) -> Output {
+fn put_right(edit book: Book, cancelled: Int, command: Command) -> Output {
+  Placement { on, replaces: _, afresh } = command.placement()
   replaced = book.event(cancelled)
   date = on else replaced.date
   if afresh {
-    return add_entry(edit book, :replace(cancelled, drafted(book, date, none, draft)))
+    return add_entry(edit book, :replace(cancelled, event_of(book, command, date, none)))
   }
 
   {
-    event = drafted(book, date, replaced, draft)
+    event = event_of(book, command, date, replaced)
     book.check_repeats(cancelled, event)
-    add_entry(edit book, :replace(cancelled, event), only_kept(book, replaced, event, draft))
+    add_entry(edit book, :replace(cancelled, event), only_kept(book, replaced, event, command))
   } catch refused {
     // What was kept is at fault, unless the entry is refused in the same way without it.
-    if refusal_afresh(book, cancelled, date, draft) == refused { fail refused }
+    if refusal_afresh(book, cancelled, date, command) == refused { fail refused }
     fail refusal("{refused.message}. --afresh drops what was kept from entry {cancelled}")
   }
 }
 
 // The opt-outs that a move has from the one that it replaces, and that weren't typed again.
-fn only_kept(book: Book, replaced: Event, event: Event, draft: Draft) -> List<Choice> {
+fn only_kept(book: Book, replaced: Event, event: Event, command: Command) -> List<Choice> {
   (:move(was), :move(_)) = (replaced.change, event.change) else return []
-  typed = opt_outs_in(drafted(book, event.date, none, draft).change)
+  typed = opt_outs_in(event_of(book, command, event.date, none).change)
   was.opt_outs.filter(choice => not typed.has(choice))
 }
 
-fn refusal_afresh(book: Book, cancelled: Int, date: time.Date, draft: Draft) -> Refusal? {
+fn refusal_afresh(book: Book, cancelled: Int, date: time.Date, command: Command) -> Refusal? {
   var trial = copy book
-  _ = trial.add(:replace(cancelled, drafted(book, date, none, draft))) catch refused {
+  _ = trial.add(:replace(cancelled, event_of(book, command, date, none))) catch refused {
     return refused
   }
 
   none
-}
-
-fn drafted(book: Book, date: time.Date, replaced: Event?, draft: Draft) -> Event {
-  var names = Names.of(book)
-  Event { date, change: draft(edit names, date, replaced) }
 }
 
 fn add_entry(edit book: Book, action: Action, kept: [Choice] = []) -> Output {

@@ -25,6 +25,25 @@ pub type Command =
   | log  // list the entries
   | show(entry: Int)  // print an entry's settlement again
 
+// Where a command's event goes in the book. Each command declares these options itself, since
+// their help differs.
+pub data Placement { on: time.Date?, replaces: Int?, afresh: Bool = false }
+
+pub fn Command.placement(self) -> Placement {
+  match self {
+    :move(MoveOptions { on, replaces, afresh, .. })
+      | :buy(_, _, BuyOptions { on, replaces, afresh, .. })
+      | :repair(_, _, RepairOptions { on, replaces, afresh, .. })
+      | :broke(_, BrokeOptions { on, replaces, afresh, .. }) => Placement { on, replaces, afresh }
+    :sell(SellOptions { on, replaces, .. })
+      | :offer(_, EntryOptions { on, replaces })
+      | :opt_out(_, _, EntryOptions { on, replaces })
+      | :opt_in(_, _, EntryOptions { on, replaces }) => Placement { on, replaces }
+    :retract(_) | :paid(_, _) | :owed | :shares(_) | :log | :show(_) =>
+      panic("the command records an event")
+  }
+}
+
 pub data MoveOptions {
   leavers: List<Text>,           // someone who moves out
   arrivals: List<(Text, Text)>,  // someone who moves in, and their room

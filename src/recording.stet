@@ -8,14 +8,32 @@ import ./events {
 }
 import ./names { Spellings }
 import ./options {
-  Amount, BrokeOptions, BuyOptions, MoveOptions, Payers, RepairOptions, SellOptions,
+  Amount, BrokeOptions, BuyOptions, Command, MoveOptions, Payers, RepairOptions, SellOptions,
+}
+
+pub fn event_of(book: Book, command: Command, date: time.Date, replaced: Event?) -> Event {
+  var names = Names.of(book)
+  change: Change = match command {
+    :move(options) => move(edit names, options, replaced)
+    :buy(item, price, options) => purchase(edit names, item, price, options, date, replaced)
+    :repair(item, price, options) => repair(edit names, item, price, options, date, replaced)
+    :broke(item, options) => breakage(edit names, item, options, replaced)
+    :sell(options) => sale(edit names, options)
+    :offer(item, _) => :offer(Offer { item: names.items.spell(item) })
+    :opt_out(person, item, _) => :opt_out(choice(edit names, person, item))
+    :opt_in(person, item, _) => :opt_in(choice(edit names, person, item))
+    :retract(_) | :paid(_, _) | :owed | :shares(_) | :log | :show(_) =>
+      panic("the command records an event")
+  }
+
+  Event { date, change }
 }
 
 // The spellings that the book already has. Each kind of name has its own.
-pub type Names { people: Spellings, rooms: Spellings, items: Spellings }
+type Names { people: Spellings, rooms: Spellings, items: Spellings }
 
 // Cancelled entries count too, since their settlements may stand.
-pub fn Names.of(book: Book) -> Names {
+fn Names.of(book: Book) -> Names {
   var people = List<Text>(), rooms = List<Text>(), items = List<Text>()
   for event in book.entries.filter_map(entry => entry.action.event()) {
     if event.change is :move(move) {
@@ -29,7 +47,7 @@ pub fn Names.of(book: Book) -> Names {
   Names { people: Spellings.of(people), rooms: Spellings.of(rooms), items: Spellings.of(items) }
 }
 
-pub fn move(edit names: Names, options: MoveOptions, replaced: Event?) -> Change {
+fn move(edit names: Names, options: MoveOptions, replaced: Event?) -> Change {
   leavers = options.leavers.map(person => names.people.spell(person))
   arrivals = options.arrivals.map(((person, room)) => {
     Arrival { person: names.people.spell(person), room: names.rooms.spell(room) }
@@ -40,13 +58,13 @@ pub fn move(edit names: Names, options: MoveOptions, replaced: Event?) -> Change
   :move(Move { leavers, arrivals, opt_outs })
 }
 
-pub fn choice(edit names: Names, person: Str, item: Str) -> Choice {
+fn choice(edit names: Names, person: Str, item: Str) -> Choice {
   Choice { person: names.people.spell(person), item: names.items.spell(item) }
 }
 
 const default_months = 60
 
-pub fn purchase(
+fn purchase(
   edit names: Names,
   item: Str,
   price: Amount,
@@ -67,7 +85,7 @@ pub fn purchase(
   :purchase(Purchase { item: name, receipt: paid, worthless_on, without })
 }
 
-pub fn repair(
+fn repair(
   edit names: Names,
   item: Str,
   price: Amount,
@@ -95,13 +113,13 @@ fn kept_kind(replaced: Event?, date: time.Date) -> RepairKind {
   :improvement(end_of(months_between(event.date, worthless_on), date))
 }
 
-pub fn breakage(edit names: Names, item: Str, options: BrokeOptions, replaced: Event?) -> Change {
+fn breakage(edit names: Names, item: Str, options: BrokeOptions, replaced: Event?) -> Change {
   var culprit = options.fault.map(person => names.people.spell(person))
   if culprit is none and replaced?.change is :breakage(kept) { culprit = kept.culprit }
   :breakage(Breakage { item: names.items.spell(item), culprit })
 }
 
-pub fn sale(edit names: Names, options: SellOptions) -> Change {
+fn sale(edit names: Names, options: SellOptions) -> Change {
   (person, kind) = match (options.to, options.received_by, options.price?.cents) {
     (some(buyer), _, price) => (buyer, SaleKind.to_flatmate(price))
     (none, some(receiver), some(price)) => (receiver, SaleKind.to_outsider(price))
@@ -109,10 +127,6 @@ pub fn sale(edit names: Names, options: SellOptions) -> Change {
   }
 
   :sale(Sale { item: names.items.spell(options.item), person: names.people.spell(person), kind })
-}
-
-pub fn offer(edit names: Names, item: Str) -> Change {
-  :offer(Offer { item: names.items.spell(item) })
 }
 
 fn receipt(edit names: Names, price: Amount, payers: Payers) -> Receipt {
