@@ -2,12 +2,12 @@
 // Entries are numbered from 1, in the order they were made, which needn't be the order of dates.
 import json { Json }
 import time
+import ./drafts { Draft }
 import ./events { Choice, Event, refusal }
 import ./flat { Flat }
 import ./history {
-  Fact, are_recorded, can_be_charged, fair_postings, follow, followed, generation_at,
-  generation_meant, has_no_strays, in_order, is_flatmate, is_history, keeps_choices, leaves_out,
-  repeats,
+  Fact, are_recorded, can_be_charged, fair_postings, follow, followed, generation_meant,
+  has_no_strays, in_order, is_flatmate, is_history, keeps_choices, leaves_out, repeats,
 }
 import ./payments { received }
 import ./postings { Cause, Posting, total, total_for, total_of }
@@ -133,9 +133,9 @@ spec fn settled_of(entries: [Entry], cause: Cause) -> Int {
 }
 
 // Adds an entry, and returns its number. The whole history is worked out again, and the entry's
-// settlement is whatever has changed. `kept` is the opt-outs that a move only has from the one that
-// it replaces, and that nobody typed this time.
-pub fn Book.add(edit self, action: Action, kept: [Choice] = []) -> Int {
+// settlement is whatever has changed.
+pub fn Book.add(edit self, draft: Draft) -> Int {
+  spec action = draft.action
   claim if fails { identical(self, old self) }
 
   // The entry goes at the end, with nothing paid.
@@ -196,7 +196,7 @@ pub fn Book.add(edit self, action: Action, kept: [Choice] = []) -> Int {
 
   // A newly typed opt-out or opt-in is never for an item that's gone.
   claim if succeeds {
-    has_no_strays((old self).history_after(action), result, kept)
+    has_no_strays((old self).history_after(action), result, draft.kept)
   }
 
   // Putting an entry right, or retracting it, never leaves another's opt-out with an older item.
@@ -204,10 +204,10 @@ pub fn Book.add(edit self, action: Action, kept: [Choice] = []) -> Int {
     keeps_choices((old self).history(), (old self).history_after(action), result)
   }
 
-  // Nor does it take its own there. Only a move that replaces a move may, for the sake of --afresh.
+  // Nor does it take its own there, unless a move replaces a move with --afresh.
   claim if succeeds and action is :replace(cancelled, event) {
     was = (old self).event(cancelled).change
-    (was is :move(_) and event.change is :move(_)) or every choice: Choice {
+    (draft.is_afresh and was is :move(_) and event.change is :move(_)) or every choice: Choice {
       if repeats(was, event.change, choice) {
         not (old self).means_earlier(cancelled, event, choice.item)
       }
@@ -231,56 +231,35 @@ pub fn Book.add(edit self, action: Action, kept: [Choice] = []) -> Int {
   }
 
   number = @entries.size + 1
-  facts = @history_after(action)
-  if action is :replace(cancelled, event)
-      and (@event(cancelled).change, event.change) is not (:move(_), :move(_)) {
-    @check_repeats(cancelled, event)
+  before = @history()
+  facts = @history_after(draft.action)
+  if draft.action is :replace(cancelled, event) {
+    was = Fact { number: cancelled, event: @event(cancelled) }
+    history.check_repeats(before, was, facts, Fact { number, event }, draft.is_afresh)
   }
 
-  history.check_strays(facts, number, kept)
+  history.check_strays(facts, number, draft.kept)
   fair = fair_postings(facts, number)
-  before = @history()
   history.check_left_out(before, facts, number)
-  if action is not :record(_) { history.check_choices(before, facts, number) }
-  if action.cancelled_entry() is some(cancelled) and @entries[cancelled - 1].paid.is_empty() {
+  if draft.action is not :record(_) { history.check_choices(before, facts, number) }
+  if draft.action.cancelled_entry() is some(cancelled) and @entries[cancelled - 1].paid.is_empty() {
     @entries[cancelled - 1].is_withdrawn = true
   }
 
   settlement = Settlement.between(settled_postings(@entries), fair)
-  is_correction = is_late(action, facts, settlement)
-  @entries.push(Entry { action, settlement, is_correction })
+  is_correction = is_late(draft.action, facts, settlement)
+  @entries.push(Entry { action: draft.action, settlement, is_correction })
   proof history.follows((old self).facts(), old @entries, @entries)
   proof history.sorts((old self).facts_after(action), facts, @entries)
   number
 }
 
 // In the replacement, the name would mean an earlier item than it does in the entry `cancelled`.
-pub spec fn Book.means_earlier(self, cancelled: Int, event: Event, name: Text) -> Bool {
+spec fn Book.means_earlier(self, cancelled: Int, event: Event, name: Text) -> Bool {
   after = @history_after(:replace(cancelled, event)) catch _ { return false }
   0
     < generation_meant(after, @entries.size + 1, name)
     < generation_meant(@history(), cancelled, name)
-}
-
-// Refuses a replacement that has one of the old entry's opt-outs or opt-ins, if that would then be
-// for an earlier item. If there'd be no such item at all, it's the replay that says so.
-pub fn Book.check_repeats(self, cancelled: Int, event: Event) {
-  claim if succeeds {
-    every choice: Choice {
-      if repeats(@event(cancelled).change, event.change, choice) {
-        not @means_earlier(cancelled, event, choice.item)
-      }
-    }
-  }
-
-  before = @history()
-  after = @history_after(:replace(cancelled, event))
-  for choice in history.repeated(@event(cancelled).change, event.change) {
-    now = generation_at(after, @entries.size + 1, choice.item)
-    if 0 < now < generation_at(before, cancelled, choice.item) {
-      fail refusal(history.choice_lost(event, choice))
-    }
-  }
 }
 
 // Whether the entry has the payment `other`, and `payment` is either that one or none, for all.

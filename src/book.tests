@@ -1,6 +1,6 @@
 import ./helpers { day, founding, move, purchase, totals }
 
-fn Book.record(edit self, event: Event) -> Int { @add(:record(event)) }
+fn Book.record(edit self, event: Event) -> Int { @add(Draft.as_typed(:record(event))) }
 
 // Anna buys a washer, Emil replaces Dora a year later, and Finn replaces Emil a year after that.
 fn lived_in() -> Book {

@@ -1,16 +1,16 @@
 import json
 import ./book { Book }
+import ./drafts { Draft }
 import ./events { Event, Purchase, Receipt }
 import ./helpers { day, founding, move, purchase }
 import ./postings { Cause }
 
 // The text of the last event's settlement, in a flat that has a washer and a sofa.
 fn explained(events: [Event]) -> Text {
+  washer = purchase("2021-01-01", "washer", 48_000, "Anna")
+  sofa = purchase("2021-01-01", "sofa", 16_000, "Ben")
   var book = Book.new()
-  _ = book.add(:record(founding()))
-  _ = book.add(:record(purchase("2021-01-01", "washer", 48_000, "Anna")))
-  _ = book.add(:record(purchase("2021-01-01", "sofa", 16_000, "Ben")))
-  for event in events { _ = book.add(:record(event)) }
+  for event in [founding(), washer, sofa] + events { _ = book.add(Draft.as_typed(:record(event))) }
   entry = book.entries[book.entries.size - 1]
   settlement_text(entry.settlement, entry.action.event()?.date).trim_end()
 }

@@ -274,7 +274,31 @@ fn why_gone(facts: [Fact], name: Str) -> Text? {
   reason
 }
 
-pub fn repeated(was: Change, now: Change) -> List<Choice> {
+// Refuses a replacement that has one of the old entry's opt-outs or opt-ins, if that would then be
+// for an earlier item. If there'd be no such item at all, it's the replay that says so.
+pub fn check_repeats(before: [Fact], was: Fact, after: [Fact], now: Fact, is_afresh: Bool) {
+  claim if succeeds {
+    (is_afresh and was.event.change is :move(_) and now.event.change is :move(_))
+      or every choice: Choice {
+        if repeats(was.event.change, now.event.change, choice) {
+          not (0
+            < generation_meant(after, now.number, choice.item)
+            < generation_meant(before, was.number, choice.item))
+        }
+      }
+  }
+
+  // That's how to say that a move's opt-out was for the earlier item all along.
+  if is_afresh and (was.event.change, now.event.change) is (:move(_), :move(_)) { return }
+  for choice in repeated(was.event.change, now.event.change) {
+    generation = generation_at(after, now.number, choice.item)
+    if 0 < generation < generation_at(before, was.number, choice.item) {
+      fail refusal(choice_lost(now.event, choice))
+    }
+  }
+}
+
+fn repeated(was: Change, now: Change) -> List<Choice> {
   claim every choice: Choice { result.has(choice) == repeats(was, now, choice) }
 
   if (was is :opt_in(_)) != (now is :opt_in(_)) { return [] }
@@ -288,7 +312,7 @@ pub fn choices_in(change: Change) -> List<Choice> {
 }
 
 // A purchase's own opt-outs are left out, since they go wherever it does.
-pub fn opt_outs_in(change: Change) -> List<Choice> {
+fn opt_outs_in(change: Change) -> List<Choice> {
   match change {
     :move(move) => move.opt_outs
     :opt_out(choice) => [choice]
@@ -304,7 +328,7 @@ pub fn generation_at(facts: [Fact], number: Int, name: Str) -> Int {
   facts[..at].count(fact => fact.event.change is :purchase(purchase) and purchase.item == name)
 }
 
-pub fn choice_lost(event: Event, choice: Choice) -> Text {
+fn choice_lost(event: Event, choice: Choice) -> Text {
   way = if event.change is :opt_in(_) { "into" } else { "out of" }
   "{choice.person} would opt {way} an earlier {choice.item} on {event.date}"
 }

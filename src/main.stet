@@ -4,9 +4,9 @@ import io
 import system
 import time
 import zone
-import ./book { Action, Book }
-import ./events { Choice, Event, Refusal, refusal }
-import ./history { opt_outs_in }
+import ./book { Book }
+import ./drafts { Draft, keeps_no_others, keeps_opt_outs }
+import ./events { Refusal }
 import ./options { Command, Options, Placement }
 import ./recording { event_of }
 import ./reports
@@ -20,29 +20,7 @@ claim never uses files except [files.read, store.update]
 claim never uses Book.new except [store.open]
 
 // Every entry is added by the function that `run` has a claim about, or only to a copy of the book.
-claim never uses Book.add except [add_entry, refusal_afresh]
-
-// If the action replaces a purchase or a move with another, that has all of the old one's opt-outs,
-// and none of them has gone back to an earlier item of its name.
-spec fn keeps_opt_outs(book: Book, action: Action) -> Bool {
-  :replace(cancelled, event) = action else return true
-  :record(earlier) | :replace(_, earlier) = book.entries.get(cancelled - 1)?.action else return true
-  match (earlier.change, event.change) {
-    (:purchase(was), :purchase(now)) => every person in was.without { now.without.has(person) }
-    (:move(was), :move(now)) => every choice in was.opt_outs {
-      now.opt_outs.has(choice) and not book.means_earlier(cancelled, event, choice.item)
-    }
-    else => true
-  }
-}
-
-spec fn replaces_move_with(book: Book, action: Action, opt_out: Choice) -> Bool {
-  action is :replace(cancelled, event)
-    and event.change is :move(_)
-    and book.entries.get(cancelled - 1)?.action is :record(earlier) | :replace(_, earlier)
-    and earlier.change is :move(was)
-    and was.opt_outs.has(opt_out)
-}
+claim never uses Book.add except [add_entry, drafts.with_hint]
 
 spec fn is_afresh(command: Command) -> Bool {
   match command {
@@ -57,12 +35,10 @@ data Output { text: Text, warnings: List<Text> = [] }
 
 fn run(path: Path, command: Command) -> Output {
   // Putting an entry right never loses an opt-out, unless the command says --afresh.
-  claim before add_entry(book, action, _) { is_afresh(command) or keeps_opt_outs(book, action) }
+  claim before add_entry(book, draft) { is_afresh(command) or keeps_opt_outs(book, draft) }
 
   // Only an opt-out that the replaced move had is let off the rule about items that are gone.
-  claim before add_entry(book, action, kept) {
-    every choice in kept { replaces_move_with(book, action, choice) }
-  }
+  claim before add_entry(book, draft) { keeps_no_others(book, draft) }
 
   match command {
     :move(_)
@@ -74,7 +50,7 @@ fn run(path: Path, command: Command) -> Output {
       | :opt_out(_, _, _)
       | :opt_in(_, _, _) => record(path, command)
     :retract(cancelled) =>
-      store.update(path, (edit book) => add_entry(edit book, :retract(cancelled)))
+      store.update(path, (edit book) => add_entry(edit book, Draft.as_typed(:retract(cancelled))))
     :paid(number, payment) => store.update(path, (edit book) => {
       book.mark_paid(number, payment)
       Output { text: reports.progress_text(book, number) }
@@ -89,60 +65,29 @@ fn run(path: Path, command: Command) -> Output {
 }
 
 fn record(path: Path, command: Command) -> Output {
-  Placement { on, replaces, afresh: _ } = command.placement()
+  Placement { on, replaces, afresh } = command.placement()
   if replaces is some(cancelled) {
-    return store.update(path, (edit book) => put_right(edit book, cancelled, command))
+    return store.update(path, (edit book) => {
+      add_entry(edit book, drafts.replacement(book, cancelled, command, afresh)) catch refused {
+        fail drafts.with_hint(refused, book, cancelled, command)
+      }
+    })
   }
 
   date = on else today()
   store.update(path, (edit book) => {
-    add_entry(edit book, :record(event_of(book, command, date, none)))
+    add_entry(edit book, Draft.as_typed(:record(event_of(book, command, date))))
   })
 }
 
-fn put_right(edit book: Book, cancelled: Int, command: Command) -> Output {
-  Placement { on, replaces: _, afresh } = command.placement()
-  replaced = book.event(cancelled)
-  date = on else replaced.date
-  if afresh {
-    return add_entry(edit book, :replace(cancelled, event_of(book, command, date, none)))
-  }
-
-  {
-    event = event_of(book, command, date, replaced)
-    book.check_repeats(cancelled, event)
-    add_entry(edit book, :replace(cancelled, event), only_kept(book, replaced, event, command))
-  } catch refused {
-    // What was kept is at fault, unless the entry is refused in the same way without it.
-    if refusal_afresh(book, cancelled, date, command) == refused { fail refused }
-    fail refusal("{refused.message}. --afresh drops what was kept from entry {cancelled}")
-  }
-}
-
-// The opt-outs that a move has from the one that it replaces, and that weren't typed again.
-fn only_kept(book: Book, replaced: Event, event: Event, command: Command) -> List<Choice> {
-  (:move(was), :move(_)) = (replaced.change, event.change) else return []
-  typed = opt_outs_in(event_of(book, command, event.date, none).change)
-  was.opt_outs.filter(choice => not typed.has(choice))
-}
-
-fn refusal_afresh(book: Book, cancelled: Int, date: time.Date, command: Command) -> Refusal? {
-  var trial = copy book
-  _ = trial.add(:replace(cancelled, event_of(book, command, date, none))) catch refused {
-    return refused
-  }
-
-  none
-}
-
-fn add_entry(edit book: Book, action: Action, kept: [Choice] = []) -> Output {
+fn add_entry(edit book: Book, draft: Draft) -> Output {
   // No other entry's opt-out or opt-in passes to another item without a warning.
   claim if succeeds {
     name_takeovers(result.warnings, (old book).history(), book.history(), book.entries.size)
   }
 
   before = book.history()
-  number = book.add(action, kept)
+  number = book.add(draft)
   Output { text: reports.entry_text(book, number), warnings: warnings.of_newest(book, before) }
 }
 

@@ -7,6 +7,7 @@
 import json
 import time
 import ./book { Action, Book, Entry }
+import ./drafts { Draft }
 import ./events {
   Arrival, Breakage, Change, Choice, Event, Move, Offer, Purchase, Receipt, Repair, RepairKind,
   Sale,
@@ -457,7 +458,7 @@ fn Trial.place_of(self, number: Int) -> Int? { @lines.find_where(line => line.nu
 fn Trial.add(edit self, action: Action, proposed: List<Line>?) -> Bool {
   number = @book.entries.size + 1
   var is_accepted = true
-  _ = @book.add(action) catch _ { is_accepted = false }
+  _ = @book.add(Draft.as_typed(action)) catch _ { is_accepted = false }
   expect is_accepted
     == (proposed is some(lines)
       and lived(lines, @price) is some(model)

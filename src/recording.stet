@@ -1,5 +1,4 @@
-// Turns what was typed into the change that it describes. If `replaced` is an event of the same
-// kind, the change keeps its opt-outs, and its lifespan or culprit unless another was typed.
+// Turns what was typed into the event that it describes.
 import time
 import ./book { Book }
 import ./events {
@@ -11,13 +10,26 @@ import ./options {
   Amount, BrokeOptions, BuyOptions, Command, MoveOptions, Payers, RepairOptions, SellOptions,
 }
 
-pub fn event_of(book: Book, command: Command, date: time.Date, replaced: Event?) -> Event {
+// What a command of each kind means if it has neither --lasts nor --fault.
+pub data Defaults {
+  purchase_months: Int = 60,
+  repair_months: Int? = none,
+  repair_culprit: Text? = none,
+  breakage_culprit: Text? = none,
+}
+
+pub fn event_of(
+  book: Book,
+  command: Command,
+  date: time.Date,
+  defaults: Defaults = Defaults {},
+) -> Event {
   var names = Names.of(book)
   change: Change = match command {
-    :move(options) => move(edit names, options, replaced)
-    :buy(item, price, options) => purchase(edit names, item, price, options, date, replaced)
-    :repair(item, price, options) => repair(edit names, item, price, options, date, replaced)
-    :broke(item, options) => breakage(edit names, item, options, replaced)
+    :move(options) => move(edit names, options)
+    :buy(item, price, options) => purchase(edit names, item, price, options, date, defaults)
+    :repair(item, price, options) => repair(edit names, item, price, options, date, defaults)
+    :broke(item, options) => breakage(edit names, item, options, defaults)
     :sell(options) => sale(edit names, options)
     :offer(item, _) => :offer(Offer { item: names.items.spell(item) })
     :opt_out(person, item, _) => :opt_out(choice(edit names, person, item))
@@ -47,14 +59,13 @@ fn Names.of(book: Book) -> Names {
   Names { people: Spellings.of(people), rooms: Spellings.of(rooms), items: Spellings.of(items) }
 }
 
-fn move(edit names: Names, options: MoveOptions, replaced: Event?) -> Change {
+fn move(edit names: Names, options: MoveOptions) -> Change {
   leavers = options.leavers.map(person => names.people.spell(person))
   arrivals = options.arrivals.map(((person, room)) => {
     Arrival { person: names.people.spell(person), room: names.rooms.spell(room) }
   })
 
-  var opt_outs = options.opt_outs.map(((person, item)) => choice(edit names, person, item))
-  if replaced?.change is :move(kept) { opt_outs = once_each(kept.opt_outs + opt_outs) }
+  opt_outs = options.opt_outs.map(((person, item)) => choice(edit names, person, item))
   :move(Move { leavers, arrivals, opt_outs })
 }
 
@@ -62,26 +73,18 @@ fn choice(edit names: Names, person: Str, item: Str) -> Choice {
   Choice { person: names.people.spell(person), item: names.items.spell(item) }
 }
 
-const default_months = 60
-
 fn purchase(
   edit names: Names,
   item: Str,
   price: Amount,
   options: BuyOptions,
   date: time.Date,
-  replaced: Event?,
+  defaults: Defaults,
 ) -> Change {
   name = names.items.spell(item)
   paid = receipt(edit names, price, options.payers)
-  var without = options.without.map(person => names.people.spell(person))
-  var months = default_months
-  if replaced is some(event) and event.change is :purchase(kept) {
-    without = once_each(kept.without + without)
-    months = months_between(event.date, kept.worthless_on)
-  }
-
-  worthless_on = end_of(options.lasts?.months else months, date)
+  without = options.without.map(person => names.people.spell(person))
+  worthless_on = end_of(options.lasts?.months else defaults.purchase_months, date)
   :purchase(Purchase { item: name, receipt: paid, worthless_on, without })
 }
 
@@ -91,12 +94,12 @@ fn repair(
   price: Amount,
   options: RepairOptions,
   date: time.Date,
-  replaced: Event?,
+  defaults: Defaults,
 ) -> Change {
   kind: RepairKind = match (options.fault, options.lasts) {
     (some(culprit), _) => :damage(names.people.spell(culprit))
     (none, some(lifespan)) => :improvement(end_of(lifespan.months, date))
-    (none, none) => kept_kind(replaced, date)
+    (none, none) => default_kind(defaults, date)
   }
 
   :repair(Repair {
@@ -106,16 +109,14 @@ fn repair(
   })
 }
 
-fn kept_kind(replaced: Event?, date: time.Date) -> RepairKind {
-  event = replaced else return :upkeep
-  :repair(kept) = event.change else return :upkeep
-  :improvement(worthless_on) = kept.kind else return kept.kind
-  :improvement(end_of(months_between(event.date, worthless_on), date))
+fn default_kind(defaults: Defaults, date: time.Date) -> RepairKind {
+  if defaults.repair_culprit is some(culprit) { return :damage(culprit) }
+  months = defaults.repair_months else return :upkeep
+  :improvement(end_of(months, date))
 }
 
-fn breakage(edit names: Names, item: Str, options: BrokeOptions, replaced: Event?) -> Change {
-  var culprit = options.fault.map(person => names.people.spell(person))
-  if culprit is none and replaced?.change is :breakage(kept) { culprit = kept.culprit }
+fn breakage(edit names: Names, item: Str, options: BrokeOptions, defaults: Defaults) -> Change {
+  culprit = options.fault.map(person => names.people.spell(person)) else defaults.breakage_culprit
   :breakage(Breakage { item: names.items.spell(item), culprit })
 }
 
@@ -133,13 +134,6 @@ fn receipt(edit names: Names, price: Amount, payers: Payers) -> Receipt {
   Receipt { price: price.cents, payers: payers.map(payer => names.people.spell(payer)) }
 }
 
-fn once_each<T: Key + Copy>(values: [T]) -> List<T> { Set.of(values).keys() }
-
 fn end_of(months: Int, start: time.Date) -> time.Date {
   start.plus_months(months) else fail refusal("it can't last beyond the year 9999")
-}
-
-// The days are left out, since a month from January 31 ends on February 28 and is still a month.
-fn months_between(start: time.Date, end: time.Date) -> Int {
-  start.year_month().months_until(end.year_month())
 }
