@@ -2,12 +2,14 @@
 // Entries are numbered from 1, in the order they were made, which needn't be the order of dates.
 import json { Json }
 import time
+import ./choices {
+  generation_meant, has_no_strays, is_flatmate, keeps_choices, leaves_out, repeats,
+}
 import ./drafts { Draft }
 import ./events { Choice, Event, refusal }
 import ./flat { Flat }
 import ./history {
-  Fact, are_recorded, can_be_charged, fair_postings, follow, followed, generation_meant,
-  has_no_strays, in_order, is_flatmate, is_history, keeps_choices, leaves_out, repeats,
+  Fact, are_recorded, can_be_charged, fair_postings, follow, followed, in_order, is_history,
 }
 import ./payments { received }
 import ./postings { Cause, Posting, total, total_for, total_of }
@@ -235,13 +237,13 @@ pub fn Book.add(edit self, draft: Draft) -> Int {
   facts = @history_after(draft.action)
   if draft.action is :replace(cancelled, event) {
     was = Fact { number: cancelled, event: @event(cancelled) }
-    history.check_repeats(before, was, facts, Fact { number, event }, draft.is_afresh)
+    choices.check_repeats(before, was, facts, Fact { number, event }, draft.is_afresh)
   }
 
-  history.check_strays(facts, number, draft.kept)
+  choices.check_strays(facts, number, draft.kept)
   fair = fair_postings(facts, number)
-  history.check_left_out(before, facts, number)
-  if draft.action is not :record(_) { history.check_choices(before, facts, number) }
+  choices.check_left_out(before, facts, number)
+  if draft.action is not :record(_) { choices.check_choices(before, facts, number) }
   if draft.action.cancelled_entry() is some(cancelled) and @entries[cancelled - 1].paid.is_empty() {
     @entries[cancelled - 1].is_withdrawn = true
   }

@@ -1,8 +1,9 @@
 // What flatmates are told on standard error when an entry may not do what they meant.
 import time
 import ./book { Book, Entry }
+import ./choices { choices_in, chooses, generation_at, generation_meant }
 import ./events { Choice }
-import ./history { Fact, choices_in, chooses, generation_at, generation_meant, returners }
+import ./history { Fact }
 import ./settlement { Settlement }
 
 // The warnings for the book's newest entry. `before` is the history without it.
@@ -14,6 +15,19 @@ pub fn of_newest(book: Book, before: [Fact]) -> List<Text> {
   returners(after, newest).map(person => returner_text(person))
     + takeovers(before, after, newest)
     + renamings(book, before, after)
+}
+
+// Those whom an entry's move brings back after they had left. Changing rooms isn't leaving.
+fn returners(facts: [Fact], number: Int) -> List<Text> {
+  at = facts.find_where(fact => fact.number == number) else return []
+  :move(move) = facts[at].event.change else return []
+  move.arrivals
+    .map(arrival => arrival.person)
+    .filter(person => not move.leavers.has(person) and has_ever_left(facts[..at], person))
+}
+
+fn has_ever_left(facts: [Fact], person: Text) -> Bool {
+  facts.any(fact => fact.event.change is :move(move) and move.leavers.has(person))
 }
 
 // A name means one person, so the flatmates have to be told when an entry brings one back.
