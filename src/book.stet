@@ -3,10 +3,11 @@
 import json { Json }
 import time
 import ./choices {
-  generation_meant, has_no_strays, is_flatmate, keeps_choices, leaves_out, repeats,
+  Choice, chooses_nothing_gone, generation_meant, has_choice, is_flatmate, leaves_out,
+  spares_other_entries,
 }
 import ./drafts { Draft }
-import ./events { Choice, Event, refusal }
+import ./events { Event, refusal }
 import ./flat { Flat }
 import ./history {
   Fact, are_recorded, can_be_charged, fair_postings, follow, followed, in_order, is_history,
@@ -198,20 +199,20 @@ pub fn Book.add(edit self, draft: Draft) -> Int {
 
   // A newly typed opt-out or opt-in is never for an item that's gone.
   claim if succeeds {
-    has_no_strays((old self).history_after(action), result, draft.kept)
+    chooses_nothing_gone((old self).history_after(action), result, draft.kept)
   }
 
   // Putting an entry right, or retracting it, never leaves another's opt-out with an older item.
   claim if succeeds and action is not :record(_) {
-    keeps_choices((old self).history(), (old self).history_after(action), result)
+    spares_other_entries((old self).history(), (old self).history_after(action), result)
   }
 
   // Nor does it take its own there, unless a move replaces a move with --afresh.
   claim if succeeds and action is :replace(cancelled, event) {
     was = (old self).event(cancelled).change
     (draft.is_afresh and was is :move(_) and event.change is :move(_)) or every choice: Choice {
-      if repeats(was, event.change, choice) {
-        not (old self).means_earlier(cancelled, event, choice.item)
+      if has_choice(was, choice) and has_choice(event.change, choice) {
+        not (old self).means_earlier(cancelled, event, choice.stake.item)
       }
     }
   }
@@ -237,13 +238,13 @@ pub fn Book.add(edit self, draft: Draft) -> Int {
   facts = @history_after(draft.action)
   if draft.action is :replace(cancelled, event) {
     was = Fact { number: cancelled, event: @event(cancelled) }
-    choices.check_repeats(before, was, facts, Fact { number, event }, draft.is_afresh)
+    choices.check_replacement(before, was, facts, Fact { number, event }, draft.is_afresh)
   }
 
-  choices.check_strays(facts, number, draft.kept)
+  choices.check_nothing_gone(facts, number, draft.kept)
   fair = fair_postings(facts, number)
   choices.check_left_out(before, facts, number)
-  if draft.action is not :record(_) { choices.check_choices(before, facts, number) }
+  if draft.action is not :record(_) { choices.check_other_entries(before, facts, number) }
   if draft.action.cancelled_entry() is some(cancelled) and @entries[cancelled - 1].paid.is_empty() {
     @entries[cancelled - 1].is_withdrawn = true
   }

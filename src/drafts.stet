@@ -2,7 +2,7 @@
 // decided here, and its draft remembers that for the book's checks.
 import time
 import ./book { Action, Book }
-import ./events { Change, Choice, Event, Move, Purchase, Refusal, refusal }
+import ./events { Change, Stake, Event, Move, Purchase, Refusal, refusal }
 import ./options { Command }
 import ./recording { Defaults, event_of }
 
@@ -10,7 +10,7 @@ import ./recording { Defaults, event_of }
 pub type Draft {
   pub readonly action: Action,
   pub readonly is_afresh: Bool = false,  // It takes nothing over from an earlier entry.
-  pub readonly kept: List<Choice> = [],  // A move's opt-outs that nobody typed this time.
+  pub readonly kept: List<Stake> = [],   // A move's opt-outs that nobody typed this time.
 }
 
 pub fn Draft.as_typed(action: Action) -> Draft { Draft { action, is_afresh: true } }
@@ -55,7 +55,7 @@ fn months_between(start: time.Date, end: time.Date) -> Int {
 
 // An entry of the same kind keeps the old one's opt-outs, ahead of its own. Returns the change with
 // both, and for a move, those that weren't typed again.
-fn with_opt_outs(typed: Change, replaced: Change) -> (Change, List<Choice>) {
+fn with_opt_outs(typed: Change, replaced: Change) -> (Change, List<Stake>) {
   match (replaced, typed) {
     (:move(was), :move(now)) => (
       :move(Move { ..now, opt_outs: once_each(was.opt_outs + now.opt_outs) }),

@@ -9,8 +9,8 @@ pub type Change =
   | purchase(Purchase)
   | repair(Repair)
   | breakage(Breakage)
-  | opt_out(Choice)
-  | opt_in(Choice)
+  | opt_out(Stake)
+  | opt_in(Stake)
   | offer(Offer)
   | sale(Sale)
 
@@ -19,23 +19,19 @@ pub fn Change.people(self) -> List<Text> {
   match self {
     :move(move) => move.leavers
       + move.arrivals.map(arrival => arrival.person)
-      + move.opt_outs.map(choice => choice.person)
+      + move.opt_outs.map(stake => stake.person)
     :purchase(purchase) => purchase.receipt.payers + purchase.without
     :repair(repair) if repair.kind is :damage(culprit) => repair.receipt.payers + [culprit]
     :repair(repair) => repair.receipt.payers
     :breakage(breakage) if breakage.culprit is some(culprit) => [culprit]
-    :opt_out(choice) | :opt_in(choice) => [choice.person]
+    :opt_out(stake) | :opt_in(stake) => [stake.person]
     :sale(sale) => [sale.person]
     :breakage(_) | :offer(_) => []
   }
 }
 
 // Everyone who leaves or arrives on one day, so that a newcomer can pay the leaver directly.
-pub data Move {
-  leavers: List<Text> = [],
-  arrivals: List<Arrival> = [],
-  opt_outs: List<Choice> = [],
-}
+pub data Move { leavers: List<Text> = [], arrivals: List<Arrival> = [], opt_outs: List<Stake> = [] }
 
 pub fn Move.moves_in(self, person: Str) -> Bool {
   @arrivals.any(arrival => arrival.person == person)
@@ -43,7 +39,8 @@ pub fn Move.moves_in(self, person: Str) -> Bool {
 
 pub data Arrival { person: Text, room: Text }
 
-pub data Choice { person: Text, item: Text }
+// One person's part in an item, which they can opt out of or into.
+pub data Stake { person: Text, item: Text }
 
 // `without` may name people who came later, since a receipt may be recorded after they did.
 pub data Purchase {

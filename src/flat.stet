@@ -1,6 +1,6 @@
 // The flat at one point in its history: who lives in which room, and what they own.
 import time
-import ./events { Breakage, Change, Choice, Event, Move, Purchase, Receipt, Repair, Sale, refusal }
+import ./events { Breakage, Change, Stake, Event, Move, Purchase, Receipt, Repair, Sale, refusal }
 import ./item { Item, Outlay, Status, are_distinct, is_price_of }
 import ./postings { Cause, ItemId, Posting, are_about, total, total_of }
 
@@ -8,9 +8,9 @@ pub type Flat {
   pub readonly room_by_resident: Map<Text, Text> = Map(),
   pub readonly rooms: Set<Text> = Set(),
   pub readonly items: List<Item> = [],
-  generations: Map<Text, Int> = Map(),         // How many items have been bought under each name.
-  people: Set<Text> = Set(),                   // Everyone who has ever lived here.
-  pub readonly opt_outs: Set<Choice> = Set(),  // Each is for the latest item of its name.
+  generations: Map<Text, Int> = Map(),        // How many items have been bought under each name.
+  people: Set<Text> = Set(),                  // Everyone who has ever lived here.
+  pub readonly opt_outs: Set<Stake> = Set(),  // Each is for the latest item of its name.
 }
   // No two items that are in the flat have the same name. Of two that do have one, the earlier is
   // sold or broken, and its lines can be told from the later one's.
@@ -42,7 +42,7 @@ pub fn Flat.resident_of(self, room: Str) -> Text? {
 }
 
 spec fn Flat.is_user(self, person: Text, item: Text) -> Bool {
-  @room_by_resident.has(person) and not @opt_outs.has(Choice { person, item })
+  @room_by_resident.has(person) and not @opt_outs.has(Stake { person, item })
 }
 
 spec fn Flat.has_user(self, item: Text) -> Bool {
@@ -187,16 +187,18 @@ pub spec fn buys(change: Change, item: Text) -> Bool {
   change is :purchase(purchase) and purchase.item == item
 }
 
-pub spec fn states(change: Change, opt_out: Choice) -> Bool {
+// After the change, the person is opted out of the latest item of that name.
+pub spec fn starts_opt_out(change: Change, opt_out: Stake) -> Bool {
   match change {
     :move(move) => move.opt_outs.has(opt_out)
     :purchase(purchase) => purchase.item == opt_out.item and purchase.without.has(opt_out.person)
-    :opt_out(choice) => choice == opt_out
+    :opt_out(stake) => stake == opt_out
     :repair(_) | :breakage(_) | :opt_in(_) | :offer(_) | :sale(_) => false
   }
 }
 
-pub spec fn ends(change: Change, opt_out: Choice) -> Bool {
+// The person opts in again, or the name passes to a new item.
+pub spec fn ends_opt_out(change: Change, opt_out: Stake) -> Bool {
   change == :opt_in(opt_out) or buys(change, opt_out.item)
 }
 
@@ -218,7 +220,7 @@ pub fn Flat.apply(edit self, event: Event) -> List<Posting> {
   claim if succeeds {
     every cause: Cause {
       @only_reclaims(old self, result, event.date, cause)
-        or (@is_latest(cause.item_id()) and owes_price(event, cause, @opt_outs.has(Choice {
+        or (@is_latest(cause.item_id()) and owes_price(event, cause, @opt_outs.has(Stake {
           person: cause.person,
           item: cause.item,
         })))
@@ -262,13 +264,12 @@ pub fn Flat.apply(edit self, event: Event) -> List<Posting> {
     every at, item in old @items { @tracks_trades(item, @items[at], result, event.date) }
   }
 
-  // An opt-out counts from the event that states it until the person opts in again, or its name
-  // passes to a new item.
+  // An opt-out counts from the event that starts it until one that ends it.
   claim if succeeds {
-    every choice: Choice {
-      @opt_outs.has(choice)
-        == (states(event.change, choice)
-          or ((old @opt_outs).has(choice) and not ends(event.change, choice)))
+    every stake: Stake {
+      @opt_outs.has(stake)
+        == (starts_opt_out(event.change, stake)
+          or ((old @opt_outs).has(stake) and not ends_opt_out(event.change, stake)))
     }
   }
 
@@ -292,8 +293,8 @@ pub fn Flat.apply(edit self, event: Event) -> List<Posting> {
     :purchase(purchase) => @buy(purchase, event.date)
     :repair(repair) => @repair(repair, event.date)
     :breakage(breakage) => @write_off(breakage, event.date)
-    :opt_out(choice) => @opt_out(choice, event.date)
-    :opt_in(choice) => @opt_in(choice, event.date)
+    :opt_out(stake) => @opt_out(stake, event.date)
+    :opt_in(stake) => @opt_in(stake, event.date)
     :offer(offer) => @offer(offer.item, event.date)
     :sale(sale) => @sell(sale, event.date)
   }
@@ -319,7 +320,7 @@ fn Flat.move(edit self, move: Move, date: time.Date) -> List<Posting> {
     @move_in(arrival.person, arrival.room, date)
   }
 
-  for choice in move.opt_outs { @check_choice(choice, date) }
+  for stake in move.opt_outs { @check_stake(stake, date) }
   @opt_outs.extend(move.opt_outs)
   @hand_over_items(date)
 }
@@ -347,8 +348,8 @@ fn Flat.buy(edit self, purchase: Purchase, date: time.Date) -> List<Posting> {
   }
 
   @check_payers(receipt, date)
-  @opt_outs.retain(choice => choice.item != name)
-  @opt_outs.extend(without.map(person => Choice { person, item: name }))
+  @opt_outs.retain(stake => stake.item != name)
+  @opt_outs.extend(without.map(person => Stake { person, item: name }))
   prove every person: Text {
     @is_user(person, name) == (@room_by_resident.has(person) and not without.has(person))
   }
@@ -421,22 +422,22 @@ fn Flat.sell(edit self, sale: Sale, date: time.Date) -> List<Posting> {
   @items[at].sell(sale, date)
 }
 
-fn Flat.opt_out(edit self, choice: Choice, date: time.Date) -> List<Posting> {
-  @check_choice(choice, date)
-  if not @opt_outs.add(choice) {
-    fail refusal("{choice.person} has already opted out of {choice.item} on {date}")
+fn Flat.opt_out(edit self, stake: Stake, date: time.Date) -> List<Posting> {
+  @check_stake(stake, date)
+  if not @opt_outs.add(stake) {
+    fail refusal("{stake.person} has already opted out of {stake.item} on {date}")
   }
 
   @hand_over_items(date)
 }
 
-fn Flat.opt_in(edit self, choice: Choice, date: time.Date) -> List<Posting> {
-  @check_choice(choice, date)
-  if not @opt_outs.has(choice) {
-    fail refusal("{choice.person} already shares {choice.item} on {date}")
+fn Flat.opt_in(edit self, stake: Stake, date: time.Date) -> List<Posting> {
+  @check_stake(stake, date)
+  if not @opt_outs.has(stake) {
+    fail refusal("{stake.person} already shares {stake.item} on {date}")
   }
 
-  @opt_outs.retain(other => other != choice)
+  @opt_outs.retain(other => other != stake)
   @hand_over_items(date)
 }
 
@@ -485,7 +486,7 @@ pub fn Flat.users_of(self, item: Str) -> List<Text> {
   claim every person: Text { result.has(person) == @is_user(person, item) }
   claim result.is_empty() == not @has_user(item)
 
-  @residents().filter(person => not @opt_outs.has(Choice { person, item }))
+  @residents().filter(person => not @opt_outs.has(Stake { person, item }))
 }
 
 // A name means the latest item that was bought under it.
@@ -521,14 +522,14 @@ fn Flat.check_culprit(self, person: Str, item: Str, date: time.Date) {
 }
 
 fn Flat.check_not_opted_out(self, person: Str, item: Str) {
-  if @opt_outs.has(Choice { person, item }) {
+  if @opt_outs.has(Stake { person, item }) {
     fail refusal("{person} opted out of {item}, and can't be charged for it")
   }
 }
 
-fn Flat.check_choice(self, choice: Choice, date: time.Date) {
-  @check_resident(choice.person, date)
-  _ = @find_item(choice.item, date)
+fn Flat.check_stake(self, stake: Stake, date: time.Date) {
+  @check_resident(stake.person, date)
+  _ = @find_item(stake.item, date)
 }
 
 pub fn Flat.residents(self) -> List<Text> { @room_by_resident.keys() }

@@ -1,7 +1,7 @@
 // The history: the events that count, in the order they happened, and what they come to.
 import ./book { Action, Entry, can_follow, counts, is_cancelled }
-import ./events { Choice, Event, Refusal, refusal }
-import ./flat { Flat, buys, ends, moves_in, moves_out, owes_price, states }
+import ./events { Stake, Event, Refusal, refusal }
+import ./flat { Flat, buys, ends_opt_out, moves_in, moves_out, owes_price, starts_opt_out }
 import ./postings { Cause, Posting, total, total_of }
 
 // An event that counts, and the number of the entry that has it.
@@ -88,10 +88,10 @@ spec fn lives_here(facts: [Fact], person: Text) -> Bool {
     or (lives_here(facts[..facts.size - 1], person) and not moves_out(last.event.change, person))
 }
 
-spec fn is_opted_out(facts: [Fact], choice: Choice) -> Bool {
+spec fn is_opted_out(facts: [Fact], stake: Stake) -> Bool {
   last = facts.last() else return false
-  states(last.event.change, choice)
-    or (is_opted_out(facts[..facts.size - 1], choice) and not ends(last.event.change, choice))
+  starts_opt_out(last.event.change, stake)
+    or (is_opted_out(facts[..facts.size - 1], stake) and not ends_opt_out(last.event.change, stake))
 }
 
 pub spec fn times_bought(facts: [Fact], name: Text) -> Int {
@@ -100,7 +100,7 @@ pub spec fn times_bought(facts: [Fact], name: Text) -> Int {
 
 // After these events, the person lives here and hasn't opted out of the latest item of that name.
 spec fn takes_part(facts: [Fact], person: Text, item: Text) -> Bool {
-  lives_here(facts, person) and not is_opted_out(facts, Choice { person, item })
+  lives_here(facts, person) and not is_opted_out(facts, Stake { person, item })
 }
 
 // Just after one of that day's events, the item was the latest of its name, and the person took
@@ -110,7 +110,7 @@ pub spec fn can_be_charged(facts: [Fact], cause: Cause) -> Bool {
   any at, fact in facts {
     1 <= cause.generation == times_bought(facts[..at + 1], cause.item)
       and ((fact.event.date == cause.date and takes_part(facts[..at + 1], cause.person, cause.item))
-        or owes_price(fact.event, cause, is_opted_out(facts[..at + 1], Choice {
+        or owes_price(fact.event, cause, is_opted_out(facts[..at + 1], Stake {
           person: cause.person,
           item: cause.item,
         })))
@@ -137,9 +137,7 @@ pub fn fair_postings(facts: [Fact], newest: Int) -> List<Posting> {
       flat.room_by_resident.has(person) == lives_here(facts[..at], person)
     }
 
-    invariant every choice: Choice {
-      flat.opt_outs.has(choice) == is_opted_out(facts[..at], choice)
-    }
+    invariant every stake: Stake { flat.opt_outs.has(stake) == is_opted_out(facts[..at], stake) }
 
     invariant every item: Text { flat.generation_of(item) == times_bought(facts[..at], item) }
 

@@ -9,8 +9,7 @@ import time
 import ./book { Action, Book, Entry }
 import ./drafts { Draft }
 import ./events {
-  Arrival, Breakage, Change, Choice, Event, Move, Offer, Purchase, Receipt, Repair, RepairKind,
-  Sale,
+  Arrival, Breakage, Change, Stake, Event, Move, Offer, Purchase, Receipt, Repair, RepairKind, Sale,
 }
 import ./explain
 import ./item { Share }
@@ -361,7 +360,7 @@ fn event_of(day: Day, deed: Deed, price: Price) -> Event {
     :swap(leavers, newcomers, skips) => :move(Move {
       leavers: names_of(leavers),
       arrivals: newcomers.map(person => Arrival { person: person.name, room: person.name }),
-      opt_outs: skips.map(((person, thing)) => choice(person, thing)),
+      opt_outs: skips.map(((person, thing)) => stake(person, thing)),
     })
     :buy(thing, paper, life, without) => :purchase(Purchase {
       item: thing.name,
@@ -376,8 +375,8 @@ fn event_of(day: Day, deed: Deed, price: Price) -> Event {
       repair(thing, receipt(price, paper), :damage(culprit.name))
     :wreck(thing, culprit) =>
       :breakage(Breakage { item: thing.name, culprit: culprit.map(person => person.name) })
-    :opt_out(person, thing) => :opt_out(choice(person, thing))
-    :opt_in(person, thing) => :opt_in(choice(person, thing))
+    :opt_out(person, thing) => :opt_out(stake(person, thing))
+    :opt_in(person, thing) => :opt_in(stake(person, thing))
     :offer(thing) => :offer(Offer { item: thing.name })
     :sell(thing, person, deal) => :sale(Sale {
       item: thing.name,
@@ -395,9 +394,7 @@ fn event_of(day: Day, deed: Deed, price: Price) -> Event {
 
 fn names_of(people: [Person]) -> List<Text> { people.map(person => person.name) }
 
-fn choice(person: Person, thing: Thing) -> Choice {
-  Choice { person: person.name, item: thing.name }
-}
+fn stake(person: Person, thing: Thing) -> Stake { Stake { person: person.name, item: thing.name } }
 
 fn receipt(price: Price, paper: Paper) -> Receipt {
   Receipt { price: paper.cents(price), payers: names_of(paper.payers()) }

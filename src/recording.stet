@@ -2,8 +2,8 @@
 import time
 import ./book { Book }
 import ./events {
-  Arrival, Breakage, Change, Choice, Event, Move, Offer, Purchase, Receipt, Repair, RepairKind,
-  Sale, SaleKind, refusal,
+  Arrival, Breakage, Change, Stake, Event, Move, Offer, Purchase, Receipt, Repair, RepairKind, Sale,
+  SaleKind, refusal,
 }
 import ./names { Spellings }
 import ./options {
@@ -32,8 +32,8 @@ pub fn event_of(
     :broke(item, options) => breakage(edit names, item, options, defaults)
     :sell(options) => sale(edit names, options)
     :offer(item, _) => :offer(Offer { item: names.items.spell(item) })
-    :opt_out(person, item, _) => :opt_out(choice(edit names, person, item))
-    :opt_in(person, item, _) => :opt_in(choice(edit names, person, item))
+    :opt_out(person, item, _) => :opt_out(stake(edit names, person, item))
+    :opt_in(person, item, _) => :opt_in(stake(edit names, person, item))
     :retract(_) | :paid(_, _) | :owed | :shares(_) | :log | :show(_) =>
       panic("the command records an event")
   }
@@ -65,12 +65,12 @@ fn move(edit names: Names, options: MoveOptions) -> Change {
     Arrival { person: names.people.spell(person), room: names.rooms.spell(room) }
   })
 
-  opt_outs = options.opt_outs.map(((person, item)) => choice(edit names, person, item))
+  opt_outs = options.opt_outs.map(((person, item)) => stake(edit names, person, item))
   :move(Move { leavers, arrivals, opt_outs })
 }
 
-fn choice(edit names: Names, person: Str, item: Str) -> Choice {
-  Choice { person: names.people.spell(person), item: names.items.spell(item) }
+fn stake(edit names: Names, person: Str, item: Str) -> Stake {
+  Stake { person: names.people.spell(person), item: names.items.spell(item) }
 }
 
 fn purchase(

@@ -2,7 +2,7 @@
 import time
 import unicode
 import ./book { Book, Entry }
-import ./events { Breakage, Choice, Event, Move, Purchase, Receipt, Repair, Sale }
+import ./events { Breakage, Stake, Event, Move, Purchase, Receipt, Repair, Sale }
 import ./explain
 import ./flat { Flat }
 import ./item { Item }
@@ -130,8 +130,8 @@ fn event_text(event: Event) -> Text {
     :purchase(purchase) => purchase_text(purchase)
     :repair(repair) => repair_text(repair)
     :breakage(breakage) => breakage_text(breakage)
-    :opt_out(choice) => opt_out_text(choice)
-    :opt_in(choice) => "{choice.person} opts into {choice.item}"
+    :opt_out(stake) => opt_out_text(stake)
+    :opt_in(stake) => "{stake.person} opts into {stake.item}"
     :offer(offer) => "{offer.item} offered for sale"
     :sale(sale) => sale_text(sale)
   }
@@ -142,7 +142,7 @@ fn event_text(event: Event) -> Text {
 fn move_text(move: Move) -> Text {
   leaving = move.leavers.map(person => "{person} moves out")
   arriving = move.arrivals.map(arrival => "{arrival.person} moves into room {arrival.room}")
-  (leaving + arriving + move.opt_outs.map(choice => opt_out_text(choice))).join(", ")
+  (leaving + arriving + move.opt_outs.map(stake => opt_out_text(stake))).join(", ")
 }
 
 fn purchase_text(purchase: Purchase) -> Text {
@@ -178,4 +178,4 @@ fn receipt_text(receipt: Receipt) -> Text {
   "for {euros(receipt.price)} €, paid by {receipt.payers.join(" and ")}"
 }
 
-fn opt_out_text(choice: Choice) -> Text { "{choice.person} opts out of {choice.item}" }
+fn opt_out_text(stake: Stake) -> Text { "{stake.person} opts out of {stake.item}" }

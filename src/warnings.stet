@@ -1,8 +1,7 @@
 // What flatmates are told on standard error when an entry may not do what they meant.
 import time
 import ./book { Book, Entry }
-import ./choices { choices_in, chooses, generation_at, generation_meant }
-import ./events { Choice }
+import ./choices { Choice, choices_in, has_choice, generation_at, generation_meant }
 import ./history { Fact }
 import ./settlement { Settlement }
 
@@ -23,10 +22,10 @@ fn returners(facts: [Fact], number: Int) -> List<Text> {
   :move(move) = facts[at].event.change else return []
   move.arrivals
     .map(arrival => arrival.person)
-    .filter(person => not move.leavers.has(person) and has_ever_left(facts[..at], person))
+    .filter(person => not move.leavers.has(person) and has_moved_out(facts[..at], person))
 }
 
-fn has_ever_left(facts: [Fact], person: Text) -> Bool {
+fn has_moved_out(facts: [Fact], person: Text) -> Bool {
   facts.any(fact => fact.event.change is :move(move) and move.leavers.has(person))
 }
 
@@ -38,9 +37,9 @@ fn returner_text(person: Str) -> Text {
 
 // The entry's opt-out or opt-in is for another item than before.
 spec fn has_passed(fact: Fact, choice: Choice, before: [Fact], after: [Fact]) -> Bool {
-  chooses(fact.event.change, choice)
-    and generation_meant(before, fact.number, choice.item)
-      != generation_meant(after, fact.number, choice.item)
+  has_choice(fact.event.change, choice)
+    and generation_meant(before, fact.number, choice.stake.item)
+      != generation_meant(after, fact.number, choice.stake.item)
 }
 
 // There's a warning for each such entry but the newest.
@@ -48,7 +47,7 @@ pub spec fn name_takeovers(warnings: [Text], before: [Fact], after: [Fact], newe
   every fact in after {
     every choice: Choice {
       if fact.number != newest and has_passed(fact, choice, before, after) {
-        warnings.has(takeover_text(fact.number, choice.item))
+        warnings.has(takeover_text(fact.number, choice.stake.item))
       }
     }
   }
@@ -63,7 +62,7 @@ fn takeovers(before: [Fact], after: [Fact], newest: Int) -> List<Text> {
     invariant every done in after[..at] {
       every choice: Choice {
         if done.number != newest and has_passed(done, choice, before, after) {
-          warnings.has(takeover_text(done.number, choice.item))
+          warnings.has(takeover_text(done.number, choice.stake.item))
         }
       }
     }
@@ -79,12 +78,12 @@ fn takeovers(before: [Fact], after: [Fact], newest: Int) -> List<Text> {
 
 fn passed_items(fact: Fact, before: [Fact], after: [Fact]) -> Set<Text> {
   claim every choice: Choice {
-    if has_passed(fact, choice, before, after) { result.has(choice.item) }
+    if has_passed(fact, choice, before, after) { result.has(choice.stake.item) }
   }
 
   Set.of(
     choices_in(fact.event.change)
-      .map(choice => choice.item)
+      .map(choice => choice.stake.item)
       .filter(
         item => generation_at(before, fact.number, item) != generation_at(after, fact.number, item)
       )
