@@ -21,7 +21,7 @@ pub spec fn has_choice(change: Change, choice: Choice) -> Bool {
   }
 }
 
-pub fn choices_in(change: Change) -> List<Choice> {
+fn choices_in(change: Change) -> List<Choice> {
   claim every choice: Choice { result.has(choice) == has_choice(change, choice) }
 
   match change {
@@ -38,11 +38,40 @@ pub spec fn generation_meant(facts: [Fact], number: Int, name: Text) -> Int {
   times_bought(facts[..at], name)
 }
 
-pub fn generation_at(facts: [Fact], number: Int, name: Str) -> Int {
+fn generation_at(facts: [Fact], number: Int, name: Str) -> Int {
   claim result == generation_meant(facts, number, name)
 
   at = facts.find_where(fact => fact.number == number) else return 0
   facts[..at].count(fact => fact.event.change is :purchase(purchase) and purchase.item == name)
+}
+
+// A choice that has passed from one generation of its item's name to another.
+pub data Shift { choice: Choice, from: Int, to: Int }
+
+// Which of the choices that `was` had in `before` are for another item, as `now` has them in
+// `after`. The two are the same entry, unless one replaces the other.
+pub fn shifts(before: [Fact], was: Fact, after: [Fact], now: Fact) -> List<Shift> {
+  claim every choice: Choice {
+    from = generation_meant(before, was.number, choice.stake.item)
+    to = generation_meant(after, now.number, choice.stake.item)
+    if has_choice(was.event.change, choice)
+        and has_choice(now.event.change, choice)
+        and from != to {
+      any shift in result {
+        shift.choice == choice and shift.from == from and shift.to == to
+      }
+    }
+  }
+
+  remaining = choices_in(now.event.change)
+  choices_in(was.event.change)
+    .filter(choice => remaining.has(choice))
+    .map(choice => Shift {
+      choice,
+      from: generation_at(before, was.number, choice.stake.item),
+      to: generation_at(after, now.number, choice.stake.item),
+    })
+    .filter(shift => shift.from != shift.to)
 }
 
 // But for the newest entry's, no opt-out is for an earlier item than before, and each opt-in is for
@@ -67,17 +96,14 @@ pub fn check_other_entries(before: [Fact], after: [Fact], newest: Int) {
 
   for fact in after {
     if fact.number == newest { continue }
-    for choice in choices_in(fact.event.change) {
-      from = generation_at(before, fact.number, choice.stake.item)
-      to = generation_at(after, fact.number, choice.stake.item)
-      match choice.way {
-        :out_of => if to < from {
-          fail refusal_at(fact, newest, would_opt(choice, "an earlier", fact))
-        }
-        :into => if to != from {
-          fail refusal_at(fact, newest, would_opt(choice, "another", fact))
-        }
+    for shift in shifts(before, fact, after, fact) {
+      which = match shift.choice.way {
+        :out_of if shift.to > shift.from => continue
+        :out_of => "an earlier"
+        :into => "another"
       }
+
+      fail refusal_at(fact, newest, would_opt(shift.choice, which, fact))
     }
   }
 }
@@ -99,12 +125,8 @@ pub fn check_replacement(before: [Fact], was: Fact, after: [Fact], now: Fact, is
 
   // That's how to say that a move's opt-out was for the earlier item all along.
   if is_afresh and (was.event.change, now.event.change) is (:move(_), :move(_)) { return }
-  for choice in choices_in(was.event.change) {
-    if not choices_in(now.event.change).has(choice) { continue }
-    to = generation_at(after, now.number, choice.stake.item)
-    if 0 < to < generation_at(before, was.number, choice.stake.item) {
-      fail refusal(would_opt(choice, "an earlier", now))
-    }
+  for shift in shifts(before, was, after, now) {
+    if 0 < shift.to < shift.from { fail refusal(would_opt(shift.choice, "an earlier", now)) }
   }
 }
 

@@ -1,7 +1,7 @@
 // What flatmates are told on standard error when an entry may not do what they meant.
 import time
 import ./book { Book, Entry }
-import ./choices { Choice, choices_in, has_choice, generation_at, generation_meant }
+import ./choices { Choice, generation_meant, has_choice, shifts }
 import ./history { Fact }
 import ./settlement { Settlement }
 
@@ -68,26 +68,11 @@ fn takeovers(before: [Fact], after: [Fact], newest: Int) -> List<Text> {
     }
 
     if fact.number == newest { continue }
-    warnings.append(
-      passed_items(fact, before, after).keys().map(item => takeover_text(fact.number, item))
-    )
+    items = Set.of(shifts(before, fact, after, fact).map(shift => shift.choice.stake.item))
+    warnings.append(items.keys().map(item => takeover_text(fact.number, item)))
   }
 
   warnings
-}
-
-fn passed_items(fact: Fact, before: [Fact], after: [Fact]) -> Set<Text> {
-  claim every choice: Choice {
-    if has_passed(fact, choice, before, after) { result.has(choice.stake.item) }
-  }
-
-  Set.of(
-    choices_in(fact.event.change)
-      .map(choice => choice.stake.item)
-      .filter(
-        item => generation_at(before, fact.number, item) != generation_at(after, fact.number, item)
-      )
-  )
 }
 
 fn takeover_text(number: Int, item: Str) -> Text {
