@@ -16,20 +16,22 @@ pub type Flat {
   // sold or broken, and its lines can be told from the later one's.
   claim every later in 0..@items.size {
     every earlier in 0..later {
-      if @items[earlier].name == @items[later].name {
-        has_left(@items[earlier]) and @items[earlier].generation < @items[later].generation
+      if @items[earlier].id.name == @items[later].id.name {
+        is_broken_or_sold(@items[earlier])
+          and @items[earlier].id.generation < @items[later].id.generation
       }
     }
   }
 
   // An item that's in the flat is the latest of its name.
   claim every item in @items {
-    1 <= item.generation <= @generation_of(item.name) and (has_left(item) or @is_latest(item.id()))
+    1 <= item.id.generation <= @generation_of(item.id.name)
+      and (is_broken_or_sold(item) or @is_latest(item.id))
   }
 
   claim every _, count in @generations { count >= 1 }
 
-spec fn has_left(item: Item) -> Bool { item.status is :sold(_) | :broken(_) }
+spec fn is_broken_or_sold(item: Item) -> Bool { item.status is :sold(_) | :broken(_) }
 
 pub spec fn Flat.generation_of(self, name: Text) -> Int { @generations.get(name) else 0 }
 
@@ -50,8 +52,8 @@ spec fn Flat.has_user(self, item: Text) -> Bool {
 }
 
 spec fn Flat.belongs_to_users(self, item: Item) -> Bool {
-  if item.status is :in_use and @has_user(item.name) {
-    every person: Text { item.owners.has(person) == @is_user(person, item.name) }
+  if item.status is :in_use and @has_user(item.id.name) {
+    every person: Text { item.owners.has(person) == @is_user(person, item.id.name) }
   }
 }
 
@@ -64,45 +66,46 @@ pub spec fn Flat.is_shared_out(self) -> Bool {
 spec fn Flat.keeps_items_of(self, before: Flat, event: Event) -> Bool {
   @items.size >= before.items.size and every at, item in before.items {
     now = @items[at]
-    keepers = if mends_or_breaks(event.change, item.name) {
+    keepers = if mends_or_breaks(event.change, item.id.name) {
       item.owners
     } else {
       item.keepers(event.date)
     }
 
-    now.id() == item.id()
+    now.id == item.id
       and now.keepers(event.date) == keepers
       and now.status == status_after(item, event)
-      and if sold_or_offered(event.change) == item.name {
+      and if sold_or_offered(event.change) == item.id.name {
         now.owners == keepers
       } else {
-        (now.status is :in_use and @has_user(item.name))
+        (now.status is :in_use and @has_user(item.id.name))
           or now.owners == if changes_users(event.change) { keepers } else { item.owners }
       }
   }
 }
 
 spec fn status_after(item: Item, event: Event) -> Status {
-  if has_left(item) { return item.status }
+  if is_broken_or_sold(item) { return item.status }
   match event.change {
-    :offer(offer) if offer.item == item.name => :on_offer(event.date)
-    :sale(sale) if sale.item == item.name => :sold(event.date)
-    :breakage(breakage) if breakage.item == item.name => :broken(event.date)
+    :offer(offer) if offer.item == item.id.name => :on_offer(event.date)
+    :sale(sale) if sale.item == item.id.name => :sold(event.date)
+    :breakage(breakage) if breakage.item == item.id.name => :broken(event.date)
     else => item.status
   }
 }
 
 // The item is sold or broken, or it's on offer and the event doesn't sell or break it.
 spec fn is_set_aside(item: Item, event: Event) -> Bool {
-  has_left(item) or (item.status is :on_offer(_) and status_after(item, event) is :on_offer(_))
+  is_broken_or_sold(item)
+    or (item.status is :on_offer(_) and status_after(item, event) is :on_offer(_))
 }
 
 spec fn leaves_alone(was: Item, now: Item, postings: [Posting]) -> Bool {
-  identical(now, was) and every posting in postings { posting.cause.item_id() != was.id() }
+  identical(now, was) and every posting in postings { posting.cause.item_id() != was.id }
 }
 
 spec fn Flat.is_new(self, item: Item, purchase: Purchase) -> Bool {
-  item.name == purchase.item and item.status is :in_use and every person: Text {
+  item.id.name == purchase.item and item.status is :in_use and every person: Text {
     item.owners.has(person) == (@room_by_resident.has(person) and not purchase.without.has(person))
   }
 }
@@ -153,9 +156,9 @@ spec fn Flat.tracks_trades(
   date: time.Date,
 ) -> Bool {
   every cause: Cause {
-    if cause.item_id() == was.id() {
+    if cause.item_id() == was.id {
       now.undoable(date, cause) == was.undoable(date, cause) + total_of(postings, cause)
-        and (@has_user(was.name) or now.undoable(date, cause) == 0)
+        and (@has_user(was.id.name) or now.undoable(date, cause) == 0)
     }
   }
 }
@@ -210,7 +213,7 @@ pub fn Flat.apply(edit self, event: Event) -> List<Posting> {
     total(result) == 0
       and if sold_or_offered(event.change) is some(name) {
         any item in @items {
-          item.name == name and @is_latest(item.id()) and are_about(result, item.id(), event.date)
+          item.id.name == name and @is_latest(item.id) and are_about(result, item.id, event.date)
         }
       } else {
         @respects(result, event.date)
@@ -241,9 +244,9 @@ pub fn Flat.apply(edit self, event: Event) -> List<Posting> {
   // A sale gives the owners exactly its price, and an offer only undoes the day's trades.
   claim if succeeds {
     every item in old @items {
-      has_left(item) or match event.change {
-        :sale(sale) if sale.item == item.name => item.settles_sale(sale, result, event.date)
-        :offer(offer) if offer.item == item.name => item.undoes_trades(result, event.date)
+      is_broken_or_sold(item) or match event.change {
+        :sale(sale) if sale.item == item.id.name => item.settles_sale(sale, result, event.date)
+        :offer(offer) if offer.item == item.id.name => item.undoes_trades(result, event.date)
         else => true
       }
     }
@@ -343,7 +346,7 @@ fn Flat.move_in(edit self, person: Str, room: Str, date: time.Date) {
 
 fn Flat.buy(edit self, purchase: Purchase, date: time.Date) -> List<Posting> {
   Purchase { item: name, receipt, worthless_on, without } = purchase
-  if @items.any(item => item.name == name and not item.status.is_gone()) {
+  if @items.any(item => item.id.name == name and not item.status.is_gone()) {
     fail refusal("there's already an item called {name}, so this one needs another name")
   }
 
@@ -355,8 +358,8 @@ fn Flat.buy(edit self, purchase: Purchase, date: time.Date) -> List<Posting> {
   }
 
   prove every item in @items {
-    has_left(item) or every person: Text {
-      @is_user(person, item.name) == (old self).is_user(person, item.name)
+    is_broken_or_sold(item) or every person: Text {
+      @is_user(person, item.id.name) == (old self).is_user(person, item.id.name)
     }
   }
 
@@ -447,11 +450,11 @@ fn Flat.hand_over_items(edit self, date: time.Date) -> List<Posting> {
   claim identical(self, Flat { ..old self, items: @items }) and @items.size == (old @items).size
   claim @is_shared_out() and every cause: Cause { @only_reclaims(old self, result, date, cause) }
   claim every at, item in old @items {
-    @items[at].id() == item.id()
+    @items[at].id == item.id
       and @items[at].status == item.status
       and (item.status is :in_use or leaves_alone(item, @items[at], result))
       and @items[at].keepers(date) == item.keepers(date)
-      and (@has_user(item.name) or @items[at].owners == item.keepers(date))
+      and (@has_user(item.id.name) or @items[at].owners == item.keepers(date))
       and @tracks_trades(item, @items[at], result, date)
   }
 
@@ -460,7 +463,7 @@ fn Flat.hand_over_items(edit self, date: time.Date) -> List<Posting> {
     invariant every done in 0..at { @belongs_to_users(@items[done]) }
     invariant every left in at..@items.size {
       identical(@items[left], (old @items)[left]) and every cause: Cause {
-        if cause.item_id() == @items[left].id() { total_of(postings, cause) == 0 }
+        if cause.item_id() == @items[left].id { total_of(postings, cause) == 0 }
       }
     }
 
@@ -473,7 +476,7 @@ fn Flat.hand_over_items(edit self, date: time.Date) -> List<Posting> {
     }
 
     if @items[at].status is not :in_use { continue }
-    users = @users_of(@items[at].name)
+    users = @users_of(@items[at].id.name)
     postings.append(@items[at].hand_over(users, date))
   }
 
@@ -491,7 +494,7 @@ pub fn Flat.users_of(self, item: Str) -> List<Text> {
 
 // A name means the latest item that was bought under it.
 fn Flat.find_item(self, name: Str, date: time.Date) -> Int {
-  @items.find_last_where(item => item.name == name)
+  @items.find_last_where(item => item.id.name == name)
     else fail refusal("there's no item called {name} on {date}")
 }
 

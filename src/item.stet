@@ -37,8 +37,7 @@ pub fn Status.is_gone(self) -> Bool { self is :broken(_) | :sold(_) }
 
 // The owners have equal shares. Their order decides who gets the odd cents.
 pub type Item {
-  pub readonly name: Text,
-  pub readonly generation: Int,
+  pub readonly id: ItemId,
   pub readonly owners: List<Text>,
   pub readonly status: Status = :in_use,
   outlays: List<Outlay>,
@@ -46,10 +45,8 @@ pub type Item {
 }
   claim @owners.size >= 1 and are_distinct(@owners)
   claim @trades.first_owners.size >= 1 and are_distinct(@trades.first_owners)
-  claim total(@trades.postings) == 0 and are_about(@trades.postings, @id(), @trades.date)
+  claim total(@trades.postings) == 0 and are_about(@trades.postings, @id, @trades.date)
   claim @status is :in_use or (@trades.postings.is_empty() and @trades.first_owners == @owners)
-
-pub spec fn Item.id(self) -> ItemId { ItemId { name: @name, generation: @generation } }
 
 // Who would own the item if it were left unwanted on that day.
 pub spec fn Item.keepers(self, date: time.Date) -> [Text] {
@@ -112,8 +109,7 @@ pub fn Item.new(id: ItemId, owners: [Text], outlay: Outlay) -> Item {
   proved require are_distinct(owners)
 
   Item {
-    name: id.name,
-    generation: id.generation,
+    id,
     owners,
     outlays: [outlay],
     trades: Trades { date: outlay.made_on, first_owners: owners },
@@ -151,7 +147,7 @@ pub fn Item.share_bill(
 ) -> List<Posting> {
   require bearers.size >= 1
   claim total(result) == 0
-  claim charges_only(result, @id(), date, bearers)
+  claim charges_only(result, @id, date, bearers)
 
   Receipt { price, payers } = receipt
   paid = Reason.paid(Bill { kind, cents: price, people: payers.size })
@@ -166,7 +162,7 @@ pub fn Item.share_bill(
 // The culprit pays each owner what their share is worth.
 pub fn Item.compensation(self, culprit: Str, date: time.Date) -> List<Posting> {
   claim total(result) == 0
-  claim charges_only(result, @id(), date, [culprit])
+  claim charges_only(result, @id, date, [culprit])
 
   value = @value_on(date)
   shared = Reason.shared(Bill { kind: :damage, cents: value, people: 1 })
@@ -187,10 +183,8 @@ pub fn Item.write_off(edit self, date: time.Date) {
 
 // The day's trades are undone, and those who owned the item before them wait for a buyer.
 pub fn Item.offer(edit self, date: time.Date) -> List<Posting> {
-  claim total(result) == 0 and are_about(result, @id(), date)
-  claim @id() == (old self).id()
-    and @status == :on_offer(date)
-    and @owners == (old self).keepers(date)
+  claim total(result) == 0 and are_about(result, @id, date)
+  claim @id == (old self).id and @status == :on_offer(date) and @owners == (old self).keepers(date)
   claim (old self).undoes_trades(result, date) and @outlays == old @outlays
   claim every cause: Cause { total_of(result, cause) >= -(old self).reclaimable(cause) }
 
@@ -201,13 +195,13 @@ pub fn Item.offer(edit self, date: time.Date) -> List<Posting> {
 
 // The day's trades are undone, and those who owned the item before them share its price.
 pub fn Item.sell(edit self, sale: Sale, date: time.Date) -> List<Posting> {
-  proved require sale.item == @name
-  claim total(result) == 0 and are_about(result, @id(), date)
-  claim @id() == (old self).id() and @status == :sold(date) and @owners == (old self).keepers(date)
+  proved require sale.item == @id.name
+  claim total(result) == 0 and are_about(result, @id, date)
+  claim @id == (old self).id and @status == :sold(date) and @owners == (old self).keepers(date)
   claim (old self).settles_sale(sale, result, date)
   claim every cause: Cause {
     total_of(result, cause) >= -(old self).reclaimable(cause)
-      or (cause.item_id() == @id() and cause.date == date and is_price_of(sale, cause))
+      or (cause.item_id() == @id and cause.date == date and is_price_of(sale, cause))
   }
 
   var postings = @offer(date)
@@ -237,7 +231,7 @@ pub fn Item.confirm_trades(edit self, date: time.Date) {
 pub fn Item.hand_over(edit self, users: [Text], date: time.Date) -> List<Posting> {
   proved require are_distinct(users) and (users.is_empty() or @status is :in_use)
   claim total(result) == 0
-  claim @id() == (old self).id() and @status == old @status and are_about(result, @id(), date)
+  claim @id == (old self).id and @status == old @status and are_about(result, @id, date)
   claim @keepers(date) == (old self).keepers(date)
   claim if users.is_empty() { @owners == @keepers(date) } else { is_permutation(@owners, users) }
 
@@ -248,10 +242,10 @@ pub fn Item.hand_over(edit self, users: [Text], date: time.Date) -> List<Posting
   }
 
   // Only users are charged, except to take back what a trade gave someone.
-  claim users.is_empty() or charges_only(result, @id(), date, users)
+  claim users.is_empty() or charges_only(result, @id, date, users)
   claim every cause: Cause {
     total_of(result, cause) >= @reclaimable(cause) - (old self).reclaimable(cause)
-      or (cause.item_id() == @id() and cause.date == date and users.has(cause.person))
+      or (cause.item_id() == @id and cause.date == date and users.has(cause.person))
   }
 
   // If as many come as go, those who stay neither pay nor get a cent.
@@ -279,7 +273,7 @@ fn Item.undo_trades(edit self) -> List<Posting> {
 fn Item.trade_to(edit self, users: [Text], date: time.Date) -> List<Posting> {
   require users.size >= 1
   proved require are_distinct(users) and @status is :in_use
-  claim total(result) == 0 and charges_only(result, @id(), date, users)
+  claim total(result) == 0 and charges_only(result, @id, date, users)
   claim identical(self, Item { ..old self, owners: @owners }) and is_permutation(@owners, users)
 
   // If as many come as go, those who stay neither pay nor get a cent.
@@ -358,7 +352,7 @@ fn gains_from_trade(value: Int, sellers: [Text], buyers: [Text]) -> Map<Text, In
 }
 
 fn Item.posting(self, person: Str, date: time.Date, reason: Reason, cents: Int) -> Posting {
-  Posting { cause: Cause { person, item: @name, generation: @generation, date, reason }, cents }
+  Posting { cause: Cause(person, @id, date, reason), cents }
 }
 
 fn out_of(person: Str, owners: [Text]) -> Int? {

@@ -11,9 +11,14 @@ pub data Posting {
 // The first item that's bought under a name is its generation 1, the next is 2, and so on.
 pub data ItemId { name: Text, generation: Int }
 
+// The item's id is two fields here, since that's how it's saved.
 pub data Cause { person: Text, item: Text, generation: Int = 1, date: time.Date, reason: Reason }
 
 pub Cause is Json { omits_defaults = true }
+
+pub fn Cause.new(person: Str, item: ItemId, date: time.Date, reason: Reason) -> Cause {
+  Cause { person, item: item.name, generation: item.generation, date, reason }
+}
 
 pub fn Cause.item_id(self) -> ItemId { ItemId { name: @item, generation: @generation } }
 

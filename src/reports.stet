@@ -97,11 +97,11 @@ fn item_text(flat: Flat, item: Item, date: time.Date) -> Text {
   offer = match item.status {
     :in_use => ""
     :on_offer(since) => ", on offer since {since}"
-    :broken(on) => return "{item.name}, broken on {on}\n"
-    :sold(on) => return "{item.name}, sold on {on}\n"
+    :broken(on) => return "{item.id.name}, broken on {on}\n"
+    :sold(on) => return "{item.id.name}, sold on {on}\n"
   }
 
-  users = flat.users_of(item.name)
+  users = flat.users_of(item.id.name)
   var rows = List<List<Text>>()
   for share in item.shares_on(date) {
     note = if item.status is :in_use and users.has(share.person) {
@@ -113,7 +113,7 @@ fn item_text(flat: Flat, item: Item, date: time.Date) -> Text {
     rows.push([share.person, explain.fraction(share.out_of), euros(share.cents), note])
   }
 
-  var text = "{item.name}, worth {euros(item.value_on(date))} €{offer}\n"
+  var text = "{item.id.name}, worth {euros(item.value_on(date))} €{offer}\n"
   text.add(table_text(rows, [:left, :left, :right]))
   opted_out = flat.residents().filter(person => not users.has(person))
   if not opted_out.is_empty() { text.add("  Opted out: {opted_out.join(", ")}\n") }
