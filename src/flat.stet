@@ -379,6 +379,9 @@ fn Flat.repair(edit self, repair: Repair, date: time.Date) -> List<Posting> {
   Repair { item: name, receipt, kind } = repair
   at = @find_item_in_use(name, date)
   @check_payers(receipt, date)
+
+  // The repair is for those who own the item now. If the trades that made them its owners were
+  // undone later today, they'd have paid for someone else's item.
   @items[at].confirm_trades(date)
   if kind is :damage(culprit) {
     @check_culprit(culprit, name, date)

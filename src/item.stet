@@ -188,7 +188,7 @@ pub fn Item.offer(edit self, date: time.Date) -> List<Posting> {
   claim (old self).undoes_trades(result, date) and @outlays == old @outlays
   claim every cause: Cause { total_of(result, cause) >= -(old self).reclaimable(cause) }
 
-  postings = @hand_over([], date)
+  postings = @undo_trades(date)
   @status = :on_offer(date)
   postings
 }
@@ -204,7 +204,7 @@ pub fn Item.sell(edit self, sale: Sale, date: time.Date) -> List<Posting> {
       or (cause.item_id() == @id and cause.date == date and is_price_of(sale, cause))
   }
 
-  var postings = @offer(date)
+  var postings = @undo_trades(date)
   price: Int = match sale.kind {
     :to_flatmate(some(typed)) | :to_outsider(typed) => typed
     :to_flatmate(none) => @value_on(date)
@@ -229,7 +229,7 @@ pub fn Item.confirm_trades(edit self, date: time.Date) {
 // Passes the item to the people who now use it. If there are none, the day's trades are undone, and
 // those who owned it before them keep it until someone comes who can buy it from them.
 pub fn Item.hand_over(edit self, users: [Text], date: time.Date) -> List<Posting> {
-  proved require are_distinct(users) and (users.is_empty() or @status is :in_use)
+  proved require are_distinct(users) and @status is :in_use
   claim total(result) == 0
   claim @id == (old self).id and @status == old @status and are_about(result, @id, date)
   claim @keepers(date) == (old self).keepers(date)
@@ -255,14 +255,26 @@ pub fn Item.hand_over(edit self, users: [Text], date: time.Date) -> List<Posting
     }
   }
 
+  if users.is_empty() { return @undo_trades(date) }
   if @trades.date != date { @confirm_trades(date) }
-  if users.is_empty() { return @undo_trades() }
   postings = @trade_to(users, date)
   @trades.postings.extend(postings)
   postings
 }
 
-fn Item.undo_trades(edit self) -> List<Posting> {
+// Gives the item back to those who owned it before that day's trades. An earlier day's stand.
+fn Item.undo_trades(edit self, date: time.Date) -> List<Posting> {
+  claim total(result) == 0 and are_about(result, @id, date)
+  claim (old self).undoes_trades(result, date) and @owners == (old self).keepers(date)
+  claim identical(self, Item {
+    ..old self,
+    owners: @owners,
+    trades: Trades { date, first_owners: @owners },
+  })
+
+  claim every cause: Cause { total_of(result, cause) >= -(old self).reclaimable(cause) }
+
+  if @trades.date != date { @confirm_trades(date) }
   postings = @trades.postings.map(posting => Posting { ..posting, cents: -posting.cents })
   @owners = @trades.first_owners
   @trades.postings.clear()
