@@ -23,6 +23,31 @@ fn with_washer(scene: fn()) {
   })
 }
 
+const buy_tv = "buy TV 300 --paid-by Ben --on 2023-01-10"
+
+// The TV is entry 2, and is bought with these further options.
+fn with_tv(options: Str, scene: fn()) {
+  with_flat(() => {
+    _ = output_of("{buy_tv} {options}")
+    scene()
+  })
+}
+
+// Just Anna and Ben live here, so a settlement is one payment. Entry 2 is a TV that she paid for.
+fn with_flat_of_two(scene: fn()) {
+  with_no_book(() => {
+    run_all([
+      "move --on 2024-01-01 --in Anna=1 --in Ben=2",
+      "buy TV 300 --paid-by Anna --on 2024-01-01",
+    ])
+    scene()
+  })
+}
+
+fn run_all(commands: [Text]) {
+  for command in commands { _ = output_of(command) }
+}
+
 // Runs a command that has to succeed.
 fn output_of(arguments: Str) -> Text { warned_output_of(arguments, []) }
 
@@ -145,24 +170,9 @@ test "shares shows the last owners of an empty flat" with scenarios {
   })
 }
 
-// The washer is worth 390.63 on 2024-04-01, which leaves odd cents.
-fn with_older_washer(scene: fn()) {
+test "the last one to move out on a day doesn't pay for the others' shares" with scenarios {
   with_flat(() => {
     _ = output_of("buy washer 480 --paid-by Anna --lasts 8y --on 2022-10-05")
-    scene()
-  })
-}
-
-// The TV is entry 2. It costs 300.00, lasts three years, and leaves Dora out.
-fn with_tv(scene: fn()) {
-  with_flat(() => {
-    _ = output_of("buy TV 300 --paid-by Ben --without Dora --lasts 3y --on 2023-01-10")
-    scene()
-  })
-}
-
-test "the last one to move out on a day doesn't pay for the others' shares" with scenarios {
-  with_older_washer(() => {
     for person in ["Anna", "Ben", "Cem"] { _ = output_of("move --out {person} --on 2024-04-01") }
     _ = output_of("paid 3")
     earlier = ["3", "4", "5"].map(number => output_of("show {number}"))
@@ -196,7 +206,7 @@ test "the last one to move out on a day doesn't pay for the others' shares" with
 }
 
 test "the last opt-out of a day undoes its sales, back to a repair" with scenarios {
-  with_tv(() => {
+  with_tv("--without Dora --lasts 3y", () => {
     for command in ["opt-out Anna TV", "repair TV 40 --paid-by Ben", "opt-out Ben TV"] {
       _ = output_of("{command} --on 2024-01-10")
     }
@@ -213,7 +223,7 @@ test "the last opt-out of a day undoes its sales, back to a repair" with scenari
 
 test "a sale stands if it's from an earlier day, or a resident still wants the item"
     with scenarios {
-  with_tv(() => {
+  with_tv("--without Dora --lasts 3y", () => {
     _ = output_of("buy sofa 400 --paid-by Ben --on 2023-01-10")
     _ = output_of("move --out Anna --on 2024-01-09")
     _ = output_of("move --out Ben --on 2024-01-10")
@@ -415,10 +425,11 @@ test "someone who opted out isn't charged for a repair or a breakage" with scena
   })
 }
 
-// The washer is entry 2, and the TV, which leaves Dora out, is entry 3.
+// The washer is entry 2, and is worth 390.63 on 2024-04-01, which leaves odd cents. The TV is
+// entry 3, and leaves Dora out.
 fn with_washer_and_tv(scene: fn()) {
-  with_older_washer(() => {
-    _ = output_of("buy TV 300 --paid-by Ben --without Dora --on 2023-01-10")
+  with_flat(() => {
+    run_all(["buy washer 480 --paid-by Anna --lasts 8y --on 2022-10-05", "{buy_tv} --without Dora"])
     scene()
   })
 }
@@ -426,8 +437,7 @@ fn with_washer_and_tv(scene: fn()) {
 // In entry 4, Emil takes Dora's room on 2024-04-01. He opts out of the TV, and pays her 97.65.
 fn with_paid_buy_in(scene: fn()) {
   with_washer_and_tv(() => {
-    _ = output_of("move --on 2024-04-01 --out Dora --in Emil=4 --opt-out Emil=TV")
-    _ = output_of("paid 4")
+    run_all([emil_replaces_dora, "paid 4"])
     scene()
   })
 }
@@ -435,12 +445,18 @@ fn with_paid_buy_in(scene: fn()) {
 // Entry 4 offers the washer on 2025-09-01.
 fn with_offer(scene: fn()) {
   with_washer_and_tv(() => {
+    _ = output_of("offer washer --on 2025-09-01")
+    scene()
+  })
+}
+
+test "an offer costs nobody anything" with scenarios {
+  with_washer_and_tv(() => {
     expect output_of("offer WASHER --on 2025-09-01") == """
       Entry 4, 2025-09-01: washer offered for sale
 
       Nothing to pay.
       """
-    scene()
   })
 }
 
@@ -739,7 +755,7 @@ test "retracting a paid sale brings back the item, and that day's buy-in" with s
 }
 
 test "a sale or an offer undoes a day's payouts only back to its repair" with scenarios {
-  with_tv(() => {
+  with_tv("--without Dora --lasts 3y", () => {
     for command in ["opt-out Anna TV", "repair TV 40 --paid-by Ben", "opt-out Ben TV"] {
       _ = output_of("{command} --on 2024-01-10")
     }
@@ -763,18 +779,17 @@ test "a flat is given up by offering things, moving out and selling them" with s
   })
 }
 
-// Entry 2 is a TV that leaves Dora out, and entry 3 ends it on 2025-02-01.
-fn with_gone_tv(ending: Str, scene: fn()) {
-  with_flat(() => {
-    _ = output_of("buy TV 300 --paid-by Ben --without Dora --on 2023-01-10")
-    _ = output_of("{ending} --on 2025-02-01")
+// The TV that left Dora out breaks on 2025-02-01, and entry 4 buys another on 2025-02-03.
+fn with_second_tv(scene: fn()) {
+  with_tv("--without Dora", () => {
+    run_all(["broke TV --on 2025-02-01", "buy tv 400 --paid-by Cem --on 2025-02-03"])
     scene()
   })
 }
 
-// The TV broke, and entry 4 buys another on 2025-02-03.
-fn with_second_tv(scene: fn()) {
-  with_gone_tv("broke TV", () => {
+test "a new item can have a broken one's name, and doesn't get its opt-outs" with scenarios {
+  with_tv("--without Dora", () => {
+    _ = output_of("broke TV --on 2025-02-01")
     expect output_of("buy tv 400 --paid-by Cem --on 2025-02-03") == """
       Entry 4, 2025-02-03: TV bought for 400.00 €, paid by Cem, to last until 2030-02-03
 
@@ -789,7 +804,6 @@ fn with_second_tv(scene: fn()) {
              TV   400.00  Cem paid all of the 400.00 purchase
              TV  -100.00  Cem bears 1/4 of the 400.00 purchase
       """
-    scene()
   })
 }
 
@@ -855,7 +869,8 @@ test "a move passes on only the new item, and shares lists each by itself" with 
 }
 
 test "a name can be used again on the day of a sale, with its own opt-outs" with scenarios {
-  with_gone_tv("sell TV 90 --to Ben", () => {
+  with_tv("--without Dora", () => {
+    _ = output_of("sell TV 90 --to Ben --on 2025-02-01")
     expect output_of("buy TV 450 --paid-by Dora --without Ben --on 2025-02-01") == """
       Entry 4, 2025-02-01: TV bought for 450.00 €, paid by Dora, to last until 2030-02-01, without Ben
 
@@ -891,7 +906,8 @@ test "a name can be used any number of times, and keeps its first spelling" with
 const tv_is_taken = "there's already an item called TV, so this one needs another name"
 
 test "a name is taken while its item is in use or on offer" with scenarios {
-  with_gone_tv("offer TV", () => {
+  with_tv("--without Dora", () => {
+    _ = output_of("offer TV --on 2025-02-01")
     expect error_of("buy TV 400 --paid-by Cem --on {each("2025-01-31", "2025-02-03")}")
       == tv_is_taken
   })
@@ -899,7 +915,8 @@ test "a name is taken while its item is in use or on offer" with scenarios {
 
 test "the old item has to stay gone by the time of the new purchase" with scenarios {
   ending = each("broke TV", "sell TV 90 --to Ben")
-  with_gone_tv(ending, () => {
+  with_tv("--without Dora", () => {
+    _ = output_of("{ending} --on 2025-02-01")
     expect error_of("buy TV 400 --paid-by Cem --on 2025-01-31") == tv_is_taken
     _ = output_of("buy TV 400 --paid-by Cem --on 2025-02-03")
     for command in ["retract 3", "{ending} --replaces 3 --on 2025-02-04", "offer TV --replaces 3"] {
@@ -910,16 +927,6 @@ test "the old item has to stay gone by the time of the new purchase" with scenar
   })
 }
 
-// The same TV, with these commands from entry 3 on. Only then is its breakage recorded.
-fn with_late_breakage(commands: [Str], scene: fn()) {
-  with_flat(() => {
-    _ = output_of("buy TV 300 --paid-by Ben --without Dora --on 2023-01-10")
-    for command in commands { _ = output_of(command) }
-    _ = output_of("broke TV --on 2025-02-01")
-    scene()
-  })
-}
-
 fn takeover_warning(number: Int) -> Text {
   "whose: entry {number} has an opt-out or opt-in that was for an earlier TV, and is now for this "
     + "one. If it wasn't meant for the new item, retract or replace it.\n"
@@ -927,7 +934,8 @@ fn takeover_warning(number: Int) -> Text {
 
 test "a purchase that's recorded late gets the opt-outs that are dated after it" with scenarios {
   move = "move --out Dora --in Emil=4 --opt-out Emil=TV --on 2025-03-01"
-  with_late_breakage(["opt-out Anna TV --on 2025-02-02", move], () => {
+  with_tv("--without Dora", () => {
+    run_all(["opt-out Anna TV --on 2025-02-02", move, "broke TV --on 2025-02-01"])
     printed = warned_output_of("buy TV 400 --paid-by Cem --on 2025-02-03", [takeover_warning(4)])
     expect printed.contains("Anna bears 1/4") and not printed.contains("Emil")
     expect output_of("shares --on 2025-03-01").ends_with("Opted out: Emil")
@@ -953,7 +961,12 @@ test "putting a purchase right doesn't leave its opt-out with the old item" with
 
 test "a purchase can be moved to before an opt-out of the old item, but not an opt-in"
     with scenarios {
-  with_late_breakage(["opt-in Dora TV --on 2025-02-10", "opt-out Anna TV --on 2025-02-20"], () => {
+  with_tv("--without Dora", () => {
+    run_all([
+      "opt-in Dora TV --on 2025-02-10",
+      "opt-out Anna TV --on 2025-02-20",
+      "broke TV --on 2025-02-01",
+    ])
     _ = output_of("buy TV 400 --paid-by Cem --without Dora --on 2025-03-01")
     expect error_of("buy TV 400 --paid-by Cem --replaces 6 --on 2025-02-05")
       == "that doesn't fit with entry 3: Dora would opt into another TV on 2025-02-10. "
@@ -984,7 +997,8 @@ test "a move can't take its opt-out back to the old item, unless it's --afresh" 
 
 test "a move keeps its opt-out on the day of the new purchase only if it comes after it"
     with scenarios {
-  with_late_breakage(["move --in Emil=5 --opt-out Emil=TV --on 2025-03-01"], () => {
+  with_tv("--without Dora", () => {
+    run_all(["move --in Emil=5 --opt-out Emil=TV --on 2025-03-01", "broke TV --on 2025-02-01"])
     _ = warned_output_of("buy TV 400 --paid-by Cem --on 2025-02-03", [takeover_warning(3)])
     _ = output_of("move --in Finn=6 --opt-out Finn=TV --on 2025-03-01")
     expect error_of("move --in Emil=5 --replaces 3 --on 2025-02-03")
@@ -1003,19 +1017,10 @@ test "a move that's put after the new purchase opts out of the new item" with sc
   })
 }
 
-// Anna and Ben move in on 2024-01-01, and in entry 2 she buys a TV for 300.00.
-fn with_annas_tv(scene: fn()) {
-  with_no_book(() => {
-    _ = output_of("move --on 2024-01-01 --in Anna=1 --in Ben=2")
-    _ = output_of("buy TV 300 --paid-by Anna --on 2024-01-01")
-    scene()
-  })
-}
-
 fn needs_without(person: Str) -> Text { "To leave {person} out, a new item needs --without" }
 
 test "an opt-out that's added to a move before the new purchase is refused" with scenarios {
-  with_annas_tv(() => {
+  with_flat_of_two(() => {
     _ = output_of("broke TV --on 2025-02-01")
     _ = output_of("move --in Emil=3 --on 2025-03-01")
     _ = output_of("buy TV 900 --paid-by Anna --on 2025-03-01")
@@ -1034,7 +1039,8 @@ test "nobody can opt out of or into an item that's gone" with scenarios {
     ("broke TV", "TV broke beyond repair on 2025-02-01"),
     ("sell TV 100 --to Anna", "TV was sold on 2025-02-01"),
   )
-  with_gone_tv(ending, () => {
+  with_tv("--without Dora", () => {
+    _ = output_of("{ending} --on 2025-02-01")
     on = "--on {each("2025-02-01", "2025-02-02")}"
 
     // Dora has opted out, and Ben hasn't.
@@ -1052,7 +1058,7 @@ test "nobody can opt out of or into an item that's gone" with scenarios {
 }
 
 test "an opt-out outlasts a late breakage, and can be kept but not typed again" with scenarios {
-  with_annas_tv(() => {
+  with_flat_of_two(() => {
     _ = output_of("move --in Emil=3 --opt-out Emil=TV --on 2025-03-01")
     expect output_of("broke TV --on 2025-02-01")
       == "Entry 4, 2025-02-01: TV broken\n\nNothing to pay."
@@ -1067,17 +1073,14 @@ test "an opt-out outlasts a late breakage, and can be kept but not typed again" 
   })
 }
 
-// Anna's TV broke on 2025-02-01, and in entry 4 she buys another on 2025-02-03.
-fn with_annas_second_tv(options: Str, scene: fn()) {
-  with_annas_tv(() => {
-    _ = output_of("broke TV --on 2025-02-01")
-    _ = output_of("buy TV 900 --paid-by Anna --on 2025-02-03{options}")
-    scene()
-  })
+// In the flat of two, the TV breaks on 2025-02-01, and entry 4 buys another on 2025-02-03.
+fn renew_tv(options: Str = "") {
+  run_all(["broke TV --on 2025-02-01", "buy TV 900 --paid-by Anna --on 2025-02-03 {options}"])
 }
 
 test "putting an opt-out's day right can't take it to the old item" with scenarios {
-  with_annas_second_tv("", () => {
+  with_flat_of_two(() => {
+    renew_tv()
     _ = output_of("opt-out Ben TV --on 2025-02-04")
     _ = output_of("paid 5")
     on = each("2025-01-04", "2025-02-02")
@@ -1094,7 +1097,8 @@ test "putting an opt-out's day right can't take it to the old item" with scenari
 
 test "a move that's put right with --afresh can opt out of the old item in place of the new"
     with scenarios {
-  with_annas_second_tv("", () => {
+  with_flat_of_two(() => {
+    renew_tv()
     _ = output_of("move --in Emil=3 --opt-out Emil=TV --on 2025-03-01")
     expect output_of("move --in Emil=3 --opt-out Emil=TV --on 2025-01-15 --replaces 5 --afresh")
       == """
@@ -1114,7 +1118,8 @@ test "a move that's put right with --afresh can opt out of the old item in place
 }
 
 test "putting an opt-in's day right can't take it to the old item" with scenarios {
-  with_annas_second_tv(" --without Ben", () => {
+  with_flat_of_two(() => {
+    renew_tv("--without Ben")
     _ = output_of("opt-in Ben TV --on 2025-02-04")
     if each(true, false) { _ = output_of("opt-out Ben TV --on 2024-01-01") }
     expect error_of("opt-in Ben TV --on 2025-01-04 --replaces 5")
@@ -1122,11 +1127,13 @@ test "putting an opt-in's day right can't take it to the old item" with scenario
   })
 }
 
-test "nor can an opt-out get there by being taken out of a move, or put into one" with scenarios {
+test "an opt-out can't reach the old item by being taken out of a move, or put into one"
+    with scenarios {
   alone = "opt-out Ben TV"
   in_move = "move --in Emil=3 --opt-out Ben=TV"
   (first, second) = each((alone, in_move), (in_move, alone))
-  with_annas_second_tv("", () => {
+  with_flat_of_two(() => {
+    renew_tv()
     _ = output_of("{first} --on 2025-02-04")
     expect error_of("{second} --on 2025-01-04 --replaces 5")
       == "Ben would opt out of an earlier TV on 2025-01-04"
@@ -1134,7 +1141,7 @@ test "nor can an opt-out get there by being taken out of a move, or put into one
 }
 
 test "a purchase warns if an opt-in for the old item overrides its --without" with scenarios {
-  with_annas_tv(() => {
+  with_flat_of_two(() => {
     _ = output_of("opt-out Ben TV --on 2024-01-01")
     _ = output_of("opt-in Ben TV --on 2025-03-01")
     _ = output_of("broke TV --on 2025-02-01")
@@ -1156,13 +1163,14 @@ test "a purchase warns if an opt-in for the old item overrides its --without" wi
 }
 
 test "each entry that's taken over is named once, however the purchase gets there" with scenarios {
-  commands = [
-    "move --in Emil=5 --opt-out Emil=TV --opt-out Anna=TV --on 2025-03-01",
-    "opt-out Ben TV --on 2025-04-01",
-    "buy telly 400 --paid-by Cem --on 2025-02-03",
-    "repair TV 5 --paid-by Cem --on 2025-01-01",
-  ]
-  with_late_breakage(commands, () => {
+  with_tv("--without Dora", () => {
+    run_all([
+      "move --in Emil=5 --opt-out Emil=TV --opt-out Anna=TV --on 2025-03-01",
+      "opt-out Ben TV --on 2025-04-01",
+      "buy telly 400 --paid-by Cem --on 2025-02-03",
+      "repair TV 5 --paid-by Cem --on 2025-01-01",
+      "broke TV --on 2025-02-01",
+    ])
     _ = warned_output_of(
       "buy TV 400 --paid-by Cem --on 2025-02-03{each("", " --replaces 5", " --replaces 6")}",
       [takeover_warning(3), takeover_warning(4)],
@@ -1404,7 +1412,7 @@ test "every kind of entry can replace another, and keeps its day" with scenarios
 }
 
 test "putting a price right keeps the purchase's opt-outs and lifespan" with scenarios {
-  with_tv(() => {
+  with_tv("--without Dora --lasts 3y", () => {
     _ = output_of("paid 2")
     expect output_of("buy TV 330 --paid-by Ben --replaces 2") == """
       Entry 3, 2023-01-10: TV bought for 330.00 €, paid by Ben, to last until 2026-01-10, without Dora, in place of entry 2
@@ -1425,17 +1433,11 @@ test "putting a price right keeps the purchase's opt-outs and lifespan" with sce
   })
 }
 
-// Emil takes Dora's room in entry 3, and wants no share of the TV.
-fn with_emil(scene: fn()) {
-  with_flat(() => {
-    _ = output_of("buy TV 300 --paid-by Ben --on 2023-01-10")
-    _ = output_of("move --on 2024-04-01 --out Dora --in Emil=4 --opt-out Emil=TV")
-    scene()
-  })
-}
+const emil_replaces_dora = "move --on 2024-04-01 --out Dora --in Emil=4 --opt-out Emil=TV"
 
 test "putting a move's day right keeps its opt-outs" with scenarios {
-  with_emil(() => {
+  with_flat(() => {
+    run_all([buy_tv, emil_replaces_dora])
     expect output_of("move --on 2024-05-01 --out Dora --in Emil=4 --replaces 3") == """
       Entry 4, 2024-05-01: Dora moves out, Emil moves into room 4, Emil opts out of TV, in place of entry 3
 
@@ -1456,7 +1458,7 @@ test "putting a move's day right keeps its opt-outs" with scenarios {
 }
 
 test "--afresh lets someone in who was left out" with scenarios {
-  with_tv(() => {
+  with_tv("--without Dora --lasts 3y", () => {
     _ = output_of("paid 2")
     _ = output_of("buy TV 330 --paid-by Ben --replaces 2")
     expect output_of("buy TV 330 --paid-by Ben --replaces 3 --afresh") == """
@@ -1494,7 +1496,7 @@ table Kind | command: Str                | kept: Str                  | bare_hea
 }
 
 test "--afresh, or an entry of another kind, keeps only the day" with scenarios {
-  with_tv(() => {
+  with_tv("--without Dora --lasts 3y", () => {
     first = each(Kind.all)
     second = each(Kind.all)
     _ = output_of("{first.command} {first.kept} --on 2024-01-10")
@@ -1504,13 +1506,14 @@ test "--afresh, or an entry of another kind, keeps only the day" with scenarios 
 }
 
 test "--afresh needs --replaces" with scenarios {
-  with_tv(() => {
+  with_tv("--without Dora --lasts 3y", () => {
     expect error_of("{each(Kind.all).command} --afresh", 2).contains("--afresh needs --replaces")
   })
 }
 
 test "a refusal that's due to something kept says that --afresh drops it" with scenarios {
-  with_emil(() => {
+  with_flat(() => {
+    run_all([buy_tv, emil_replaces_dora])
     expect error_of("move --out Dora --in Emilio=4 --replaces 3")
       == "Emil doesn't live here on 2024-04-01. --afresh drops what was kept from entry 3"
     _ = output_of("repair TV 40 --paid-by Ben --fault Dora --on 2024-01-01")
@@ -1527,14 +1530,14 @@ test "a refusal that's due to something kept says that --afresh drops it" with s
 }
 
 test "a refusal that's due to something typed doesn't suggest --afresh" with scenarios {
-  with_tv(() => {
+  with_tv("--without Dora --lasts 3y", () => {
     expect error_of("buy TV 330 --paid-by Emil --replaces 2")
       == "Emil hasn't moved in by 2023-01-10"
   })
 }
 
 test "a kept lifespan is used even where the usual five years would be too long" with scenarios {
-  with_tv(() => {
+  with_tv("--without Dora --lasts 3y", () => {
     command = "buy TV 300 --paid-by Ben --on 9996-01-01 --replaces 2"
     expect error_of("{command} --afresh") == "it can't last beyond the year 9999"
     expect output_of(command).contains("to last until 9999-01-01")
@@ -1593,7 +1596,7 @@ fn Retyping.fault_option(self) -> Text { @fault.map(person => " --fault {person.
 test "a purchase keeps its opt-outs and lifespan, however it's put right" (retypings: Retypings)
     with scenarios {
   set_time_limit(120s)
-  with_tv(() => {
+  with_tv("--without Dora --lasts 3y", () => {
     var out = Set.of(["Dora"]), months = 36, start = Start.mid_month
     for at, typed in retypings {
       out.extend(typed.out.map(person => person.spelled))
@@ -1608,21 +1611,12 @@ test "a purchase keeps its opt-outs and lifespan, however it's put right" (retyp
   })
 }
 
-// The flat has a TV and a radio, and its next entry is number 4.
-fn with_tv_and_radio(scene: fn()) {
-  with_flat(() => {
-    for item in ["TV", "radio"] {
-      _ = output_of("buy {item} 300 --paid-by Ben --on 2022-01-01")
-    }
-
-    scene()
-  })
-}
+const buy_radio = "buy radio 300 --paid-by Ben --on 2022-01-01"
 
 test "a move keeps its opt-outs, however it's put right" (retypings: Retypings) with scenarios {
   set_time_limit(120s)
-  with_tv_and_radio(() => {
-    _ = output_of("move --in Emil=5 --opt-out Dora=TV --on 2023-01-10")
+  with_flat(() => {
+    run_all([buy_tv, buy_radio, "move --in Emil=5 --opt-out Dora=TV --on 2023-01-10"])
     var out = Set<Text>.of(["Dora opts out of TV"]), start = Start.mid_month
     for at, typed in retypings {
       out.extend(typed.out.map(person => "{person.spelled} opts out of {typed.item()}"))
@@ -1638,8 +1632,8 @@ test "a move keeps its opt-outs, however it's put right" (retypings: Retypings) 
 test "a repair keeps its lifespan or its culprit, unless either is typed" (retypings: Retypings)
     with scenarios {
   set_time_limit(120s)
-  with_tv_and_radio(() => {
-    _ = output_of("repair TV 40 --paid-by Ben --on 2023-01-10")
+  with_flat(() => {
+    run_all([buy_tv, buy_radio, "repair TV 40 --paid-by Ben --on 2023-01-10"])
     var months: Months? = none, fault: Flatmate? = none, start = Start.mid_month
     for at, drawn in retypings {
       typed = if drawn.lasts is none { drawn } else { Retyping { ..drawn, fault: none } }
@@ -1660,8 +1654,8 @@ test "a repair keeps its lifespan or its culprit, unless either is typed" (retyp
 
 test "a breakage keeps its culprit, unless one is typed" (retypings: Retypings) with scenarios {
   set_time_limit(120s)
-  with_tv_and_radio(() => {
-    _ = output_of("broke TV --on 2023-01-10")
+  with_flat(() => {
+    run_all([buy_tv, buy_radio, "broke TV --on 2023-01-10"])
     var fault: Flatmate? = none, start = Start.mid_month
     for at, typed in retypings {
       fault = typed.fault else fault
@@ -1681,7 +1675,8 @@ fn namesake_warning(person: Str) -> Text {
 }
 
 test "a newcomer with the name of someone who left is warned about" with scenarios {
-  with_emil(() => {
+  with_flat(() => {
+    run_all([buy_tv, emil_replaces_dora])
     outcome = run_command("move --out Cem --in dora=3 --on 2025-01-10")
     expect (outcome.exit_code, outcome.stderr) == (0, namesake_warning("Dora"))
     expect outcome.stdout.trim_end() == """
@@ -1705,8 +1700,8 @@ fn renaming_warning(person: Str, numbers: [Int]) -> Text {
 
 // Ben leaves, all is paid, and in entry 4 another Ben moves in on 2025-01-01.
 fn with_second_ben(scene: fn()) {
-  with_annas_tv(() => {
-    for command in ["move --out Ben --on 2024-06-01", "paid 2", "paid 3"] { _ = output_of(command) }
+  with_flat_of_two(() => {
+    run_all(["move --out Ben --on 2024-06-01", "paid 2", "paid 3"])
     _ = warned_output_of("move --in Ben=2 --on 2025-01-01", [namesake_warning("Ben")])
     scene()
   })
@@ -1716,10 +1711,7 @@ const rename_ben = "move --in 'Ben K=2' --replaces"
 
 test "renaming a namesake warns of what stays with the earlier person" with scenarios {
   with_second_ben(() => {
-    for command in ["paid 4", "buy sofa 400 --paid-by Ben --on 2025-02-01", "paid 5"] {
-      _ = output_of(command)
-    }
-
+    run_all(["paid 4", "buy sofa 400 --paid-by Ben --on 2025-02-01", "paid 5"])
     expect warned_output_of("{rename_ben} 4", [renaming_warning("Ben", [4, 5])]) == """
       Entry 6, 2025-01-01: Ben K moves into room 2, in place of entry 4
 
@@ -1745,7 +1737,7 @@ test "an entry that names the namesake is listed, even if nothing is paid" with 
 
 test "there's no warning for what's unpaid, cancelled, earlier or someone else's" with scenarios {
   with_second_ben(() => {
-    for command in [
+    run_all([
       "move --in Cem=3 --on 2025-01-02",
       "buy lamp 30 --paid-by Anna --on 2025-02-01",
       "paid 6 2",
@@ -1753,10 +1745,7 @@ test "there's no warning for what's unpaid, cancelled, earlier or someone else's
       "retract 7",
       "repair TV 10 --paid-by Ben --on 2024-12-31",
       "paid 9",
-    ] {
-      _ = output_of(command)
-    }
-
+    ])
     expect output_of("show 6").contains("2. Cem pays Anna")
     _ = output_of("{rename_ben} 4")
   })
@@ -1774,10 +1763,7 @@ test "there's no warning unless another name takes the place of one that came ba
 
 test "a namesake's payments are listed though their entries have an earlier day" with scenarios {
   with_second_ben(() => {
-    for command in ["paid 4", "buy rug 100 --paid-by Anna --on 2024-12-01", "paid 5"] {
-      _ = output_of(command)
-    }
-
+    run_all(["paid 4", "buy rug 100 --paid-by Anna --on 2024-12-01", "paid 5"])
     move = "move --in Ben=2 --in Cem=3 --on 2025-01-15 --replaces 4"
     _ = warned_output_of(move, [namesake_warning("Ben")])
     _ = warned_output_of("{rename_ben} 6", [renaming_warning("Ben", [4, 5])])
