@@ -1775,10 +1775,9 @@ type Back = Int where 0 <= it <= 3
 
 // Each of `switching` moves out if they live here, and in if they don't. Any of `changing_rooms`
 // who move out also move back in.
-type Shuffle =
-  | move(DayOfMay, switching: Flatmates, changing_rooms: Flatmates, replaces: Back?)
-  | retract(Back)
+data Switch { day: DayOfMay, switching: Flatmates, changing_rooms: Flatmates, replaces: Back? }
 
+type Shuffle = move(Switch) | retract(Back)
 type Shuffles = List<Shuffle> where it.size <= 12
 
 data Moved {
@@ -1789,24 +1788,68 @@ data Moved {
   since: Map<Flatmate, Int> = Map(),  // Each arrival's earliest day, here or in what this replaced.
 }
 
-fn lives_here_after(moves: [Moved], person: Flatmate) -> Bool {
-  moves.count(one => one.arrivals.has(person)) > moves.count(one => one.leavers.has(person))
+// A model of a book that has only moves. Those that count are in order of place.
+type MoveLog { moves: List<Moved>, newest: Int }
+
+// What one command printed on standard error, and what the model expects it to warn of.
+data Turn { stderr: Text, is_accepted: Bool, returners: List<Flatmate> = [], renamings: Text = "" }
+
+// Runs the shuffles on a new book, and on the model.
+fn play(shuffles: [Shuffle]) -> List<Turn> {
+  _ = output_of("move --on 2023-01-01 --in Ben=ben --in Cem=cem")
+  founding = Moved { number: 1, day: 0, leavers: [], arrivals: [:ben, :cem] }
+  var log = MoveLog { moves: [founding], newest: 1 }
+  shuffles.filter_map(shuffle => match shuffle {
+    :move(switch) => log.move(switch)
+    :retract(back) => log.retract(back)
+  })
 }
 
-// The warnings for replacing `moves[at]`. Nothing's bought here, so only moves can be listed.
-fn renaming_warnings(moves: [Moved], at: Int, now: Moved) -> Text {
-  was = moves[at]
+// The first move is never retracted or replaced.
+fn MoveLog.retract(edit self, back: Back) -> Turn? {
+  number = @newest - back
+  if number <= 1 { return none }
+  outcome = run_command("retract {number}")
+  if outcome.exit_code == 0 {
+    @moves.retain(one => one.number != number)
+    @newest += 1
+  }
+
+  Turn { stderr: outcome.stderr, is_accepted: outcome.exit_code == 0 }
+}
+
+fn MoveLog.move(edit self, switch: Switch) -> Turn {
+  place = @moves[1..].find_where(one => switch.replaces == @newest - one.number).map(at => at + 1)
+  at = place else @moves.size
+  replaced = @moves.get(at).map(one => copy one)
+  earlier = @earlier_than(at, switch.day)
+  moved = switch.moved(@newest + 1, earlier, replaced)
+  outcome = run_command(moved.command() + (replaced.map(one => " --replaces {one.number}") else ""))
+  if outcome.exit_code != 0 { return Turn { stderr: outcome.stderr, is_accepted: false } }
+
+  renamings = if replaced is none { "" } else { @renaming_warnings(at, moved) }
+  if replaced is none { @moves.push(moved) } else { @moves[at] = moved }
+  @newest += 1
+  Turn { stderr: outcome.stderr, is_accepted: true, returners: moved.returners(earlier), renamings }
+}
+
+// The other moves that come before one that has this place and day.
+fn MoveLog.earlier_than(self, at: Int, day: Int) -> List<Moved> {
+  @moves[..at].filter(one => one.day <= day)
+    + @moves[min(at + 1, @moves.size)..].filter(one => one.day < day)
+}
+
+// The warnings for replacing the move at that place. Nothing's bought, so only moves can be listed.
+fn MoveLog.renaming_warnings(self, at: Int, now: Moved) -> Text {
+  was = @moves[at]
   if now.arrivals.all(person => was.arrivals.has(person) or now.leavers.has(person)) { return "" }
-  earlier =
-    moves[..at].filter(one => one.day <= was.day) + moves[at..].filter(one => one.day < was.day)
   var text = ""
-  for person, since in was.since {
-    had_left = not was.leavers.has(person) and earlier.any(one => one.leavers.has(person))
-    naming = moves.filter(one => {
-      one != was and one.day >= since and (one.leavers + one.arrivals).has(person)
+  for person in was.returners(@earlier_than(at, was.day)) {
+    naming = @moves.filter(one => {
+      one != was and one.day >= was.since[person] and (one.leavers + one.arrivals).has(person)
     })
 
-    if had_left and not now.arrivals.has(person) and not naming.is_empty() {
+    if not now.arrivals.has(person) and not naming.is_empty() {
       text.add(renaming_warning(person.spelled, naming.map(one => one.number).sorted()))
     }
   }
@@ -1814,60 +1857,51 @@ fn renaming_warnings(moves: [Moved], at: Int, now: Moved) -> Text {
   text
 }
 
+fn Switch.moved(self, number: Int, earlier: [Moved], replaced: Moved?) -> Moved {
+  people = Set.of(@switching).keys()
+  leavers = people.filter(person => lives_here_after(earlier, person))
+  arrivals = people.filter(person => not leavers.has(person) or @changing_rooms.has(person))
+  since =
+    Map.of(arrivals, person => (person, min(Int(@day), replaced?.since.get(person) else @day)))
+  Moved { number, day: @day, leavers, arrivals, since }
+}
+
+fn lives_here_after(moves: [Moved], person: Flatmate) -> Bool {
+  moves.count(one => one.arrivals.has(person)) > moves.count(one => one.leavers.has(person))
+}
+
+fn Moved.command(self) -> Text {
+  "move --on 2023-05-0{@day}"
+    + @leavers.map(person => " --out {person.name}").join("")
+    + @arrivals.map(person => " --in {person.spelled}={person.name}").join("")
+}
+
+fn Moved.returners(self, earlier: [Moved]) -> List<Flatmate> {
+  @arrivals.filter(
+    person => not @leavers.has(person) and earlier.any(one => one.leavers.has(person))
+  )
+}
+
+const lived_here = "has lived here before"
+
 test "a move warns of just those who had left before it" (shuffles: Shuffles) with scenarios {
   set_time_limit(120s)
   with_no_book(() => {
-    _ = output_of("move --on 2023-01-01 --in Ben=ben --in Cem=cem")
-    var moves: List<Moved> = [Moved { number: 1, day: 0, leavers: [], arrivals: [:ben, :cem] }]
-    var newest = 1
-    for shuffle in shuffles {
-      match shuffle {
-        :retract(back) => {
-          if newest - back <= 1 { continue }
-          outcome = run_command("retract {newest - back}")
-          expect not outcome.stderr.contains("has lived here before")
-          if outcome.exit_code != 0 { continue }
-          moves.retain(one => one.number != newest - back)
-        }
-        :move(day, switching, changing_rooms, replaces) => {
-          place = moves[1..].find_where(one => replaces == newest - one.number).map(at => at + 1)
-          at = place else moves.size
-          later = moves[if place is none { at } else { at + 1 }..]
-          earlier = moves[..at].filter(one => one.day <= day) + later.filter(one => one.day < day)
-          people = Set.of(switching).keys()
-          leavers = people.filter(person => lives_here_after(earlier, person))
-          arrivals = people.filter(person => not leavers.has(person) or changing_rooms.has(person))
-          outcome = run_command(
-            "move --on 2023-05-0{day}"
-              + leavers.map(person => " --out {person.name}").join("")
-              + arrivals.map(person => " --in {person.spelled}={person.name}").join("")
-              + (place.map(found => " --replaces {moves[found].number}") else "")
-          )
-          if outcome.exit_code != 0 {
-            expect not outcome.stderr.contains("has lived here before")
-            continue
-          }
+    for turn in play(shuffles) {
+      expected = turn.returners.map(person => namesake_warning(person.spelled))
+      expect turn.stderr.starts_with(expected.join(""))
+      expect turn.stderr.count(lived_here) == expected.size
+    }
+  })
+}
 
-          var since = Map.of(arrivals, person => (person, Int(day)))
-          if place is some(found) {
-            for person, first in moves[found].since {
-              if since.has(person) { since[person] = min(first, day) }
-            }
-          }
-
-          moved = Moved { number: newest + 1, day, leavers, arrivals, since }
-          returners = arrivals.filter(person => {
-            not leavers.has(person) and earlier.any(one => one.leavers.has(person))
-          })
-
-          expect outcome.stderr
-            == returners.map(person => namesake_warning(person.spelled)).join("")
-              + (place.map(found => renaming_warnings(moves, found, moved)) else "")
-          moves = moves[..at] + [moved] + later
-        }
-      }
-
-      newest += 1
+test "a move's only other warnings are for the namesakes that it renames" (shuffles: Shuffles)
+    with scenarios {
+  set_time_limit(120s)
+  with_no_book(() => {
+    for turn in play(shuffles).filter(turn => turn.is_accepted) {
+      others = turn.stderr.lines().filter(line => not line.contains(lived_here))
+      expect others.map(line => "{line}\n").join("") == turn.renamings
     }
   })
 }
