@@ -1,14 +1,14 @@
-// These tests run the real main on a simulated machine.
-import server/scenarios {
-  CommandResult, check_all_or_nothing, check_concurrent, read_file, run_command, start_command,
-  write_file,
-}
+// These tests run the real main on a simulated machine. Here are the helpers for that, and the
+// tests of the command line itself. The folder commands/ has a file for each other subject.
 import time
+import server/scenarios {
+  check_all_or_nothing, check_concurrent, read_file, run_command, start_command, write_file,
+}
 import ./helpers { day }
 
 fn with_no_book(scene: fn()) { scenarios.run(main, autostart: false, scene) }
 
-fn with_flat(scene: fn()) {
+pub fn with_flat(scene: fn()) {
   with_no_book(() => {
     _ = output_of("move --on 2021-01-01 --in Anna=1 --in Ben=2 --in Cem=3 --in Dora=4")
     scene()
@@ -16,7 +16,7 @@ fn with_flat(scene: fn()) {
 }
 
 // The washer costs 487.00 and lasts 1,461 days, so it loses a euro every three days.
-fn with_washer(scene: fn()) {
+pub fn with_washer(scene: fn()) {
   with_flat(() => {
     _ = output_of("buy washer 487 --paid-by Anna --lasts 4y --on 2021-01-01")
     scene()
@@ -25,8 +25,10 @@ fn with_washer(scene: fn()) {
 
 const buy_tv = "buy TV 300 --paid-by Ben --on 2023-01-10"
 
+const emil_replaces_dora = "move --on 2024-04-01 --out Dora --in Emil=4 --opt-out Emil=TV"
+
 // The TV is entry 2, and is bought with these further options.
-fn with_tv(options: Str, scene: fn()) {
+pub fn with_tv(options: Str, scene: fn()) {
   with_flat(() => {
     _ = output_of("{buy_tv} {options}")
     scene()
@@ -49,7 +51,7 @@ fn run_all(commands: [Text]) {
 }
 
 // Runs a command that has to succeed.
-fn output_of(arguments: Str) -> Text { warned_output_of(arguments, []) }
+pub fn output_of(arguments: Str) -> Text { warned_output_of(arguments, []) }
 
 // Runs a command that has to succeed, with just these warnings.
 fn warned_output_of(arguments: Str, warnings: [Text]) -> Text {
@@ -59,7 +61,7 @@ fn warned_output_of(arguments: Str, warnings: [Text]) -> Text {
 }
 
 // Runs a command that has to fail with this code, and leave the book alone.
-fn error_of(arguments: Str, exit_code: u8 = 1) -> Text {
+pub fn error_of(arguments: Str, exit_code: u8 = 1) -> Text {
   before = read_file("flat.json")
   outcome = run_command(arguments)
   expect (outcome.exit_code, outcome.stdout) == (exit_code, "")
@@ -67,16 +69,22 @@ fn error_of(arguments: Str, exit_code: u8 = 1) -> Text {
   outcome.stderr.trim_prefix("whose: ").trim_end()
 }
 
-test "a move is remembered, however the names are typed" with scenarios {
-  with_flat(() => {
-    expect output_of("move --on 2022-01-01 --out dora --in Emil=4") == """
-      Entry 2, 2022-01-01: Dora moves out, Emil moves into room 4
-
-      Nothing to pay.
-      """
-    expect error_of("move --on 2022-02-01 --out Dora") == "Dora doesn't live here on 2022-02-01"
-  })
+// What an entry's heading says between its day and the entry that it replaces.
+fn replaced_with(command: Str, cancelled: Int, day: Str) -> Text {
+  heading = output_of("{command} --replaces {cancelled}").lines()[0]
+  rest = heading.strip_prefix("Entry {cancelled + 1}, {day}: ")
+    ?.strip_suffix(", in place of entry {cancelled}")
+  rest else panic("the heading has both numbers and the day: {heading}")
 }
+
+// Anna never opts out, so there's always someone to share an item.
+table Flatmate | spelled: Str {
+  ben          | "Ben"
+  cem          | "Cem"
+  dora         | "Dora"
+}
+
+type Flatmates = List<Flatmate> where it.size <= 3
 
 test "a wrong command line exits with 2" with scenarios {
   with_flat(() => {
@@ -97,50 +105,6 @@ test "a damaged book is left as it is" with scenarios {
   with_no_book(() => {
     write_file("flat.json", each("", `{"entries": [`, `{"name": "something else"}`))
     expect error_of("move --in Anna=1", 2).starts_with("the book can't be read: ")
-  })
-}
-
-test "a purchase is paid back to whoever paid" with scenarios {
-  with_flat(() => {
-    expect output_of("buy 'floor lamp' 60,01 --paid-by ben --paid-by Cem --on 2021-03-01") == """
-      Entry 2, 2021-03-01: floor lamp bought for 60.01 €, paid by Ben and Cem, to last until 2026-03-01
-
-      Settlement 2
-        1. Anna pays Cem 15.01 €
-             floor lamp  15.01  Anna bears 1/4 of the 60.01 purchase
-        2. Dora pays Ben 15.00 €
-             floor lamp  15.00  Dora bears 1/4 of the 60.01 purchase
-        In all, Cem gets 15.01 €
-             floor lamp   30.01  Cem paid 1/2 of the 60.01 purchase
-             floor lamp  -15.00  Cem bears 1/4 of the 60.01 purchase
-        In all, Ben gets 15.00 €
-             floor lamp   30.00  Ben paid 1/2 of the 60.01 purchase
-             floor lamp  -15.00  Ben bears 1/4 of the 60.01 purchase
-      """
-  })
-}
-
-test "a newcomer pays the leaver" with scenarios {
-  with_washer(() => {
-    expect output_of("move --on 2021-10-28 --out Dora --in Emil=4") == """
-      Entry 3, 2021-10-28: Dora moves out, Emil moves into room 4
-
-      Settlement 3
-        1. Emil pays Dora 96.75 €
-             washer  96.75  Emil buys 1/4 of its value of 387.00
-      """
-  })
-}
-
-test "a purchase needs a price, a payer and a lifespan that make sense" with scenarios {
-  with_washer(() => {
-    expect error_of("buy sofa 1.200 --paid-by Anna", 2).contains("such as 399.90")
-    expect error_of("buy sofa 10", 2).contains("--paid-by")
-    expect error_of("buy sofa 10 --paid-by Anna --lasts 0y", 2).contains("such as 8y")
-    expect error_of("buy sofa 10 --paid-by Anna --lasts {each(9000, 700_000_000_000_000_000)}y")
-      == "it can't last beyond the year 9999"
-    expect error_of("buy sofa 10 --paid-by Anna --paid-by ANNA") == "Anna is named twice as a payer"
-    expect error_of("buy Washer 10 --paid-by Anna").contains("already an item called washer")
   })
 }
 
@@ -167,70 +131,6 @@ test "shares shows the last owners of an empty flat" with scenarios {
   with_washer(() => {
     _ = output_of("move --on 2021-10-28 --out Anna --out Ben --out Cem --out Dora")
     expect output_of("shares --on 2021-10-28").contains("Ben   1/4  96.75  waiting for a buyer")
-  })
-}
-
-test "the last one to move out on a day doesn't pay for the others' shares" with scenarios {
-  with_flat(() => {
-    _ = output_of("buy washer 480 --paid-by Anna --lasts 8y --on 2022-10-05")
-    for person in ["Anna", "Ben", "Cem"] { _ = output_of("move --out {person} --on 2024-04-01") }
-    _ = output_of("paid 3")
-    earlier = ["3", "4", "5"].map(number => output_of("show {number}"))
-    expect output_of("move --out Dora --on 2024-04-01") == """
-      Entry 6, 2024-04-01: Dora moves out
-
-      Correction 6
-        1. Anna pays Dora 97.66 €
-             washer  97.66  taken back: Anna sells 1/4 of its value of 390.63
-        2. Ben pays Dora 97.66 €
-             washer  -32.55  taken back: Ben goes from 1/4 to 1/3 of its value of 390.63
-             washer  130.21  taken back: Ben sells 1/3 of its value of 390.63
-        3. Cem pays Dora 97.66 €
-             washer  -32.55  taken back: Cem goes from 1/4 to 1/3 of its value of 390.63
-             washer  -65.10  taken back: Cem goes from 1/3 to 1/2 of its value of 390.63
-             washer  195.31  taken back: Cem sells 1/2 of its value of 390.63
-        In all, Dora gets 292.98 €
-             washer   32.56  taken back: Dora goes from 1/4 to 1/3 of its value of 390.63
-             washer   65.11  taken back: Dora goes from 1/3 to 1/2 of its value of 390.63
-             washer  195.31  taken back: Dora goes from 1/2 to all of its value of 390.63
-      """
-    expect ["3", "4", "5"].map(number => output_of("show {number}")) == earlier
-    expect output_of("shares --on 2024-04-01").ends_with("""
-      washer, worth 390.63 €
-        Anna  1/4  97.66  waiting for a buyer
-        Ben   1/4  97.66  waiting for a buyer
-        Cem   1/4  97.66  waiting for a buyer
-        Dora  1/4  97.65  waiting for a buyer
-      """)
-  })
-}
-
-test "the last opt-out of a day undoes its sales, back to a repair" with scenarios {
-  with_tv("--without Dora --lasts 3y", () => {
-    for command in ["opt-out Anna TV", "repair TV 40 --paid-by Ben", "opt-out Ben TV"] {
-      _ = output_of("{command} --on 2024-01-10")
-    }
-
-    expect output_of("opt-out Cem TV --on 2024-01-10") == """
-      Entry 6, 2024-01-10: Cem opts out of TV
-
-      Correction 6
-        1. Ben pays Cem 100.04 €
-             TV  100.04  taken back: Ben sells 1/2 of its value of 200.09
-      """
-  })
-}
-
-test "a sale stands if it's from an earlier day, or a resident still wants the item"
-    with scenarios {
-  with_tv("--without Dora --lasts 3y", () => {
-    _ = output_of("buy sofa 400 --paid-by Ben --on 2023-01-10")
-    _ = output_of("move --out Anna --on 2024-01-09")
-    _ = output_of("move --out Ben --on 2024-01-10")
-    printed = output_of("move --out Cem --on 2024-01-10")
-    expect printed.contains("taken back: Ben sells 1/2 of its value of 200.09")
-    expect printed.count("taken back") == 2 and not printed.contains("Anna")
-    expect output_of("shares --on 2024-01-10").contains("Dora  all  320.04")
   })
 }
 
@@ -265,163 +165,6 @@ test "log lists the entries, and show prints one again" with scenarios {
 test "there's nothing to show before the first move" with scenarios {
   with_no_book(() => {
     expect error_of(each("log", "shares", "show 1")).starts_with("there's no book yet")
-  })
-}
-
-test "those who stay buy the share of an item that a newcomer opts out of" with scenarios {
-  with_washer(() => {
-    _ = output_of("buy TV 487 --paid-by Ben --lasts 4y --on 2021-01-01")
-    printed = output_of("move --on 2021-10-28 --out Dora --in Emil=4 --opt-out emil=tv")
-    expect printed.contains("""
-      1. Emil pays Dora 96.75 €
-             washer  96.75  Emil buys 1/4 of its value of 387.00
-        2. Anna pays Dora 32.25 €
-             TV  32.25  Anna goes from 1/4 to 1/3 of its value of 387.00
-      """)
-    expect output_of("shares --on 2021-10-28").ends_with("Cem   1/3  129.00\n  Opted out: Emil")
-  })
-}
-
-test "a newcomer's payment never lists an item that they opted out of" with scenarios {
-  with_washer(() => {
-    _ = output_of("buy TV 487 --paid-by Ben --lasts 4y --on 2021-01-01 --without Dora")
-    _ = output_of("buy sofa 243.50 --paid-by Ben --lasts 4y --on 2021-01-01")
-    printed = output_of("move --on 2021-10-28 --out Dora --in Emil=4 --opt-out Emil=sofa")
-    expect printed.contains("""
-      1. Emil pays Dora 145.12 €
-             TV       96.75  Emil buys 1/4 of its value of 387.00
-             washer   96.75  Emil buys 1/4 of its value of 387.00
-             less    -48.38  Emil pays this to Anna, Ben, Cem
-      """)
-    (payments, _) = printed.cut_text("In all")
-    expect payments.count("sofa") == 1  // That's the heading's "Emil opts out of sofa".
-  })
-}
-
-test "someone can opt out, and back in, at the value of the day" with scenarios {
-  with_washer(() => {
-    expect output_of("opt-out Ben washer --on 2021-10-28").contains("In all, Ben gets 96.75 €")
-    expect error_of("opt-out Ben washer --on 2021-10-29").contains("has already opted out")
-    expect output_of("opt-in Ben washer --on 2021-10-31").contains("In all, Ben pays 96.50 €")
-    expect error_of("opt-in Ben washer --on 2021-11-01").contains("already shares washer")
-    expect error_of("opt-out Ben sofa --on 2021-11-01")
-      == "there's no item called sofa on 2021-11-01"
-    expect error_of("opt-out Emil washer --on 2021-11-01") == "Emil doesn't live here on 2021-11-01"
-  })
-}
-
-test "a late receipt can leave out someone who came after it" with scenarios {
-  with_washer(() => {
-    _ = output_of("move --on 2021-10-28 --out Dora --in Emil=4")
-    expect error_of("buy TV 487 --paid-by Ben --on 2021-01-01 --without Emli")
-      == "nobody called Emli has ever lived here"
-    _ = output_of("buy TV 487 --paid-by Ben --on 2021-01-01 --without Emil")
-    (_, some(settlement)) =
-      output_of("show 4").cut_text("Correction 4") else panic("it's a correction")
-    expect settlement.contains("Dora") and not settlement.contains("Emil")
-  })
-}
-
-test "putting a name right doesn't lose an opt-out under the old one" with scenarios {
-  with_flat(() => {
-    _ = output_of("move --on 2021-06-01 --out Dora --in Emli=4")
-    _ = output_of("buy TV 300 --paid-by Ben --on 2021-07-01 --without Emli")
-    expect error_of(each("move --out Dora --in Emil=4 --replaces 2", "retract 2"))
-      == "that doesn't fit with entry 3: nobody called Emli has ever lived here"
-
-    // The purchase has to let go of the old name first.
-    _ = output_of("buy TV 300 --paid-by Ben --replaces 3 --afresh")
-    _ = output_of("move --out Dora --in Emil=4 --replaces 2")
-    _ = output_of("buy TV 300 --paid-by Ben --without Emil --replaces 4")
-    expect output_of("shares --on 2021-07-01").ends_with("Opted out: Emil")
-  })
-}
-
-test "a purchase can't leave out a name that was put right" with scenarios {
-  with_flat(() => {
-    _ = output_of("move --on 2021-06-01 --out Dora --in Alex=4")
-    _ = output_of("move --out Dora --in Alexandra=4 --replaces 2")
-    expect error_of("buy TV 300 --paid-by Ben --on 2021-07-01 --without Alex")
-      == "nobody called Alex has ever lived here"
-  })
-}
-
-test "a late repair that adds value leaves out a newcomer who opted out" with scenarios {
-  with_washer(() => {
-    _ = output_of("move --on 2021-10-28 --out Dora --in Emil=4 --opt-out Emil=washer")
-    printed = output_of("repair washer 200 --paid-by Cem --lasts 2y --on 2021-06-01")
-    expect printed.contains("Correction 4") and printed.contains("Dora")
-    expect not printed.contains("Emil")
-  })
-}
-
-test "someone who opted out can lend the money" with scenarios {
-  with_flat(() => {
-    printed = output_of("buy TV 300 --paid-by Ben --without Ben --on 2021-01-01")
-    expect printed.contains("In all, Ben gets 300.00 €")
-  })
-}
-
-test "a repair is shared, and adds value only if it has a lifespan" with scenarios {
-  with_washer(() => {
-    expect output_of("repair washer 80 --paid-by Cem --on 2021-10-28")
-      .contains("In all, Cem gets 60.00 €")
-    expect output_of("shares --on 2021-10-28").contains("washer, worth 387.00 €")
-
-    _ = output_of("repair washer 365 --paid-by Cem --lasts 1y --on 2021-10-28")
-    expect output_of("shares --on 2021-10-28").contains("washer, worth 752.00 €")
-    expect output_of("shares --on 2021-10-31").contains("washer, worth 748.00 €")
-  })
-}
-
-test "whoever did the damage bears its repair" with scenarios {
-  with_washer(() => {
-    expect output_of("repair washer 80 --paid-by Cem --fault Ben --on 2021-10-28") == """
-      Entry 3, 2021-10-28: washer repaired for 80.00 €, paid by Cem, after damage by Ben
-
-      Settlement 3
-        1. Ben pays Cem 80.00 €
-             washer  80.00  Ben bears all of the 80.00 repair
-      """
-    expect error_of("repair washer 80 --paid-by Cem --fault Ben --lasts 1y", 2).contains("--fault")
-  })
-}
-
-test "a broken item is worth nothing at the next move" with scenarios {
-  with_washer(() => {
-    expect output_of("broke washer --on 2021-10-28").ends_with("Nothing to pay.")
-    expect output_of("move --on 2021-11-01 --out Dora --in Emil=4").ends_with("Nothing to pay.")
-    expect output_of("shares --on 2021-11-01").ends_with("washer, broken on 2021-10-28")
-    expect error_of(
-      each("broke washer --on 2021-11-01", "repair washer 5 --paid-by Ben --on 2021-11-01")
-    ) == "washer broke beyond repair on 2021-10-28"
-  })
-}
-
-test "whoever broke an item owes the others their shares" with scenarios {
-  with_washer(() => {
-    expect output_of("broke washer --fault Ben --on 2021-10-28").ends_with("""
-      3. Ben pays Dora 96.75 €
-             washer  96.75  Dora is owed 1/4 of the 387.00 damage
-        In all, Ben pays 290.25 €
-             washer  -96.75  Ben is owed 1/4 of the 387.00 damage
-             washer  387.00  Ben bears all of the 387.00 damage
-      """)
-  })
-}
-
-test "someone who opted out isn't charged for a repair or a breakage" with scenarios {
-  with_washer(() => {
-    _ = output_of("opt-out Ben washer --on 2021-06-01")
-    expect not output_of("repair washer 90 --paid-by Cem --on 2021-10-28").contains("Ben")
-    expect error_of(
-      each("broke washer --fault Ben", "repair washer 5 --paid-by Cem --fault Ben")
-        + " --on 2022-01-01"
-    ) == "Ben opted out of washer, and can't be charged for it"
-
-    _ = output_of("move --on 2022-01-01 --out Anna --out Cem --out Dora")
-    expect error_of("repair washer 90 --paid-by Ben --on 2022-02-01")
-      == "nobody is here to share washer on 2022-02-01"
   })
 }
 
@@ -1433,8 +1176,6 @@ test "putting a price right keeps the purchase's opt-outs and lifespan" with sce
   })
 }
 
-const emil_replaces_dora = "move --on 2024-04-01 --out Dora --in Emil=4 --opt-out Emil=TV"
-
 test "putting a move's day right keeps its opt-outs" with scenarios {
   with_flat(() => {
     run_all([buy_tv, emil_replaces_dora])
@@ -1543,23 +1284,6 @@ test "a kept lifespan is used even where the usual five years would be too long"
     expect output_of(command).contains("to last until 9999-01-01")
   })
 }
-
-// What an entry's heading says between its day and the entry that it replaces.
-fn replaced_with(command: Str, cancelled: Int, day: Str) -> Text {
-  heading = output_of("{command} --replaces {cancelled}").lines()[0]
-  rest = heading.strip_prefix("Entry {cancelled + 1}, {day}: ")
-    ?.strip_suffix(", in place of entry {cancelled}")
-  rest else panic("the heading has both numbers and the day: {heading}")
-}
-
-// Anna never opts out, so there's always someone to share an item.
-table Flatmate | spelled: Str {
-  ben          | "Ben"
-  cem          | "Cem"
-  dora         | "Dora"
-}
-
-type Flatmates = List<Flatmate> where it.size <= 3
 
 // A month's end is cut short in a shorter month, which mustn't cost a kept lifespan a month.
 table Start | day: Str {
