@@ -6,7 +6,7 @@ import server/scenarios {
 }
 import ./helpers { day }
 
-fn with_no_book(scene: fn()) { scenarios.run(main, autostart: false, scene) }
+pub fn with_no_book(scene: fn()) { scenarios.run(main, autostart: false, scene) }
 
 pub fn with_flat(scene: fn()) {
   with_no_book(() => {
@@ -36,7 +36,7 @@ pub fn with_tv(options: Str, scene: fn()) {
 }
 
 // Just Anna and Ben live here, so a settlement is one payment. Entry 2 is a TV that she paid for.
-fn with_flat_of_two(scene: fn()) {
+pub fn with_flat_of_two(scene: fn()) {
   with_no_book(() => {
     run_all([
       "move --on 2024-01-01 --in Anna=1 --in Ben=2",
@@ -54,7 +54,7 @@ pub fn run_all(commands: [Text]) {
 pub fn output_of(arguments: Str) -> Text { warned_output_of(arguments, []) }
 
 // Runs a command that has to succeed, with just these warnings.
-fn warned_output_of(arguments: Str, warnings: [Text]) -> Text {
+pub fn warned_output_of(arguments: Str, warnings: [Text]) -> Text {
   outcome = run_command(arguments)
   expect (outcome.exit_code, outcome.stderr) == (0, warnings.join(""))
   outcome.stdout.trim_end()
@@ -78,13 +78,13 @@ pub fn replaced_with(command: Str, cancelled: Int, day: Str) -> Text {
 }
 
 // Anna never opts out, so there's always someone to share an item.
-table Flatmate | spelled: Str {
-  ben          | "Ben"
-  cem          | "Cem"
-  dora         | "Dora"
+pub table Flatmate | spelled: Str {
+  ben              | "Ben"
+  cem              | "Cem"
+  dora             | "Dora"
 }
 
-type Flatmates = List<Flatmate> where it.size <= 3
+pub type Flatmates = List<Flatmate> where it.size <= 3
 
 test "a wrong command line exits with 2" with scenarios {
   with_flat(() => {
@@ -165,405 +165,6 @@ test "log lists the entries, and show prints one again" with scenarios {
 test "there's nothing to show before the first move" with scenarios {
   with_no_book(() => {
     expect error_of(each("log", "shares", "show 1")).starts_with("there's no book yet")
-  })
-}
-
-// The TV that left Dora out breaks on 2025-02-01, and entry 4 buys another on 2025-02-03.
-fn with_second_tv(scene: fn()) {
-  with_tv("--without Dora", () => {
-    run_all(["broke TV --on 2025-02-01", "buy tv 400 --paid-by Cem --on 2025-02-03"])
-    scene()
-  })
-}
-
-test "a new item can have a broken one's name, and doesn't get its opt-outs" with scenarios {
-  with_tv("--without Dora", () => {
-    _ = output_of("broke TV --on 2025-02-01")
-    expect output_of("buy tv 400 --paid-by Cem --on 2025-02-03") == """
-      Entry 4, 2025-02-03: TV bought for 400.00 €, paid by Cem, to last until 2030-02-03
-
-      Settlement 4
-        1. Anna pays Cem 100.00 €
-             TV  100.00  Anna bears 1/4 of the 400.00 purchase
-        2. Ben pays Cem 100.00 €
-             TV  100.00  Ben bears 1/4 of the 400.00 purchase
-        3. Dora pays Cem 100.00 €
-             TV  100.00  Dora bears 1/4 of the 400.00 purchase
-        In all, Cem gets 300.00 €
-             TV   400.00  Cem paid all of the 400.00 purchase
-             TV  -100.00  Cem bears 1/4 of the 400.00 purchase
-      """
-  })
-}
-
-test "a name means the latest item that was bought under it by the command's day" with scenarios {
-  with_second_tv(() => {
-    expect output_of("repair TV 40 --paid-by Anna --on 2025-06-03") == """
-      Entry 5, 2025-06-03: TV repaired for 40.00 €, paid by Anna
-
-      Settlement 5
-        1. Ben pays Anna 10.00 €
-             TV  10.00  Ben bears 1/4 of the 40.00 repair
-        2. Cem pays Anna 10.00 €
-             TV  10.00  Cem bears 1/4 of the 40.00 repair
-        3. Dora pays Anna 10.00 €
-             TV  10.00  Dora bears 1/4 of the 40.00 repair
-        In all, Anna gets 30.00 €
-             TV   40.00  Anna paid all of the 40.00 repair
-             TV  -10.00  Anna bears 1/4 of the 40.00 repair
-      """
-    expect output_of("repair TV 30 --paid-by Ben --on 2024-06-01") == """
-      Entry 6, 2024-06-01: TV repaired for 30.00 €, paid by Ben
-
-      Settlement 6
-        1. Anna pays Ben 10.00 €
-             TV  10.00  Anna bears 1/3 of the 30.00 repair
-        2. Cem pays Ben 10.00 €
-             TV  10.00  Cem bears 1/3 of the 30.00 repair
-        In all, Ben gets 20.00 €
-             TV   30.00  Ben paid all of the 30.00 repair
-             TV  -10.00  Ben bears 1/3 of the 30.00 repair
-      """
-    expect error_of("repair TV 30 --paid-by Ben --on {each("2025-02-01", "2025-02-02")}")
-      == "TV broke beyond repair on 2025-02-01"
-  })
-}
-
-test "a move passes on only the new item, and shares lists each by itself" with scenarios {
-  with_second_tv(() => {
-    expect output_of("move --out Dora --in Emil=4 --on 2026-02-03") == """
-      Entry 5, 2026-02-03: Dora moves out, Emil moves into room 4
-
-      Settlement 5
-        1. Emil pays Dora 80.01 €
-             TV  80.01  Emil buys 1/4 of its value of 320.04
-      """
-    expect output_of("shares --on 2026-02-03") == """
-      Rooms on 2026-02-03
-        1  Anna
-        2  Ben
-        3  Cem
-        4  Emil
-
-      TV, broken on 2025-02-01
-
-      TV, worth 320.04 €
-        Anna  1/4  80.01
-        Ben   1/4  80.01
-        Cem   1/4  80.01
-        Emil  1/4  80.01
-      """
-    expect output_of("shares --on 2025-01-31").ends_with("Opted out: Dora")
-  })
-}
-
-test "a name can be used again on the day of a sale, with its own opt-outs" with scenarios {
-  with_tv("--without Dora", () => {
-    _ = output_of("sell TV 90 --to Ben --on 2025-02-01")
-    expect output_of("buy TV 450 --paid-by Dora --without Ben --on 2025-02-01") == """
-      Entry 4, 2025-02-01: TV bought for 450.00 €, paid by Dora, to last until 2030-02-01, without Ben
-
-      Settlement 4
-        1. Anna pays Dora 150.00 €
-             TV  150.00  Anna bears 1/3 of the 450.00 purchase
-        2. Cem pays Dora 150.00 €
-             TV  150.00  Cem bears 1/3 of the 450.00 purchase
-        In all, Dora gets 300.00 €
-             TV   450.00  Dora paid all of the 450.00 purchase
-             TV  -150.00  Dora bears 1/3 of the 450.00 purchase
-      """
-    expect output_of("repair TV 30 --paid-by Cem --on 2025-02-01").contains("Dora bears 1/3")
-  })
-}
-
-test "a name can be used any number of times, and keeps its first spelling" with scenarios {
-  with_second_tv(() => {
-    for ending in ["sell Tv --to Ben", "broke tV"] {
-      _ = output_of("{ending} --on 2025-03-01")
-      _ = output_of("buy tv 400 --paid-by Cem --on 2025-03-01")
-    }
-
-    expect output_of("shares --on 2025-03-01").lines().filter(line => line.contains(",")) == [
-      "TV, broken on 2025-02-01",
-      "TV, sold on 2025-03-01",
-      "TV, broken on 2025-03-01",
-      "TV, worth 400.00 €",
-    ]
-  })
-}
-
-const tv_is_taken = "there's already an item called TV, so this one needs another name"
-
-test "a name is taken while its item is in use or on offer" with scenarios {
-  with_tv("--without Dora", () => {
-    _ = output_of("offer TV --on 2025-02-01")
-    expect error_of("buy TV 400 --paid-by Cem --on {each("2025-01-31", "2025-02-03")}")
-      == tv_is_taken
-  })
-}
-
-test "the old item has to stay gone by the time of the new purchase" with scenarios {
-  ending = each("broke TV", "sell TV 90 --to Ben")
-  with_tv("--without Dora", () => {
-    _ = output_of("{ending} --on 2025-02-01")
-    expect error_of("buy TV 400 --paid-by Cem --on 2025-01-31") == tv_is_taken
-    _ = output_of("buy TV 400 --paid-by Cem --on 2025-02-03")
-    for command in ["retract 3", "{ending} --replaces 3 --on 2025-02-04", "offer TV --replaces 3"] {
-      expect error_of(command) == "that doesn't fit with entry 4: {tv_is_taken}"
-    }
-
-    _ = output_of("{ending} --replaces 3 --on 2025-02-03")
-  })
-}
-
-fn takeover_warning(number: Int) -> Text {
-  "whose: entry {number} has an opt-out or opt-in that was for an earlier TV, and is now for this "
-    + "one. If it wasn't meant for the new item, retract or replace it.\n"
-}
-
-test "a purchase that's recorded late gets the opt-outs that are dated after it" with scenarios {
-  move = "move --out Dora --in Emil=4 --opt-out Emil=TV --on 2025-03-01"
-  with_tv("--without Dora", () => {
-    run_all(["opt-out Anna TV --on 2025-02-02", move, "broke TV --on 2025-02-01"])
-    printed = warned_output_of("buy TV 400 --paid-by Cem --on 2025-02-03", [takeover_warning(4)])
-    expect printed.contains("Anna bears 1/4") and not printed.contains("Emil")
-    expect output_of("shares --on 2025-03-01").ends_with("Opted out: Emil")
-  })
-}
-
-test "putting a purchase right doesn't leave its opt-out with the old item" with scenarios {
-  with_second_tv(() => {
-    _ = output_of("{each("opt-out Anna TV", "move --in Emil=5 --opt-out Anna=TV")} --on 2025-03-01")
-    for command in [
-      "buy TV 400 --paid-by Cem --replaces 4 --on 2025-03-02",
-      "buy telly 400 --paid-by Cem --replaces 4",
-      "retract 4",
-    ] {
-      expect error_of(command)
-        == "that doesn't fit with entry 5: Anna would opt out of an earlier TV on 2025-03-01"
-    }
-
-    _ = output_of("buy TV 410 --paid-by Cem --replaces 4 --on 2025-03-01")
-    expect output_of("shares --on 2025-03-01").ends_with("Opted out: Anna")
-  })
-}
-
-test "a purchase can be moved to before an opt-out of the old item, but not an opt-in"
-    with scenarios {
-  with_tv("--without Dora", () => {
-    run_all([
-      "opt-in Dora TV --on 2025-02-10",
-      "opt-out Anna TV --on 2025-02-20",
-      "broke TV --on 2025-02-01",
-    ])
-    _ = output_of("buy TV 400 --paid-by Cem --without Dora --on 2025-03-01")
-    expect error_of("buy TV 400 --paid-by Cem --replaces 6 --on 2025-02-05")
-      == "that doesn't fit with entry 3: Dora would opt into another TV on 2025-02-10. "
-        + "--afresh drops what was kept from entry 6"
-    _ = warned_output_of("buy TV 400 --paid-by Cem --replaces 6 --on 2025-02-15", [
-      takeover_warning(4),
-    ])
-    expect output_of("shares --on 2025-03-01").ends_with("Opted out: Anna, Dora")
-  })
-}
-
-test "a move can't take its opt-out back to the old item, unless it's --afresh" with scenarios {
-  with_second_tv(() => {
-    _ = output_of("move --in Emil=5 --opt-out Emil=TV --on 2025-03-01")
-    on = each("2025-01-15", "2025-02-02")
-    command = "move --in Emil=5 --replaces 5 --on {on}{each("", " --opt-out Emil=TV")}"
-    hint = "--afresh drops what was kept from entry 5"
-    expect error_of(command) == "Emil would opt out of an earlier TV on {on}. {hint}"
-    expect error_of("move --in Emil=5 --replaces 5 --on 2022-01-01")
-      == "there's no item called TV on 2022-01-01. {hint}"
-    if on == "2025-02-02" and command.contains("--opt-out") {
-      expect error_of("{command} --afresh").starts_with("TV broke beyond repair on 2025-02-01")
-    } else {
-      expect output_of("{command} --afresh").contains("Emil bears 1/5 of the 400.00 purchase")
-    }
-  })
-}
-
-test "a move keeps its opt-out on the day of the new purchase only if it comes after it"
-    with scenarios {
-  with_tv("--without Dora", () => {
-    run_all(["move --in Emil=5 --opt-out Emil=TV --on 2025-03-01", "broke TV --on 2025-02-01"])
-    _ = warned_output_of("buy TV 400 --paid-by Cem --on 2025-02-03", [takeover_warning(3)])
-    _ = output_of("move --in Finn=6 --opt-out Finn=TV --on 2025-03-01")
-    expect error_of("move --in Emil=5 --replaces 3 --on 2025-02-03")
-      .starts_with("Emil would opt out of an earlier TV")
-    _ = output_of("move --in Finn=6 --replaces 6 --on 2025-02-03")
-    expect output_of("shares --on 2025-03-01").ends_with("Opted out: Finn, Emil")
-  })
-}
-
-test "a move that's put after the new purchase opts out of the new item" with scenarios {
-  with_second_tv(() => {
-    _ = output_of("move --in Emil=5 --opt-out Emil=TV --on 2025-01-15")
-    expect not output_of("shares --on 2025-03-01").contains("Opted out")
-    _ = output_of("move --in Emil=5 --replaces 5 --on 2025-03-01")
-    expect output_of("shares --on 2025-03-01").ends_with("Opted out: Emil")
-  })
-}
-
-fn needs_without(person: Str) -> Text { "To leave {person} out, a new item needs --without" }
-
-test "an opt-out that's added to a move before the new purchase is refused" with scenarios {
-  with_flat_of_two(() => {
-    _ = output_of("broke TV --on 2025-02-01")
-    _ = output_of("move --in Emil=3 --on 2025-03-01")
-    _ = output_of("buy TV 900 --paid-by Anna --on 2025-03-01")
-    expect error_of("move --in Emil=3 --opt-out Emil=TV --replaces 4{each("", " --afresh")}")
-      == "TV broke beyond repair on 2025-02-01. {needs_without("Emil")}"
-    expect output_of("buy TV 900 --paid-by Anna --without Emil --replaces 5").ends_with("""
-      Correction 6
-        1. Ben pays Anna 450.00 €
-             TV  450.00  Ben bears 1/2 of the 900.00 purchase
-      """)
-  })
-}
-
-test "nobody can opt out of or into an item that's gone" with scenarios {
-  (ending, reason) = each(
-    ("broke TV", "TV broke beyond repair on 2025-02-01"),
-    ("sell TV 100 --to Anna", "TV was sold on 2025-02-01"),
-  )
-  with_tv("--without Dora", () => {
-    _ = output_of("{ending} --on 2025-02-01")
-    on = "--on {each("2025-02-01", "2025-02-02")}"
-
-    // Dora has opted out, and Ben hasn't.
-    for person in ["Ben", "Dora"] {
-      for command in ["opt-out {person} tv", "move --in Emil=5 --opt-out {person}=TV"] {
-        expect error_of("{command} {on}") == "{reason}. {needs_without(person)}"
-      }
-
-      expect error_of("opt-in {person} TV {on}") == reason
-    }
-
-    _ = output_of("opt-out Ben TV --on 2025-01-31")
-    _ = output_of("opt-in Dora TV --replaces 3")
-  })
-}
-
-test "an opt-out outlasts a late breakage, and can be kept but not typed again" with scenarios {
-  with_flat_of_two(() => {
-    _ = output_of("move --in Emil=3 --opt-out Emil=TV --on 2025-03-01")
-    expect output_of("broke TV --on 2025-02-01")
-      == "Entry 4, 2025-02-01: TV broken\n\nNothing to pay."
-    person = each("Emil", "Ben")
-    expect error_of("move --in Emil=4 --opt-out {person}=tv --replaces 3")
-      == "TV broke beyond repair on 2025-02-01. {needs_without(person)}"
-    expect output_of("move --in Emil=4 --replaces 3") == """
-      Entry 5, 2025-03-01: Emil moves into room 4, Emil opts out of TV, in place of entry 3
-
-      Nothing to pay.
-      """
-  })
-}
-
-// In the flat of two, the TV breaks on 2025-02-01, and entry 4 buys another on 2025-02-03.
-fn renew_tv(options: Str = "") {
-  run_all(["broke TV --on 2025-02-01", "buy TV 900 --paid-by Anna --on 2025-02-03 {options}"])
-}
-
-test "putting an opt-out's day right can't take it to the old item" with scenarios {
-  with_flat_of_two(() => {
-    renew_tv()
-    _ = output_of("opt-out Ben TV --on 2025-02-04")
-    _ = output_of("paid 5")
-    on = each("2025-01-04", "2025-02-02")
-    expect error_of("opt-out ben tv --on {on} --replaces 5")
-      == "Ben would opt out of an earlier TV on {on}"
-    expect error_of("opt-out Ben TV --on 2023-01-01 --replaces 5")
-      == "Ben doesn't live here on 2023-01-01"
-    _ = output_of("opt-out Ben TV --on 2025-02-03 --replaces 5")
-
-    // Someone else's is another opt-out, and may be for any item.
-    _ = output_of("opt-out Anna TV --on 2025-01-04 --replaces 6")
-  })
-}
-
-test "a move that's put right with --afresh can opt out of the old item in place of the new"
-    with scenarios {
-  with_flat_of_two(() => {
-    renew_tv()
-    _ = output_of("move --in Emil=3 --opt-out Emil=TV --on 2025-03-01")
-    expect output_of("move --in Emil=3 --opt-out Emil=TV --on 2025-01-15 --replaces 5 --afresh")
-      == """
-        Entry 6, 2025-01-15: Emil moves into room 3, Emil opts out of TV, in place of entry 5
-
-        Correction 6
-          1. Emil pays Anna 150.00 €
-               TV   450.00  taken back: Anna bears 1/2 of the 900.00 purchase on 2025-02-03
-               TV  -300.00  Anna bears 1/3 of the 900.00 purchase on 2025-02-03
-          2. Emil pays Ben 150.00 €
-               TV   450.00  taken back: Ben bears 1/2 of the 900.00 purchase on 2025-02-03
-               TV  -300.00  Ben bears 1/3 of the 900.00 purchase on 2025-02-03
-          In all, Emil pays 300.00 €
-               TV  300.00  Emil bears 1/3 of the 900.00 purchase on 2025-02-03
-        """
-  })
-}
-
-test "putting an opt-in's day right can't take it to the old item" with scenarios {
-  with_flat_of_two(() => {
-    renew_tv("--without Ben")
-    _ = output_of("opt-in Ben TV --on 2025-02-04")
-    if each(true, false) { _ = output_of("opt-out Ben TV --on 2024-01-01") }
-    expect error_of("opt-in Ben TV --on 2025-01-04 --replaces 5")
-      == "Ben would opt into an earlier TV on 2025-01-04"
-  })
-}
-
-test "an opt-out can't reach the old item by being taken out of a move, or put into one"
-    with scenarios {
-  alone = "opt-out Ben TV"
-  in_move = "move --in Emil=3 --opt-out Ben=TV"
-  (first, second) = each((alone, in_move), (in_move, alone))
-  with_flat_of_two(() => {
-    renew_tv()
-    _ = output_of("{first} --on 2025-02-04")
-    expect error_of("{second} --on 2025-01-04 --replaces 5")
-      == "Ben would opt out of an earlier TV on 2025-01-04"
-  })
-}
-
-test "a purchase warns if an opt-in for the old item overrides its --without" with scenarios {
-  with_flat_of_two(() => {
-    _ = output_of("opt-out Ben TV --on 2024-01-01")
-    _ = output_of("opt-in Ben TV --on 2025-03-01")
-    _ = output_of("broke TV --on 2025-02-01")
-    buy = "buy TV 900 --paid-by Anna --on 2025-02-03"
-    expect error_of(buy) == "that doesn't fit with entry 4: Ben already shares TV on 2025-03-01"
-    expect warned_output_of("{buy} --without Ben", [takeover_warning(4)]) == """
-      Entry 6, 2025-02-03: TV bought for 900.00 €, paid by Anna, to last until 2030-02-03, without Ben
-
-      Correction 6
-        1. Ben pays Anna 443.59 €
-             TV  443.59  Ben buys 1/2 of its value of 887.18 on 2025-03-01
-      """
-
-    // Putting the purchase right takes nothing more over.
-    _ = output_of("{buy} --replaces 6")
-    _ = output_of("retract 4")
-    expect output_of("shares --on 2025-03-01").ends_with("Opted out: Ben")
-  })
-}
-
-test "each entry that's taken over is named once, however the purchase gets there" with scenarios {
-  with_tv("--without Dora", () => {
-    run_all([
-      "move --in Emil=5 --opt-out Emil=TV --opt-out Anna=TV --on 2025-03-01",
-      "opt-out Ben TV --on 2025-04-01",
-      "buy telly 400 --paid-by Cem --on 2025-02-03",
-      "repair TV 5 --paid-by Cem --on 2025-01-01",
-      "broke TV --on 2025-02-01",
-    ])
-    _ = warned_output_of(
-      "buy TV 400 --paid-by Cem --on 2025-02-03{each("", " --replaces 5", " --replaces 6")}",
-      [takeover_warning(3), takeover_warning(4)],
-    )
   })
 }
 
@@ -1035,243 +636,6 @@ test "a breakage keeps its culprit, unless one is typed" (retypings: Retypings) 
         4 + at,
         start.day,
       ) == "{typed.item()} broken" + (fault.map(person => " by {person.spelled}") else "")
-    }
-  })
-}
-
-fn namesake_warning(person: Str) -> Text {
-  "whose: {person} has lived here before, and is taken for the same person. "
-    + "If this is someone else, replace this entry with another name.\n"
-}
-
-test "a newcomer with the name of someone who left is warned about" with scenarios {
-  with_flat(() => {
-    run_all([buy_tv, emil_replaces_dora])
-    outcome = run_command("move --out Cem --in dora=3 --on 2025-01-10")
-    expect (outcome.exit_code, outcome.stderr) == (0, namesake_warning("Dora"))
-    expect outcome.stdout.trim_end() == """
-      Entry 4, 2025-01-10: Cem moves out, Dora moves into room 3
-
-      Settlement 4
-        1. Dora pays Cem 59.96 €
-             TV  59.96  Dora buys 1/3 of its value of 179.90
-      """
-
-    // Neither showing the entry nor doing as the warning says brings it up again.
-    _ = output_of("show 4")
-    _ = output_of("move --out Cem --in 'Dora K=3' --replaces 4")
-  })
-}
-
-fn renaming_warning(person: Str, numbers: [Int]) -> Text {
-  "whose: what was paid or recorded as {person} stays with the earlier {person}, so check it "
-    + "before sending money: {numbers.map(number => "entry {number}").join(", ")}.\n"
-}
-
-// Ben leaves, all is paid, and in entry 4 another Ben moves in on 2025-01-01.
-fn with_second_ben(scene: fn()) {
-  with_flat_of_two(() => {
-    run_all(["move --out Ben --on 2024-06-01", "paid 2", "paid 3"])
-    _ = warned_output_of("move --in Ben=2 --on 2025-01-01", [namesake_warning("Ben")])
-    scene()
-  })
-}
-
-const rename_ben = "move --in 'Ben K=2' --replaces"
-
-test "renaming a namesake warns of what stays with the earlier person" with scenarios {
-  with_second_ben(() => {
-    run_all(["paid 4", "buy sofa 400 --paid-by Ben --on 2025-02-01", "paid 5"])
-    expect warned_output_of("{rename_ben} 4", [renaming_warning("Ben", [4, 5])]) == """
-      Entry 6, 2025-01-01: Ben K moves into room 2, in place of entry 4
-
-      Correction 6
-        1. Ben K pays Ben 319.95 €
-             TV    119.95  Ben K buys 1/2 of its value of 239.90
-             sofa  200.00  Ben K bears 1/2 of the 400.00 purchase on 2025-02-01
-      """
-  })
-}
-
-test "an entry that names the namesake is listed, even if nothing is paid" with scenarios {
-  with_second_ben(() => {
-    command = each(
-      "buy grill 300 --paid-by Anna --without Ben",
-      "repair TV 10 --paid-by Anna --paid-by Ben",
-      "sell TV 10 --received-by Ben",
-    )
-    _ = output_of("{command} --on 2025-01-01")
-    _ = warned_output_of("{rename_ben} 4", [renaming_warning("Ben", [5])])
-  })
-}
-
-test "there's no warning for what's unpaid, cancelled, earlier or someone else's" with scenarios {
-  with_second_ben(() => {
-    run_all([
-      "move --in Cem=3 --on 2025-01-02",
-      "buy lamp 30 --paid-by Anna --on 2025-02-01",
-      "paid 6 2",
-      "buy sofa 400 --paid-by Ben --on 2025-02-01",
-      "retract 7",
-      "repair TV 10 --paid-by Ben --on 2024-12-31",
-      "paid 9",
-    ])
-    expect output_of("show 6").contains("2. Cem pays Anna")
-    _ = output_of("{rename_ben} 4")
-  })
-}
-
-test "there's no warning unless another name takes the place of one that came back" with scenarios {
-  with_second_ben(() => {
-    _ = output_of("paid 4")
-    _ = output_of(each("retract 4", "move --out Anna --in Anna=2 --replaces 4"))
-    _ = output_of("move --in Emli=3 --on 2025-02-01")
-    _ = output_of("paid 6")
-    _ = output_of("move --in Emil=3 --replaces 6")
-  })
-}
-
-test "a namesake's payments are listed though their entries have an earlier day" with scenarios {
-  with_second_ben(() => {
-    run_all(["paid 4", "buy rug 100 --paid-by Anna --on 2024-12-01", "paid 5"])
-    move = "move --in Ben=2 --in Cem=3 --on 2025-01-15 --replaces 4"
-    _ = warned_output_of(move, [namesake_warning("Ben")])
-    _ = warned_output_of("{rename_ben} 6", [renaming_warning("Ben", [4, 5])])
-  })
-}
-
-type DayOfMay = Int where 1 <= it <= 4
-type Back = Int where 0 <= it <= 3
-
-// Each of `switching` moves out if they live here, and in if they don't. Any of `changing_rooms`
-// who move out also move back in.
-data Switch { day: DayOfMay, switching: Flatmates, changing_rooms: Flatmates, replaces: Back? }
-
-type Shuffle = move(Switch) | retract(Back)
-type Shuffles = List<Shuffle> where it.size <= 12
-
-data Moved {
-  number: Int,
-  day: Int,
-  leavers: List<Flatmate>,
-  arrivals: List<Flatmate>,
-  since: Map<Flatmate, Int> = Map(),  // Each arrival's earliest day, here or in what this replaced.
-}
-
-// A model of a book that has only moves. Those that count are in order of place.
-type MoveLog { moves: List<Moved>, newest: Int }
-
-// What one command printed on standard error, and what the model expects it to warn of.
-data Turn { stderr: Text, is_accepted: Bool, returners: List<Flatmate> = [], renamings: Text = "" }
-
-// Runs the shuffles on a new book, and on the model.
-fn play(shuffles: [Shuffle]) -> List<Turn> {
-  _ = output_of("move --on 2023-01-01 --in Ben=ben --in Cem=cem")
-  founding = Moved { number: 1, day: 0, leavers: [], arrivals: [:ben, :cem] }
-  var log = MoveLog { moves: [founding], newest: 1 }
-  shuffles.filter_map(shuffle => match shuffle {
-    :move(switch) => log.move(switch)
-    :retract(back) => log.retract(back)
-  })
-}
-
-// The first move is never retracted or replaced.
-fn MoveLog.retract(edit self, back: Back) -> Turn? {
-  number = @newest - back
-  if number <= 1 { return none }
-  outcome = run_command("retract {number}")
-  if outcome.exit_code == 0 {
-    @moves.retain(one => one.number != number)
-    @newest += 1
-  }
-
-  Turn { stderr: outcome.stderr, is_accepted: outcome.exit_code == 0 }
-}
-
-fn MoveLog.move(edit self, switch: Switch) -> Turn {
-  place = @moves[1..].find_where(one => switch.replaces == @newest - one.number).map(at => at + 1)
-  at = place else @moves.size
-  replaced = @moves.get(at).map(one => copy one)
-  earlier = @earlier_than(at, switch.day)
-  moved = switch.moved(@newest + 1, earlier, replaced)
-  outcome = run_command(moved.command() + (replaced.map(one => " --replaces {one.number}") else ""))
-  if outcome.exit_code != 0 { return Turn { stderr: outcome.stderr, is_accepted: false } }
-
-  renamings = if replaced is none { "" } else { @renaming_warnings(at, moved) }
-  if replaced is none { @moves.push(moved) } else { @moves[at] = moved }
-  @newest += 1
-  Turn { stderr: outcome.stderr, is_accepted: true, returners: moved.returners(earlier), renamings }
-}
-
-// The other moves that come before one that has this place and day.
-fn MoveLog.earlier_than(self, at: Int, day: Int) -> List<Moved> {
-  @moves[..at].filter(one => one.day <= day)
-    + @moves[min(at + 1, @moves.size)..].filter(one => one.day < day)
-}
-
-// The warnings for replacing the move at that place. Nothing's bought, so only moves can be listed.
-fn MoveLog.renaming_warnings(self, at: Int, now: Moved) -> Text {
-  was = @moves[at]
-  if now.arrivals.all(person => was.arrivals.has(person) or now.leavers.has(person)) { return "" }
-  var text = ""
-  for person in was.returners(@earlier_than(at, was.day)) {
-    naming = @moves.filter(one => {
-      one != was and one.day >= was.since[person] and (one.leavers + one.arrivals).has(person)
-    })
-
-    if not now.arrivals.has(person) and not naming.is_empty() {
-      text.add(renaming_warning(person.spelled, naming.map(one => one.number).sorted()))
-    }
-  }
-
-  text
-}
-
-fn Switch.moved(self, number: Int, earlier: [Moved], replaced: Moved?) -> Moved {
-  people = Set.of(@switching).keys()
-  leavers = people.filter(person => lives_here_after(earlier, person))
-  arrivals = people.filter(person => not leavers.has(person) or @changing_rooms.has(person))
-  since =
-    Map.of(arrivals, person => (person, min(Int(@day), replaced?.since.get(person) else @day)))
-  Moved { number, day: @day, leavers, arrivals, since }
-}
-
-fn lives_here_after(moves: [Moved], person: Flatmate) -> Bool {
-  moves.count(one => one.arrivals.has(person)) > moves.count(one => one.leavers.has(person))
-}
-
-fn Moved.command(self) -> Text {
-  "move --on 2023-05-0{@day}"
-    + @leavers.map(person => " --out {person.name}").join("")
-    + @arrivals.map(person => " --in {person.spelled}={person.name}").join("")
-}
-
-fn Moved.returners(self, earlier: [Moved]) -> List<Flatmate> {
-  @arrivals.filter(
-    person => not @leavers.has(person) and earlier.any(one => one.leavers.has(person))
-  )
-}
-
-const lived_here = "has lived here before"
-
-test "a move warns of just those who had left before it" (shuffles: Shuffles) with scenarios {
-  set_time_limit(120s)
-  with_no_book(() => {
-    for turn in play(shuffles) {
-      expected = turn.returners.map(person => namesake_warning(person.spelled))
-      expect turn.stderr.starts_with(expected.join(""))
-      expect turn.stderr.count(lived_here) == expected.size
-    }
-  })
-}
-
-test "a move's only other warnings are for the namesakes that it renames" (shuffles: Shuffles)
-    with scenarios {
-  set_time_limit(120s)
-  with_no_book(() => {
-    for turn in play(shuffles).filter(turn => turn.is_accepted) {
-      others = turn.stderr.lines().filter(line => not line.contains(lived_here))
-      expect others.map(line => "{line}\n").join("") == turn.renamings
     }
   })
 }
