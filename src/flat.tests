@@ -51,7 +51,7 @@ test "a move that can't have happened is refused" {
     == "Dora still lives in room 4 on 2022-01-01"
 }
 
-test "a purchase needs a new name, a known payer and an owner" {
+test "a purchase needs a name that isn't in use, a known payer and an owner" {
   var flat = with_washer()
   expect flat.refusal_of(purchase("2022-01-01", "washer", 1, "Ben")).contains("another name")
   expect flat.refusal_of(purchase("2022-01-01", "sofa", 1, "Emil"))

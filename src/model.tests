@@ -24,7 +24,7 @@ type People = List<Person> where it.size <= 3
 type Skips = List<(Person, Thing)> where it.size <= 2
 type Thing = washer | sofa
 type Day = Int where 0 <= it <= 9
-type Pick = Int where 0 <= it <= 7
+type Pick = Int where 0 <= it <= 7  // An entry, counted back from the newest, which is 0.
 
 // What lasts a short time can wear out before the last move.
 table Life | days: Int {
@@ -451,6 +451,12 @@ fn Trial.newest(self) -> Entry { @book.entries[@book.entries.size - 1] }
 
 fn Trial.place_of(self, number: Int) -> Int? { @lines.find_where(line => line.number == number) }
 
+// How a step names the latest line that has this deed.
+fn Trial.pick_of(self, deed: Deed) -> Pick {
+  line = @lines.last_where(line => line.deed == deed) else panic("the deed was recorded")
+  Pick(@book.entries.size - line.number)
+}
+
 // `proposed` is the lines afterward, or none if the action cancels one that isn't there.
 fn Trial.add(edit self, action: Action, proposed: List<Line>?) -> Bool {
   number = @book.entries.size + 1
@@ -507,11 +513,16 @@ fn paid_out(book: Book) -> List<Int> {
   })
 }
 
+// Everyone's payments come to just what the model says. That only holds at the round price.
+fn Trial.check_exactly_fair(self) {
+  expect @model().units == paid_out(@book).map(cents => cents * cent)
+}
+
 test "everyone ends up paying for just what they used" (steps: List<Step>) {
   var trial = Trial { price: round_price }
   for step in opening + steps {
     _ = trial.take_step(step)
-    expect trial.model().units == paid_out(trial.book).map(cents => cents * cent)
+    trial.check_exactly_fair()
   }
 }
 
@@ -524,13 +535,12 @@ test "everyone pays for what they used, however much happens in a day" (
   for (day, deeds) in [(Day(1), first), (Day(2), second)] {
     for deed in deeds + Person.all.map(person => Deed.swap([person], [], [])) {
       if not trial.take_step(:fit(day, deed)) { continue }
-      expect trial.model().units == paid_out(trial.book).map(cents => cents * cent)
+      trial.check_exactly_fair()
     }
   }
 }
 
-// The rest of the tests take any price, so cents are rounded.
-
+// With any other price, cents are rounded.
 test "everyone ends up within the odd cents of what's fair" (steps: List<Step>, cents: Price) {
   var trial = Trial { price: cents }
   for step in opening + steps {
@@ -725,45 +735,62 @@ test "buying under an old name changes nothing for the old item, and takes nothi
     and bearers.size == min(sharers.size, paper.cents(cents))
 }
 
+const second_purchase: Deed = :buy(:washer, Paper { payer: :ben }, :long, [:cem])
+const second_purchase_day: Day = 6
+
+const ben_opts_out: Step = :record(1, :opt_out(:ben, :washer))
+const first_breaks: Step = :record(3, :wreck(:washer, none))
+const second_is_bought: Step = :record(second_purchase_day, second_purchase)
+
 // Drawn steps seldom use a name again, so here the second washer is there from the start.
-const second_washer: List<Step> = [
-  :record(1, :opt_out(:ben, :washer)),
-  :record(3, :wreck(:washer, none)),
-  :record(6, :buy(:washer, Paper { payer: :ben }, :long, [:cem])),
-]
+const second_washer: List<Step> = [ben_opts_out, first_breaks, second_is_bought]
 
 test "everyone pays for what they used of two items with one name" (steps: List<Step>) {
   var trial = trial_of(second_washer, round_price)
   for step in steps {
     if not trial.take_step(step) { continue }
-    expect trial.model().units == paid_out(trial.book).map(cents => cents * cent)
+    trial.check_exactly_fair()
   }
 }
 
-// Drawn steps seldom move a purchase past an opt-out or an opt-in, so here every day is tried.
-test "moving or retracting a purchase lets nobody in who was out" {
-  choice = each(
-    Deed.opt_out(:anna, :washer),
-    :opt_in(:cem, :washer),
-    :swap([], [:dora], [(:dora, :washer)]),
-  )
-  day = Day(each(4..=8))
+// Drawn steps seldom move a purchase past an opt-out or an opt-in, so the next two tests try each
+// of these on every day around the second purchase.
+const washer_choices: List<Deed> = [
+  :opt_out(:anna, :washer),
+  :opt_in(:cem, :washer),
+  :swap([], [:dora], [(:dora, :washer)]),
+]
 
+// Cem is out of both washers, and the choice is made on a day after the first one broke.
+fn two_washers_with(choice: Deed, day: Day) -> Trial {
   // Between the two washers, it's only accepted if it's recorded before the breakage.
-  var steps = [Step.record(0, :opt_out(:cem, :washer))] + second_washer
-  steps.insert(if day < 6 { 2 } else { 4 }, :record(day, choice))
-  var trial = trial_of(steps, round_price)
-  expect trial.lines.size == opening.size + steps.size
-  purchase: Pick = if day < 6 { 0 } else { 1 }
-  owners = trial.model().things[:washer].owners
-  if each(true, false) {
-    _ = trial.take_step(:retract(purchase))
+  chosen = Step.record(day, choice)
+  rest: List<Step> = if day < second_purchase_day {
+    [chosen, first_breaks, second_is_bought]
   } else {
-    _ = trial.take_step(
-      :replace(purchase, Day(each(3..=9)), :buy(:washer, Paper { payer: :ben }, :long, [:cem]))
-    )
-    for share in shares_on(trial.book, 9)[1] { expect names_of(owners).has(share.person) }
+    [first_breaks, second_is_bought, chosen]
   }
+
+  var trial = trial_of([], round_price)
+  for step in [Step.record(0, :opt_out(:cem, :washer)), ben_opts_out] + rest {
+    expect trial.take_step(step)
+  }
+
+  trial
+}
+
+test "moving a purchase lets nobody in who was out" {
+  var trial = two_washers_with(each(washer_choices), Day(each(4..=8)))
+  owners = names_of(trial.model().things[:washer].owners)
+  _ = trial.take_step(:replace(trial.pick_of(second_purchase), Day(each(3..=9)), second_purchase))
+  [_, second_shares] = shares_on(trial.book, 9) else panic("there are still two washers")
+  for share in second_shares { expect owners.has(share.person) }
+}
+
+test "a purchase can be retracted just if no opt-out or opt-in is for it" {
+  day = Day(each(4..=8))
+  var trial = two_washers_with(each(washer_choices), day)
+  expect trial.take_step(:retract(trial.pick_of(second_purchase))) == (day < second_purchase_day)
 }
 
 // Drawn steps seldom replace a choice with the same one, so here every pair and day is tried.
