@@ -1,16 +1,6 @@
 // Compares the book with a slow model, on entries that come in any order.
-//
-// The model has no buy-ins or payouts. It lives through the days, and charges each one's loss of
-// value to that day's owners. Everything is worthless by the last day, so a person's payments have
-// to come to what they put up, less what they used, apart from what a sale gains or loses. It
-// counts in fractions of a cent, and never rounds.
 import json
-import time
-import ./book { Action, Book, Entry }
-import ./drafts { Draft }
-import ./events {
-  Arrival, Breakage, Change, Stake, Event, Move, Offer, Purchase, Receipt, Repair, RepairKind, Sale,
-}
+import ./book { Book, Entry }
 import ./explain
 import ./item { Share }
 import ./money { Price }
@@ -18,504 +8,12 @@ import ./postings { Cause }
 import ./reports
 import ./settlement { Settlement }
 import ./warnings
-
-type Person = anna | ben | cem | dora | emil
-type People = List<Person> where it.size <= 3
-type Skips = List<(Person, Thing)> where it.size <= 2
-type Thing = washer | sofa
-type Day = Int where 0 <= it <= 9
-type Pick = Int where 0 <= it <= 7  // An entry, counted back from the newest, which is 0.
-
-// What lasts a short time can wear out before the last move.
-table Life | days: Int {
-  long     | 12
-  short    | 4
+import ./model/model {
+  Day, Deal, Deed, Life, Line, Model, Owned, Paper, People, Person, Skips, Thing, cent,
 }
-
-// This price and its half lose the same each day, and that divides by any number of people, so
-// nothing rounds.
-const round_price = 1440
-
-// The model's units in a cent. That divides by any life, and then by any number of people.
-const cent = 12 * 60
-
-// A receipt is for the test's price, or for half of it.
-data Paper { payer: Person, co_payers: People = [], is_half: Bool = false }
-
-fn Paper.payers(self) -> List<Person> { [@payer] + @co_payers }
-
-fn Paper.cents(self, price: Price) -> Price {
-  if @is_half { (price + 1) / 2 } else { price }
-}
-
-type Deed =
-  | swap(leavers: People, newcomers: People, Skips)
-  | buy(Thing, Paper, Life, without: People)
-  | mend(Thing, Paper, adds_value: Life?)
-  | mend_damage(Thing, Paper, culprit: Person)
-  | wreck(Thing, culprit: Person?)
-  | opt_out(Person, Thing)
-  | opt_in(Person, Thing)
-  | offer(Thing)
-  | sell(Thing, Person, Deal)
-
-// A typed price is the test's price.
-type Deal = at_value | at_price | to_outsider
-
-// Most drawn deeds are impossible, so `fit` records one without the names that make it so.
-type Step =
-  | fit(Day, Deed)
-  | record(Day, Deed)
-  | replace(Pick, Day, Deed)
-  | retract(Pick)
-  | pay(Pick)
-
-data Line { number: Int, day: Day, deed: Deed }
-
-data Impossible {}
-
-fn need(condition: Bool) {
-  if not condition { fail Impossible {} }
-}
-
-data Wear { line: Int, units_a_day: Int, days_left: Int }
-
-data Owned {
-  owners: List<Person>,
-  keepers: List<Person>,  // The owners this morning, or at today's latest bill or breakage.
-  wears: List<Wear>,
-  is_gone: Bool = false,
-  is_on_offer: Bool = false,
-}
-
-fn Owned.value(self) -> Int { @wears.sum(wear => wear.units_a_day * wear.days_left) }
-
-type Model {
-  price: Price,
-  flatmates: List<Person>,  // Everyone who moves in, on any day.
-  here: List<Person> = [],
-  seen: List<Person> = [],
-  outs: List<(Person, Thing)> = [],
-  things: Map<Thing, Owned> = Map(),  // The latest of each kind.
-  gone: List<(Thing, Owned)> = [],    // All that were broken or sold, in that order.
-  units: List<Int> = [0, 0, 0, 0, 0],
-  leeway: List<Int> = [0, 0, 0, 0, 0],  // How far rounding can have taken each person from that.
-  line: Int = 0,                        // The number of the line that's being acted out.
-  // For each receipt's line, those who put up the money, bore it or owned what it bought.
-  concerned: Set<(Int, Person)> = Set(),
-  bought: List<Thing> = [],
-  // For each line that opts out of a thing or into it, which one of its kind that was.
-  meant: Map<(Int, Thing), Int> = Map(),
-  strays: Set<Int> = Set(),  // The lines that do so when that one is broken or sold.
-}
-
-fn Model.choose(edit self, thing: Thing) {
-  need(@things.has(thing))
-  @meant[(@line, thing)] = @bought.count(other => other == thing)
-  if not @is_whole(thing) { @strays.add(@line) }
-}
-
-fn Model.concern(edit self, line: Int, people: [Person]) {
-  for person in people { @concerned.add((line, person)) }
-}
-
-fn Model.charge(edit self, people: [Person], units: Int) {
-  for person in people { @units[Int(person)] -= units / people.size }
-}
-
-// The book rounds down each of the `wears` in an amount, and then each of `out_of` parts of it
-// either way.
-fn Model.allow(edit self, person: Person, out_of: Int, wears: Int) {
-  @leeway[Int(person)] += (wears + out_of - 1) * cent / out_of
-}
-
-fn Model.split_bill(edit self, people: [Person], units: Int) {
-  @charge(people, units)
-  @concern(@line, people)
-  for person in people { @allow(person, people.size, 0) }
-}
-
-// Credits a receipt to its payers, and returns its amount.
-fn Model.put_up(edit self, paper: Paper) -> Int {
-  payers = paper.payers()
-  need(payers.all(payer => @seen.has(payer)) and once_each(payers) == payers)
-  units = paper.cents(@price) * cent
-  @split_bill(payers, -units)
-  units
-}
-
-fn once_each(people: [Person]) -> List<Person> { Set.of(people).keys() }
-
-// The users bear the cost as the value falls, but the book splits it among them at once.
-fn Model.invest(edit self, thing: Thing, units: Int, life: Life) {
-  @things[thing].wears.push(Wear {
-    line: @line,
-    units_a_day: units / life.days,
-    days_left: life.days,
-  })
-
-  users = @users(thing)
-  for person in users { @allow(person, users.size, 0) }
-}
-
-fn Model.users(self, thing: Thing) -> List<Person> {
-  @here.filter(person => not @outs.has((person, thing)))
-}
-
-fn Model.is_whole(self, thing: Thing) -> Bool {
-  @things.get(thing) is some(owned) and not owned.is_gone
-}
-
-fn Model.is_in_use(self, thing: Thing) -> Bool {
-  @is_whole(thing) and not @things[thing].is_on_offer
-}
-
-fn Model.act(edit self, deed: Deed) {
-  match deed {
-    :swap(leavers, newcomers, skips) => {
-      for person in leavers {
-        need(@here.has(person))
-        @here.retain(other => other != person)
-      }
-
-      for person in newcomers {
-        need(not @here.has(person))
-        @here.push(person)
-        @seen.push(person)
-      }
-
-      for (person, thing) in skips {
-        @choose(thing)
-        need(@here.has(person))
-        @outs.push((person, thing))
-      }
-    }
-    :buy(thing, paper, life, without) => {
-      need(without.all(person => @flatmates.has(person)))
-      @outs = @outs.filter(out => out.1 != thing) + without.map(person => (person, thing))
-      need(not @is_whole(thing) and not @users(thing).is_empty())
-      units = @put_up(paper)
-      @things[thing] = Owned { owners: @users(thing), keepers: @users(thing), wears: [] }
-      @bought.push(thing)
-      @invest(thing, units, life)
-    }
-    :mend(thing, paper, adds_value) => {
-      need(@is_in_use(thing) and not @users(thing).is_empty())
-      units = @put_up(paper)
-      if adds_value is some(life) {
-        @invest(thing, units, life)
-      } else {
-        @split_bill(@users(thing), units)
-      }
-    }
-    :mend_damage(thing, paper, culprit) => {
-      need(@is_in_use(thing) and @users(thing).has(culprit))
-      units = @put_up(paper)
-      @split_bill([culprit], units)
-    }
-    :wreck(thing, culprit) => {
-      need(@is_whole(thing))
-      if culprit is some(person) {
-        need(@users(thing).has(person))
-        @pass_on(thing, [person])
-      }
-
-      @give_up(thing)
-    }
-    :opt_out(person, thing) => {
-      @choose(thing)
-      need(@users(thing).has(person))
-      @outs.push((person, thing))
-    }
-    :opt_in(person, thing) => {
-      @choose(thing)
-      need(@here.has(person) and @outs.has((person, thing)))
-      @outs.retain(out => out != (person, thing))
-    }
-    :offer(thing) => {
-      need(@is_in_use(thing))
-      @things[thing].owners = @things[thing].keepers
-      @things[thing].is_on_offer = true
-    }
-    :sell(thing, person, deal) => @sell(thing, person, deal)
-  }
-
-  if deed is :mend(thing, _, _) | :mend_damage(thing, _, _) | :wreck(thing, _) {
-    @things[thing].keepers = @things[thing].owners
-  }
-
-  for thing in @things.keys() {
-    if not @is_in_use(thing) { continue }
-    if @users(thing).is_empty() {
-      @things[thing].owners = @things[thing].keepers
-    } else {
-      @pass_on(thing, @users(thing))
-    }
-  }
-}
-
-// The owners lose what the thing is still worth.
-fn Model.give_up(edit self, thing: Thing) {
-  owned = copy @things[thing]
-  @charge(owned.owners, owned.value())
-  @things[thing] = Owned { ..owned, wears: [], is_gone: true }
-  @gone.push((thing, @things[thing]))
-}
-
-fn Model.sell(edit self, thing: Thing, person: Person, deal: Deal) {
-  need(@is_whole(thing) and @seen.has(person))
-  need(deal is :to_outsider or not @outs.has((person, thing)))
-  @things[thing].owners = @things[thing].keepers
-  owned = copy @things[thing]
-  units = if deal is :at_value { owned.value() } else { @price * cent }
-  @charge([person], units)
-  @charge(owned.owners, -units)
-  @give_up(thing)
-
-  // Only a price that's left to the value has anything to do with the receipts.
-  wears = owned.wears.filter(_ => deal is :at_value)
-  for wear in wears { @concern(wear.line, [person]) }
-  @allow(person, 1, wears.size)
-  for owner in owned.owners { @allow(owner, owned.owners.size, wears.size) }
-}
-
-// Someone whose fraction stays the same gets no leeway.
-fn Model.pass_on(edit self, thing: Thing, buyers: [Person]) {
-  Owned { owners: sellers, keepers: _, wears, is_gone: _, is_on_offer: _ } = copy @things[thing]
-  @things[thing].owners = buyers
-  if wears.is_empty() { return }
-  for wear in wears { @concern(wear.line, buyers) }
-  for person in Person.all {
-    if sellers.size == buyers.size and sellers.has(person) and buyers.has(person) { continue }
-    if sellers.has(person) { @allow(person, sellers.size, wears.size) }
-    if buyers.has(person) { @allow(person, buyers.size, wears.size) }
-  }
-}
-
-fn Model.pass_night(edit self) {
-  for thing in @things.keys() {
-    owned = copy @things[thing]
-    @charge(owned.owners, owned.wears.sum(one => one.units_a_day))
-    @things[thing].keepers = owned.owners
-    @things[thing].wears = owned.wears
-      .map(one => Wear { ..one, days_left: one.days_left - 1 })
-      .filter(one => one.days_left > 0)
-  }
-}
-
-fn Model.fitted(self, deed: Deed) -> Deed {
-  match deed {
-    :swap(leavers, newcomers, skips) => {
-      going = once_each(leavers).filter(person => @here.has(person))
-      staying = @here.filter(person => not going.has(person))
-      coming = once_each(newcomers).filter(person => not staying.has(person))
-      :swap(
-        going,
-        coming,
-        skips.filter(((person, thing)) => coming.has(person) and @is_whole(thing)),
-      )
-    }
-    :buy(thing, paper, life, without) =>
-      :buy(thing, @fitted_paper(paper), life, without.filter(person => @flatmates.has(person)))
-    :mend(thing, paper, adds_value) => :mend(thing, @fitted_paper(paper), adds_value)
-    :mend_damage(thing, paper, culprit) => :mend_damage(thing, @fitted_paper(paper), culprit)
-    :wreck(_, _) | :opt_out(_, _) | :opt_in(_, _) | :offer(_) | :sell(_, _, _) => deed
-  }
-}
-
-fn Model.fitted_paper(self, paper: Paper) -> Paper {
-  payers = once_each(paper.payers()).filter(payer => @seen.has(payer))
-  payer = payers.first() else return Paper { payer: :anna, is_half: paper.is_half }
-  Paper { payer, co_payers: payers[1..], is_half: paper.is_half }
-}
-
-fn newcomers_in(deed: Deed) -> List<Person> {
-  :swap(_, newcomers, _) = deed else return []
-  newcomers
-}
-
-// Everything has worn out by then.
-const last_day = 21
-
-// The model on a day's evening, or none if that history can't have happened.
-fn lived(lines: [Line], price: Price, until: Int = last_day) -> Model? {
-  var model = Model { price, flatmates: lines.flat_map(line => newcomers_in(line.deed)) }
-  for day in 0..=until {
-    model.pass_night()
-    for line in lines {
-      if line.day == day {
-        model.line = line.number
-        model.act(line.deed) catch _ { return none }
-      }
-    }
-  }
-
-  model
-}
-
-fn date_of(day: Int) -> time.Date { time.Date.from_day_number(time.DayNumber(18_000 + day)) }
-
-fn event_of(day: Day, deed: Deed, price: Price) -> Event {
-  change: Change = match deed {
-    :swap(leavers, newcomers, skips) => :move(Move {
-      leavers: names_of(leavers),
-      arrivals: newcomers.map(person => Arrival { person: person.name, room: person.name }),
-      opt_outs: skips.map(((person, thing)) => stake(person, thing)),
-    })
-    :buy(thing, paper, life, without) => :purchase(Purchase {
-      item: thing.name,
-      receipt: receipt(price, paper),
-      worthless_on: date_of(day + life.days),
-      without: names_of(without),
-    })
-    :mend(thing, paper, none) => repair(thing, receipt(price, paper), :upkeep)
-    :mend(thing, paper, some(life)) =>
-      repair(thing, receipt(price, paper), :improvement(date_of(day + life.days)))
-    :mend_damage(thing, paper, culprit) =>
-      repair(thing, receipt(price, paper), :damage(culprit.name))
-    :wreck(thing, culprit) =>
-      :breakage(Breakage { item: thing.name, culprit: culprit.map(person => person.name) })
-    :opt_out(person, thing) => :opt_out(stake(person, thing))
-    :opt_in(person, thing) => :opt_in(stake(person, thing))
-    :offer(thing) => :offer(Offer { item: thing.name })
-    :sell(thing, person, deal) => :sale(Sale {
-      item: thing.name,
-      person: person.name,
-      kind: match deal {
-        :at_value => :to_flatmate(none)
-        :at_price => :to_flatmate(price)
-        :to_outsider => :to_outsider(price)
-      },
-    })
-  }
-
-  Event { date: date_of(day), change }
-}
-
-fn names_of(people: [Person]) -> List<Text> { people.map(person => person.name) }
-
-fn stake(person: Person, thing: Thing) -> Stake { Stake { person: person.name, item: thing.name } }
-
-fn receipt(price: Price, paper: Paper) -> Receipt {
-  Receipt { price: paper.cents(price), payers: names_of(paper.payers()) }
-}
-
-fn repair(thing: Thing, receipt: Receipt, kind: RepairKind) -> Change {
-  :repair(Repair { item: thing.name, receipt, kind })
-}
-
-const opening: List<Step> = [
-  :record(0, :swap([], [:anna], [])),
-  :record(0, :swap([], [:ben], [])),
-  :record(0, :swap([], [:cem], [])),
-  :record(0, :buy(:washer, Paper { payer: :anna }, :long, [])),
-]
-
-// A book, and the lines that the model has for it.
-type Trial { price: Price, book: Book = Book.new(), lines: List<Line> = [] }
-
-fn trial_of(steps: [Step], price: Price) -> Trial {
-  var trial = Trial { price }
-  for step in opening + steps { _ = trial.take_step(step) }
-  trial
-}
-
-fn Trial.model(self, until: Int = last_day) -> Model {
-  lived(@lines, @price, until) else panic("only possible histories are kept")
-}
-
-// Takes a step in both, and returns whether it was accepted, on which they have to agree.
-fn Trial.take_step(edit self, step: Step) -> Bool {
-  count = @book.entries.size
-  match step {
-    :fit(day, deed) => @take_step(:record(day, @model(day).fitted(deed)))
-    :record(day, deed) =>
-      @add(:record(event_of(day, deed, @price)), @lines + [Line { number: count + 1, day, deed }])
-    :replace(back, day, deed) => @add(
-      :replace(count - back, event_of(day, deed, @price)),
-      @place_of(count - back)
-        .map(at => @lines[..at] + [Line { number: count + 1, day, deed }] + @lines[at + 1..]),
-    )
-    :retract(back) => @add(
-      :retract(count - back),
-      @place_of(count - back).map(at => @lines[..at] + @lines[at + 1..]),
-    )
-    :pay(back) => {
-      @book.mark_paid(count - back, 1) catch _ { return false }
-      true
-    }
-  }
-}
-
-fn Trial.newest(self) -> Entry { @book.entries[@book.entries.size - 1] }
-
-fn Trial.place_of(self, number: Int) -> Int? { @lines.find_where(line => line.number == number) }
-
-// How a step names the latest line that has this deed.
-fn Trial.pick_of(self, deed: Deed) -> Pick {
-  line = @lines.last_where(line => line.deed == deed) else panic("the deed was recorded")
-  Pick(@book.entries.size - line.number)
-}
-
-// `proposed` is the lines afterward, or none if the action cancels one that isn't there.
-fn Trial.add(edit self, action: Action, proposed: List<Line>?) -> Bool {
-  number = @book.entries.size + 1
-  var is_accepted = true
-  _ = @book.add(Draft.as_typed(action)) catch _ { is_accepted = false }
-  expect is_accepted
-    == (proposed is some(lines)
-      and lived(lines, @price) is some(model)
-      and not model.strays.has(number)
-      and (action is :record(_) or @keeps_choices(model))
-      and not (action is :replace(cancelled, _) and @goes_back(cancelled, lines, model)))
-  if is_accepted and proposed is some(lines) { @lines = lines }
-  is_accepted
-}
-
-// No line's opt-out has gone back to an older thing, and no line's opt-in to any other.
-fn Trial.keeps_choices(self, after: Model) -> Bool {
-  @model().meant.all((key, was) => {
-    now = after.meant.get(key) else return true
-    is_opt_in = @lines.any(line => line.number == key.0 and line.deed is :opt_in(_, _))
-    now == was or (now > was and not is_opt_in)
-  })
-}
-
-// Whom a deed opts out of what, or with true, into it.
-fn choices_of(deed: Deed) -> List<(Person, Thing, Bool)> {
-  match deed {
-    :swap(_, _, skips) => skips.map(((person, thing)) => (person, thing, false))
-    :opt_out(person, thing) => [(person, thing, false)]
-    :opt_in(person, thing) => [(person, thing, true)]
-    else => []
-  }
-}
-
-// The replacement has an opt-out or opt-in that the old line had, but for an older thing. Nothing's
-// kept here, so a move that replaces a move is as if --afresh, which may do that.
-fn Trial.goes_back(self, cancelled: Int, lines: [Line], after: Model) -> Bool {
-  at = @place_of(cancelled) else return false
-  (was, now) = (@lines[at], lines[at])
-  if was.deed is :swap(_, _, _) and now.deed is :swap(_, _, _) { return false }
-  choices_of(now.deed).any(choice => {
-    choices_of(was.deed).has(choice)
-      and after.meant[(now.number, choice.1)] < @model().meant[(was.number, choice.1)]
-  })
-}
-
-fn paid_out(book: Book) -> List<Int> {
-  standing = book.entries
-    .filter(entry => not entry.is_withdrawn)
-    .flat_map(entry => entry.settlement.payments)
-  Person.all.map(person => {
-    standing.filter(payment => payment.payee == person.name).sum(payment => payment.cents)
-      - standing.filter(payment => payment.payer == person.name).sum(payment => payment.cents)
-  })
-}
-
-// Everyone's payments come to just what the model says. That only holds at the round price.
-fn Trial.check_exactly_fair(self) {
-  expect @model().units == paid_out(@book).map(cents => cents * cent)
+import ./model/trial {
+  Ending, Step, Trial, date_of, event_of, names_of, opening, paid_out, round_price, shares_on,
+  trial_of,
 }
 
 test "everyone ends up paying for just what they used" (steps: List<Step>) {
@@ -574,10 +72,6 @@ test "a one-for-one move costs those who stay nothing" (steps: List<Step>, cents
 }
 
 type Exit = leave(People) | opt_out(Person, Thing)
-
-fn shares_on(book: Book, day: Day) -> List<List<Share>> {
-  book.flat_on(date_of(day)).items.map(item => item.shares_on(date_of(day)))
-}
 
 test "a day on which everyone leaves costs nobody a cent, however it's typed" (
   steps: List<Step>,
@@ -696,15 +190,6 @@ test "a typed price goes to the owners to the cent, whatever is entered afterwar
     if step is :fit(on, _) | :record(on, _) and on >= day {
       expect washer_account(trial.book, generation) == before
     }
-  }
-}
-
-type Ending = wreck(culprit: Person?) | sell(Person, Deal)
-
-fn Ending.deed(self) -> Deed {
-  match self {
-    :wreck(culprit) => :wreck(:washer, culprit)
-    :sell(person, deal) => :sell(:washer, person, deal)
   }
 }
 
@@ -1061,8 +546,7 @@ test "any receipt concerns only its payers and those who have owned what it paid
   for step in steps { trial.check_receipt(step) }
 }
 
-// These two come after the whole history, so they're nearly always late.
-
+// This test and the next record a receipt after the whole history, so it's nearly always late.
 test "a late purchase concerns only its payers and the item's owners" (
   steps: List<Step>,
   cents: Price,
