@@ -1,7 +1,7 @@
 // The rules that keep an opt-out or opt-in with the person and the item that it was meant for. They
 // judge a new entry by the history `before` and `after` it. The replay can't enforce them, since it
 // has to let through whatever is already recorded.
-import ./events { Change, Stake, Event, refusal }
+import ./events { Change, Event, Stake, refusal }
 import ./flat { broken_text, buys, moves_in, sold_text, starts_opt_out }
 import ./history { Fact, refusal_at, times_bought }
 

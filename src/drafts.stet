@@ -2,7 +2,7 @@
 // decided here, and its draft remembers that for the book's checks.
 import time
 import ./book { Action, Book }
-import ./events { Change, Stake, Event, Move, Purchase, Refusal, refusal }
+import ./events { Change, Event, Move, Purchase, Refusal, Stake, refusal }
 import ./options { Command }
 import ./recording { Defaults, event_of }
 
@@ -73,8 +73,12 @@ fn once_each<T: Key + Copy>(values: [T]) -> List<T> { Set.of(values).keys() }
 // it. Finding that out takes a second try, on a copy of the book.
 pub fn with_hint(refused: Refusal, book: Book, cancelled: Int, command: Command) -> Refusal {
   if command.placement().afresh { return refused }
-  var trial = copy book
-  _ = trial.add(replacement(book, cancelled, command, afresh: true)) catch refused_afresh {
+
+  {
+    afresh = replacement(book, cancelled, command, afresh: true)
+    var trial = copy book
+    _ = trial.add(afresh)
+  } catch refused_afresh {
     if refused_afresh == refused { return refused }
   }
 

@@ -1,6 +1,6 @@
 // The flat at one point in its history: who lives in which room, and what they own.
 import time
-import ./events { Breakage, Change, Stake, Event, Move, Purchase, Receipt, Repair, Sale, refusal }
+import ./events { Breakage, Change, Event, Move, Purchase, Receipt, Repair, Sale, Stake, refusal }
 import ./item { Item, Outlay, Status, are_distinct, is_price_of }
 import ./postings { Cause, ItemId, Posting, are_about, total, total_of }
 

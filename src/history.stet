@@ -1,6 +1,6 @@
 // The history: the events that count, in the order they happened, and what they come to.
 import ./book { Action, Entry, can_follow, counts, is_cancelled }
-import ./events { Stake, Event, Refusal, refusal }
+import ./events { Event, Refusal, Stake, refusal }
 import ./flat { Flat, buys, ends_opt_out, moves_in, moves_out, owes_price, starts_opt_out }
 import ./postings { Cause, Posting, total, total_of }
 

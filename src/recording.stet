@@ -2,8 +2,8 @@
 import time
 import ./book { Book }
 import ./events {
-  Arrival, Breakage, Change, Stake, Event, Move, Offer, Purchase, Receipt, Repair, RepairKind, Sale,
-  SaleKind, refusal,
+  Arrival, Breakage, Change, Event, Move, Offer, Purchase, Receipt, Repair, RepairKind, Sale,
+  SaleKind, Stake, refusal,
 }
 import ./names { Spellings }
 import ./options {

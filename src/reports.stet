@@ -2,7 +2,7 @@
 import time
 import unicode
 import ./book { Book, Entry }
-import ./events { Breakage, Stake, Event, Move, Purchase, Receipt, Repair, Sale }
+import ./events { Breakage, Event, Move, Purchase, Receipt, Repair, Sale, Stake }
 import ./explain
 import ./flat { Flat }
 import ./item { Item }

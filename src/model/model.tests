@@ -1,4 +1,4 @@
-// A slow model of the book. A Trial drives both, and the other files in this folder compare them.
+// A slow model of the book, which the tests in this folder compare it with.
 //
 // The model has no buy-ins or payouts. It lives through the days, and charges each one's loss of
 // value to that day's owners. Everything is worthless by the last day, so a person's payments have
