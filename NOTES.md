@@ -27,59 +27,88 @@ None.
     is replaced.
 
 ## Other rules
-- Value falls in a straight line, day by day, to nothing at the end of a lifespan that's given with
-  the purchase. That's five years unless `--lasts` says otherwise. Values are rounded down to the
-  cent.
-- A repair adds value only if it's given a lifespan of its own. Otherwise it's upkeep, and those who
-  come later pay nothing for it.
-- Those who stay carry an empty room's share. They buy the leaver out at once, and the next person
-  buys in at the value on their own day.
-- An item's odd cents go to the same places each time, so a one-for-one move costs those who stay
-  nothing, unless just one of the two has opted out of the item.
-- A purchase's odd cents go to those who have had their rooms longest. So a backdated move or change
-  of rooms can shift a cent of a later purchase, to where it would have gone on time.
+These are the ones that neither SPEC.md nor README.md gives.
+
+### Money
 - A price is from 0.01 to a billion euros, which keeps sums from overflowing. It has a point or a
   comma and at most two places, so "1.200" is refused and not read as 1.20.
-- Several `--paid-by` names put up equal parts. A payer has to have moved in by that day, but may
-  have left or opted out.
+- Several `--paid-by` names put up equal parts.
+- A repair without a lifespan is upkeep, and those who come later pay nothing for it.
+- An item's odd cents go to the same places each time, so a one-for-one move costs those who stay
+  nothing, unless just one of the two has opted out of the item. A sale's odd cents go to those whom
+  `shares` lists first.
+- A purchase's odd cents go to those who have had their rooms longest. So a backdated move or change
+  of rooms can shift a cent of a later purchase, to where it would have gone on time.
+
+### People, names and days
+- Names ignore case and keep their first spelling.
 - A room holds one person, so a couple gives theirs two names. To change rooms, move out and in in
   one `move`.
-- When a move or an opt-out leaves an item with no resident who wants it, that day's buy-ins and
-  payouts for it are undone, back to the start of the day or to the day's latest purchase, repair or
-  breakage of it. Those who owned it then keep it, with the same odd cents, until someone wants it.
-  Meanwhile no repair of it can be recorded.
-- A book that was saved without undoing them is put right by its next entry's settlement.
-- A sale or an offer first undoes that day's buy-ins and payouts for the item in the same way. The
-  day's opt-outs and opt-ins themselves still count.
-- Whoever a sale names owes its whole price. The owners get equal parts, even those who are waiting
-  for a buyer, and the odd cents go to those whom `shares` lists first.
-- A sale with no price is at the day's value, even if that's 0.00. A late entry can change that
-  value, or who gets the price, but never a typed price.
-- Whoever a sale names has to have moved in by that day, and may have left. On the day they move in,
-  the move has to be recorded first. `--to` is refused for someone who has opted out of the item,
-  and `--received-by` isn't.
-- An item on offer keeps its owners until it's sold or broken, and its value goes on falling. No
-  repair of it can be recorded, even with `--fault`. `broke --fault` can name any resident who
-  hasn't opted out, even one who owns none of it.
-- Opting out of or into an item that's on offer is accepted, and moves no money. `shares` lists as
-  opted out only the residents who are, whether or not they own a share.
-- An opt-out or opt-in stays valid if an earlier breakage or sale is recorded later. A move's
-  replacement can keep such an opt-out, but is refused if it's typed again.
+- A payer, or whoever a sale names, has to have moved in by that entry's place in the history, and
+  may have left.
+- A date may be in the future.
+- An entry that would make another impossible is refused, and the message names the other.
+
+### Offers, sales and breakages
+- An item that's broken, sold or not yet bought can't be repaired, broken, offered or sold. So for
+  one that was mended, record only the repair.
+- An item that's waiting for a buyer, whether it's on offer or just unwanted, keeps its owners and
+  their odd cents, and its value goes on falling. No repair of it can be recorded, even with
+  `--fault`.
+- An item on offer can't be offered again. Opting out of or into it is accepted, and moves no money.
+  `broke --fault` can name any resident who hasn't opted out, even one who owns none of it.
 - Retracting an offer makes the buy-ins and payouts that it had held back, each at its own day's
   value.
-- An item that's broken, sold or not yet bought can't be sold or offered, and one that's on offer
-  can't be offered again. A sold one can't be repaired or broken.
-- `--without` has to name someone who moves in, before or after the purchase. Their only move in
-  can't be cancelled or given another name until that purchase is replaced with `--afresh`.
-- An opt-out counts from its date. Someone who shared an item before then still owes their part of a
-  receipt from that time, even if it turns up later.
-- An opt-out lasts until `opt-in`, even if the person moves out and comes back. It's for one item,
-  and doesn't pass to the next of that name.
-- `--fault` is refused for someone who opted out of the item, since they're never charged for it.
-  The flatmates have to settle that among themselves.
-- A correction can take back a payout from someone who has since opted out or left.
-- `broke` is final: the item can't be repaired afterward. For one that was mended, record only the
-  repair.
+- When a day's buy-ins and payouts are undone, its opt-outs and opt-ins themselves still count. A
+  book that was saved without undoing them is put right by its next entry's settlement.
+- A sale with no price is at the day's value, even if that's 0.00. A late entry can change that
+  value, or who gets the price, but never a typed price.
+
+### Opt-outs
+- An opt-out counts from its date, so someone who shared an item before then still owes their part
+  of a receipt from that time. It lasts until `opt-in`, even if they move out and come back.
+- Someone who has opted out can be named by `--paid-by` or `--received-by`, but not by `--to` or
+  `--fault`. The flatmates have to settle such damage among themselves.
+- `shares` lists as opted out only the residents who are, whether or not they own a share.
+- Someone whom a purchase leaves out can't have their only move in cancelled or given another name
+  until that purchase is replaced with `--afresh`.
+- An opt-out or opt-in stays valid if an earlier breakage or sale is recorded later.
+
+### Which item a name means
+- A name means the latest item bought under it before the entry's place in the history. So on the
+  day of a new purchase, it's the old item in the entries that were recorded before that purchase.
+- No opt-out or opt-in goes back to an earlier item. A purchase can't be retracted, renamed or moved
+  to after one that's for it, and a replacement can't take its own there, whether that's alone or in
+  a move, unless a move replaces a move with `--afresh`. If the earlier item is gone as well, the
+  refusal only says that it's an earlier one.
+- An opt-out can go on to a later item, if its move is put after that purchase or the purchase
+  before it. Another entry's opt-in can only be taken over by a new purchase, and not by a
+  replacement. The purchase is refused if what it takes over is then impossible, as for someone who
+  already shares the item.
+
+### Replacing and retracting
+- What a replacement keeps shows in its heading, and counts as if typed, except for rule 13. Typed
+  opt-outs come after the kept ones, with no repeats. They're kept even if a purchase is renamed,
+  and a kept lifespan has as many months as before, from the new entry's day.
+- A sale, an offer, an opt-out or an opt-in keeps only the day, so none has `--afresh`. On the other
+  commands, `--afresh` without `--replaces` is a wrong command line.
+- A refused replacement's message says that `--afresh` drops what was kept, unless it would be
+  refused in the same words with `--afresh`.
+- Retracting or replacing an entry withdraws its own settlement if none of that is marked as paid.
+  Otherwise the settlement stands, and the correction undoes it. Other unpaid settlements always
+  stand, since someone may have sent the money already.
+- Retracting a replacement doesn't bring back the entry that it replaced. Both are then cancelled,
+  and the first has to be recorded again.
+
+### Settlements
+- A settlement is called a correction if its entry cancels another, is dated before a move, changes
+  what's due for another day, or undoes a buy-in or a payout. One that leaves everyone even just
+  says "Nothing to pay."
+- A correction has one line for like events of one day, which says "2 times", and a line that only
+  moves a rounded cent says "odd cents only". Both are told from the amount, so on a share of a few
+  cents they may be off. A line that reverses a taken-back one says "correction undone".
+
+### Warnings about namesakes
 - The warning that someone has lived here before is given once for each such person, when the move
   is recorded or put right. Only earlier moves out that still count are looked at.
 - A replacement renames someone who had moved back in if it's a move that leaves them out, and
@@ -88,42 +117,3 @@ None.
 - That warning lists a settlement if one of the person's own payments in it is marked as paid, even
   if its entry is cancelled. The entry, or one of their lines in it, has to be dated on or after the
   old move's day. If that day had been put right, the earliest one counts.
-- Names ignore case and keep their first spelling. An item's name is free again once it's broken or
-  sold, but not while it's on offer.
-- An item's name means the latest one bought under it by the command's day. On the day of a new
-  purchase, it means the old item in the entries that were recorded before that purchase.
-- A purchase under an old name can't be retracted, renamed or moved to after an opt-out or opt-in
-  for it, which would then be for the old item. Nor can a replacement put it before an opt-in for
-  the old item. It can be moved to before an opt-out, which is then for the new item.
-- A purchase that takes over opt-outs or opt-ins gives one warning for each of their entries. It's
-  refused if one of them is then impossible, as for someone who already shares the item.
-- A move that keeps an opt-out can't be moved to before that item's purchase without `--afresh`,
-  even if an older item had the name then. Moved to after a new purchase, it opts out of the new
-  item.
-- An opt-out or opt-in can't replace the same person's for a later item of that name, whether it's
-  alone or in a move, unless a move replaces a move with `--afresh`. If the earlier item is gone as
-  well, the refusal only says that it's an earlier one.
-- Events of one day count in the order they were recorded in. So a repair that's dated on a move's
-  day, but recorded after it, goes to the newcomer. A date may be in the future.
-- A settlement has its entry's number. It's called a correction if the entry cancels another, is
-  dated before a move, changes what's due for another day, or undoes a buy-in or a payout. One that
-  leaves everyone even just says "Nothing to pay."
-- A correction has one line for like events of one day, which says "2 times", and a line that only
-  moves a rounded cent says "odd cents only". Both are told from the amount, so on a share of a few
-  cents they may be off. A line that reverses a taken-back one says "correction undone".
-- A late entry leaves unpaid settlements alone too, since someone may have sent the money already.
-- What a replacement keeps shows in its heading, and counts as if typed, except for rule 13. Typed
-  opt-outs come after the kept ones, with no repeats. They're kept even if a purchase is renamed,
-  and a kept lifespan has as many months as before, from the new entry's day.
-- A sale or an offer that replaces an entry keeps only its day, so neither has `--afresh`.
-- A refused replacement's message says that `--afresh` drops what was kept, unless it would be
-  refused in the same words with `--afresh`. Without `--replaces`, that's a wrong command line.
-- A saved replacement means what its heading says, even if it was saved without keeping anything.
-- Retracting or replacing an entry withdraws its own settlement if none of that is marked as paid.
-  Otherwise the settlement stands, and the correction undoes it.
-- Retracting a replacement doesn't bring back the entry that it replaced. Both are then cancelled,
-  and the first has to be recorded again.
-- A book whose events were changed by hand isn't refused. The next settlement makes up the
-  difference, even between a name's old and new spelling.
-- An entry that would make another impossible is refused, and the message names the other.
-- A payment that's marked as paid can't be unmarked.
